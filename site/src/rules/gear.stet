@@ -47,6 +47,14 @@ pub data Port is Json {
   return_channel: Capabilities? = none,
 }
 
+pub fn Port.input(id: Int, name: Str, connector: Connector, take carries: Capabilities) -> Port {
+  Port { id, name, connector, direction: :input, carries }
+}
+
+pub fn Port.output(id: Int, name: Str, connector: Connector, take carries: Capabilities) -> Port {
+  Port { id, name, connector, direction: :output, carries }
+}
+
 pub fn Port.answer(self, format: Format) -> Answer {
   if could_carry(@connector, format) { @carries.answer(format) } else { :no }
 }

@@ -1,0 +1,35 @@
+// Gear for tests. Everything here supports every format until a test says otherwise.
+import ./formats { Capabilities, Connector, Format }
+import ./gear { Activity, Cable, Device, Kind, Port, Socket }
+
+pub fn everything() -> Capabilities { formats.only(Format.all) }
+
+// A device's ports are numbered from 0, with the inputs first.
+pub fn device(id: Int, kind: Kind, inputs: [Connector] = [], outputs: [Connector] = []) -> Device {
+  var ports = List<Port>()
+  for at, connector in inputs {
+    ports.push(Port.input(ports.size, "In {at + 1}", connector, everything()))
+  }
+
+  for at, connector in outputs {
+    ports.push(Port.output(ports.size, "Out {at + 1}", connector, everything()))
+  }
+
+  Device { id, name: kind.label, kind, sends: everything(), plays: everything(), ports }
+}
+
+pub fn cables(connectors: [Connector]) -> List<Cable> {
+  List.filled_by(connectors.size, id => Cable {
+    id,
+    name: "Cable {id}",
+    connector: connectors[id],
+    carries: everything(),
+  })
+}
+
+// An activity that wants 4K and 5.1.
+pub fn watch(id: Int, source: Int, screens: [Int] = [], speakers: [Int] = []) -> Activity {
+  Activity { id, name: "Show {id}", source, picture: :uhd, screens, sound: :surround, speakers }
+}
+
+pub fn at(device_id: Int, port: Int) -> Socket { Socket { device: device_id, port } }

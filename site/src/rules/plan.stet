@@ -1,0 +1,48 @@
+// A wiring, and what it's promised to deliver. The search proposes one, and only this file can
+// make it a Plan, so all that the page shows has passed the check here.
+import ./gear { Demand, Socket }
+import ./routes { Route }
+import ./setup { Setup }
+import ./wiring { Link }
+
+pub type Plan {
+  pub readonly setup: Setup,
+  pub readonly links: List<Link>,
+  pub readonly routes: List<Route>,
+}
+  claim wiring.is_possible(@setup, @links)
+  claim every route in @routes { route.delivers(@setup, @links) }
+  claim every a in @routes {
+    every b in @routes { a.agrees_with(b) }
+  }
+
+pub fn Plan.checked(
+  take setup: Setup,
+  take links: List<Link>,
+  take proposed: List<Route>,
+) -> Plan? {
+  if not wiring.is_possible(setup, links) { return none }
+  if not proposed.all(route => route.delivers(setup, links)) { return none }
+  if not proposed.all(a => proposed.all(b => a.agrees_with(b))) { return none }
+  Plan { setup, links, routes: proposed }
+}
+
+pub fn Plan.route(self, demand: Demand) -> read Route? {
+  @routes.first_where(route => route.demand == demand)
+}
+
+pub fn Plan.meets(self, demand: Demand) -> Bool {
+  @routes.any(route => route.demand == demand and route.is_as_wanted())
+}
+
+// The port that a device has to be set to for an activity, if the activity goes through it.
+pub fn Plan.input_setting(self, activity: Int, device: Int) -> Socket? {
+  for route in @routes {
+    if route.demand.activity != activity { continue }
+    for hop in route.hops {
+      if hop.to().device == device { return hop.to() }
+    }
+  }
+
+  none
+}

@@ -1,0 +1,88 @@
+import ./bench { at, cables, device, watch }
+import ./formats { Answer }
+import ./routes { Hop }
+
+// A disc player feeds a television through a receiver.
+fn chain() -> Setup {
+  Setup {
+    devices: [
+      device(0, :disc_player, outputs: [:hdmi, :optical]),
+      device(1, :receiver, inputs: [:hdmi, :optical], outputs: [:hdmi]),
+      device(2, :television, inputs: [:hdmi, :hdmi]),
+    ],
+    cables: cables([:hdmi, :hdmi, :optical, :hdmi]),
+    activities: [watch(0, 0, screens: [2], speakers: [1])],
+  }
+}
+
+const first = Link { cable: 0, output: at(0, 0), input: at(1, 0) }
+const second = Link { cable: 1, output: at(1, 2), input: at(2, 0) }
+const optical = Link { cable: 2, output: at(0, 1), input: at(1, 1) }
+
+fn route(demand_index: Int, links: [Link]) -> Route {
+  demand = chain().demands()[demand_index]
+  Route { demand, format: demand.format, hops: links.map(link => Hop { link }) }
+}
+
+fn accepts_picture(setup: Setup) -> Bool {
+  Plan.checked(setup, [first, second], [route(0, [first, second])]) is not none
+}
+
+test "a sound plan is accepted, and gives the inputs to select" {
+  proposed = [route(0, [first, second]), route(1, [first])]
+  plan = Plan.checked(chain(), [first, second], proposed) else panic("refused")
+  expect chain().demands().all(demand => plan.meets(demand))
+  expect plan.input_setting(0, 1) == at(1, 0) and plan.input_setting(0, 2) == at(2, 0)
+  expect plan.input_setting(0, 0) is none and plan.input_setting(1, 1) is none
+}
+
+test "a no or a blank anywhere on the path is refused" {
+  answer = each(Answer.no, Answer.unknown)
+  var setup = chain()
+  match each(0..9) {
+    0 => setup.devices[0].sends.set(:uhd, answer)
+    1 => setup.devices[0].ports[0].carries.set(:uhd, answer)
+    2 => setup.cables[0].carries.set(:uhd, answer)
+    3 => setup.devices[1].ports[0].carries.set(:uhd, answer)
+    4 => setup.devices[1].sends.set(:uhd, answer)
+    5 => setup.devices[1].ports[2].carries.set(:uhd, answer)
+    6 => setup.cables[1].carries.set(:uhd, answer)
+    7 => setup.devices[2].ports[0].carries.set(:uhd, answer)
+    else => setup.devices[2].plays.set(:uhd, answer)
+  }
+
+  expect not accepts_picture(setup)
+}
+
+test "a route that is broken, stops short or isn't plugged in is refused" {
+  expect Plan.checked(chain(), [first, second], [route(0, [second])]) is none
+  expect Plan.checked(chain(), [first, second], [route(0, [first])]) is none
+  expect Plan.checked(chain(), [first], [route(0, [first, second])]) is none
+}
+
+test "a shared port, a reused cable and a wrong plug are refused" {
+  expect Plan.checked(chain(), [second, Link { ..second, cable: 3, input: at(2, 1) }], []) is none
+  expect Plan.checked(chain(), [first, Link { ..second, cable: 0 }], []) is none
+  expect Plan.checked(chain(), [Link { ..first, cable: 2 }], []) is none
+}
+
+test "a device can't be on two inputs in one activity" {
+  links = [first, second, optical]
+  expect Plan.checked(chain(), links, [route(1, [optical])]) is not none
+  expect Plan.checked(chain(), links, [route(0, [first, second]), route(1, [optical])]) is none
+}
+
+test "a pin holds its cable and its port" {
+  var moved = chain(), displaced = chain()
+  moved.cables[1].input_pin = at(2, 1)
+  displaced.cables[3].input_pin = at(2, 0)
+  expect not accepts_picture(moved) and not accepts_picture(displaced)
+}
+
+test "only a pinned cable gets to a device that's out of reach" {
+  var setup = chain()
+  setup.devices[2].is_out_of_reach = true
+  expect not accepts_picture(setup)
+  setup.cables[1].input_pin = at(2, 0)
+  expect accepts_picture(setup)
+}

@@ -1,0 +1,120 @@
+// The brief's rules, proved of every Plan. They're written in terms of what the owner entered, and
+// share nothing with the check but the lookups by id and the two ends of a hop.
+import ./formats { Capabilities, Format }
+import ./gear { Socket }
+import ./plan { Plan }
+import ./routes { Hop }
+import ./setup { Setup }
+
+// A blank has no entry, so it isn't ticked.
+spec fn is_ticked(capabilities: Capabilities, format: Format) -> Bool {
+  capabilities.stated.get(format) == true
+}
+
+spec fn port_is_ticked(setup: Setup, socket: Socket, is_return: Bool, format: Format) -> Bool {
+  port = setup.port(socket) else return false
+  if not is_return { return is_ticked(port.carries, format) }
+  port.return_channel is some(channel) and is_ticked(channel, format)
+}
+
+spec fn hop_is_ticked(setup: Setup, hop: Hop, format: Format) -> Bool {
+  sender = setup.device(hop.from().device) else return false
+  cable = setup.cable(hop.link.cable) else return false
+  is_ticked(sender.sends, format)
+    and is_ticked(cable.carries, format)
+    and port_is_ticked(setup, hop.link.output, hop.is_return, format)
+    and port_is_ticked(setup, hop.link.input, hop.is_return, format)
+}
+
+pub proof fn a_promised_format_is_ticked_all_the_way(plan: Plan) {
+  claim every route in plan.routes {
+    every hop in route.hops { hop_is_ticked(plan.setup, hop, route.format) }
+  }
+
+  claim every route in plan.routes {
+    plan.setup.device(route.demand.target) is some(target) and is_ticked(target.plays, route.format)
+  }
+}
+
+pub proof fn a_route_is_plugged_in_from_source_to_target(plan: Plan) {
+  claim every route in plan.routes {
+    every hop in route.hops { plan.links.has(hop.link) }
+  }
+
+  claim every route in plan.routes {
+    every at in 1..route.hops.size {
+      route.hops[at - 1].to().device == route.hops[at].from().device
+    }
+  }
+
+  claim every route in plan.routes {
+    if route.hops.is_empty() {
+      route.demand.source == route.demand.target
+    } else {
+      route.hops[0].from().device == route.demand.source
+        and route.hops[route.hops.size - 1].to().device == route.demand.target
+    }
+  }
+}
+
+pub proof fn no_port_takes_two_cables(plan: Plan, socket: Socket) {
+  claim every i in 0..plan.links.size {
+    every j in 0..i {
+      (plan.links[i].input != socket and plan.links[i].output != socket)
+        or (plan.links[j].input != socket and plan.links[j].output != socket)
+    }
+  }
+
+  claim every link in plan.links { link.input != link.output }
+}
+
+pub proof fn no_cable_is_used_twice(plan: Plan) {
+  claim every i in 0..plan.links.size {
+    every j in 0..i { plan.links[i].cable != plan.links[j].cable }
+  }
+}
+
+// Nobody is told to use a cable that they don't own, or to force a plug into the wrong port.
+pub proof fn every_plug_fits(plan: Plan) {
+  claim every link in plan.links {
+    plan.setup.cable(link.cable) is some(cable)
+      and plan.setup.port(link.output) is some(output)
+      and plan.setup.port(link.input) is some(input)
+      and output.direction == :output
+      and output.connector == cable.connector
+      and input.direction == :input
+      and input.connector == cable.connector
+  }
+}
+
+// Nobody is told to pull a cable out of the wall.
+pub proof fn pinned_cables_stay_put(plan: Plan) {
+  claim every link in plan.links {
+    plan.setup.cable(link.cable) is some(cable)
+      and (cable.output_pin is none or cable.output_pin == link.output)
+      and (cable.input_pin is none or cable.input_pin == link.input)
+  }
+
+  claim every cable in plan.setup.cables {
+    if cable.output_pin is some(output) and cable.input_pin is some(input) {
+      plan.links.any(
+        link => link.cable == cable.id and link.output == output and link.input == input
+      )
+    }
+  }
+
+  claim every cable in plan.setup.cables {
+    every link in plan.links {
+      if cable.output_pin == link.output or cable.input_pin == link.input { link.cable == cable.id }
+    }
+  }
+}
+
+// Someone who follows an activity's settings gets all that it was promised, at the same time.
+pub proof fn the_settings_serve_every_route(plan: Plan) {
+  claim every route in plan.routes {
+    every hop in route.hops {
+      plan.input_setting(route.demand.activity, hop.to().device) == hop.to()
+    }
+  }
+}

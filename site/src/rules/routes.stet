@@ -1,0 +1,58 @@
+// The way that a signal takes from a source to a screen or a speaker.
+import ./formats { Format }
+import ./gear { Demand, Socket }
+import ./setup { Carrier, Setup }
+import ./wiring { Link }
+
+// A signal's trip along one cable. On a return channel it goes from the input to the output.
+pub data Hop { link: Link, is_return: Bool = false }
+
+pub fn Hop.from(self) -> Socket {
+  if @is_return { @link.input } else { @link.output }
+}
+
+pub fn Hop.to(self) -> Socket {
+  if @is_return { @link.output } else { @link.input }
+}
+
+pub fn port_carrier(socket: Socket, is_return: Bool) -> Carrier {
+  if is_return { :return_channel(socket) } else { :port(socket) }
+}
+
+// `format` is the one that's delivered, which is humbler than the demand's in a fallback.
+pub data Route { demand: Demand, format: Format, hops: List<Hop> }
+
+pub fn Route.is_as_wanted(self) -> Bool { @format == @demand.format }
+
+fn Hop.carries(self, setup: Setup, format: Format) -> Bool {
+  setup.answer(:sender(@from().device), format) == :yes
+    and setup.answer(port_carrier(@from(), @is_return), format) == :yes
+    and setup.answer(:cable(@link.cable), format) == :yes
+    and setup.answer(port_carrier(@to(), @is_return), format) == :yes
+}
+
+// The device that the signal is in once it has made `count` hops.
+pub fn Route.device_after(self, count: Int) -> Int {
+  require 0 <= count <= @hops.size
+
+  if count == 0 { @demand.source } else { @hops[count - 1].to().device }
+}
+
+// Whether the route is unbroken, is plugged in, and is supported all the way.
+pub fn Route.delivers(self, setup: Setup, links: [Link]) -> Bool {
+  for at, hop in @hops {
+    if hop.from().device != @device_after(at) { return false }
+    if not links.has(hop.link) or not hop.carries(setup, @format) { return false }
+  }
+
+  @device_after(@hops.size) == @demand.target
+    and setup.answer(:destination(@demand.target), @format) == :yes
+}
+
+// Whether two routes can both be promised. Those of one activity play at the same time, so their
+// source sends one picture and one sound, and each device stays on one input.
+pub fn Route.agrees_with(self, other: Route) -> Bool {
+  if @demand.activity != other.demand.activity { return true }
+  if @format.medium == other.format.medium and @format != other.format { return false }
+  @hops.all(a => other.hops.all(b => a.to().device != b.to().device or a.to() == b.to()))
+}

@@ -1,0 +1,58 @@
+// Everything that an owner has described, and the questions that can be asked of it.
+import json { Json }
+import ./formats { Answer, Format }
+import ./gear { Activity, Cable, Demand, Device, Direction, Port, Socket }
+
+// The activities are in order of importance.
+pub data Setup is Json {
+  devices: List<Device> = [],
+  cables: List<Cable> = [],
+  activities: List<Activity> = [],
+}
+
+pub fn Setup.device(self, id: Int) -> read Device? {
+  @devices.first_where(device => device.id == id)
+}
+
+pub fn Setup.cable(self, id: Int) -> read Cable? { @cables.first_where(cable => cable.id == id) }
+
+pub fn Setup.activity(self, id: Int) -> read Activity? {
+  @activities.first_where(activity => activity.id == id)
+}
+
+pub fn Setup.port(self, socket: Socket) -> read Port? {
+  device = try @device(socket.device)
+  device.ports.first_where(port => port.id == socket.port)
+}
+
+pub fn Setup.demands(self) -> List<Demand> { @activities.flat_map(activity => activity.demands()) }
+
+// Anything on a signal's way that has to support its format.
+pub type Carrier =
+  | sender(device: Int)
+  | destination(device: Int)
+  | port(Socket)
+  | return_channel(Socket)
+  | cable(Int)
+
+pub fn Setup.answer(self, carrier: Carrier, format: Format) -> Answer {
+  found = match carrier {
+    :sender(id) => @device(id)?.send_answer(format)
+    :destination(id) => @device(id)?.play_answer(format)
+    :port(socket) => @port(socket)?.answer(format)
+    :return_channel(socket) => @port(socket)?.return_answer(format)
+    :cable(id) => @cable(id)?.answer(format)
+  }
+
+  found else :no
+}
+
+// Whether one end of a cable may go in a port.
+pub fn Setup.may_plug(self, cable: Cable, end: Direction, socket: Socket) -> Bool {
+  device = @device(socket.device) else return false
+  port = @port(socket) else return false
+  if port.connector != cable.connector or port.direction != end { return false }
+  if @cables.any(other => other.id != cable.id and other.is_pinned_to(socket)) { return false }
+  pinned = cable.pin(end) else return not device.is_out_of_reach
+  pinned == socket
+}

@@ -1,0 +1,119 @@
+// A setup as the search sees it: every hop that could ever be made, in numbered lists.
+import ../rules/formats { Format }
+import ../rules/gear { Demand, Port, Socket }
+import ../rules/routes { port_carrier }
+import ../rules/setup { Carrier, Setup }
+
+// A set of formats, with a bit for each.
+pub type Formats = u16
+
+pub fn bit(format: Format) -> Formats { u16(1) << Int(format) }
+
+// A port. Its `twin` is an earlier one on the same device that would do just as well.
+pub data Jack { socket: Socket, device: Int, port: Port, twin: Int? }
+
+// A hop between two jacks. `cables` are those that could join them, with the humblest first.
+pub data Move { output: Int, input: Int, is_return: Bool, formats: Formats, cables: List<Int> }
+
+pub fn Move.from(self) -> Int {
+  if @is_return { @input } else { @output }
+}
+
+pub fn Move.to(self) -> Int {
+  if @is_return { @output } else { @input }
+}
+
+// A demand, with positions in place of ids.
+pub data Wish { activity: Int, source: Int, target: Int, format: Formats }
+
+pub fn wish_for(setup: Setup, demand: Demand, format: Format) -> Wish? {
+  if setup.answer(:destination(demand.target), format) != :yes { return none }
+  Wish {
+    activity: try setup.activities.find_where(activity => activity.id == demand.activity),
+    source: try setup.devices.find_where(device => device.id == demand.source),
+    target: try setup.devices.find_where(device => device.id == demand.target),
+    format: bit(format),
+  }
+}
+
+pub data Network {
+  jacks: List<Jack>,
+  cable_formats: List<Formats>,
+  moves: List<Move> = [],
+  // The moves that leave each device.
+  exits: List<List<Int>>,
+  activity_count: Int,
+}
+
+pub fn Network.new(setup: Setup) -> Network {
+  var network = Network {
+    jacks: list_jacks(setup),
+    cable_formats: setup.cables.map(cable => supported(setup, :cable(cable.id))),
+    exits: List.filled(setup.devices.size, List<Int>()),
+    activity_count: setup.activities.size,
+  }
+
+  usable = network.jacks.map(jack => usable_cables(setup, jack, network.cable_formats))
+  for output in network.facing(:output) {
+    for input in network.facing(:input) {
+      cables = usable[output].filter(cable => usable[input].has(cable))
+      if not cables.is_empty() { network.add_moves(setup, output, input, cables) }
+    }
+  }
+
+  network
+}
+
+pub fn Network.device_count(self) -> Int { @exits.size }
+
+fn Network.facing(self, direction: gear.Direction) -> List<Int> {
+  positions(@jacks.size).filter(jack => @jacks[jack].port.direction == direction)
+}
+
+fn Network.add_moves(edit self, setup: Setup, output: Int, input: Int, cables: [Int]) {
+  for is_return in [false, true] {
+    var move = Move { output, input, is_return, formats: 0, cables }
+    (from, to) = (@jacks[move.from()].socket, @jacks[move.to()].socket)
+    move.formats = supported(setup, :sender(from.device))
+      & supported(setup, port_carrier(from, is_return))
+      & supported(setup, port_carrier(to, is_return))
+    if move.formats != 0 { @exits[@jacks[move.from()].device].push(@moves.size) }
+    @moves.push(move)
+  }
+}
+
+fn positions(count: Size) -> List<Int> { List.filled_by(count, position => position) }
+
+fn supported(setup: Setup, carrier: Carrier) -> Formats {
+  var found: Formats = 0
+  for format in Format.all {
+    if setup.answer(carrier, format) == :yes { found |= bit(format) }
+  }
+
+  found
+}
+
+fn usable_cables(setup: Setup, jack: Jack, cable_formats: [Formats]) -> List<Int> {
+  positions(setup.cables.size)
+    .filter(cable => setup.may_plug(setup.cables[cable], jack.port.direction, jack.socket))
+    .sorted_by(cable => cable_formats[cable].count_ones())
+}
+
+fn list_jacks(setup: Setup) -> List<Jack> {
+  var jacks = List<Jack>()
+  for position, device in setup.devices {
+    for port in device.ports {
+      jack = Jack { socket: device.socket(port), device: position, port, twin: none }
+      twin = jacks.find_last_where(other => are_twins(setup, jack, other))
+      jacks.push(Jack { ..jack, twin })
+    }
+  }
+
+  jacks
+}
+
+fn are_twins(setup: Setup, a: Jack, b: Jack) -> Bool {
+  a.device == b.device
+    and Port { ..a.port, id: b.port.id, name: b.port.name } == b.port
+    and not setup.cables.any(cable => cable.is_pinned_to(a.socket) or cable.is_pinned_to(b.socket))
+}

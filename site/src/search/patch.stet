@@ -1,0 +1,144 @@
+// A wiring that's being built, one move at a time, with a way to take each move back.
+//
+// The search never chooses cables. Each link only records the formats that it needs, and the cables
+// are matched to the links, and swapped round, as those needs grow.
+import ../rules/setup { Setup }
+import ../rules/wiring { Link }
+import ./network { Formats, Move, Network, Wish }
+
+// `move` is the one that made the link.
+data Plugged { move: Int, needs: Formats, cable: Int? }
+
+pub type Patch {
+  // For each jack, the one that it's joined to.
+  peers: List<Int?>,
+  // For each output jack, its link.
+  plugged: List<Plugged?>,
+  // For each cable, the output jack whose link has it.
+  holders: List<Int?>,
+  // For each activity and device, the jack that the device listens to.
+  settings: List<Int?>,
+}
+
+// What a move changed. `needs` is none if the link wasn't there before.
+pub type Step { move: Int, slot: Int, setting: Int?, needs: Formats? }
+
+// Starts with only the cables that are pinned at both ends.
+pub fn Patch.new(setup: Setup, network: Network) -> Patch {
+  var patch = Patch {
+    peers: List.filled(network.jacks.size, none),
+    plugged: List.filled(network.jacks.size, none),
+    holders: List.filled(setup.cables.size, none),
+    settings: List.filled(network.activity_count * network.device_count(), none),
+  }
+
+  for index, move in network.moves {
+    is_fixed = move.cables.any(cable => wiring.pinned_link(setup.cables[cable]) is not none)
+    if is_fixed and not move.is_return { _ = patch.plug(network, index, 0) }
+  }
+
+  patch
+}
+
+pub fn Patch.has_link(self, move: Move) -> Bool { @peers[move.output] == move.input }
+
+// Of several free twins only the first is offered, since the others would lead to the same plans.
+fn Patch.is_offered(self, network: Network, jack: Int) -> Bool {
+  if @peers[jack] is not none { return false }
+  twin = network.jacks[jack].twin else return true
+  @peers[twin] is not none
+}
+
+// Sends a wish's signal over a move. Returns none, with nothing changed, if that can't be done.
+pub fn Patch.advance(edit self, network: Network, index: Int, wish: Wish) -> Step? {
+  move = network.moves[index]
+  if (move.formats & wish.format) == 0 { return none }
+  is_open = @is_offered(network, move.output) and @is_offered(network, move.input)
+  if not is_open and not @has_link(move) { return none }
+
+  slot = wish.activity * network.device_count() + network.jacks[move.to()].device
+  if @settings[slot] is some(setting) and setting != move.to() { return none }
+
+  step = Step { move: index, slot, setting: @settings[slot], needs: @plugged[move.output]?.needs }
+  if not @plug(network, index, (step.needs else 0) | wish.format) { return none }
+  @settings[slot] = move.to()
+  step
+}
+
+// Takes back the latest step. Any cables that it swapped can stay, since they still suit.
+pub fn Patch.retreat(edit self, network: Network, step: Step) {
+  move = network.moves[step.move]
+  @settings[step.slot] = step.setting
+  link = @plugged[move.output] else panic("a step has a link")
+  if step.needs is some(needs) {
+    @plugged[move.output] = Plugged { ..link, needs }
+    return
+  }
+
+  if link.cable is some(cable) { @holders[cable] = none }
+  @plugged[move.output] = none
+  @peers[move.output] = none
+  @peers[move.input] = none
+}
+
+// Makes a link, or raises its needs. Returns false, with nothing changed, if the cables run out.
+fn Patch.plug(edit self, network: Network, index: Int, needs: Formats) -> Bool {
+  move = network.moves[index]
+  before = @plugged[move.output]
+  held = before?.cable
+  @plugged[move.output] = Plugged { move: index, needs, cable: held }
+  if held is some(cable) {
+    if (network.cable_formats[cable] & needs) == needs { return true }
+    @holders[cable] = none
+  }
+
+  var asked = List<Int>()
+  if not @find_cable(network, move.output, edit asked) {
+    @plugged[move.output] = before
+    if held is some(cable) { @holders[cable] = move.output }
+    return false
+  }
+
+  @peers[move.output] = move.input
+  @peers[move.input] = move.output
+  true
+}
+
+// Gives a link a spare cable, or else one whose holder can find another. This is the augmenting
+// path of bipartite matching.
+fn Patch.find_cable(edit self, network: Network, output: Int, edit asked: List<Int>) -> Bool {
+  link = @plugged[output] else panic("only a link needs a cable")
+  for may_swap in [false, true] {
+    for cable in network.moves[link.move].cables {
+      if (network.cable_formats[cable] & link.needs) != link.needs { continue }
+      if @holders[cable] is some(holder) {
+        if not may_swap or asked.has(cable) { continue }
+        asked.push(cable)
+        if not @find_cable(network, holder, edit asked) { continue }
+      }
+
+      @holders[cable] = output
+      @plugged[output] = Plugged { ..link, cable }
+      return true
+    }
+  }
+
+  false
+}
+
+pub fn Patch.link_at(self, setup: Setup, network: Network, output: Int) -> Link? {
+  Link {
+    cable: setup.cables[try @plugged[output]?.cable].id,
+    output: network.jacks[output].socket,
+    input: network.jacks[try @peers[output]].socket,
+  }
+}
+
+pub fn Patch.links(self, setup: Setup, network: Network) -> List<Link> {
+  var links = List<Link>()
+  for output in 0..network.jacks.size {
+    if @link_at(setup, network, output) is some(link) { links.push(link) }
+  }
+
+  links
+}

@@ -1,0 +1,49 @@
+import ../rules/bench { at, cables, device, watch }
+import ../rules/formats { Format, only }
+import ../rules/gear { Socket }
+import ./network { bit }
+
+// Two players and a television. One cable does 1080p and 4K, and the other does all but 4K.
+fn two_players() -> Setup {
+  var setup = Setup {
+    devices: [
+      device(0, :tuner, outputs: [:hdmi]),
+      device(1, :console, outputs: [:hdmi]),
+      device(2, :television, inputs: [:hdmi, :hdmi]),
+    ],
+    cables: cables([:hdmi, :hdmi]),
+    activities: [watch(0, 0), watch(1, 1)],
+  }
+
+  setup.cables[0].carries = only([:hd, :uhd])
+  setup.cables[1].carries.set(:uhd, :no)
+  setup
+}
+
+fn Patch.send(edit self, player: Int, to: Socket, format: Format) -> Step? {
+  network = Network(two_players())
+  index =
+    network.exits[player].first_where(exit => network.jacks[network.moves[exit].input].socket == to)
+  wish = Wish { activity: player, source: player, target: 2, format: bit(format) }
+  @advance(network, index else panic("no such move"), wish)
+}
+
+test "a link gives up its cable to one that has no other choice" {
+  setup = two_players()
+  var patch = Patch(setup, Network(setup))
+  expect patch.send(0, at(2, 0), :hd) is not none
+  expect patch.links(setup, Network(setup)).map(link => link.cable) == [0]
+  expect patch.send(1, at(2, 1), :uhd) is not none
+  expect patch.links(setup, Network(setup)).map(link => link.cable) == [1, 0]
+}
+
+test "a move that's refused or taken back leaves its ports and cable free" {
+  setup = two_players()
+  var patch = Patch(setup, Network(setup))
+  step = patch.send(0, at(2, 0), :uhd) else panic("refused")
+  expect patch.send(1, at(2, 0), :hd) is none
+  expect patch.send(1, at(2, 1), :uhd) is none
+  patch.retreat(Network(setup), step)
+  expect patch.links(setup, Network(setup)).is_empty()
+  expect patch.send(1, at(2, 0), :uhd) is not none
+}

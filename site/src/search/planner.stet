@@ -1,0 +1,98 @@
+// Turns a setup into a checked plan. Demands are taken in order of importance, and each is kept if
+// any wiring meets it along with those kept before it.
+import ../rules/formats { Format }
+import ../rules/gear { Demand }
+import ../rules/plan { Plan }
+import ../rules/routes { Hop, Route }
+import ../rules/setup { Setup }
+import ./network { Network, Wish, wish_for }
+import ./patch { Patch }
+import ./solver
+import ./ways { Way }
+
+// How many moves to try for one demand before giving up on it.
+const usual_effort = 3_000_000
+
+// `undecided` has the demands that the search gave up on, which may yet be possible.
+pub data Proposal { plan: Plan, undecided: List<Demand> }
+
+data Kept { demand: Demand, format: Format, wish: Wish }
+
+type Planner {
+  network: Network,
+  bare: Patch,
+  effort: Int,
+  kept: List<Kept> = [],
+  // The way for each of `kept`.
+  ways: List<Way> = [],
+  undecided: List<Demand> = [],
+}
+
+pub fn propose(setup: Setup, effort: Int = usual_effort, with_fallbacks: Bool = true) -> Proposal {
+  network = Network(setup)
+  var planner = Planner { network, bare: Patch(setup, network), effort }
+  var unmet = List<Demand>()
+  for demand in setup.demands() {
+    if not planner.keep(setup, demand, demand.format) { unmet.push(demand) }
+  }
+
+  // Fallbacks come last, so that none of them costs another activity what it asked for.
+  if with_fallbacks {
+    for demand in unmet { planner.settle(setup, demand) }
+  }
+
+  Proposal { plan: planner.plan(setup), undecided: planner.undecided }
+}
+
+// Tries to add to the wiring so far, and failing that, to rewire everything.
+fn Planner.keep(edit self, setup: Setup, demand: Demand, format: Format) -> Bool {
+  wish = wish_for(setup, demand, format) else return false
+  if solver.solve(@network, @wired(), [wish], @effort) is :found(added) {
+    @ways.extend(added)
+  } else {
+    match solver.solve(@network, @bare, @kept.map(kept => kept.wish) + [wish], @effort) {
+      :found(ways) => @ways = ways
+      :impossible => return false
+      :gave_up => {
+        if format == demand.format { @undecided.push(demand) }
+        return false
+      }
+    }
+  }
+
+  @kept.push(Kept { demand, format, wish })
+  true
+}
+
+// Keeps the best fallback that there is. A source sends only one picture and one sound at a time.
+fn Planner.settle(edit self, setup: Setup, demand: Demand) {
+  playing = @kept.first_where(
+    kept => kept.demand.activity == demand.activity and kept.format.medium == demand.format.medium
+  )?.format
+  for format in demand.format.fallbacks() {
+    if (playing else format) == format and @keep(setup, demand, format) { return }
+  }
+}
+
+fn Planner.wired(self) -> Patch {
+  var patch = @bare
+  for index, kept in @kept { solver.follow(@network, edit patch, kept.wish, @ways[index]) }
+  patch
+}
+
+fn Planner.plan(self, setup: Setup) -> Plan {
+  patch = @wired()
+  var routes = List<Route>()
+  for index, kept in @kept {
+    hops = @ways[index].map(move => @hop(setup, patch, move))
+    routes.push(Route { demand: kept.demand, format: kept.format, hops })
+  }
+
+  Plan.checked(setup, patch.links(setup, @network), routes) else panic("the search broke a rule")
+}
+
+fn Planner.hop(self, setup: Setup, patch: Patch, index: Int) -> Hop {
+  move = @network.moves[index]
+  link = patch.link_at(setup, @network, move.output) else panic("every move was followed")
+  Hop { link, is_return: move.is_return }
+}

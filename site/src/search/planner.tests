@@ -1,0 +1,78 @@
+import ../rules/bench { at, cables, device, everything, watch }
+import ../rules/formats { only }
+
+// The format that each demand gets.
+fn delivered(setup: Setup) -> List<Format?> {
+  plan = propose(setup).plan
+  setup.demands().map(demand => plan.route(demand)?.format)
+}
+
+fn two_players() -> Setup {
+  var setup = Setup {
+    devices: [
+      device(0, :tuner, outputs: [:hdmi]),
+      device(1, :console, outputs: [:hdmi]),
+      device(2, :television, inputs: [:hdmi, :hdmi]),
+    ],
+    cables: cables([:hdmi, :hdmi]),
+    activities: [watch(0, 0, screens: [2]), watch(1, 1, screens: [2])],
+  }
+
+  setup.devices[2].ports[1].carries = only([:hd])
+  setup
+}
+
+test "the one good port goes to the first activity, and the other falls back" {
+  expect delivered(two_players()) == [Format.uhd, Format.hd]
+}
+
+test "an earlier activity is moved off a good port that it doesn't need" {
+  var setup = two_players()
+  setup.activities[0].picture = :hd
+  expect delivered(setup) == [Format.hd, Format.uhd]
+  expect propose(setup).plan.input_setting(0, 2) == at(2, 1)
+}
+
+test "a pinned cable stays, even where it does no good" {
+  var setup = two_players()
+  setup.activities[0].picture = :hd
+  (setup.cables[0].output_pin, setup.cables[0].input_pin) = (at(0, 0), at(2, 0))
+  expect delivered(setup) == [Format.hd, Format.hd]
+}
+
+test "sound goes back down a cable only if both ports have a return channel" {
+  var setup = Setup {
+    devices: [device(0, :television, inputs: [:hdmi]), device(1, :soundbar, outputs: [:hdmi])],
+    cables: cables([:hdmi]),
+    activities: [watch(0, 0, screens: [0], speakers: [1])],
+  }
+
+  setup.devices[0].ports[0].return_channel = everything()
+  expect delivered(setup) == [Format.uhd, none]
+  setup.devices[1].ports[0].return_channel = only([:stereo], blank: [:surround])
+  expect delivered(setup) == [Format.uhd, Format.stereo]
+}
+
+test "a source doesn't send one screen 4K and the other 1080p" {
+  var setup = Setup {
+    devices: [
+      device(0, :disc_player, outputs: [:hdmi, :hdmi]),
+      device(1, :television, inputs: [:hdmi]),
+      device(2, :projector, inputs: [:hdmi]),
+    ],
+    cables: cables([:hdmi, :hdmi]),
+    activities: [watch(0, 0, screens: [1, 2])],
+  }
+
+  setup.devices[2].plays = only([:hd])
+  expect delivered(setup) == [Format.uhd, none]
+  setup.devices[1].plays = only([:hd])
+  expect delivered(setup) == [Format.hd, Format.hd]
+}
+
+test "a search that runs out of effort says so" {
+  expect propose(two_players()).undecided.is_empty()
+  expect propose(two_players(), effort: 1).undecided == two_players().demands()
+}
+
+test "an empty setup has an empty plan" { expect propose(Setup {}).plan.links.is_empty() }

@@ -1,0 +1,178 @@
+// Explains an unmet demand. It finds the path that comes closest to working, with the rest of the
+// plan left as it is, and lists what stands in the way along that path.
+import ../rules/formats { Connector, could_carry }
+import ../rules/gear { Cable, Demand, Direction, Port, Socket }
+import ../rules/plan { Plan }
+import ../rules/routes { port_carrier }
+import ../rules/setup { Carrier, Setup }
+import ../rules/wiring { Link }
+
+pub type Obstacle =
+  | unknown(Carrier)
+  | lacking(Carrier)
+  | no_cable(connector: Connector, from: Int, to: Int)
+  | taken(socket: Socket, peer: Socket)
+  // Two ports that would have to be joined each have their own cable pinned to them.
+  | pinned_apart(Socket, Socket)
+  | on_other_input(Socket)
+  | out_of_reach(device: Int)
+  // No chain of matching ports leads from the source to the target.
+  | no_path
+
+// How hard an obstacle is to remove. A blank only has to be looked up.
+table weight(obstacle: Obstacle) -> Int {
+  :unknown(_)        => 3
+  :no_cable(_, _, _) => 6
+  :lacking(_)        => 20
+  else               => 12
+}
+
+pub fn find(plan: Plan, demand: Demand) -> List<Obstacle> {
+  survey = Survey(plan, demand)
+
+  // No wiring can make up for the devices at the two ends.
+  at_ends = survey.ends().filter_map(carrier => survey.doubt(carrier))
+  if at_ends.any(obstacle => obstacle is :lacking(_)) { return at_ends }
+  path = survey.closest_path() else return [:no_path]
+  path.obstacles + [survey.doubt(:destination(demand.target))].filter_map(doubt => doubt)
+}
+
+// `links` and `settings` leave out what only a fallback uses, since that would give way.
+type Survey { setup: Setup, demand: Demand, links: List<Link>, settings: List<Socket> }
+
+fn Survey.new(plan: Plan, demand: Demand) -> Survey {
+  routes = plan.routes.filter(route => route.is_as_wanted())
+  used = routes.flat_map(route => route.hops.map(hop => hop.link))
+  siblings = routes.filter(route => route.demand.activity == demand.activity)
+  Survey {
+    setup: plan.setup,
+    demand,
+    links: used + plan.setup.cables.filter_map(wiring.pinned_link),
+    settings: siblings.flat_map(route => route.hops.map(hop => hop.to())),
+  }
+}
+
+fn Survey.ends(self) -> List<Carrier> {
+  if @demand.source == @demand.target { return [:destination(@demand.target)] }
+  [:sender(@demand.source), :destination(@demand.target)]
+}
+
+fn Survey.doubt(self, carrier: Carrier) -> Obstacle? {
+  match @setup.answer(carrier, @demand.format) {
+    :yes => none
+    :no => :lacking(carrier)
+    :unknown => :unknown(carrier)
+  }
+}
+
+// A path from the source as far as `device`. `cables` are the spare ones that it has used up.
+data Trail { device: Int, hops: Int = 0, obstacles: List<Obstacle> = [], cables: List<Int> = [] }
+
+fn Trail.cost(self) -> Int { @hops + @obstacles.sum(weight) }
+
+fn Trail.note(edit self, obstacle: Obstacle?) {
+  if obstacle is some(found) { @obstacles.push(found) }
+}
+
+// This is Dijkstra's algorithm, over devices.
+fn Survey.closest_path(self) -> Trail? {
+  var open: List<Trail> = [Trail { device: @demand.source }], reached = Set<Int>()
+  loop {
+    trail = copy try open.min_by(candidate => candidate.cost())
+    if trail.device == @demand.target { return trail }
+    reached.add(trail.device)
+    open.extend(@extensions(trail))
+    open.retain(candidate => not reached.has(candidate.device))
+  }
+}
+
+fn Survey.extensions(self, trail: Trail) -> List<Trail> {
+  var found = List<Trail>()
+  here = @setup.device(trail.device) else return found
+  for from in here.ports.filter(port => could_carry(port.connector, @demand.format)) {
+    for there in @setup.devices {
+      for to in there.ports.filter(port => could_join(from, port)) {
+        found.push(@extended(trail, here.socket(from), there.socket(to), from))
+      }
+    }
+  }
+
+  found
+}
+
+fn could_join(from: Port, to: Port) -> Bool {
+  has_return_channel = from.return_channel is not none and to.return_channel is not none
+  from.connector == to.connector
+    and from.direction != to.direction
+    and (from.direction == :output or has_return_channel)
+}
+
+// Adds a hop to a trail. `exit` is the port at `from`.
+fn Survey.extended(self, trail: Trail, from: Socket, to: Socket, exit: Port) -> Trail {
+  is_return = exit.direction == :input
+  var next = Trail { ..trail, device: to.device, hops: trail.hops + 1 }
+  next.note(@doubt(:sender(from.device)))
+  next.note(@doubt(port_carrier(from, is_return)))
+  if @links.first_where(link => link.touches(from) and link.touches(to)) is some(link) {
+    next.note(@doubt(:cable(link.cable)))
+  } else {
+    (output, input) = if is_return { (to, from) } else { (from, to) }
+    next.note(@blocker(from))
+    next.note(@blocker(to))
+    @lay_cable(edit next, exit.connector, output, input)
+  }
+
+  next.note(@doubt(port_carrier(to, is_return)))
+  other_input = @settings.first_where(setting => setting.device == to.device and setting != to)
+  next.note(other_input.map(setting => Obstacle.on_other_input(setting)))
+  next
+}
+
+// Why a new cable can't go in a port, if it can't.
+fn Survey.blocker(self, socket: Socket) -> Obstacle? {
+  if @links.first_where(link => link.touches(socket)) is some(link) {
+    return :taken(socket, if link.output == socket { link.input } else { link.output })
+  }
+
+  is_far = @setup.device(socket.device)?.is_out_of_reach else false
+  if is_far and not @setup.cables.any(cable => cable.is_pinned_to(socket)) {
+    return :out_of_reach(socket.device)
+  }
+
+  none
+}
+
+// Takes the most promising spare cable. One that can't do the job is named only if it's pinned
+// here, since otherwise the point is that no cable can.
+fn Survey.lay_cable(self, edit trail: Trail, connector: Connector, output: Socket, input: Socket) {
+  spares = @setup.cables.filter(cable => {
+    cable.connector == connector
+      and not trail.cables.has(cable.id)
+      and not @links.any(link => link.cable == cable.id)
+      and @reaches(cable, :output, output)
+      and @reaches(cable, :input, input)
+      and (cable.is_pinned() or cable.answer(@demand.format) != :no)
+  })
+
+  best = spares.min_by(cable => @doubt(:cable(cable.id)).map(weight) else 0) else {
+    if @is_waiting_on_pin(output) and @is_waiting_on_pin(input) {
+      trail.note(:pinned_apart(output, input))
+    } else {
+      trail.note(:no_cable(connector, output.device, input.device))
+    }
+
+    return
+  }
+
+  trail.cables.push(best.id)
+  trail.note(@doubt(:cable(best.id)))
+}
+
+// A port that's blocked has been reported already, so any loose end is allowed to reach it.
+fn Survey.reaches(self, cable: Cable, end: Direction, socket: Socket) -> Bool {
+  @setup.may_plug(cable, end, socket) or (cable.pin(end) is none and @blocker(socket) is not none)
+}
+
+fn Survey.is_waiting_on_pin(self, socket: Socket) -> Bool {
+  @blocker(socket) is none and @setup.cables.any(cable => cable.is_pinned_to(socket))
+}

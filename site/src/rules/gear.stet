@@ -109,6 +109,10 @@ pub fn Cable.pin(self, direction: Direction) -> Socket? {
   if direction == :output { @output_pin } else { @input_pin }
 }
 
+pub fn Cable.set_pin(edit self, direction: Direction, socket: Socket?) {
+  if direction == :output { @output_pin = socket } else { @input_pin = socket }
+}
+
 pub fn Cable.is_pinned(self) -> Bool { @output_pin is not none or @input_pin is not none }
 
 pub fn Cable.is_pinned_to(self, socket: Socket) -> Bool {

@@ -27,6 +27,36 @@ pub fn Setup.port(self, socket: Socket) -> read Port? {
 
 pub fn Setup.demands(self) -> List<Demand> { @activities.flat_map(activity => activity.demands()) }
 
+// An id that no device, cable or activity has.
+pub fn Setup.fresh_id(self) -> Int {
+  first_unused(@devices.map(it => it.id) + @cables.map(it => it.id) + @activities.map(it => it.id))
+}
+
+pub fn first_unused(ids: [Int]) -> Int {
+  var id = 1
+  while ids.has(id) { id += 1 }
+  id
+}
+
+// A name that no device, cable or activity has.
+pub fn Setup.fresh_name(self, wanted: Str) -> Text {
+  numbered(
+    wanted,
+    @devices.map(it => it.name) + @cables.map(it => it.name) + @activities.map(it => it.name),
+  )
+}
+
+// Adds a number to a name if it's taken.
+pub fn numbered(wanted: Str, taken: [Text]) -> Text {
+  var name: Text = wanted, number = 1
+  while taken.has(name) {
+    number += 1
+    name = "{wanted} {number}"
+  }
+
+  name
+}
+
 // Anything on a signal's way that has to support its format.
 pub type Carrier =
   | sender(device: Int)

@@ -42,18 +42,20 @@ pub fn Patch.new(setup: Setup, network: Network) -> Patch {
 
 pub fn Patch.has_link(self, move: Move) -> Bool { @peers[move.output] == move.input }
 
-// Of several free twins only the first is offered, since the others would lead to the same plans.
-fn Patch.is_offered(self, network: Network, jack: Int) -> Bool {
-  if @peers[jack] is not none { return false }
-  twin = network.jacks[jack].twin else return true
-  @peers[twin] is not none
+// Whether a move takes a free port that has a free twin before it. The search can skip such a move,
+// since the twin leads to plans that are just as good.
+pub fn Patch.skips_a_twin(self, network: Network, move: Move) -> Bool {
+  [move.output, move.input].any(jack => {
+    twin = network.jacks[jack].twin else return false
+    @peers[jack] is none and @peers[twin] is none
+  })
 }
 
 // Sends a wish's signal over a move. Returns none, with nothing changed, if that can't be done.
 pub fn Patch.advance(edit self, network: Network, index: Int, wish: Wish) -> Step? {
   move = network.moves[index]
   if (move.formats & wish.format) == 0 { return none }
-  is_open = @is_offered(network, move.output) and @is_offered(network, move.input)
+  is_open = @peers[move.output] is none and @peers[move.input] is none
   if not is_open and not @has_link(move) { return none }
 
   slot = wish.activity * network.device_count() + network.jacks[move.to()].device

@@ -44,7 +44,7 @@ fn Scout.explore(edit self, network: Network, edit patch: Patch, device: Int, ne
     move = network.moves[index]
     next = network.jacks[move.to()].device
     is_new = not patch.has_link(move)
-    if @has_visited(network, next) { continue }
+    if patch.skips_a_twin(network, move) or @has_visited(network, next) { continue }
     step = patch.advance(network, index, @wish) else continue
     if is_new and new_links == 0 {
       @wanted_more_links = true

@@ -1,0 +1,65 @@
+// Finds the single parts that would help, by planning the room again with each one added.
+import ../rules/formats { Connector }
+import ../rules/gear { Demand }
+import ../rules/plan { Plan }
+import ../rules/setup { Setup }
+import ../rules/shop { Gadget, Part, with_part }
+import ./planner
+
+// A part can have losses, when an important demand that it makes possible takes another's port.
+pub data Advice { part: Part, gains: List<Demand>, losses: List<Demand> }
+
+// The parts that help most come first, and then the simplest.
+pub fn advise(plan: Plan) -> List<Advice> {
+  demands = plan.setup.demands()
+  var found = List<Advice>()
+  if demands.all(demand => plan.meets(demand)) { return found }
+
+  for part in cables_to_try(plan.setup) + Gadget.all.filter_map(gadget => kit_for(plan, gadget)) {
+    trial = replan(with_part(plan.setup, part))
+    if score(trial) <= score(plan) { continue }
+    gains = demands.filter(demand => trial.meets(demand) and not plan.meets(demand))
+    losses = demands.filter(demand => plan.meets(demand) and not trial.meets(demand))
+    found.push(Advice { part, gains, losses })
+  }
+
+  found.sorted_by(advice => (advice.losses.size - advice.gains.size, advice.losses.size))
+}
+
+fn replan(setup: Setup) -> Plan { planner.propose(setup, with_fallbacks: false).plan }
+
+// Scores compare as the planner does, with the most important demand first.
+fn score(plan: Plan) -> List<Bool> { plan.setup.demands().map(demand => plan.meets(demand)) }
+
+fn cables_to_try(setup: Setup) -> List<Part> {
+  var parts = Connector.all.map(connector => Part.cable(connector))
+  for device in setup.devices.filter(device => device.is_out_of_reach) {
+    for port in device.ports {
+      socket = device.socket(port)
+      if setup.cables.any(cable => cable.is_pinned_to(socket)) { continue }
+      parts.push(:long_cable(port.connector, socket))
+    }
+  }
+
+  parts
+}
+
+// A gadget with just the new leads that it needs, or none if the gadget itself does no good.
+fn kit_for(plan: Plan, gadget: Gadget) -> Part? {
+  var leads = gadget.ports().map(port => port.connector)
+  best = score(replan(with_part(plan.setup, :gadget(gadget, leads))))
+  if best <= score(plan) { return none }
+
+  for connector in Connector.all {
+    while leads.find(connector) is some(position) {
+      fewer = leads[..position] + leads[position + 1..]
+      if score(replan(with_part(plan.setup, :gadget(gadget, fewer)))) < best { break }
+      leads = fewer
+    }
+  }
+
+  var leads_alone = plan.setup
+  for connector in leads { leads_alone = with_part(leads_alone, :cable(connector)) }
+  if score(replan(leads_alone)) >= best { return none }
+  :gadget(gadget, leads)
+}

@@ -1,0 +1,159 @@
+// The changes that can be made to a setup. Each one leaves it consistent, so that no pin or
+// activity refers to something that has gone.
+import ./formats { Answer, Format }
+import ./gear { Activity, Cable, Device, Direction, Port, Socket }
+import ./setup { Carrier, Setup }
+import ./wiring { Link }
+
+// The id of something that hasn't been added yet. It gets a real one when it is.
+pub const unsaved = -1
+
+pub type Edit =
+  | put_device(Device)
+  | put_cable(Cable)
+  | put_activity(Activity)
+  | remove_device(Int)
+  | remove_cable(Int)
+  | remove_activity(Int)
+  | move_activity(id: Int, before: Int?)
+  | pin(Link)
+  | unpin(cable: Int)
+  | answer(Carrier, Format, Answer)
+
+pub fn apply(edit setup: Setup, change: Edit) {
+  match change {
+    :put_device(device) => {
+      id = real_id(setup, device.id)
+      put(edit setup.devices, Device { ..device, id }, other => other.id == id)
+    }
+    :put_cable(cable) => put_cable(edit setup, Cable { ..cable, id: real_id(setup, cable.id) })
+    :put_activity(activity) => {
+      id = real_id(setup, activity.id)
+      put(edit setup.activities, Activity { ..activity, id }, other => other.id == id)
+    }
+    :remove_device(id) => setup.devices.retain(device => device.id != id)
+    :remove_cable(id) => setup.cables.retain(cable => cable.id != id)
+    :remove_activity(id) => setup.activities.retain(activity => activity.id != id)
+    :move_activity(id, before) => move_activity(edit setup.activities, id, before)
+    :pin(link) => pin(edit setup, link)
+    :unpin(id) => unpin(edit setup, id)
+    :answer(carrier, format, answer) => set_answer(edit setup, carrier, format, answer)
+  }
+
+  tidy(edit setup)
+}
+
+// Whether a setup that came from a file or from storage is fit to plan.
+pub fn is_consistent(setup: Setup) -> Bool {
+  var tidied = copy setup
+  tidy(edit tidied)
+  tidied == setup
+    and are_distinct(setup.devices.map(device => device.id))
+    and are_distinct(setup.cables.map(cable => cable.id))
+    and are_distinct(setup.activities.map(activity => activity.id))
+    and setup.devices.all(device => are_distinct(device.ports.map(port => port.id)))
+    and setup.activities.all(is_sensible)
+}
+
+fn is_sensible(activity: Activity) -> Bool {
+  activity.picture.medium == :picture
+    and activity.sound.medium == :sound
+    and are_distinct(activity.screens)
+    and are_distinct(activity.speakers)
+}
+
+fn are_distinct(ids: [Int]) -> Bool { Set.of(ids).size == ids.size and not ids.has(unsaved) }
+
+fn real_id(setup: Setup, id: Int) -> Int {
+  if id == unsaved { setup.fresh_id() } else { id }
+}
+
+fn put<T>(edit items: List<T>, take item: T, is_same: fn(T) -> Bool) {
+  if items.find_where(is_same) is some(position) {
+    items[position] = item
+  } else {
+    items.push(item)
+  }
+}
+
+// A pin that's already in a port outranks a new one.
+fn put_cable(edit setup: Setup, cable: Cable) {
+  fitted = without_bad_pins(setup, cable)
+  put(edit setup.cables, fitted, other => other.id == cable.id)
+}
+
+fn without_bad_pins(setup: Setup, cable: Cable) -> Cable {
+  var fitted = cable
+  for end in Direction.all {
+    if cable.pin(end) is some(socket) and not setup.may_plug(cable, end, socket) {
+      fitted.set_pin(end, none)
+    }
+  }
+
+  fitted
+}
+
+fn tidy(edit setup: Setup) {
+  setup.cables = setup.cables.map(cable => without_bad_pins(setup, cable))
+  ids = setup.devices.map(device => device.id)
+  for edit activity in setup.activities {
+    activity.screens.retain(id => ids.has(id))
+    activity.speakers.retain(id => ids.has(id))
+  }
+
+  setup.activities.retain(
+    activity => ids.has(activity.source) and not activity.demands().is_empty()
+  )
+}
+
+fn move_activity(edit activities: List<Activity>, id: Int, before: Int?) {
+  from = activities.find_where(activity => activity.id == id) else return
+  moved = activities.remove(from)
+  to = activities.find_where(activity => activity.id == before) else activities.size
+  activities.insert(to, moved)
+}
+
+fn pin(edit setup: Setup, link: Link) {
+  cable = setup.cable(link.cable) else return
+  pinned = Cable { ..cable, output_pin: link.output, input_pin: link.input }
+  put_cable(edit setup, pinned)
+}
+
+// If just one end is out of reach, that end stays, since a loose cable couldn't get back there.
+fn unpin(edit setup: Setup, id: Int) {
+  var cable = copy (setup.cable(id) else return)
+  near_ends = Direction.all.filter(end => {
+    socket = cable.pin(end) else return true
+    setup.device(socket.device)?.is_out_of_reach != true
+  })
+
+  for end in Direction.all {
+    if near_ends.has(end) or near_ends.is_empty() { cable.set_pin(end, none) }
+  }
+
+  put_cable(edit setup, cable)
+}
+
+fn device_in(setup: Setup, id: Int) -> edit Device? {
+  setup.devices.first_where(device => device.id == id)
+}
+
+fn port_in(setup: Setup, socket: Socket) -> edit Port? {
+  (try device_in(edit setup, socket.device)).ports.first_where(port => port.id == socket.port)
+}
+
+fn capabilities_of(setup: Setup, carrier: Carrier) -> edit formats.Capabilities? {
+  match carrier {
+    :sender(id) => (try device_in(edit setup, id)).sends
+    :destination(id) => (try device_in(edit setup, id)).plays
+    :port(socket) => (try port_in(edit setup, socket)).carries
+    :return_channel(socket) => try (try port_in(edit setup, socket)).return_channel
+    :cable(id) => (try setup.cables.first_where(cable => cable.id == id)).carries
+  }
+}
+
+fn set_answer(edit setup: Setup, carrier: Carrier, format: Format, answer: Answer) {
+  if edit capabilities_of(edit setup, carrier) is some(capabilities) {
+    capabilities.set(format, answer)
+  }
+}

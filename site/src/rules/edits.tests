@@ -1,0 +1,94 @@
+import ../search/planner
+import ./bench { at, cables, device, everything, watch }
+
+fn room() -> Setup {
+  Setup {
+    devices: [
+      device(0, :console, outputs: [:hdmi]),
+      device(1, :television, inputs: [:hdmi, :hdmi], outputs: [:optical]),
+      device(2, :soundbar, inputs: [:optical]),
+    ],
+    cables: cables([:hdmi, :hdmi, :optical]),
+    activities: [
+      watch(0, 0, screens: [1], speakers: [2]),
+      watch(1, 1, speakers: [2]),
+      watch(2, 1, screens: [1]),
+    ],
+  }
+}
+
+const to_television = Link { cable: 0, output: at(0, 0), input: at(1, 0) }
+
+fn after(changes: [Edit]) -> Setup {
+  var setup = room()
+  for change in changes { apply(edit setup, change) }
+  setup
+}
+
+fn pins(cable: Cable) -> (Socket?, Socket?) { (cable.output_pin, cable.input_pin) }
+
+test "removing a device frees its pins, and drops the activities that can't do without it" {
+  setup = after([:pin(to_television), :remove_device(0)])
+  expect pins(setup.cables[0]) == (none, at(1, 0))
+  expect setup.activities.map(activity => activity.id) == [1, 2]
+  expect after([:remove_device(2)]).activities
+    == [watch(0, 0, screens: [1]), watch(2, 1, screens: [1])]
+}
+
+test "a pin can't push another out of its port" {
+  setup = after([:pin(to_television), :pin(Link { cable: 1, output: at(0, 0), input: at(1, 1) })])
+  expect pins(setup.cables[0]) == (at(0, 0), at(1, 0))
+  expect pins(setup.cables[1]) == (none, at(1, 1))
+}
+
+test "unpinning leaves the end that's out of reach" {
+  far = Device { ..room().devices[1], is_out_of_reach: true }
+  expect pins(after([:pin(to_television), :unpin(0)]).cables[0]) == (none, none)
+  expect pins(after([:put_device(far), :pin(to_television), :unpin(0)]).cables[0])
+    == (none, at(1, 0))
+}
+
+test "an answer changes the thing that was asked about, and nothing else" {
+  carriers: List<Carrier> = [
+    :sender(1), :destination(1), :port(at(1, 0)), :port(at(1, 1)), :return_channel(at(1, 1)),
+    :cable(1),
+  ]
+  asked = carriers[each(0..6)]
+  var setup = room()
+  setup.devices[1].ports[1].return_channel = everything()
+  apply(edit setup, :answer(asked, :atmos, :no))
+  expect carriers.filter(carrier => setup.answer(carrier, :atmos) == :no) == [asked]
+}
+
+type Few = Int where 0 <= it <= 2
+
+type Step =
+  | refit(device: Few, inputs: List<formats.Connector>)
+  | remove(device: Few)
+  | pin(cable: Few, from: (Few, Few), to: (Few, Few))
+  | unpin(cable: Few)
+  | add_activity(source: Few, screen: Few)
+
+fn Step.as_edit(self) -> Edit {
+  match self {
+    :refit(id, inputs) => :put_device(device(id, :television, inputs, [:hdmi]))
+    :remove(id) => :remove_device(id)
+    :pin(cable, from, to) => :pin(Link { cable, output: at(from.0, from.1), input: at(to.0, to.1) })
+    :unpin(cable) => :unpin(cable)
+    :add_activity(source, screen) => :put_activity(watch(unsaved, source, screens: [screen]))
+  }
+}
+
+test "any edits leave a setup that's consistent and can be planned" (steps: List<Step>) {
+  setup = after(steps.map(step => step.as_edit()))
+  expect is_consistent(setup)
+  expect planner.propose(setup).plan.setup == setup
+}
+
+test "a repeated id, a stray pin and a sound for a picture are inconsistent" {
+  var twins = room(), stray = room(), muddled = room()
+  twins.cables[1].id = 0
+  stray.cables[2].input_pin = at(1, 0)
+  muddled.activities[0].picture = :stereo
+  expect [twins, stray, muddled].all(setup => not is_consistent(setup))
+}

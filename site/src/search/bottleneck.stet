@@ -19,12 +19,14 @@ pub type Obstacle =
   // No chain of matching ports leads from the source to the target.
   | no_path
 
-// How hard an obstacle is to remove. A blank only has to be looked up.
+// The lightest path is the one that's reported. A blank only has to be looked up. A weak port
+// weighs more than a taken one, so that where good ports are scarce, the report says who has them.
 table weight(obstacle: Obstacle) -> Int {
-  :unknown(_)        => 3
-  :no_cable(_, _, _) => 6
-  :lacking(_)        => 20
-  else               => 12
+  :unknown(_)                                 => 3
+  :no_cable(_, _, _)                          => 6
+  :lacking(:sender(_)) or :lacking(:cable(_)) => 9
+  :lacking(_)                                 => 20
+  else                                        => 12
 }
 
 pub fn find(plan: Plan, demand: Demand) -> List<Obstacle> {

@@ -1,0 +1,68 @@
+// Whether one demand is met, and if it isn't, what's in the way.
+import icons { Icon }
+import ../room
+import ../rules/gear { Demand }
+import ../rules/plan { Plan }
+import ../rules/setup { Carrier }
+import ../search/bottleneck
+import ../search/planner { Proposal }
+import ../words
+
+pub view Verdict(demand: Demand) {
+  medium = demand.format.medium
+
+  <li>
+    <span class="medium {medium.name}">
+      <Icon name={if medium == :picture { icons.monitor } else { icons.volume_2 }}/>
+    </span>
+    <span class="wanted">{words.demand(room.setup, demand)}</span>
+    if room.proposal is some(proposal) and proposal.plan.setup.demands().has(demand) {
+      <Outcome proposal={proposal} demand={demand}/>
+    } else {
+      <span class="outcome muted">"Checking…"</span>
+    }
+  </li>
+}
+
+view Outcome(proposal: Proposal, demand: Demand) {
+  if proposal.plan.meets(demand) {
+    <span class="outcome good"><Icon name={icons.check}/>"Works"</span>
+    return
+  }
+
+  if proposal.plan.route(demand) is some(fallback) {
+    <span class="outcome doubt">"Only {fallback.format.label}"</span>
+  } else {
+    <span class="outcome bad"><Icon name={icons.x}/>"Blocked"</span>
+  }
+  <div class="bottleneck">
+    <strong>"Bottleneck"</strong>
+    for index, obstacle in bottleneck.find(proposal.plan, demand) key index {
+      <p>{words.obstacle(proposal.plan.setup, obstacle, demand)}</p>
+      if obstacle is :unknown(carrier) {
+        <Question plan={proposal.plan} carrier={carrier} demand={demand}/>
+      }
+    }
+    if proposal.undecided.has(demand) {
+      <p>
+        "There were too many wirings to try, so one may still exist. Pin some cables to narrow the search."
+      </p>
+    }
+  </div>
+}
+
+// Fills in a blank on the spot.
+view Question(plan: Plan, carrier: Carrier, demand: Demand) {
+  <div class="question screen-only">
+    <span class="muted">"Check its manual:"</span>
+    for is_able in [true, false] {
+      <button
+        class="small"
+        aria-label={words.ability(plan.setup, carrier, demand.format, is_able)}
+        on.click={room.change(:answer(carrier, demand.format, if is_able { :yes } else { :no }))}
+      >
+        if is_able { "It can" } else { "It can’t" }
+      </button>
+    }
+  </div>
+}

@@ -1,0 +1,60 @@
+// How the page names things and explains obstacles.
+import ./rules/formats { Format }
+import ./rules/gear { Demand, Socket }
+import ./rules/setup { Carrier, Setup }
+import ./search/bottleneck { Obstacle }
+
+// A name can be asked for just after its thing is removed, while the next plan is on its way.
+const removed = "(removed)"
+
+pub fn device(setup: Setup, id: Int) -> Text { setup.device(id)?.name else removed }
+
+pub fn port(setup: Setup, at: Socket) -> Text { setup.port(at)?.name else removed }
+
+pub fn cable(setup: Setup, id: Int) -> Text { setup.cable(id)?.name else removed }
+
+pub fn activity(setup: Setup, id: Int) -> Text { setup.activity(id)?.name else removed }
+
+pub fn socket(setup: Setup, at: Socket) -> Text { "{device(setup, at.device)}’s {port(setup, at)}" }
+
+pub fn demand(setup: Setup, wanted: Demand) -> Text {
+  "{wanted.format.label} on {device(setup, wanted.target)}"
+}
+
+fn subject(setup: Setup, carrier: Carrier) -> Text {
+  match carrier {
+    :sender(id) | :destination(id) => device(setup, id)
+    :port(at) => socket(setup, at)
+    :return_channel(at) => "{socket(setup, at)} (ARC)"
+    :cable(id) => cable(setup, id)
+  }
+}
+
+table verb(carrier: Carrier, medium: formats.Medium) -> Str {
+  :sender(_)      | _        => "send out"
+  :destination(_) | :picture => "show"
+  :destination(_) | :sound   => "play"
+  _               | _        => "carry"
+}
+
+// For example, "Television can send out 5.1".
+pub fn ability(setup: Setup, carrier: Carrier, format: Format, is_able: Bool) -> Text {
+  can = if is_able { "can" } else { "can’t" }
+  "{subject(setup, carrier)} {can} {verb(carrier, format.medium)} {format.label}"
+}
+
+pub fn obstacle(setup: Setup, found: Obstacle, wanted: Demand) -> Text {
+  format = wanted.format
+  match found {
+    :unknown(carrier) => "It’s unknown whether {ability(setup, carrier, format, true)}."
+    :lacking(carrier) => "{ability(setup, carrier, format, false)}."
+    :no_cable(connector, from, to) => "No spare {connector.label} cable can carry {format.label} between {device(setup, from)} and {device(setup, to)}."
+    :taken(at, peer) => "{socket(setup, at)} is taken by the cable to {device(setup, peer.device)}."
+    :pinned_apart(a, b) =>
+      "{socket(setup, a)} and {socket(setup, b)} are pinned to different cables."
+    :on_other_input(at) =>
+      "{device(setup, at.device)} has to stay on {port(setup, at)} for this activity."
+    :out_of_reach(id) => "{device(setup, id)} is out of reach of loose cables."
+    :no_path => "No ports that could carry {format.label} lead from {device(setup, wanted.source)} to {device(setup, wanted.target)}."
+  }
+}

@@ -41,6 +41,13 @@ h1 :global(svg) { color: var(--primary-text); font-size: 1.5rem; }
   gap: 2rem 1.5rem;
 }
 
+.results {
+  display: grid;
+  grid-template-columns: minmax(0, 1fr);
+  align-content: start;
+  gap: 1.75rem;
+}
+
 /* Most plans come back before the delay is over, so the page doesn't flicker. */
 .stale { opacity: 0.45; transition: opacity 0.15s 0.15s; }
 

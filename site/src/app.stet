@@ -2,6 +2,7 @@
 import icons { Icon }
 import ./room
 import ./views/activities { Activities }
+import ./views/drawing { Drawing }
 
 view Page() {
   <div class="page dark">
@@ -32,5 +33,10 @@ view Score() {
 view Hookup() {
   <div class="hookup" class.stale={room.is_planning}>
     <Activities/>
+    <div class="results">
+      if room.proposal is some(proposal) {
+        <Drawing plan={proposal.plan}/>
+      }
+    </div>
   </div>
 }

@@ -123,7 +123,7 @@ fn cables() -> List<Cable> {
     },
     Cable { id: 6, name: "Optical lead", connector: :optical, carries: only(digital_sound) },
     Cable { id: 7, name: "Coaxial lead", connector: :coaxial, carries: only(digital_sound) },
-    Cable { id: 8, name: "Red and white RCA", connector: :rca, carries: only([:stereo]) },
+    Cable { id: 8, name: "RCA pair", connector: :rca, carries: only([:stereo]) },
   ]
 }
 

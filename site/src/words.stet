@@ -58,3 +58,16 @@ pub fn obstacle(setup: Setup, found: Obstacle, wanted: Demand) -> Text {
     :no_path => "No ports that could carry {format.label} lead from {device(setup, wanted.source)} to {device(setup, wanted.target)}."
   }
 }
+
+// Cuts a name down to fit in the drawing.
+pub fn shortened(name: Str, most: Int) -> Text {
+  if name.char_count() <= most { return name }
+  var kept = ""
+  for char in name.chars {
+    if kept.char_count() < most - 1 { kept.push_char(char) }
+  }
+
+  "{kept}…"
+}
+
+expect shortened("Télévision", 10) == "Télévision" and shortened("Télévision", 5) == "Télé…"

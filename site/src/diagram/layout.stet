@@ -42,6 +42,11 @@ pub fn offset_of(device: Device, port: Port) -> Point {
 
 pub fn Wire.tip(self) -> Point { @curves.last()?.end else @start }
 
+// A cable that runs backward is labeled on its way underneath.
+pub fn Wire.label_point(self) -> Point {
+  (if @tip().x > @start.x { @start } else { @curves[1].end }).shifted(16)
+}
+
 pub fn Wire.path(self) -> Text {
   curves = @curves.map(it => "C{it.pull_from.text()} {it.pull_to.text()} {it.end.text()}")
   "M{@start.text()} {curves.join(" ")}"

@@ -16,7 +16,7 @@ pub fn advise(plan: Plan) -> List<Advice> {
   if demands.all(demand => plan.meets(demand)) { return found }
 
   for part in cables_to_try(plan.setup) + Gadget.all.filter_map(gadget => kit_for(plan, gadget)) {
-    trial = replan(with_part(plan.setup, part))
+    trial = replan(with_part(copy plan.setup, part))
     if score(trial) <= score(plan) { continue }
     gains = demands.filter(demand => trial.meets(demand) and not plan.meets(demand))
     losses = demands.filter(demand => plan.meets(demand) and not trial.meets(demand))
@@ -53,7 +53,7 @@ fn kit_for(plan: Plan, gadget: Gadget) -> Part? {
   for connector in Connector.all {
     while leads.find(connector) is some(position) {
       fewer = leads[..position] + leads[position + 1..]
-      if score(replan(with_part(plan.setup, :gadget(gadget, fewer)))) < best { break }
+      if score(replan(with_part(copy plan.setup, :gadget(gadget, fewer)))) < best { break }
       leads = fewer
     }
   }

@@ -3,6 +3,7 @@ import icons { Icon }
 import ./room
 import ./views/activities { Activities }
 import ./views/drawing { Drawing }
+import ./views/instructions { InputSettings, WiringList }
 
 view Page() {
   <div class="page dark">
@@ -36,6 +37,8 @@ view Hookup() {
     <div class="results">
       if room.proposal is some(proposal) {
         <Drawing plan={proposal.plan}/>
+        <WiringList plan={proposal.plan}/>
+        <InputSettings plan={proposal.plan}/>
       }
     </div>
   </div>

@@ -29,3 +29,14 @@ pub fn outcomes(tab: BrowserTab, activity: Str) -> List<Text> {
 }
 
 pub fn bottlenecks(tab: BrowserTab) -> List<Text> { tab.texts(css(".bottleneck p")) }
+
+// Each cable in the plan, with its two ends.
+pub fn wiring(tab: BrowserTab) -> List<Text> {
+  cells = tab.texts(css(".wiring tbody td"))
+  cells.chunks(4).map(row => "{row[0]}: {row[1]} > {row[2]}")
+}
+
+// The lines of one activity's card of settings, counting from 1.
+pub fn settings(tab: BrowserTab, number: Int) -> List<Text> {
+  tab.texts(css(".settings:nth-child({number}) p"))
+}

@@ -17,6 +17,8 @@ pub fn activity(setup: Setup, id: Int) -> Text { setup.activity(id)?.name else r
 
 pub fn socket(setup: Setup, at: Socket) -> Text { "{device(setup, at.device)}’s {port(setup, at)}" }
 
+pub fn place(setup: Setup, at: Socket) -> Text { "{device(setup, at.device)} · {port(setup, at)}" }
+
 pub fn demand(setup: Setup, wanted: Demand) -> Text {
   "{wanted.format.label} on {device(setup, wanted.target)}"
 }
@@ -49,7 +51,11 @@ pub fn obstacle(setup: Setup, found: Obstacle, wanted: Demand) -> Text {
     :unknown(carrier) => "It’s unknown whether {ability(setup, carrier, format, true)}."
     :lacking(carrier) => "{ability(setup, carrier, format, false)}."
     :no_cable(connector, from, to) => "No spare {connector.label} cable can carry {format.label} between {device(setup, from)} and {device(setup, to)}."
-    :taken(at, peer) => "{socket(setup, at)} is taken by the cable to {device(setup, peer.device)}."
+    :taken(at, peer) => {
+      is_pinned = setup.cables.any(it => it.is_pinned_to(at) and it.is_pinned_to(peer))
+      holder = if is_pinned { "pinned cable" } else { "cable" }
+      "{socket(setup, at)} is taken by the {holder} to {device(setup, peer.device)}."
+    }
     :pinned_apart(a, b) =>
       "{socket(setup, a)} and {socket(setup, b)} are pinned to different cables."
     :on_other_input(at) =>

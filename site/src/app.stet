@@ -1,9 +1,11 @@
 // Works out which device plugs into which port, and names the bottleneck when there's no way.
 import icons { Icon }
+import widgets/toasts
 import ./room
 import ./views/activities { Activities }
 import ./views/drawing { Drawing }
 import ./views/instructions { InputSettings, WiringList }
+import ./views/suggestions { Suggestions }
 
 view Page() {
   <div class="page dark">
@@ -12,6 +14,7 @@ view Page() {
       <Score/>
     </header>
     <main><Hookup/></main>
+    <toasts.ToastList/>
   </div>
 }
 
@@ -37,6 +40,7 @@ view Hookup() {
     <div class="results">
       if room.proposal is some(proposal) {
         <Drawing plan={proposal.plan}/>
+        <Suggestions plan={proposal.plan}/>
         <WiringList plan={proposal.plan}/>
         <InputSettings plan={proposal.plan}/>
       }

@@ -5,6 +5,7 @@ import worker
 import ./example
 import ./rules/edits { Edit }
 import ./rules/setup { Setup }
+import ./search/advice { Advice, advise }
 import ./search/planner { Proposal }
 
 live store = storage.slot("setup", example.living_room(), from_text: read_setup)
@@ -15,11 +16,18 @@ pub live setup = @store.value
 pub var proposal: Proposal? = none
 pub live is_planning = @proposal?.plan.setup != @setup
 
+var advice_for_proposal: List<Advice>? = none
+pub live suggestions = if @is_planning { none } else { @advice_for_proposal }
+
+// The searches run in a worker, or here if the browser can't start one.
 task keep_planning {
   restart on @setup
 
   current = @setup
-  @proposal = await worker.run(() => planner.propose(current)) else planner.propose(current)
+  found = await worker.run(() => planner.propose(current)) else planner.propose(current)
+  @proposal = found
+  @advice_for_proposal = none
+  @advice_for_proposal = await worker.run(() => advise(found.plan)) else advise(found.plan)
 }
 
 pub fn read_setup(text: Str) -> Setup? {

@@ -1,7 +1,8 @@
 // How the page names things and explains obstacles.
-import ./rules/formats { Format }
+import ./rules/formats { Connector, Format }
 import ./rules/gear { Demand, Socket }
 import ./rules/setup { Carrier, Setup }
+import ./rules/shop { Part }
 import ./search/bottleneck { Obstacle }
 
 // A name can be asked for just after its thing is removed, while the next plan is on its way.
@@ -63,6 +64,34 @@ pub fn obstacle(setup: Setup, found: Obstacle, wanted: Demand) -> Text {
     :out_of_reach(id) => "{device(setup, id)} is out of reach of loose cables."
     :no_path => "No ports that could carry {format.label} lead from {device(setup, wanted.source)} to {device(setup, wanted.target)}."
   }
+}
+
+pub fn part(setup: Setup, bought: Part) -> Text {
+  match bought {
+    :cable(connector) => "{connector.label} cable"
+    :long_cable(_, at) => "Long cable to {socket(setup, at)}"
+    :gadget(gadget, _) => gadget.label
+  }
+}
+
+pub fn part_detail(bought: Part) -> Text {
+  match bought {
+    :cable(connector) | :long_cable(connector, _) =>
+      "Rated for {connector.formats().map(format => format.label).join(", ")}."
+    :gadget(gadget, leads) if leads.is_empty() => "{gadget.detail}. Your own cables will do."
+    :gadget(gadget, leads) => "{gadget.detail}. Get it with {count_cables(leads)}."
+  }
+}
+
+fn count_cables(leads: [Connector]) -> Text {
+  Connector.all
+    .filter(kind => leads.has(kind))
+    .map(
+      kind => leads
+        .count(lead => lead == kind)
+        .with_noun("{kind.label} cable", "{kind.label} cables")
+    )
+    .join(" and ")
 }
 
 // Cuts a name down to fit in the drawing.

@@ -3,6 +3,7 @@
 import ./formats { Answer, Format }
 import ./gear { Activity, Cable, Device, Direction, Port, Socket }
 import ./setup { Carrier, Setup }
+import ./shop { Part }
 import ./wiring { Link }
 
 // The id of something that hasn't been added yet. It gets a real one when it is.
@@ -16,6 +17,7 @@ pub type Edit =
   | remove_cable(Int)
   | remove_activity(Int)
   | move_activity(id: Int, before: Int?)
+  | add_part(Part)
   | pin(Link)
   | unpin(cable: Int)
   | answer(Carrier, Format, Answer)
@@ -35,6 +37,7 @@ pub fn apply(edit setup: Setup, change: Edit) {
     :remove_cable(id) => setup.cables.retain(cable => cable.id != id)
     :remove_activity(id) => setup.activities.retain(activity => activity.id != id)
     :move_activity(id, before) => move_activity(edit setup.activities, id, before)
+    :add_part(part) => setup = shop.with_part(setup, part)
     :pin(link) => pin(edit setup, link)
     :unpin(id) => unpin(edit setup, id)
     :answer(carrier, format, answer) => set_answer(edit setup, carrier, format, answer)

@@ -1,0 +1,58 @@
+// The single parts that would help, each with what it gains and what it costs.
+import icons { Icon }
+import widgets/toasts
+import ../room
+import ../rules/gear { Demand }
+import ../rules/plan { Plan }
+import ../search/advice { Advice }
+import ../words
+import ./parts { Section }
+
+pub view Suggestions(plan: Plan) {
+  if plan.setup.demands().all(demand => plan.meets(demand)) { return }
+
+  <Section
+    class="screen-only"
+    title="One more part"
+    hint="Each was tried in your room. Buy one that’s rated for the formats you want."
+  >
+    match room.suggestions {
+      none => <p class="panel muted">"Trying cables, splitters and switches…"</p>
+      some(found) if found.is_empty() => <p class="panel muted">
+        "No single cable, splitter, switch or extractor was found to help."
+      </p>
+      some(found) => <ul class="tiles">
+        for advice in found key advice.part { <Suggestion advice={advice}/> }
+      </ul>
+    }
+  </Section>
+}
+
+view Suggestion(advice: Advice) {
+  live name = words.part(room.setup, advice.part)
+
+  fn add() {
+    toasts.show("{@name} is now in your gear.", kind: :success)
+    room.change(:add_part(advice.part))
+  }
+
+  <li class="suggestion panel">
+    <header>
+      <h3>{@name}</h3>
+      <button class="small" aria-label="Add {@name}" on.click={add()}>
+        <Icon name={icons.plus}/>"Add"
+      </button>
+    </header>
+    <p class="muted">{words.part_detail(advice.part)}</p>
+    for demand in advice.gains key demand {
+      <p><b class="gain">"Gains "</b><Mention demand={demand}/></p>
+    }
+    for demand in advice.losses key demand {
+      <p><b class="loss">"Loses "</b><Mention demand={demand}/></p>
+    }
+  </li>
+}
+
+view Mention(demand: Demand) {
+  "{words.demand(room.setup, demand)} for {words.activity(room.setup, demand.activity)}"
+}

@@ -55,3 +55,5 @@ h1 :global(svg) { color: var(--primary-text); font-size: 1.5rem; }
   .hookup { grid-template-columns: minmax(0, 1fr); }
   .score { margin-inline: 0 auto; }
 }
+
+.alert { margin-bottom: 1rem; }

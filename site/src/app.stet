@@ -1,20 +1,29 @@
 // Works out which device plugs into which port, and names the bottleneck when there's no way.
 import icons { Icon }
 import widgets/toasts
+import widgets/tooltips
 import ./room
 import ./views/activities { Activities }
 import ./views/drawing { Drawing }
 import ./views/instructions { InputSettings, WiringList }
 import ./views/suggestions { Suggestions }
+import ./views/toolbar { Toolbar }
 
 view Page() {
-  <div class="page dark">
+  <div class="page dark" on.keydown={toolbar.press(event)}>
     <header>
       <h1><Icon name={icons.hdmi_port}/>"Home Theater Hookup"</h1>
       <Score/>
+      <Toolbar/>
     </header>
+    if room.is_unreadable {
+      <p class="alert warning" role="alert">
+        "Your saved setup couldn’t be read, so this is the example."
+      </p>
+    }
     <main><Hookup/></main>
     <toasts.ToastList/>
+    <tooltips.Tooltips/>
   </div>
 }
 

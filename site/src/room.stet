@@ -2,15 +2,27 @@
 import json
 import storage
 import worker
+import extra/undo
 import ./example
 import ./rules/edits { Edit }
 import ./rules/setup { Setup }
 import ./search/advice { Advice, advise }
 import ./search/planner { Proposal }
 
-live store = storage.slot("setup", example.living_room(), from_text: read_setup)
+var history = undo.History<Setup>.new(max_steps: 200)
+
+// An undo mustn't erase what another tab has done since.
+live store = storage.slot(
+  "setup",
+  example.living_room(),
+  from_text: read_setup,
+  on.outside_change: @history.clear(),
+)
 
 pub live setup = @store.value
+pub live is_unreadable = @store.is_unreadable
+pub live can_undo = @history.can_undo()
+pub live can_redo = @history.can_redo()
 
 // The latest plan. For a moment after a change, it's still that of the setup before.
 pub var proposal: Proposal? = none
@@ -35,4 +47,22 @@ pub fn read_setup(text: Str) -> Setup? {
   if edits.is_consistent(found) { found } else { none }
 }
 
-pub fn change(wanted: Edit) { @store.change(saved => edits.apply(edit saved, wanted)) }
+pub fn change(wanted: Edit) {
+  before = @store.change(saved => {
+    previous = copy saved
+    edits.apply(edit saved, wanted)
+    previous
+  })
+
+  if before != @setup { @history.record(before) }
+}
+
+pub fn undo_change() {
+  var current = copy @setup
+  if @history.undo(edit current) { @store.set(current) }
+}
+
+pub fn redo_change() {
+  var current = copy @setup
+  if @history.redo(edit current) { @store.set(current) }
+}

@@ -10,6 +10,7 @@ import ./wiring { Link }
 pub const unsaved = -1
 
 pub type Edit =
+  | replace_all(Setup)
   | put_device(Device)
   | put_cable(Cable)
   | put_activity(Activity)
@@ -24,6 +25,7 @@ pub type Edit =
 
 pub fn apply(edit setup: Setup, change: Edit) {
   match change {
+    :replace_all(other) => setup = other
     :put_device(device) => {
       id = real_id(setup, device.id)
       put(edit setup.devices, Device { ..device, id }, other => other.id == id)

@@ -4,11 +4,9 @@ import ./formats { Answer, Format }
 import ./gear { Activity, Cable, Demand, Device, Direction, Port, Socket }
 
 // The activities are in order of importance.
-pub data Setup is Json {
-  devices: List<Device> = [],
-  cables: List<Cable> = [],
-  activities: List<Activity> = [],
-}
+pub data Setup is Json { devices: List<Device>, cables: List<Cable>, activities: List<Activity> }
+
+pub fn Setup.empty() -> Setup { Setup { devices: [], cables: [], activities: [] } }
 
 pub fn Setup.device(self, id: Int) -> read Device? {
   @devices.first_where(device => device.id == id)

@@ -75,4 +75,4 @@ test "a search that runs out of effort says so" {
   expect propose(two_players(), effort: 1).undecided == two_players().demands()
 }
 
-test "an empty setup has an empty plan" { expect propose(Setup {}).plan.links.is_empty() }
+test "an empty setup has an empty plan" { expect propose(Setup.empty()).plan.links.is_empty() }

@@ -8,7 +8,7 @@ import ../rules/setup { Setup }
 type Dice { rng: random.Rng }
 
 pub fn random_room(seed: u32) -> Setup {
-  var dice = Dice { rng: random.new(seed) }, setup = Setup {}
+  var dice = Dice { rng: random.new(seed) }, setup = Setup.empty()
   for id, kind in [Kind.console, :tuner, :television, :receiver] {
     setup.devices.push(dice.device(id, kind))
   }

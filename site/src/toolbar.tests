@@ -1,0 +1,63 @@
+import json
+import test_tabs { css, open_tab }
+import ./example
+import ./visit { click, open_example, score, settle }
+
+with test_tabs
+
+fn open_file(tab: test_tabs.BrowserTab, contents: [u8]) {
+  tab.add_file("room.json", "application/json", contents)
+  tab.type(css("input[type=file]"), "room.json")
+  settle()
+}
+
+test "undo and redo step through changes, by button and by key" {
+  tab = open_example()
+  expect tab.is_disabled("Undo")
+  click(tab, "Television can send out 5.1")
+  click(tab, "Start over")
+  click(tab, "With an empty room")
+  expect tab.count(css(".activity")) == 0
+  click(tab, "Undo")
+  expect score(tab) == "9 of 10 demands met"
+  tab.press("ctrl+z")
+  settle()
+  expect score(tab) == "8 of 10 demands met" and tab.is_disabled("Undo")
+  click(tab, "Redo")
+  expect score(tab) == "9 of 10 demands met"
+}
+
+test "a change in another tab is planned here too, and can't be undone from here" {
+  tab = open_example()
+  click(tab, "Television can send out 5.1")
+  other = open_tab("/")
+  settle()
+  click(other, "Add Two-output switch")
+  expect score(tab) == "10 of 10 demands met" and tab.is_disabled("Undo")
+}
+
+test "a saved file opens again" {
+  tab = open_example()
+  click(tab, "Television can send out 5.1")
+  click(tab, "Save to a file")
+  click(tab, "Undo")
+  open_file(tab, tab.downloads()[0].body)
+  expect score(tab) == "9 of 10 demands met"
+}
+
+test "a file that's damaged or inconsistent changes nothing" {
+  var clashing = example.living_room()
+  clashing.cables[1].input_pin = clashing.cables[0].input_pin
+  tab = open_example()
+  contents: List<Text> = ["not a setup", `{"name": "some other JSON"}`, json.encode(clashing)]
+  open_file(tab, contents[each(0..3)])
+  expect tab.is_visible("That file isn’t a setup from this page.")
+  expect score(tab) == "8 of 10 demands met"
+}
+
+test "the page owns up when it can't read what was saved" {
+  tab = open_example()
+  tab.store(:local, "setup", "[")
+  tab.reload()
+  expect tab.is_visible("Your saved setup couldn’t be read, so this is the example.")
+}

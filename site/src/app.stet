@@ -1,7 +1,10 @@
 // Works out which device plugs into which port, and names the bottleneck when there's no way.
 import icons { Icon }
+import widgets/dialog
 import widgets/toasts
 import widgets/tooltips
+import ./editors/activity_editor { ActivityEditor }
+import ./editors/editing
 import ./room
 import ./views/activities { Activities }
 import ./views/drawing { Drawing }
@@ -22,6 +25,8 @@ view Page() {
       </p>
     }
     <main><Hookup/></main>
+    <OpenEditor/>
+    <dialog.ConfirmDialog/>
     <toasts.ToastList/>
     <tooltips.Tooltips/>
   </div>
@@ -55,4 +60,12 @@ view Hookup() {
       }
     </div>
   </div>
+}
+
+view OpenEditor() {
+  subject = editing.subject else return
+
+  match subject {
+    :activity(activity) => <ActivityEditor key={activity.id} activity={activity}/>
+  }
 }

@@ -1,0 +1,76 @@
+// Which editor is open, and the dialog that they all share.
+import widgets/dialog
+import widgets/toasts
+import ../room
+import ../rules/edits { Edit }
+import ../rules/gear { Activity }
+
+pub type Subject = activity(Activity)
+
+pub var subject: Subject? = none
+
+pub fn open(chosen: Subject) { @subject = chosen }
+
+// `saving` is the edit that Save makes, unless there's a `problem` to show. Nothing changes until
+// then.
+pub view Editor(
+  noun: Str,
+  is_new: Bool,
+  is_changed: Bool,
+  problem: Text?,
+  saving: Edit,
+  removing: Edit,
+  children: view(),
+  is_wide: Bool = false,
+) {
+  var has_tried = false
+  live title = if is_new { "New {noun}" } else { "Edit {noun}" }
+
+  fn save() {
+    @has_tried = true
+    if problem is not none { return }
+    room.change(saving)
+    @subject = none
+  }
+
+  <dialog.Dialog
+    class="editor"
+    class.roomy={is_wide}
+    aria-label={@title}
+    on.close={dismiss(is_changed)}
+  >
+    <form on.submit={save()}>
+      <h2>{@title}</h2>
+      children()
+      <footer>
+        if @has_tried and problem is some(message) { <p class="danger" role="alert">{message}</p> }
+        if not is_new {
+          <button type="button" class="ghost danger remove" on.click={remove(noun, removing)}>
+            "Remove"
+          </button>
+        }
+        <button type="button" on.click={@subject = none}>"Cancel"</button>
+        <button class="primary">"Save"</button>
+      </footer>
+    </form>
+  </dialog.Dialog>
+}
+
+// Escape or a click outside may be a slip, so it asks before losing anything.
+action dismiss(is_changed: Bool) {
+  skip if running
+
+  if is_changed {
+    is_sure =
+      await dialog.confirm("Discard your changes?", accept: "Discard", decline: "Keep editing")
+    if not is_sure { return }
+  }
+
+  @subject = none
+}
+
+fn remove(noun: Str, removing: Edit) {
+  room.change(removing)
+  @subject = none
+  toasts.show("The {noun} is removed. Undo brings it back.")
+}

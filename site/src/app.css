@@ -23,6 +23,9 @@ h1 {
 
 h1 :global(svg) { color: var(--primary-text); font-size: 1.5rem; }
 
+.screens { margin: 0; border: 0; box-shadow: none; }
+.screen { margin: 0; padding: 0; }
+
 .score {
   display: flex;
   align-items: center;
@@ -41,7 +44,7 @@ h1 :global(svg) { color: var(--primary-text); font-size: 1.5rem; }
   gap: 2rem 1.5rem;
 }
 
-.results {
+.sections {
   display: grid;
   grid-template-columns: minmax(0, 1fr);
   align-content: start;

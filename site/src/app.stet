@@ -1,21 +1,41 @@
 // Works out which device plugs into which port, and names the bottleneck when there's no way.
 import icons { Icon }
 import widgets/dialog
+import widgets/tabs
 import widgets/toasts
 import widgets/tooltips
 import ./editors/activity_editor { ActivityEditor }
+import ./editors/cable_editor { CableEditor }
 import ./editors/editing
 import ./room
 import ./views/activities { Activities }
+import ./views/cables { Cables }
 import ./views/drawing { Drawing }
 import ./views/instructions { InputSettings, WiringList }
 import ./views/suggestions { Suggestions }
 import ./views/toolbar { Toolbar }
 
+table Screen | label: Str {
+  hookup     | "Hookup"
+  gear       | "Your gear"
+}
+
+var screen = Screen.hookup
+
 view Page() {
   <div class="page dark" on.keydown={toolbar.press(event)}>
     <header>
       <h1><Icon name={icons.hdmi_port}/>"Home Theater Hookup"</h1>
+      <tabs.Tabs
+        id="screens"
+        class="screens screen-only"
+        aria-label="Screens"
+        items={Screen.all}
+        selected={@screen}
+        on.select={@screen = value}
+      >
+        view label(choice) { {choice.label} }
+      </tabs.Tabs>
       <Score/>
       <Toolbar/>
     </header>
@@ -24,7 +44,14 @@ view Page() {
         "Your saved setup couldn’t be read, so this is the example."
       </p>
     }
-    <main><Hookup/></main>
+    <main>
+      <tabs.Panel id="screens" class="screen">
+        match @screen {
+          :hookup => <Hookup/>
+          :gear => <div class="sections"><Cables/></div>
+        }
+      </tabs.Panel>
+    </main>
     <OpenEditor/>
     <dialog.ConfirmDialog/>
     <toasts.ToastList/>
@@ -51,7 +78,7 @@ view Score() {
 view Hookup() {
   <div class="hookup" class.stale={room.is_planning}>
     <Activities/>
-    <div class="results">
+    <div class="sections">
       if room.proposal is some(proposal) {
         <Drawing plan={proposal.plan}/>
         <Suggestions plan={proposal.plan}/>
@@ -67,5 +94,6 @@ view OpenEditor() {
 
   match subject {
     :activity(activity) => <ActivityEditor key={activity.id} activity={activity}/>
+    :cable(cable) => <CableEditor key={cable.id} cable={cable}/>
   }
 }

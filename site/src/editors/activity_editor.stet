@@ -3,7 +3,7 @@ import ../room
 import ../rules/edits { unsaved }
 import ../rules/formats { Format, Medium }
 import ../rules/gear { Activity, could_play }
-import ./editing { Editor }
+import ./editing { Editor, name_problem }
 
 pub live sources = room.setup.devices.filter(device => device.kind.role.could_be_source())
 
@@ -13,7 +13,8 @@ pub fn add_activity() {
 }
 
 fn problem_with(activity: Activity) -> Text? {
-  if activity.name.is_blank() { return "Give the activity a name." }
+  others = room.setup.activities.filter(other => other.id != activity.id).map(other => other.name)
+  if name_problem(activity.name, "activity", others) is some(problem) { return problem }
   if activity.demands().is_empty() { return "Tick at least one screen or speaker." }
   if room.setup.device(activity.source) is none { return "That source has been removed." }
   none

@@ -3,9 +3,9 @@ import widgets/dialog
 import widgets/toasts
 import ../room
 import ../rules/edits { Edit }
-import ../rules/gear { Activity }
+import ../rules/gear { Activity, Cable }
 
-pub type Subject = activity(Activity)
+pub type Subject = activity(Activity) | cable(Cable)
 
 pub var subject: Subject? = none
 
@@ -73,4 +73,14 @@ fn remove(noun: Str, removing: Edit) {
   room.change(removing)
   @subject = none
   toasts.show("The {noun} is removed. Undo brings it back.")
+}
+
+// The instructions go by names, so two things of a kind can't share one.
+pub fn name_problem(name: Str, noun: Str, others: [Text]) -> Text? {
+  if name.is_blank() { return "Give the {noun} a name." }
+  if others.any(other => other.trim() == name.trim()) {
+    return "Another {noun} is called “{name.trim()}”."
+  }
+
+  none
 }

@@ -84,3 +84,13 @@ pub fn Setup.may_plug(self, cable: Cable, end: Direction, socket: Socket) -> Boo
   pinned = cable.pin(end) else return not device.is_out_of_reach
   pinned == socket
 }
+
+// The ports that one end of a cable could be pinned to.
+pub fn Setup.pinnable(self, cable: Cable, end: Direction) -> List<Socket> {
+  sockets = @devices.flat_map(device => device.ports.map(port => device.socket(port)))
+  sockets.filter(socket => {
+    var pinned = copy cable
+    pinned.set_pin(end, socket)
+    @may_plug(pinned, end, socket)
+  })
+}

@@ -1,0 +1,59 @@
+import test_tabs { BrowserTab, css, role }
+import ./visit { bottlenecks, click, open_example, outcomes, score, wiring }
+
+with test_tabs
+
+fn open_gear() -> BrowserTab {
+  tab = open_example()
+  click(tab, "Your gear")
+  tab
+}
+
+fn row(tab: BrowserTab, name: Str) -> List<Text> {
+  cells = tab.texts(css(".cables tbody td"))
+  start = cells.find(name) else panic("no such cable")
+  cells[start + 1..start + 4]
+}
+
+test "the list tells blanks from ticks, and shows the pins" {
+  tab = open_gear()
+  expect row(tab, "Mystery HDMI")
+    == ["HDMI", "1080p 4K? 4K HDR? 4K 120Hz? Stereo 5.1 7.1 Atmos?", ""]
+  expect row(tab, "In-wall HDMI")
+    == ["HDMI", "1080p 4K 4K HDR Stereo 5.1 7.1 Atmos", "Projector · HDMI"]
+}
+
+test "a new cable is trusted with nothing until a format is ticked" {
+  tab = open_gear()
+  for label in ["Edit RCA pair", "Remove", "Add cable", "RCA cable", "Save"] { click(tab, label) }
+  expect score(tab) == "7 of 10 demands met"
+  for (answer, met) in [("unknown", 8), ("yes", 7), ("no", 7), ("unknown", 8)] {
+    click(tab, "Edit RCA cable")
+    tab.click("Carries Stereo: {answer}")
+    click(tab, "Save")
+    expect score(tab) == "{met} of 10 demands met"
+  }
+}
+
+test "burying the projector's cable behind the old receiver costs the film its 4K there" {
+  tab = open_gear()
+  click(tab, "Edit In-wall HDMI")
+  tab.type(role(:field, "From the output"), "Old receiver · HDMI out")
+  click(tab, "Save")
+  click(tab, "Hookup")
+  expect wiring(tab).has("In-wall HDMI: Old receiver · HDMI out > Projector · HDMI")
+  expect outcomes(tab, "Film night") == ["Blocked", "Works", "Works"]
+  expect bottlenecks(tab).has("Projector’s HDMI is taken by the pinned cable to Old receiver.")
+}
+
+test "a copy isn't pinned, and can't take its original's port or name" {
+  tab = open_gear()
+  click(tab, "Add another In-wall HDMI")
+  expect row(tab, "In-wall HDMI 2")[2] == ""
+  click(tab, "Edit In-wall HDMI 2")
+  expect tab.count(css("select:has(option[value='7/1'])")) == 1
+  expect tab.count(css("select:has(option[value='8/1'])")) == 0
+  tab.type("Name", "In-wall HDMI")
+  click(tab, "Save")
+  expect tab.is_visible("Another cable is called “In-wall HDMI”.")
+}

@@ -6,10 +6,12 @@ import widgets/toasts
 import widgets/tooltips
 import ./editors/activity_editor { ActivityEditor }
 import ./editors/cable_editor { CableEditor }
+import ./editors/device_editor { DeviceEditor }
 import ./editors/editing
 import ./room
 import ./views/activities { Activities }
 import ./views/cables { Cables }
+import ./views/devices { Devices }
 import ./views/drawing { Drawing }
 import ./views/instructions { InputSettings, WiringList }
 import ./views/suggestions { Suggestions }
@@ -47,8 +49,9 @@ view Page() {
     <main>
       <tabs.Panel id="screens" class="screen">
         match @screen {
+          :hookup if room.setup.devices.is_empty() => <EmptyRoom/>
           :hookup => <Hookup/>
-          :gear => <div class="sections"><Cables/></div>
+          :gear => <div class="sections"><Devices/><Cables/></div>
         }
       </tabs.Panel>
     </main>
@@ -75,6 +78,15 @@ view Score() {
   </div>
 }
 
+view EmptyRoom() {
+  <div class="empty">
+    <Icon name={icons.cable}/>
+    <h2>"An empty room"</h2>
+    <p>"Describe your devices and cables, say what you want to watch, and get the wiring."</p>
+    <button class="primary" on.click={@screen = :gear}>"Describe your gear"</button>
+  </div>
+}
+
 view Hookup() {
   <div class="hookup" class.stale={room.is_planning}>
     <Activities/>
@@ -95,5 +107,6 @@ view OpenEditor() {
   match subject {
     :activity(activity) => <ActivityEditor key={activity.id} activity={activity}/>
     :cable(cable) => <CableEditor key={cable.id} cable={cable}/>
+    :device(device) => <DeviceEditor key={device.id} device={device}/>
   }
 }

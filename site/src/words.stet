@@ -1,6 +1,6 @@
 // How the page names things and explains obstacles.
 import ./rules/formats { Connector, Format }
-import ./rules/gear { Demand, Socket }
+import ./rules/gear { Demand, Role, Socket }
 import ./rules/setup { Carrier, Setup }
 import ./rules/shop { Part }
 import ./search/bottleneck { Obstacle }
@@ -22,6 +22,14 @@ pub fn place(setup: Setup, at: Socket) -> Text { "{device(setup, at.device)} · 
 
 pub fn demand(setup: Setup, wanted: Demand) -> Text {
   "{wanted.format.label} on {device(setup, wanted.target)}"
+}
+
+pub fn sending(role: Role) -> Text {
+  if role == :player { "Sends out" } else { "Passes on" }
+}
+
+pub fn playing(role: Role) -> Text {
+  if role == :screen { "Shows and plays" } else { "Plays" }
 }
 
 fn subject(setup: Setup, carrier: Carrier) -> Text {

@@ -38,7 +38,8 @@ pub view CableEditor(cable: Cable) {
       <ChipButtons
         label="Carries"
         formats={cable.connector.formats()}
-        capabilities={edit @draft.carries}
+        capabilities={@draft.carries}
+        on.change={@draft.carries = value}
       />
       <ChipKey/>
     </div>

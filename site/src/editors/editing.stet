@@ -3,9 +3,9 @@ import widgets/dialog
 import widgets/toasts
 import ../room
 import ../rules/edits { Edit }
-import ../rules/gear { Activity, Cable }
+import ../rules/gear { Activity, Cable, Device }
 
-pub type Subject = activity(Activity) | cable(Cable)
+pub type Subject = activity(Activity) | cable(Cable) | device(Device)
 
 pub var subject: Subject? = none
 
@@ -70,9 +70,17 @@ action dismiss(is_changed: Bool) {
 }
 
 fn remove(noun: Str, removing: Edit) {
+  activity_count = room.setup.activities.size
   room.change(removing)
   @subject = none
-  toasts.show("The {noun} is removed. Undo brings it back.")
+  lost = if removing is :remove_device(_) { activity_count - room.setup.activities.size } else { 0 }
+  also = if lost > 0 {
+    ", with {lost.with_noun("activity", "activities")} that needed it"
+  } else {
+    ""
+  }
+
+  toasts.show("The {noun} is removed{also}. You can undo that.")
 }
 
 // The instructions go by names, so two things of a kind can't share one.

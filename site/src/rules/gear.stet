@@ -31,6 +31,10 @@ pub table could_play(role: Role, medium: Medium) -> Bool {
   _          | _      => false
 }
 
+pub fn Role.sendable(self) -> List<Format> { Format.all.filter(it => could_send(self, it.medium)) }
+
+pub fn Role.playable(self) -> List<Format> { Format.all.filter(it => could_play(self, it.medium)) }
+
 // A screen counts, for the sake of its built-in apps.
 pub fn Role.could_be_source(self) -> Bool { self is :player | :screen }
 

@@ -44,16 +44,21 @@ pub fn Setup.fresh_name(self, wanted: Str) -> Text {
   )
 }
 
-// Adds a number to a name if it's taken.
+// If a name is taken, this adds a number to it, or changes the number that it ends with.
 pub fn numbered(wanted: Str, taken: [Text]) -> Text {
+  (before, last_word) = wanted.cut_last(' ')
+  stem = if last_word?.to_int() is none { wanted } else { before }
   var name: Text = wanted, number = 1
   while taken.has(name) {
     number += 1
-    name = "{wanted} {number}"
+    name = "{stem} {number}"
   }
 
   name
 }
+
+expect numbered("HDMI in", ["HDMI in"]) == "HDMI in 2"
+expect numbered("HDMI 1", ["HDMI 1", "HDMI 2"]) == "HDMI 3"
 
 // Anything on a signal's way that has to support its format.
 pub type Carrier =

@@ -20,15 +20,26 @@ pub view ChipKey() {
   </small>
 }
 
-pub view ChipButtons(label: Str, formats: [Format], edit capabilities: Capabilities) {
+pub view ChipButtons(
+  label: Str,
+  formats: [Format],
+  capabilities: Capabilities,
+  on.change: Capabilities,
+) {
+  fn set(chosen: [Format], answer: Answer) {
+    var changed = copy capabilities
+    for format in chosen { changed.set(format, answer) }
+    on.change(changed)
+  }
+
   <div class="chips" role="group" aria-label={label}>
     for format in formats {
-      answer = @capabilities.answer(format)
+      answer = capabilities.answer(format)
       <button
         type="button"
         class="plain format {answer.name} {format.medium.name}"
         aria-label="{label} {format.label}: {answer.name}"
-        on.click={@capabilities.set(format, after(@capabilities.answer(format)))}
+        on.click={set([format], after(answer))}
       >
         <Icon name={mark(answer)}/>{format.label}
       </button>
@@ -38,7 +49,7 @@ pub view ChipButtons(label: Str, formats: [Format], edit capabilities: Capabilit
         type="button"
         class="link"
         aria-label="{label} all of these"
-        on.click={for format in formats { @capabilities.set(format, :yes) }}
+        on.click={set(formats, :yes)}
       >
         "All"
       </button>

@@ -1,0 +1,83 @@
+import test_tabs { BrowserTab, css }
+import ./rules/setup { Setup }
+import ./visit { bottlenecks, click, open_example, open_room, outcomes, score, settings, wiring }
+
+with test_tabs
+
+fn click_each(tab: BrowserTab, labels: [Str]) {
+  for label in labels { click(tab, label) }
+}
+
+fn card(tab: BrowserTab, name: Str) -> List<Text> { tab.texts(css(".gear[aria-label='{name}'] p")) }
+
+test "a room is built from nothing, and works only once its last blank is filled" {
+  set_time_limit(120s)
+  tab = open_room(Setup.empty())
+  click_each(tab, ["Describe your gear", "Add device", "Game console", "Sends out all of these"])
+  click_each(tab, ["Add output", "HDMI out", "HDMI out all of these", "Save"])
+  click_each(tab, ["Add device", "Television", "Shows and plays 1080p: unknown"])
+  click_each(tab, ["Add input", "HDMI in", "Save", "Hookup", "Add activity"])
+  tab.type("Name", "Games")
+  click_each(tab, ["Picture on Television", "Save"])
+  expect bottlenecks(tab) == [
+    "No spare HDMI cable can carry 1080p between Game console and Television.",
+    "It’s unknown whether Television’s HDMI in can carry 1080p.",
+  ]
+  click_each(tab, ["Television’s HDMI in can carry 1080p", "Add HDMI cable"])
+  expect score(tab) == "1 of 1 demand met"
+  expect wiring(tab) == ["New HDMI cable: Game console · HDMI out > Television · HDMI in"]
+}
+
+test "a device's card says what it and each port support" {
+  tab = open_example()
+  click_each(tab, ["Your gear", "Edit Television", "Add another HDMI 3", "Remove HDMI 1", "Save"])
+  expect card(tab, "Television") == [
+    "Shows and plays 1080p 4K 4K HDR 4K 120Hz Stereo",
+    "Passes on Stereo 5.1?",
+    "HDMI 2 1080p 4K 4K HDR Stereo 5.1 7.1 Atmos",
+    "HDMI 2 ARC Stereo 5.1",
+    "HDMI 3 1080p 4K? Stereo 5.1 7.1",
+    "Optical out Stereo 5.1",
+    "HDMI 4 1080p 4K? Stereo 5.1 7.1",
+  ]
+}
+
+test "marking a port ARC opens a way back for the television's sound" {
+  tab = open_example()
+  click_each(tab, ["Your gear", "Edit Old receiver", "Remove Optical", "Save"])
+  expect score(tab) == "7 of 10 demands met"
+  click_each(tab, [
+    "Edit Old receiver",
+    "HDMI out is marked ARC or eARC",
+    "HDMI out ARC Stereo: unknown",
+    "Save",
+  ])
+  click_each(tab, ["Edit Television", "Add another HDMI 1", "Save", "Hookup"])
+  expect settings(tab, 3).has("Old receiver ARC on HDMI out")
+}
+
+test "a port that replaces a removed one doesn't inherit its pin" {
+  tab = open_example()
+  click_each(tab, ["Your gear", "Edit Projector", "Remove HDMI", "Add input", "HDMI in"])
+  click_each(tab, ["HDMI in all of these", "Save", "Hookup"])
+  expect bottlenecks(tab).has("Projector is out of reach of loose cables.")
+  click(tab, "Add Long cable to Projector’s HDMI in")
+  expect outcomes(tab, "Film night")[0] == "Works"
+}
+
+test "removing a player says which activities go with it, and can be undone" {
+  tab = open_example()
+  click_each(tab, ["Your gear", "Edit Console", "Remove"])
+  expect tab.is_visible("The device is removed, with 1 activity that needed it. You can undo that.")
+  expect score(tab) == "7 of 8 demands met"
+  click(tab, "Undo")
+  expect score(tab) == "8 of 10 demands met"
+}
+
+test "two ports can't share a name" {
+  tab = open_example()
+  click_each(tab, ["Your gear", "Edit Television"])
+  tab.type(css("#port-2"), "HDMI 1")
+  click(tab, "Save")
+  expect tab.is_visible("Another port is called “HDMI 1”.")
+}

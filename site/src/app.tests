@@ -1,5 +1,7 @@
 import test_tabs { css, open_tab }
-import ./visit { bottlenecks, click, open_example, outcomes, score, settle }
+import ./rules/bench { cables, device, watch }
+import ./rules/setup { Setup }
+import ./visit { bottlenecks, click, open_example, open_room, outcomes, score, settle }
 
 with test_tabs
 
@@ -32,4 +34,24 @@ test "saying no to a blank makes it a plain bottleneck" {
   click(tab, "Television can’t send out 5.1")
   expect outcomes(tab, "Gaming") == ["Works", "Only Stereo"]
   expect bottlenecks(tab).last() == "Television can’t send out 5.1."
+}
+
+test "sound that's split off to a receiver comes with a caution if the picture is too much for it" {
+  var setup = Setup {
+    devices: [
+      device(0, :console, outputs: [:hdmi]),
+      device(1, :box, inputs: [:hdmi], outputs: [:hdmi, :hdmi]),
+      device(2, :television, inputs: [:hdmi]),
+      device(3, :receiver, inputs: [:hdmi]),
+    ],
+    cables: cables([:hdmi, :hdmi, :hdmi]),
+    activities: [watch(0, 0, screens: [2], speakers: [3])],
+  }
+
+  expect open_room(setup).count(css(".caution")) == 0
+  setup.devices[3].ports[0].carries.set(:uhd, :no)
+  expect open_room(setup).texts(css(".caution")) == [
+    "This sound travels with a 4K picture. Check that Switch or splitter’s Out 2 can scale that down or drop it.",
+  ]
+  expect open_example().count(css(".caution")) == 0
 }

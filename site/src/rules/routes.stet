@@ -24,7 +24,7 @@ pub data Route { demand: Demand, format: Format, hops: List<Hop> }
 
 pub fn Route.is_as_wanted(self) -> Bool { @format == @demand.format }
 
-fn Hop.carries(self, setup: Setup, format: Format) -> Bool {
+pub fn Hop.carries(self, setup: Setup, format: Format) -> Bool {
   setup.answer(:sender(@from().device), format) == :yes
     and setup.answer(port_carrier(@from(), @is_return), format) == :yes
     and setup.answer(:cable(@link.cable), format) == :yes

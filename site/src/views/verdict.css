@@ -22,6 +22,8 @@ li {
 .doubt { color: var(--doubt); }
 .bad { color: var(--bad); }
 
+.caution { grid-column: 2 / -1; font-size: 0.8rem; }
+
 .bottleneck {
   display: grid;
   grid-column: 1 / -1;

@@ -1,6 +1,7 @@
 import test_tabs { css, open_tab }
 import ./rules/bench { cables, device, watch }
 import ./rules/setup { Setup }
+import ./search/big_room { big_room }
 import ./visit { bottlenecks, click, open_example, open_room, outcomes, score, settle }
 
 with test_tabs
@@ -54,4 +55,19 @@ test "sound that's split off to a receiver comes with a caution if the picture i
     "This sound travels with a 4K picture. Check that Switch or splitter’s Out 2 can scale that down or drop it.",
   ]
   expect open_example().count(css(".caution")) == 0
+}
+
+test "a demand that the search gave up on isn't called blocked" {
+  set_time_limit(120s)
+  tab = open_room(big_room(6))
+  expect outcomes(tab, "Live sport 2").has("Undecided")
+  expect outcomes(tab, "Records 2") == ["Blocked"]
+}
+
+test "every cable of a big room is listed, so that it can be printed" {
+  set_time_limit(120s)
+  tab = open_room(big_room(50))
+  expect tab.count(css(".wiring .pin")) == tab.count(css(".lead"))
+  click(tab, "Your gear")
+  expect tab.count(css(".cables .chips")) == 58
 }

@@ -34,6 +34,8 @@ view Outcome(proposal: Proposal, demand: Demand) {
 
   if proposal.plan.route(demand) is some(fallback) {
     <span class="outcome doubt">"Only {fallback.format.label}"</span>
+  } else if proposal.undecided.has(demand) {
+    <span class="outcome doubt">"Undecided"</span>
   } else {
     <span class="outcome bad"><Icon name={icons.x}/>"Blocked"</span>
   }

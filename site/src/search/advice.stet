@@ -6,6 +6,10 @@ import ../rules/setup { Setup }
 import ../rules/shop { Gadget, Part, with_part }
 import ./planner
 
+// There are dozens of trials, so each gets a short search. That's nearly always enough in a room of
+// the usual size, and keeps a huge one from taking minutes.
+const screening_effort = 100_000
+
 // A part can have losses, when an important demand that it makes possible takes another's port.
 pub data Advice { part: Part, gains: List<Demand>, losses: List<Demand> }
 
@@ -16,7 +20,11 @@ pub fn advise(plan: Plan) -> List<Advice> {
   if demands.all(demand => plan.meets(demand)) { return found }
 
   for part in cables_to_try(plan.setup) + Gadget.all.filter_map(gadget => kit_for(plan, gadget)) {
-    trial = replan(with_part(copy plan.setup, part))
+    grown = with_part(copy plan.setup, part)
+    if quick_score(grown) <= score(plan) { continue }
+
+    // What's reported comes from the same full search that adding the part would run.
+    trial = planner.propose(grown, with_fallbacks: false).plan
     if score(trial) <= score(plan) { continue }
     gains = demands.filter(demand => trial.meets(demand) and not plan.meets(demand))
     losses = demands.filter(demand => plan.meets(demand) and not trial.meets(demand))
@@ -26,7 +34,9 @@ pub fn advise(plan: Plan) -> List<Advice> {
   found.sorted_by(advice => (advice.losses.size - advice.gains.size, advice.losses.size))
 }
 
-fn replan(setup: Setup) -> Plan { planner.propose(setup, with_fallbacks: false).plan }
+fn quick_score(setup: Setup) -> List<Bool> {
+  score(planner.propose(setup, effort: screening_effort, with_fallbacks: false).plan)
+}
 
 // Scores compare as the planner does, with the most important demand first.
 fn score(plan: Plan) -> List<Bool> { plan.setup.demands().map(demand => plan.meets(demand)) }
@@ -47,19 +57,19 @@ fn cables_to_try(setup: Setup) -> List<Part> {
 // A gadget with just the new leads that it needs, or none if the gadget itself does no good.
 fn kit_for(plan: Plan, gadget: Gadget) -> Part? {
   var leads = gadget.ports().map(port => port.connector)
-  best = score(replan(with_part(plan.setup, :gadget(gadget, leads))))
+  best = quick_score(with_part(plan.setup, :gadget(gadget, leads)))
   if best <= score(plan) { return none }
 
   for connector in Connector.all {
     while leads.find(connector) is some(position) {
       fewer = leads[..position] + leads[position + 1..]
-      if score(replan(with_part(copy plan.setup, :gadget(gadget, fewer)))) < best { break }
+      if quick_score(with_part(copy plan.setup, :gadget(gadget, fewer))) < best { break }
       leads = fewer
     }
   }
 
   var leads_alone = plan.setup
   for connector in leads { leads_alone = with_part(leads_alone, :cable(connector)) }
-  if score(replan(leads_alone)) >= best { return none }
+  if quick_score(leads_alone) >= best { return none }
   :gadget(gadget, leads)
 }

@@ -1,7 +1,9 @@
 import ../rules/bench { at, cables, device, watch }
 import ./rooms { random_room }
 
-fn parts(setup: Setup) -> List<Part> { advise(replan(setup)).map(advice => advice.part) }
+fn parts(setup: Setup) -> List<Part> {
+  advise(planner.propose(setup).plan).map(advice => advice.part)
+}
 
 fn direct() -> Setup {
   Setup {

@@ -6,8 +6,8 @@ import ../rules/setup { Setup }
 import ../rules/shop { Gadget, Part, with_part }
 import ./planner
 
-// There are dozens of trials, so each gets a short search. That's nearly always enough in a room of
-// the usual size, and keeps a huge one from taking minutes.
+// Choosing the gadgets' leads takes dozens of trials, so each gets a short search. That's enough in
+// a room of the usual size, and keeps a huge one from taking minutes.
 const screening_effort = 100_000
 
 // A part can have losses, when an important demand that it makes possible takes another's port.
@@ -20,11 +20,7 @@ pub fn advise(plan: Plan) -> List<Advice> {
   if demands.all(demand => plan.meets(demand)) { return found }
 
   for part in cables_to_try(plan.setup) + Gadget.all.filter_map(gadget => kit_for(plan, gadget)) {
-    grown = with_part(copy plan.setup, part)
-    if quick_score(grown) <= score(plan) { continue }
-
-    // What's reported comes from the same full search that adding the part would run.
-    trial = planner.propose(grown, with_fallbacks: false).plan
+    trial = replan(with_part(copy plan.setup, part))
     if score(trial) <= score(plan) { continue }
     gains = demands.filter(demand => trial.meets(demand) and not plan.meets(demand))
     losses = demands.filter(demand => plan.meets(demand) and not trial.meets(demand))
@@ -33,6 +29,9 @@ pub fn advise(plan: Plan) -> List<Advice> {
 
   found.sorted_by(advice => (advice.losses.size - advice.gains.size, advice.losses.size))
 }
+
+// This is the same full search that adding a part would run, so what's reported comes true.
+fn replan(setup: Setup) -> Plan { planner.propose(setup, with_fallbacks: false).plan }
 
 fn quick_score(setup: Setup) -> List<Bool> {
   score(planner.propose(setup, effort: screening_effort, with_fallbacks: false).plan)
@@ -70,6 +69,6 @@ fn kit_for(plan: Plan, gadget: Gadget) -> Part? {
 
   var leads_alone = plan.setup
   for connector in leads { leads_alone = with_part(leads_alone, :cable(connector)) }
-  if quick_score(leads_alone) >= best { return none }
+  if score(replan(leads_alone)) >= best { return none }
   :gadget(gadget, leads)
 }

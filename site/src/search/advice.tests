@@ -1,4 +1,5 @@
 import ../rules/bench { at, cables, device, watch }
+import ./big_room { big_room }
 import ./rooms { random_room }
 
 fn parts(setup: Setup) -> List<Part> {
@@ -34,6 +35,11 @@ test "two screens need a splitter, and spare cables count toward its leads" {
   setup.devices.push(device(2, :projector, inputs: [:hdmi]))
   setup.activities[0].screens.push(2)
   expect parts(setup) == [:gadget(:splitter, [:hdmi]), :gadget(:twin_switch, [:hdmi])]
+}
+
+test "a big room that's short of cables is told to buy one" {
+  set_time_limit(120s)
+  expect parts(big_room(each(0, 6))) == [:cable(:hdmi)]
 }
 
 fn check_advice(seed: u32) {

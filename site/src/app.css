@@ -59,4 +59,9 @@ h1 :global(svg) { color: var(--primary-text); font-size: 1.5rem; }
   .score { margin-inline: 0 auto; }
 }
 
-.alert { margin-bottom: 1rem; }
+.alert, .welcome { margin-block: -0.4rem 1rem; }
+
+@media (max-width: 30rem) {
+  .lamps { display: none; }
+  .score { margin-inline: auto 0; }
+}

@@ -8,6 +8,7 @@ import ./editors/activity_editor { ActivityEditor }
 import ./editors/cable_editor { CableEditor }
 import ./editors/device_editor { DeviceEditor }
 import ./editors/editing
+import ./example
 import ./room
 import ./views/activities { Activities }
 import ./views/cables { Cables }
@@ -44,6 +45,11 @@ view Page() {
     if room.is_unreadable {
       <p class="alert warning" role="alert">
         "Your saved setup couldn’t be read, so this is the example."
+      </p>
+    } else if room.setup == example.living_room() {
+      <p class="welcome muted screen-only">
+        "Which device plugs into which port? This is an example room. Change it to match "
+        <button class="link" on.click={@screen = :gear}>"your gear"</button>", or start over."
       </p>
     }
     <main>

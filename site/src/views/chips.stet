@@ -16,7 +16,7 @@ table mark(answer: Answer) -> icons.Drawing {
 
 pub view ChipKey() {
   <small class="muted">
-    "Click a format once for yes, twice for no. One that’s left unknown is never relied on."
+    "Click a format to go from unknown to yes to no. An unknown is never relied on."
   </small>
 }
 

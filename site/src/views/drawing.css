@@ -5,7 +5,7 @@
   display: block;
   width: 100%;
   margin: 0 auto;
-  padding-bottom: 2rem;
+  padding-bottom: 2.5rem;
   font-size: 11px;
 }
 
@@ -47,6 +47,8 @@
 .case { fill: light-dark(#fff, #242934); stroke: light-dark(#b8bfcc, #3d4556); }
 .device.dim .case { fill: var(--panel); }
 .device.blamed .case { stroke: var(--bad); stroke-width: 1.5; }
+.device { cursor: pointer; }
+.device:hover .case { stroke: var(--primary); }
 .device line { stroke: light-dark(#e1e4ea, #333a49); }
 .badge-icon { color: var(--primary-text); }
 .name { fill: var(--foreground); font-size: 13px; font-weight: 600; }

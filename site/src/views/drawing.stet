@@ -4,6 +4,8 @@ import extra/zoomable { Zoomable }
 import widgets/tabs
 import ../diagram/layout { Panel, Wire, box_width, title_height }
 import ../diagram/spotlight { Spotlight }
+import ../editors/editing
+import ../room
 import ../rules/formats { Connector }
 import ../rules/gear { Device, Port }
 import ../rules/plan { Plan }
@@ -103,6 +105,7 @@ view BackPanel(panel: Panel, plan: Plan, light: Spotlight) {
     class.dim={light.dims(:device(device.id))}
     class.blamed={light.blames(:device(device.id))}
     transform="translate({panel.corner.x} {panel.corner.y})"
+    on.click={if room.setup.device(device.id) is some(latest) { editing.open(:device(latest)) }}
   >
     <rect class="case" width={box_width} height={layout.height_of(device)} rx="8"/>
     <line x1="10" x2={box_width - 10} y1={title_height - 4} y2={title_height - 4}/>

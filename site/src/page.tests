@@ -1,0 +1,35 @@
+// Tests of the page as a whole.
+import test_tabs { css }
+import ./visit { click, open_example, score, wiring }
+
+with test_tabs
+
+test "a click on a device in the drawing opens its form" {
+  tab = open_example()
+  click(tab, css(".device", showing: "Old receiver"))
+  expect tab.value("Name") == "Old receiver"
+}
+
+test "pinning the cables one by one, as proposed, moves none of them" {
+  tab = open_example()
+  proposed = wiring(tab)
+  for row in proposed {
+    click(tab, "Pin {row.cut(':').0}")
+    expect wiring(tab) == proposed and score(tab) == "8 of 10 demands met"
+  }
+}
+
+test "both screens and the widest form fit a phone" {
+  tab = open_example()
+  tab.resize(390, 800)
+  expect not tab.overflows_horizontally(css("html"))
+  click(tab, "Your gear")
+  expect not tab.overflows_horizontally(css("html"))
+  click(tab, "Edit Television")
+  expect not tab.overflows_horizontally(css("dialog.editor"))
+}
+
+test "random clicks and typing don't break the page" {
+  set_time_limit(120s)
+  open_example().run_random_steps(80)
+}

@@ -21,6 +21,10 @@ pub fn Plan.checked(
   take links: List<Link>,
   take proposed: List<Route>,
 ) -> Plan? {
+  claim if result is some(plan) {
+    identical(plan.setup, setup) and plan.links == links and plan.routes == proposed
+  }
+
   if not wiring.is_possible(setup, links) { return none }
   if not proposed.all(route => route.delivers(setup, links)) { return none }
   if not proposed.all(a => proposed.all(b => a.agrees_with(b))) { return none }

@@ -1,7 +1,7 @@
 // The brief's rules, proved of every Plan. They're written in terms of what the owner entered, and
 // share nothing with the check but the lookups by id and the two ends of a hop.
 import ./formats { Capabilities, Format }
-import ./gear { Socket }
+import ./gear { Demand, Socket }
 import ./plan { Plan }
 import ./routes { Hop }
 import ./setup { Setup }
@@ -24,6 +24,33 @@ spec fn hop_is_ticked(setup: Setup, hop: Hop, format: Format) -> Bool {
     and is_ticked(cable.carries, format)
     and port_is_ticked(setup, hop.link.output, hop.is_return, format)
     and port_is_ticked(setup, hop.link.input, hop.is_return, format)
+}
+
+// The page says "Works" by `meets`, and names a fallback by `route`.
+pub proof fn every_promise_has_a_route(plan: Plan, demand: Demand) {
+  claim plan.meets(demand)
+    == plan.routes.any(route => route.demand == demand and route.format == demand.format)
+  claim if plan.route(demand) is some(route) { plan.routes.has(route) and route.demand == demand }
+}
+
+// The claims below share these lookups with the check, so they need claims of their own.
+pub proof fn a_lookup_finds_what_was_asked_for(setup: Setup, id: Int, socket: Socket) {
+  claim if setup.device(id) is some(device) { device.id == id and setup.devices.has(device) }
+  claim if setup.cable(id) is some(cable) { cable.id == id and setup.cables.has(cable) }
+  claim if setup.port(socket) is some(port) {
+    port.id == socket.port
+      and setup.device(socket.device) is some(device)
+      and device.ports.has(port)
+  }
+}
+
+pub proof fn a_hop_runs_from_one_end_of_its_cable_to_the_other(hop: Hop) {
+  claim (hop.from(), hop.to())
+    == if hop.is_return {
+      (hop.link.input, hop.link.output)
+    } else {
+      (hop.link.output, hop.link.input)
+    }
 }
 
 pub proof fn a_promised_format_is_ticked_all_the_way(plan: Plan) {

@@ -97,11 +97,13 @@ view Tag(wire: Wire, plan: Plan, light: Spotlight) {
   </g>
 }
 
+// The click is only a shortcut. A keyboard gets to the same form from the list of devices.
 view BackPanel(panel: Panel, plan: Plan, light: Spotlight) {
   device = panel.device
 
   <g
     class="device"
+    role="presentation"
     class.dim={light.dims(:device(device.id))}
     class.blamed={light.blames(:device(device.id))}
     transform="translate({panel.corner.x} {panel.corner.y})"

@@ -57,3 +57,13 @@ test "a copy isn't pinned, and can't take its original's port or name" {
   click(tab, "Save")
   expect tab.is_visible("Another cable is called “In-wall HDMI”.")
 }
+
+test "a cable's input end can be pinned, and freed again" {
+  tab = open_gear()
+  for (choice, pins) in [("Television · HDMI 3", "Television · HDMI 3"), ("Not pinned", "")] {
+    click(tab, "Edit Flat HDMI")
+    tab.type(role(:field, "To the input"), choice)
+    click(tab, "Save")
+    expect row(tab, "Flat HDMI")[2] == pins
+  }
+}

@@ -26,3 +26,18 @@ test "an activity's tab traces its picture and its sound" {
   expect tab.texts(css(".device:not(.dim) .name")) == ["Console", "Old receiver", "Television"]
   expect tab.count(css(".jack.blamed")) == 0
 }
+
+test "the console's cable is drawn from its port to the television's first" {
+  tab = open_example()
+  cable = tab.bounding_box(css(".lead[data-cable='2'] .core"))
+  from = tab.bounding_box(css(".jack[data-socket='2/1'] path"))
+  to = tab.bounding_box(css(".jack[data-socket='7/1'] path"))
+
+  // It runs down and to the right, so its ends are two corners of its box.
+  for (x, y, jack) in [
+    (cable.x, cable.y, from),
+    (cable.x + cable.width, cable.y + cable.height, to),
+  ] {
+    expect jack.x < x < jack.x + jack.width and jack.y < y < jack.y + jack.height
+  }
+}

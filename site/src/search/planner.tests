@@ -76,3 +76,14 @@ test "a search that runs out of effort says so" {
 }
 
 test "an empty setup has an empty plan" { expect propose(Setup.empty()).plan.links.is_empty() }
+
+test "a port with a pinned cable isn't mistaken for a twin of its neighbor" {
+  var setup = Setup {
+    devices: [device(0, :console, outputs: [:hdmi]), device(1, :projector, inputs: [:hdmi, :hdmi])],
+    cables: cables([:hdmi]),
+    activities: [watch(0, 0, screens: [1])],
+  }
+
+  setup.cables[0].input_pin = at(1, 1)
+  expect delivered(setup) == [Format.uhd]
+}

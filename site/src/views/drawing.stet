@@ -128,6 +128,7 @@ view Jack(device: Device, port: Port, plan: Plan, light: Spotlight) {
 
   <g
     class="jack {port.connector.name}"
+    data-socket="{socket.device}/{socket.port}"
     class.plugged={plan.links.any(link => link.touches(socket))}
     class.dim={light.dims(:port(socket))}
     class.blamed={light.blames(:port(socket))}

@@ -67,3 +67,7 @@
 .legend li::before { content: ""; width: 1rem; border: 2px solid var(--tint); border-radius: 1rem; }
 .legend .sound::before { width: 0; border-width: 3px; }
 .legend .ring::before { width: 0.8rem; height: 0.8rem; border: 1px solid var(--bad); }
+
+@media print {
+  .drawing :global(button) { display: none; }
+}

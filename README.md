@@ -20,7 +20,7 @@ A first visit shows an example room. Change it, or start over with an empty one.
 
 The search only proposes a plan. A small check accepts or refuses it on every call, and the page can show only a plan that was accepted. These are **proved** of every accepted plan, in `site/src/rules/promises.stet`:
 
-- A format is promised only if a chain of plugged-in cables leads from the source to the screen or speaker, and you said yes to that format for every port, device and cable on the way. A blank never counts.
+- A format is promised only if a chain of plugged-in cables leads from the source to the screen or speaker, and that format is marked yes for every port, device and cable on the way. A blank never counts.
 - No port takes two cables, and no cable is used twice.
 - Every cable is one that you own, and joins an output to an input that both fit its plug.
 - A pinned end is never moved, and no other cable takes its port.

@@ -1,5 +1,5 @@
 import test_tabs { css, open_tab }
-import ./rules/bench { cables, device, watch }
+import ./rules/bench { cables, device, one_arc_port, watch }
 import ./rules/setup { Setup }
 import ./search/big_room { big_room }
 import ./visit { bottlenecks, click, open_example, open_room, outcomes, score, settle }
@@ -35,6 +35,14 @@ test "saying no to a blank makes it a plain bottleneck" {
   click(tab, "Television can’t send out 5.1")
   expect outcomes(tab, "Gaming") == ["Works", "Only Stereo"]
   expect bottlenecks(tab).last() == "Television can’t send out 5.1."
+}
+
+test "a port that would need two cables is named, and ringed in the drawing" {
+  tab = open_room(one_arc_port())
+  expect outcomes(tab, "Show 0") == ["Blocked"]
+  expect bottlenecks(tab)
+    == ["Television’s In 1 can’t take both a cable from Streaming box and one to Soundbar."]
+  expect tab.texts(css(".jack.blamed")) == ["In 1"]
 }
 
 test "sound that's split off to a receiver comes with a caution if the picture is too much for it" {

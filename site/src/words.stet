@@ -65,6 +65,7 @@ pub fn obstacle(setup: Setup, found: Obstacle, wanted: Demand) -> Text {
       holder = if is_pinned { "pinned cable" } else { "cable" }
       "{socket(setup, at)} is taken by the {holder} to {device(setup, peer.device)}."
     }
+    :needed_twice(at, from, to) => "{socket(setup, at)} can’t take both a cable from {device(setup, from)} and one to {device(setup, to)}."
     :pinned_apart(a, b) =>
       "{socket(setup, a)} and {socket(setup, b)} are pinned to different cables."
     :on_other_input(at) =>

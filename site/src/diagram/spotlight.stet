@@ -28,7 +28,7 @@ fn spots_of(obstacle: Obstacle) -> List<Spot> {
       :port(socket) | :return_channel(socket) => [:port(socket)]
       :cable(id) => [:cable(id)]
     }
-    :taken(socket, _) | :on_other_input(socket) => [:port(socket)]
+    :taken(socket, _) | :needed_twice(socket, _, _) | :on_other_input(socket) => [:port(socket)]
     :pinned_apart(a, b) => [:port(a), :port(b)]
     :out_of_reach(id) => [:device(id)]
     :no_cable(_, _, _) | :no_path => []

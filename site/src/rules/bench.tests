@@ -1,6 +1,7 @@
 // Gear for tests. Everything here supports every format until a test says otherwise.
 import ./formats { Capabilities, Connector, Format }
 import ./gear { Activity, Cable, Device, Kind, Port, Socket }
+import ./setup { Setup }
 
 pub fn everything() -> Capabilities { formats.only(Format.all) }
 
@@ -33,3 +34,20 @@ pub fn watch(id: Int, source: Int, screens: [Int] = [], speakers: [Int] = []) ->
 }
 
 pub fn at(device_id: Int, port: Int) -> Socket { Socket { device: device_id, port } }
+
+// The streamer's sound can get to the soundbar only back out of the television's first input.
+pub fn one_arc_port(television_inputs: [Connector] = [:hdmi]) -> Setup {
+  var setup = Setup {
+    devices: [
+      device(0, :streamer, outputs: [:hdmi]),
+      device(1, :television, inputs: television_inputs),
+      device(2, :soundbar, outputs: [:hdmi]),
+    ],
+    cables: cables([:hdmi, :hdmi]),
+    activities: [watch(0, 0, speakers: [2])],
+  }
+
+  setup.activities[0].sound = :stereo
+  for id in [1, 2] { setup.devices[id].ports[0].return_channel = everything() }
+  setup
+}

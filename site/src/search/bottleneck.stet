@@ -12,6 +12,8 @@ pub type Obstacle =
   | lacking(Carrier)
   | no_cable(connector: Connector, from: Int, to: Int)
   | taken(socket: Socket, peer: Socket)
+  // The sound would have to enter a port by one cable, and leave it by another.
+  | needed_twice(socket: Socket, from: Int, to: Int)
   // Two ports that would have to be joined each have their own cable pinned to them.
   | pinned_apart(Socket, Socket)
   | on_other_input(Socket)
@@ -67,24 +69,35 @@ fn Survey.doubt(self, carrier: Carrier) -> Obstacle? {
   }
 }
 
-// A path from the source as far as `device`. `cables` are the spare ones that it has used up.
-data Trail { device: Int, hops: Int = 0, obstacles: List<Obstacle> = [], cables: List<Int> = [] }
-
-fn Trail.cost(self) -> Int { @hops + @obstacles.sum(weight) }
-
-fn Trail.note(edit self, obstacle: Obstacle?) {
-  if obstacle is some(found) { @obstacles.push(found) }
+// A path from the source, through the devices in `behind`, as far as `device`.
+data Trail {
+  device: Int,
+  behind: List<Int> = [],
+  obstacles: List<Obstacle> = [],
+  // The spare cables that it has used up.
+  cables: List<Int> = [],
+  // The port that it has just put a new cable in, if that's marked ARC and so is also a way out.
+  filled: Socket? = none,
 }
 
-// This is Dijkstra's algorithm, over devices.
+fn Trail.cost(self) -> Int { @behind.size + @obstacles.sum(weight) }
+
+fn Trail.note(edit self, obstacle: Obstacle?) {
+  if obstacle is some(found) and not @obstacles.has(found) { @obstacles.push(found) }
+}
+
+// This is Dijkstra's algorithm. A device is done with once it's reached with every way out still
+// open. Until then, it may be worth reaching by another port.
 fn Survey.closest_path(self) -> Trail? {
-  var open: List<Trail> = [Trail { device: @demand.source }], reached = Set<Int>()
+  var open: List<Trail> = [Trail { device: @demand.source }], reached = Set<(Int, Socket?)>()
   loop {
     trail = copy try open.min_by(candidate => candidate.cost())
     if trail.device == @demand.target { return trail }
-    reached.add(trail.device)
+    reached.add((trail.device, trail.filled))
     open.extend(@extensions(trail))
-    open.retain(candidate => not reached.has(candidate.device))
+    open.retain(
+      it => not reached.has((it.device, none)) and not reached.has((it.device, it.filled))
+    )
   }
 }
 
@@ -93,6 +106,7 @@ fn Survey.extensions(self, trail: Trail) -> List<Trail> {
   here = @setup.device(trail.device) else return found
   for from in here.ports.filter(port => could_carry(port.connector, @demand.format)) {
     for there in @setup.devices {
+      if there.id == here.id or trail.behind.has(there.id) { continue }
       for to in there.ports.filter(port => could_join(from, port)) {
         found.push(@extended(trail, here.socket(from), there.socket(to), from))
       }
@@ -112,16 +126,22 @@ fn could_join(from: Port, to: Port) -> Bool {
 // Adds a hop to a trail. `exit` is the port at `from`.
 fn Survey.extended(self, trail: Trail, from: Socket, to: Socket, exit: Port) -> Trail {
   is_return = exit.direction == :input
-  var next = Trail { ..trail, device: to.device, hops: trail.hops + 1 }
+  var next = Trail { ..trail, device: to.device, behind: trail.behind + [from.device] }
   next.note(@doubt(:sender(from.device)))
   next.note(@doubt(port_carrier(from, is_return)))
   if @links.first_where(link => link.touches(from) and link.touches(to)) is some(link) {
     next.note(@doubt(:cable(link.cable)))
+    next.filled = none
   } else {
     (output, input) = if is_return { (to, from) } else { (from, to) }
     next.note(@blocker(from))
+    if trail.filled == from and trail.behind.last() is some(previous) {
+      next.note(:needed_twice(from, previous, to.device))
+    }
+
     next.note(@blocker(to))
     @lay_cable(edit next, exit.connector, output, input)
+    next.filled = if @setup.port(to)?.return_channel is none { none } else { to }
   }
 
   next.note(@doubt(port_carrier(to, is_return)))
@@ -151,13 +171,13 @@ fn Survey.lay_cable(self, edit trail: Trail, connector: Connector, output: Socke
     cable.connector == connector
       and not trail.cables.has(cable.id)
       and not @links.any(link => link.cable == cable.id)
-      and @reaches(cable, :output, output)
-      and @reaches(cable, :input, input)
+      and @reaches(trail, cable, :output, output)
+      and @reaches(trail, cable, :input, input)
       and (cable.is_pinned() or cable.answer(@demand.format) != :no)
   })
 
   best = spares.min_by(cable => @doubt(:cable(cable.id)).map(weight) else 0) else {
-    if @is_waiting_on_pin(output) and @is_waiting_on_pin(input) {
+    if @is_waiting_on_pin(trail, output) and @is_waiting_on_pin(trail, input) {
       trail.note(:pinned_apart(output, input))
     } else {
       trail.note(:no_cable(connector, output.device, input.device))
@@ -171,10 +191,14 @@ fn Survey.lay_cable(self, edit trail: Trail, connector: Connector, output: Socke
 }
 
 // A port that's blocked has been reported already, so any loose end is allowed to reach it.
-fn Survey.reaches(self, cable: Cable, end: Direction, socket: Socket) -> Bool {
-  @setup.may_plug(cable, end, socket) or (cable.pin(end) is none and @blocker(socket) is not none)
+fn Survey.reaches(self, trail: Trail, cable: Cable, end: Direction, socket: Socket) -> Bool {
+  @setup.may_plug(cable, end, socket) or (cable.pin(end) is none and @is_blocked(trail, socket))
 }
 
-fn Survey.is_waiting_on_pin(self, socket: Socket) -> Bool {
-  @blocker(socket) is none and @setup.cables.any(cable => cable.is_pinned_to(socket))
+fn Survey.is_waiting_on_pin(self, trail: Trail, socket: Socket) -> Bool {
+  not @is_blocked(trail, socket) and @setup.cables.any(cable => cable.is_pinned_to(socket))
+}
+
+fn Survey.is_blocked(self, trail: Trail, socket: Socket) -> Bool {
+  trail.filled == socket or @blocker(socket) is not none
 }

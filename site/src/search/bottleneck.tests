@@ -1,4 +1,4 @@
-import ../rules/bench { at, cables, device, watch }
+import ../rules/bench { at, cables, device, one_arc_port, watch }
 import ../rules/formats { only }
 import ./planner
 import ./rooms { random_room }
@@ -87,6 +87,25 @@ test "two ports can't be joined while each has its own pinned cable" {
   setup.cables[0].output_pin = at(0, 0)
   setup.cables[1].input_pin = at(1, 0)
   expect obstacles(setup) == [:pinned_apart(at(0, 0), at(1, 0))]
+}
+
+test "a port can't take the sound in by one cable and send it back by another" {
+  var setup = one_arc_port()
+  setup.cables[0].input_pin = each(none, some(at(1, 0)))
+  setup.cables[1].output_pin = each(none, some(at(2, 0)))
+  expect obstacles(setup) == [:needed_twice(at(1, 0), 0, 2)]
+}
+
+test "an ARC port isn't blamed if the sound could come in by another" {
+  var setup = one_arc_port([:hdmi, :hdmi])
+  setup.devices[1].ports[1].carries.set(:stereo, :unknown)
+  expect obstacles(setup) == [:unknown(:port(at(1, 1)))]
+}
+
+test "a device on the way is called out of reach once, and not for each of its ports" {
+  var setup = one_arc_port([:hdmi, :hdmi])
+  setup.devices[1].is_out_of_reach = true
+  expect obstacles(setup) == [:out_of_reach(1)]
 }
 
 test "a demand has an obstacle exactly when it's unmet, and each one is true" (seed: u32) {

@@ -1,4 +1,6 @@
 import ../rules/bench { at, cables, device, watch }
+import ../rules/formats { only }
+import ../rules/gear { Activity }
 import ./big_room { big_room }
 import ./rooms { random_room }
 
@@ -42,8 +44,8 @@ test "a big room that's short of cables is told to buy one" {
   expect parts(big_room(each(0, 6))) == [:cable(:hdmi)]
 }
 
-fn check_advice(seed: u32) {
-  before = planner.propose(random_room(seed)).plan
+fn check_advice(setup: Setup) {
+  before = planner.propose(setup).plan
   for advice in advise(before) {
     after = planner.propose(with_part(before.setup, advice.part)).plan
     expect not advice.gains.is_empty()
@@ -56,9 +58,32 @@ fn check_advice(seed: u32) {
 
 test "adding a suggested part gains and loses just what was said" (seed: u32) {
   set_time_limit(120s)
-  check_advice(seed)
+  check_advice(random_room(seed))
 }
 
 test "a wiring can be replayed though the search filled twin ports in another order" {
-  check_advice(3)
+  var setup = Setup {
+    devices: [
+      device(3, :receiver, inputs: [:optical, :hdmi], outputs: [:optical]),
+      device(2, :television, inputs: [:hdmi], outputs: [:hdmi]),
+      device(1, :tuner, outputs: [:hdmi]),
+      device(0, :console, outputs: [:hdmi, :hdmi]),
+    ],
+    cables: cables([:hdmi, :hdmi, :hdmi]),
+    activities: [
+      watch(2, 1, screens: [2], speakers: [3]),
+      watch(1, 2, speakers: [3]),
+      Activity { ..watch(0, 0, screens: [2], speakers: [3]), picture: :hd },
+    ],
+  }
+
+  for format in [formats.Format.uhd_hdr, :surround] { setup.devices[0].sends.set(format, :no) }
+  setup.devices[1].ports[0].return_channel = only([:surround, :lossless, :atmos])
+  setup.devices[1].ports[1].carries.set(:atmos, :no)
+  setup.devices[2].ports[0].carries.set(:hd, :no)
+  setup.devices[3].ports[0].carries.set(:stereo, :no)
+  setup.devices[3].ports[1].carries.set(:uhd_hdr, :no)
+  setup.cables[0].carries.set(:hd, :no)
+  setup.cables[2].carries.set(:atmos, :no)
+  check_advice(setup)
 }

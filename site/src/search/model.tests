@@ -1,10 +1,13 @@
 // A slow, plain planner to compare the real one with. It plugs the cables in every way that they
 // fit, and then tries every setting of every device. It calls none of the rules' code.
 import ../rules/formats { Capabilities, Connector, Format }
-import ../rules/gear { Activity, Cable, Device, Port, Socket }
+import ../rules/gear { Activity, Cable, Device, Kind, Port, Socket }
+import ../rules/plan { Plan }
 import ../rules/setup { Setup }
 import ./planner
-import ./rooms { random_room }
+import ./rooms { small_room }
+
+const pictures: List<Format> = [:hd, :uhd, :uhd_hdr, :uhd_120]
 
 data End { device: Device, port: Port }
 data Room { setup: Setup, ends: List<End> }
@@ -16,6 +19,22 @@ fn End.socket(self) -> Socket { Socket { device: @device.id, port: @port.id } }
 
 fn says_yes(capabilities: Capabilities, format: Format) -> Bool {
   capabilities.stated.get(format) == true
+}
+
+fn is_screen(device: Device) -> Bool { device.kind is :television | :projector }
+
+fn can_play(device: Device, format: Format) -> Bool {
+  is_heard = device.kind is :receiver | :soundbar and not pictures.has(format)
+  (is_screen(device) or is_heard) and says_yes(device.plays, format)
+}
+
+fn fits_through(format: Format, connector: Connector) -> Bool {
+  match format {
+    :stereo => connector != :component
+    :surround => connector is :hdmi | :optical | :coaxial
+    :hd => connector is :hdmi | :component
+    else => connector == :hdmi
+  }
 }
 
 fn Room.is_open(self, wires: [Wire], cable: Cable, pin: Socket?, index: Int) -> Bool {
@@ -76,7 +95,7 @@ fn Room.best_settings(
 }
 
 fn Room.plays(self, heard: [Wire], source: Int, target: Int, format: Format) -> Bool {
-  if not @setup.devices.any(device => device.id == target and says_yes(device.plays, format)) {
+  if not @setup.devices.any(device => device.id == target and can_play(device, format)) {
     return false
   }
 
@@ -94,11 +113,9 @@ fn Room.plays(self, heard: [Wire], source: Int, target: Int, format: Format) -> 
 fn Room.passes(self, wire: Wire, format: Format) -> Bool {
   from = @ends[wire.from]
   to = @ends[wire.to]
-  is_picture = format is :hd | :uhd
-  if is_picture and (from.port.connector != :hdmi or from.device.kind == :television) {
-    return false
-  }
-
+  is_picture = pictures.has(format)
+  if is_picture and is_screen(from.device) { return false }
+  if not fits_through(format, from.port.connector) { return false }
   if not says_yes(from.device.sends, format) { return false }
   if not says_yes(@setup.cables[wire.cable].carries, format) { return false }
   if from.port.direction == :output {
@@ -112,9 +129,7 @@ fn returns(port: Port, format: Format) -> Bool {
   port.connector == :hdmi and port.return_channel is some(channel) and says_yes(channel, format)
 }
 
-test "the planner meets the same demands as trying every wiring" (seed: u32) {
-  set_time_limit(120s)
-  setup = random_room(seed)
+fn compare(setup: Setup) {
   ends = setup.devices.flat_map(device => device.ports.map(port => End { device, port }))
   proposal = planner.propose(setup)
   expect proposal.undecided.is_empty()
@@ -122,10 +137,66 @@ test "the planner meets the same demands as trying every wiring" (seed: u32) {
     == Room { setup, ends }.best([], 0)
 }
 
-test "the random rooms aren't all easy or all hopeless" {
-  plans = List.filled_by(200, seed => planner.propose(random_room(u32(seed))).plan)
+test "the planner meets the same demands as trying every wiring" (seed: u32) {
+  set_time_limit(120s)
+  compare(small_room(seed))
+}
+
+// These seeds are compared on every run, and the last test says what they're sure to include.
+const usual_rooms = 600
+
+test "it does in each of the usual rooms" {
+  set_time_limit(120s)
+  compare(small_room(u32(each(0..usual_rooms))))
+}
+
+// What a plan puts to use.
+fn features(plan: Plan) -> List<Text> {
+  var found = List<Text>()
+  for route in plan.routes {
+    found.push(route.format.name)
+    if route.hops.size >= 3 { found.push("three cables in a row") }
+    for hop in route.hops {
+      cable = plan.setup.cable(hop.link.cable) else panic("a plan's cables are its setup's")
+      found.push(cable.connector.name)
+      if cable.is_pinned() { found.push("a pin") }
+      if hop.is_return { found.push("ARC") }
+    }
+  }
+
+  for device in plan.setup.devices {
+    hops = plan.routes.flat_map(route => route.hops)
+    entries = Set.of(hops.map(hop => hop.to()).filter(socket => socket.device == device.id)).size
+    exits = Set.of(hops.map(hop => hop.from()).filter(socket => socket.device == device.id)).size
+    if entries + exits == 0 { continue }
+    found.push(device.kind.name)
+    if device.is_out_of_reach { found.push("a device that's out of reach") }
+    if device.kind == :box and entries > 1 { found.push("a switch") }
+    if device.kind == :box and exits > 1 { found.push("a splitter") }
+  }
+
+  shown = plan.routes.filter(route => pictures.has(route.format)).map(it => it.demand.activity)
+  if Set.of(shown).size < shown.size { found.push("both screens") }
+  found
+}
+
+test "the usual rooms aren't all easy or all hopeless, and their plans use everything" {
+  plans = List.filled_by(usual_rooms, seed => planner.propose(small_room(u32(seed))).plan)
   met = plans.sum(plan => plan.routes.count(route => route.is_as_wanted()))
   asked = plans.sum(plan => plan.setup.demands().size)
   expect asked / 4 < met < asked * 3 / 4
-  expect plans.count(plan => plan.routes.any(route => route.hops.any(hop => hop.is_return))) > 10
+
+  used = plans.map(plan => features(plan))
+  var wanted: List<Text> = [
+    "a switch",
+    "a splitter",
+    "both screens",
+    "three cables in a row",
+    "a pin",
+    "a device that's out of reach",
+  ]
+  wanted += Kind.all.map(it => it.name) + Connector.all.map(it => it.name)
+  wanted += Format.all.map(it => it.name)
+  expect wanted.filter(feature => used.count(it => it.has(feature)) < 5) == []
+  expect used.count(it => it.has("ARC")) > usual_rooms / 20
 }

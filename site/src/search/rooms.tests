@@ -1,41 +1,105 @@
-// Random setups, small enough to try every wiring of, and tight enough that demands clash.
+// Random setups, with every kind of device, plug and format, and tight enough that demands clash.
 import random
 import ../rules/bench
-import ../rules/formats { Capabilities, Connector, Format }
-import ../rules/gear { Activity, Cable, Device, Direction, Kind }
+import ../rules/formats { Capabilities, Connector, Format, Medium }
+import ../rules/gear { Activity, Cable, Device, Direction, Kind, Role, Socket }
 import ../rules/setup { Setup }
 
-type Dice { rng: random.Rng }
+type Dice {
+  rng: random.Rng,
+  // One plug in `plug_odds` isn't HDMI. Most of those are `other_plug`, so that they often match.
+  other_plug: Connector = :optical,
+  plug_odds: Int = 6,
+  // One format in this many is a no or a blank. Where that's rare, ports are often twins.
+  flaw_odds: Int = 10,
+}
 
+// The devices that a room has besides one player and one screen.
+const casts: List<List<Role>> = [
+  [:player, :amplifier],
+  [:player, :amplifier, :screen],
+  [:player, :relay],
+  [:relay, :screen],
+  [:relay, :screen, :amplifier],
+  [:relay, :relay, :amplifier],
+  [:amplifier, :amplifier],
+]
+
+// Up to eight devices and nine cables.
 pub fn random_room(seed: u32) -> Setup {
-  var dice = Dice { rng: random.new(seed) }, setup = Setup.empty()
-  for id, kind in [Kind.console, :tuner, :television, :receiver] {
-    setup.devices.push(dice.device(id, kind))
+  var dice = Dice { rng: random.new(seed) }
+  cast = dice.one_of(casts) + dice.one_of(casts)
+  dice.room(cast[..dice.between(1, cast.size)])
+}
+
+// A room that's small enough to try every wiring of.
+pub fn small_room(seed: u32) -> Setup {
+  var dice = Dice { rng: random.new(seed) }
+  cast = dice.one_of(casts)
+  loop {
+    setup = dice.room(cast)
+    if wirings(setup) <= 12_000 { return setup }
+  }
+}
+
+// How many ways there are to plug in as many cables as fit, if none were pinned.
+fn wirings(setup: Setup) -> Int {
+  var count = 1
+  for connector in Connector.all {
+    ports = setup.devices.flat_map(device => device.ports.filter(it => it.connector == connector))
+    inputs = ports.count(port => port.direction == :input)
+    outputs = ports.size - inputs
+    cables = setup.cables.count(cable => cable.connector == connector)
+    for used in 0..min(cables, min(inputs, outputs)) {
+      count = count * (inputs - used) * (outputs - used) * (cables - used) / (used + 1)
+    }
   }
 
-  setup.cables = bench.cables(dice.connectors(3, 4))
+  count
+}
+
+fn Dice.room(edit self, cast: [Role]) -> Setup {
+  @other_plug = @one_of([Connector.optical, :coaxial, :rca, :component])
+  @plug_odds = @one_of([2, 6, 20])
+  @flaw_odds = @one_of([8, 16, 50])
+
+  roles = [Role.player, :screen] + cast
+  var setup = Setup.empty()
+  for id, role in roles { setup.devices.push(@device(id, role)) }
+
+  setup.cables = bench.cables(@connectors(3, roles.size + 1))
   for index in 0..setup.cables.size {
-    setup.cables[index].carries = dice.capabilities()
-    setup.cables[index].output_pin = dice.pin(setup, setup.cables[index], :output)
-    setup.cables[index].input_pin = dice.pin(setup, setup.cables[index], :input)
+    setup.cables[index].carries = @capabilities()
+    if not @one_in(5) { continue }
+    setup.cables[index].output_pin = @pin(setup, setup.cables[index], :output)
+    setup.cables[index].input_pin = @pin(setup, setup.cables[index], :input)
   }
 
-  for edit device in setup.devices { device.is_out_of_reach = dice.one_in(20) }
-  for id in 0..3 { setup.activities.push(dice.activity(id)) }
+  for id in 0..3 { setup.activities.push(@activity(id, setup.devices)) }
 
-  // With these reversed, an id that's mistaken for a position gives a wrong answer.
-  setup.devices.reverse()
-  setup.cables.reverse()
+  // With these shuffled, an id that's mistaken for a position gives a wrong answer.
+  @shuffle_gear(edit setup)
   setup.activities.reverse()
   setup
 }
 
+fn Dice.shuffle_gear(edit self, edit setup: Setup) {
+  @rng.shuffle(edit setup.devices)
+  @rng.shuffle(edit setup.cables)
+  for edit device in setup.devices { @rng.shuffle(edit device.ports) }
+}
+
 fn Dice.one_in(edit self, count: Int) -> Bool { @rng.below(count) == 0 }
+
+fn Dice.between(edit self, least: Int, most: Int) -> Int { least + @rng.below(most - least + 1) }
+
+fn Dice.one_of<T: Copy>(edit self, choices: [T]) -> T { choices[@rng.below(choices.size)] }
 
 fn Dice.connectors(edit self, least: Int, most: Int) -> List<Connector> {
   var connectors = List<Connector>()
-  for _ in 0..(least + @rng.below(most - least + 1)) {
-    connectors.push(if @one_in(6) { :optical } else { :hdmi })
+  for _ in 0..@between(least, most) {
+    unusual = if @one_in(8) { @one_of(Connector.all) } else { @other_plug }
+    connectors.push(if @one_in(@plug_odds) { unusual } else { :hdmi })
   }
 
   connectors
@@ -44,7 +108,7 @@ fn Dice.connectors(edit self, least: Int, most: Int) -> List<Connector> {
 fn Dice.capabilities(edit self) -> Capabilities {
   var capabilities = bench.everything()
   for format in Format.all {
-    if @one_in(10) {
+    if @one_in(@flaw_odds) {
       capabilities.set(format, if @one_in(2) { :no } else { :unknown })
     }
   }
@@ -52,34 +116,47 @@ fn Dice.capabilities(edit self) -> Capabilities {
   capabilities
 }
 
-fn Dice.device(edit self, id: Int, kind: Kind) -> Device {
-  inputs = if kind.role == :player { List<Connector>() } else { @connectors(1, 2) }
-  outputs = @connectors(1, if kind is :console | :receiver { 2 } else { 1 })
+fn Dice.device(edit self, id: Int, role: Role) -> Device {
+  kind = @one_of(Kind.all.filter(it => it.role == role))
+  (inputs, outputs) = match role {
+    :player => (List<Connector>(), @connectors(1, 2))
+    :screen => (@connectors(1, 2), @connectors(0, 1))
+    :amplifier => (@connectors(if kind == :soundbar { 0 } else { 1 }, 2), @connectors(1, 2))
+    :relay => (@connectors(1, 3), @connectors(1, 3))
+  }
+
   var device = bench.device(id, kind, inputs, outputs)
   (device.sends, device.plays) = (@capabilities(), @capabilities())
+  device.is_out_of_reach = @one_in(20)
   for edit port in device.ports {
     port.carries = @capabilities()
-    if kind.role != :player and @one_in(2) { port.return_channel = @capabilities() }
+    if role != :player and @one_in(2) { port.return_channel = @capabilities() }
   }
 
   device
 }
 
-fn Dice.pin(edit self, setup: Setup, cable: Cable, end: Direction) -> gear.Socket? {
-  if not @one_in(4) { return none }
-  device = setup.devices[@rng.below(setup.devices.size)]
-  socket = device.socket(device.ports[@rng.below(device.ports.size)])
-  if setup.may_plug(cable, end, socket) { socket } else { none }
+fn Dice.pin(edit self, setup: Setup, cable: Cable, end: Direction) -> Socket? {
+  sockets = setup.pinnable(cable, end)
+  if sockets.is_empty() or @one_in(2) { none } else { @one_of(sockets) }
 }
 
-fn Dice.activity(edit self, id: Int) -> Activity {
+fn Dice.activity(edit self, id: Int, devices: [Device]) -> Activity {
+  source = if @one_in(5) { Role.screen } else { :player }
   Activity {
     id,
     name: "Show {id}",
-    source: @rng.below(3),
-    picture: if @one_in(2) { :hd } else { :uhd },
-    screens: if @one_in(5) { [] } else { [2] },
-    sound: if @one_in(2) { :stereo } else { :surround },
-    speakers: if @one_in(4) { [2, 3] } else { [3] },
+    source: @one_of(devices.filter(device => device.kind.role == source)).id,
+    picture: @one_of(Medium.picture.formats()),
+    screens: if @one_in(5) { [] } else { @targets(devices, :picture) },
+    sound: @one_of(Medium.sound.formats()),
+    speakers: @targets(devices, :sound),
   }
+}
+
+fn Dice.targets(edit self, devices: [Device], medium: Medium) -> List<Int> {
+  var ids = devices.filter(it => gear.could_play(it.kind.role, medium)).map(it => it.id)
+  @rng.shuffle(edit ids)
+  ids.truncate(min(ids.size, @between(1, if medium == :picture { 3 } else { 2 })))
+  ids
 }

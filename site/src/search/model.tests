@@ -1,5 +1,6 @@
 // A slow, plain planner to compare the real one with. It plugs the cables in every way that they
-// fit, and then tries every setting of every device. It calls none of the rules' code.
+// fit, and then tries every setting of every device, and every format that a source could send. It
+// calls none of the rules' code.
 import ../rules/formats { Capabilities, Connector, Format }
 import ../rules/gear { Activity, Cable, Device, Kind, Port, Socket }
 import ../rules/plan { Plan }
@@ -7,13 +8,32 @@ import ../rules/setup { Setup }
 import ./planner
 import ./rooms { small_room }
 
+// From the humblest to the best.
 const pictures: List<Format> = [:hd, :uhd, :uhd_hdr, :uhd_120]
+const sounds: List<Format> = [:stereo, :surround, :lossless, :atmos]
 
 data End { device: Device, port: Port }
 data Room { setup: Setup, ends: List<End> }
 
 // These are positions among a room's cables and ends.
 data Wire { cable: Int, from: Int, to: Int }
+
+// For each demand, whether it's met, and the rank of the format that it gets, or 0 for nothing. An
+// earlier demand outweighs all of the later ones, and any that's met outweighs all the fallbacks.
+data Score { met: List<Bool> = [], ranks: List<Int> = [] }
+Score is Ordered
+
+fn Score.followed_by(self, later: Score) -> Score {
+  Score { met: @met + later.met, ranks: @ranks + later.ranks }
+}
+
+fn ladder(format: Format) -> List<Format> {
+  if pictures.has(format) { pictures } else { sounds }
+}
+
+fn rank(format: Format) -> Int {
+  1 + (ladder(format).find(format) else panic("it's on a ladder"))
+}
 
 fn End.socket(self) -> Socket { Socket { device: @device.id, port: @port.id } }
 
@@ -48,10 +68,18 @@ fn Room.is_open(self, wires: [Wire], cable: Cable, pin: Socket?, index: Int) -> 
     )
 }
 
-// Which demands the best wiring meets. An earlier demand outweighs all of the later ones.
-fn Room.best(self, wires: List<Wire>, next: Int) -> List<Bool> {
-  cable = @setup.cables.get(next)
-    else return @setup.activities.flat_map(activity => @best_settings(activity, wires, [], 0))
+fn Room.score(self, wires: [Wire]) -> Score {
+  var total = Score {}
+  for activity in @setup.activities {
+    total = total.followed_by(@best_settings(activity, wires, [], 0))
+  }
+
+  total
+}
+
+// The score of the best wiring.
+fn Room.best(self, wires: List<Wire>, next: Int) -> Score {
+  cable = @setup.cables.get(next) else return @score(wires)
 
   var best = @best(wires, next + 1)
   for from, output in @ends {
@@ -78,20 +106,35 @@ fn Room.best_settings(
   wires: [Wire],
   heard: List<Wire>,
   next: Int,
-) -> List<Bool> {
-  device = @setup.devices.get(next)
-    else return activity.screens.map(id => @plays(heard, activity.source, id, activity.picture))
-      + activity.speakers.map(id => @plays(heard, activity.source, id, activity.sound))
+) -> Score {
+  device = @setup.devices.get(next) else {
+    picture = @best_format(heard, activity.source, activity.screens, activity.picture)
+    sound = @best_format(heard, activity.source, activity.speakers, activity.sound)
+    return picture.followed_by(sound)
+  }
 
-  var best: List<Bool>? = none
+  var best: Score? = none
   for wire in wires {
     for turned in [wire, Wire { ..wire, from: wire.to, to: wire.from }] {
       if @ends[turned.to].device.id != device.id { continue }
-      best = max(best else [], @best_settings(activity, wires, heard + [turned], next + 1))
+      best = max(best else Score {}, @best_settings(activity, wires, heard + [turned], next + 1))
     }
   }
 
   best else @best_settings(activity, wires, heard, next + 1)
+}
+
+// A source sends one format to all of its targets: the one that's wanted, or a humbler one.
+fn Room.best_format(self, heard: [Wire], source: Int, targets: [Int], wanted: Format) -> Score {
+  var best = Score {}
+  for format in ladder(wanted)[..rank(wanted)] {
+    reached = targets.map(target => @plays(heard, source, target, format))
+    met = reached.map(is_reached => is_reached and format == wanted)
+    ranks = reached.map(is_reached => if is_reached { rank(format) } else { 0 })
+    best = max(best, Score { met, ranks })
+  }
+
+  best
 }
 
 fn Room.plays(self, heard: [Wire], source: Int, target: Int, format: Format) -> Bool {
@@ -133,11 +176,14 @@ fn compare(setup: Setup) {
   ends = setup.devices.flat_map(device => device.ports.map(port => End { device, port }))
   proposal = planner.propose(setup)
   expect proposal.undecided.is_empty()
-  expect setup.demands().map(demand => proposal.plan.meets(demand))
-    == Room { setup, ends }.best([], 0)
+  best = Room { setup, ends }.best([], 0)
+  expect setup.demands().map(demand => proposal.plan.meets(demand)) == best.met
+  for index, demand in setup.demands() {
+    expect proposal.plan.route(demand)?.format == ladder(demand.format).get(best.ranks[index] - 1)
+  }
 }
 
-test "the planner meets the same demands as trying every wiring" (seed: u32) {
+test "the planner gives each demand the same format as trying every wiring" (seed: u32) {
   set_time_limit(120s)
   compare(small_room(seed))
 }
@@ -155,6 +201,7 @@ fn features(plan: Plan) -> List<Text> {
   var found = List<Text>()
   for route in plan.routes {
     found.push(route.format.name)
+    if not route.is_as_wanted() { found.push("a fallback") }
     if route.hops.size >= 3 { found.push("three cables in a row") }
     for hop in route.hops {
       cable = plan.setup.cable(hop.link.cable) else panic("a plan's cables are its setup's")
@@ -193,6 +240,7 @@ test "the usual rooms aren't all easy or all hopeless, and their plans use every
     "both screens",
     "three cables in a row",
     "a pin",
+    "a fallback",
     "a device that's out of reach",
   ]
   wanted += Kind.all.map(it => it.name) + Connector.all.map(it => it.name)

@@ -1,5 +1,6 @@
 import ../rules/bench { at, cables, device, everything, watch }
 import ../rules/formats { only }
+import ./rooms { random_room, shuffled }
 
 // The format that each demand gets.
 fn delivered(setup: Setup) -> List<Format?> {
@@ -86,4 +87,18 @@ test "a port with a pinned cable isn't mistaken for a twin of its neighbor" {
 
   setup.cables[0].input_pin = at(1, 1)
   expect delivered(setup) == [Format.uhd]
+}
+
+test "a fallback doesn't take the port that a lower activity's demand needs" {
+  var setup = two_players()
+  setup.devices[2].ports.retain(port => port.id == 1)
+  setup.activities[1].picture = :hd
+  expect delivered(setup) == [none, Format.hd]
+}
+
+// These rooms are too big for the slow planner, but a search that missed a wiring would be unlikely
+// to miss it in both orders.
+test "the order that the gear is listed in changes nothing that a demand gets" (seed: u32) {
+  setup = random_room(seed)
+  expect delivered(shuffled(setup, seed)) == delivered(setup)
 }

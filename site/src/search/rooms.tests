@@ -42,6 +42,13 @@ pub fn small_room(seed: u32) -> Setup {
   }
 }
 
+// The same room, with its devices, ports and cables listed in another order.
+pub fn shuffled(take setup: Setup, seed: u32) -> Setup {
+  var dice = Dice { rng: random.new(seed) }, reordered = setup
+  dice.shuffle_gear(edit reordered)
+  reordered
+}
+
 // How many ways there are to plug in as many cables as fit, if none were pinned.
 fn wirings(setup: Setup) -> Int {
   var count = 1

@@ -20,8 +20,7 @@ pub fn advise(plan: Plan) -> List<Advice> {
   if demands.all(demand => plan.meets(demand)) { return found }
 
   for part in cables_to_try(plan.setup) + Gadget.all.filter_map(gadget => kit_for(plan, gadget)) {
-    trial = replan(with_part(copy plan.setup, part))
-    if score(trial) <= score(plan) { continue }
+    trial = improved(plan, part) else continue
     gains = demands.filter(demand => trial.meets(demand) and not plan.meets(demand))
     losses = demands.filter(demand => plan.meets(demand) and not trial.meets(demand))
     found.push(Advice { part, gains, losses })
@@ -30,8 +29,16 @@ pub fn advise(plan: Plan) -> List<Advice> {
   found.sorted_by(advice => (advice.losses.size - advice.gains.size, advice.losses.size))
 }
 
-// This is the same full search that adding a part would run, so what's reported comes true.
-fn replan(setup: Setup) -> Plan { planner.propose(setup, with_fallbacks: false).plan }
+// The plan with a part added, if it's better. This is the same search that adding the part would
+// run, so what's reported comes true. Its fallbacks can change only an undecided demand.
+fn improved(plan: Plan, part: Part) -> Plan? {
+  grown = with_part(copy plan.setup, part)
+  trial = replan(grown)
+  if score(trial.plan) <= score(plan) { return none }
+  if trial.undecided.is_empty() { trial.plan } else { planner.propose(grown).plan }
+}
+
+fn replan(setup: Setup) -> planner.Proposal { planner.propose(setup, with_fallbacks: false) }
 
 fn quick_score(setup: Setup) -> List<Bool> {
   score(planner.propose(setup, effort: screening_effort, with_fallbacks: false).plan)
@@ -69,6 +76,6 @@ fn kit_for(plan: Plan, gadget: Gadget) -> Part? {
 
   var leads_alone = plan.setup
   for connector in leads { leads_alone = with_part(leads_alone, :cable(connector)) }
-  if score(replan(leads_alone)) >= best { return none }
+  if score(replan(leads_alone).plan) >= best { return none }
   :gadget(gadget, leads)
 }

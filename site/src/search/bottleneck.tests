@@ -1,5 +1,7 @@
-import ../rules/bench { at, cables, device, one_arc_port, watch }
+import ../rules/bench { at, cables, device, everything, one_arc_port, watch }
+import ../rules/edits
 import ../rules/formats { only }
+import ../rules/gear { Device }
 import ./planner
 import ./rooms { random_room }
 
@@ -9,13 +11,87 @@ fn is_true(plan: Plan, demand: Demand, obstacle: Obstacle) -> Bool {
     :lacking(carrier) => plan.setup.answer(carrier, demand.format) == :no
     :taken(socket, peer) => plan.links.any(link => link.touches(socket) and link.touches(peer))
     :on_other_input(socket) => plan.input_setting(demand.activity, socket.device) == socket
-    else => true
+    :needed_twice(socket, from, to) =>
+      from != to and plan.setup.port(socket)?.return_channel is not none
+    :pinned_apart(a, b) =>
+      plan.setup.cables.count(it => it.is_pinned_to(a) or it.is_pinned_to(b)) == 2
+    :out_of_reach(id) => plan.setup.device(id)?.is_out_of_reach == true
+    :no_cable(connector, from, to) => [from, to].all(
+      id => plan.setup.device(id)?.ports.any(port => port.connector == connector) == true
+    )
+    :no_path => not can_meet(flawless(plan.setup), [demand])
   }
+}
+
+// Whether these demands could all be met, if there were no others.
+fn can_meet(take setup: Setup, demands: [Demand]) -> Bool {
+  var asked = setup
+  for edit activity in asked.activities {
+    own = demands.filter(demand => demand.activity == activity.id)
+    activity.screens = own.filter(it => it.format.medium == :picture).map(it => it.target)
+    activity.speakers = own.filter(it => it.format.medium == :sound).map(it => it.target)
+  }
+
+  plan = planner.propose(asked).plan
+  demands.all(demand => plan.meets(demand))
+}
+
+// The same ports, all in reach, with a yes to everything and plenty of loose cables.
+fn flawless(take setup: Setup) -> Setup {
+  var ideal = setup
+  ideal.cables = cables(ideal.devices.flat_map(it => it.ports.map(port => port.connector)))
+  for edit one in ideal.devices {
+    (one.sends, one.plays, one.is_out_of_reach) = (everything(), everything(), false)
+    for edit port in one.ports {
+      port.carries = everything()
+      if port.return_channel is not none { port.return_channel = everything() }
+    }
+  }
+
+  ideal
+}
+
+// Whether an owner can clear an obstacle without unplugging anything.
+fn is_mendable(setup: Setup, demand: Demand, obstacle: Obstacle) -> Bool {
+  match obstacle {
+    :unknown(_) | :no_cable(_, _, _) | :out_of_reach(_) | :lacking(:cable(_)) => true
+    // These end the report, so there may be more behind them.
+    :lacking(:destination(_)) => false
+    :lacking(:sender(id)) if id == demand.source => false
+    :lacking(carrier) => flawless(setup).answer(carrier, demand.format) == :yes
+    else => false
+  }
+}
+
+// Whether a demand works once these are cleared, with all that worked before left plugged in.
+fn works_without(plan: Plan, demand: Demand, cleared: [Obstacle]) -> Bool {
+  var setup = copy plan.setup
+  working = plan.routes.filter(route => route.is_as_wanted())
+  for hop in working.flat_map(route => route.hops) { edits.apply(edit setup, :pin(hop.link)) }
+  for obstacle in cleared {
+    change: edits.Edit = match obstacle {
+      :unknown(carrier) | :lacking(carrier) => :answer(carrier, demand.format, :yes)
+      :no_cable(connector, _, _) => :add_part(:cable(connector))
+      :out_of_reach(id) => {
+        far = setup.device(id) else panic("an obstacle names a real device")
+        :put_device(Device { ..far, is_out_of_reach: false })
+      }
+      else => panic("that can't be mended")
+    }
+
+    edits.apply(edit setup, change)
+  }
+
+  can_meet(setup, working.map(route => route.demand) + [demand])
 }
 
 fn find_and_check(plan: Plan, demand: Demand) -> List<Obstacle> {
   found = find(plan, demand)
   expect found.all(obstacle => is_true(plan, demand, obstacle))
+  if not plan.meets(demand) and found.all(obstacle => is_mendable(plan.setup, demand, obstacle)) {
+    expect works_without(plan, demand, found)
+  }
+
   found
 }
 
@@ -108,9 +184,29 @@ test "a device on the way is called out of reach once, and not for each of its p
   expect obstacles(setup) == [:out_of_reach(1)]
 }
 
-test "a demand has an obstacle exactly when it's unmet, and each one is true" (seed: u32) {
-  plan = planner.propose(random_room(seed)).plan
-  for demand in plan.setup.demands() {
+fn check_room(setup: Setup) {
+  plan = planner.propose(setup).plan
+  for demand in setup.demands() {
     expect find_and_check(plan, demand).is_empty() == plan.meets(demand)
   }
+}
+
+test "a demand has obstacles exactly when it's unmet, and they're true and complete" (seed: u32) {
+  set_time_limit(120s)
+  check_room(random_room(seed))
+}
+
+test "that holds in the same thousand rooms on every run" {
+  set_time_limit(120s)
+  check_room(random_room(u32(each(0..1000))))
+}
+
+test "a demand that the search gave up on is met if the final wiring leaves nothing in its way" {
+  set_time_limit(120s)
+  setup = random_room(8587)
+
+  // If the random rooms change and this fails, look for another seed.
+  expect planner.propose(setup, with_fallbacks: false).undecided.size == 1
+  expect planner.propose(setup).undecided.is_empty()
+  check_room(setup)
 }

@@ -31,37 +31,65 @@ type Planner {
 pub fn propose(setup: Setup, effort: Int = usual_effort, with_fallbacks: Bool = true) -> Proposal {
   network = Network(setup)
   var planner = Planner { network, bare: Patch(setup, network), effort }
-  var unmet = List<Demand>()
-  for demand in setup.demands() {
-    if not planner.keep(setup, demand, demand.format) { unmet.push(demand) }
-  }
+  for demand in setup.demands() { _ = planner.keep(setup, demand, demand.format) }
 
   // Fallbacks come last, so that none of them costs another activity what it asked for.
-  if with_fallbacks {
-    for demand in unmet { planner.settle(setup, demand) }
-  }
+  if with_fallbacks { planner.settle_all(setup) }
 
   Proposal { plan: planner.plan(setup), undecided: planner.undecided }
 }
 
+// Tries to add to the wiring so far.
+fn Planner.add(edit self, setup: Setup, demand: Demand, format: Format) -> Bool {
+  wish = wish_for(setup, demand, format) else return false
+  :found(added) = solver.solve(@network, @wired(), [wish], @effort) else return false
+  @ways.extend(added)
+  @kept.push(Kept { demand, format, wish })
+  true
+}
+
 // Tries to add to the wiring so far, and failing that, to rewire everything.
 fn Planner.keep(edit self, setup: Setup, demand: Demand, format: Format) -> Bool {
+  if @add(setup, demand, format) { return true }
   wish = wish_for(setup, demand, format) else return false
-  if solver.solve(@network, @wired(), [wish], @effort) is :found(added) {
-    @ways.extend(added)
-  } else {
-    match solver.solve(@network, @bare, @kept.map(kept => kept.wish) + [wish], @effort) {
-      :found(ways) => @ways = ways
-      :impossible => return false
-      :gave_up => {
-        if format == demand.format { @undecided.push(demand) }
-        return false
-      }
+  match solver.solve(@network, @bare, @kept.map(kept => kept.wish) + [wish], @effort) {
+    :found(ways) => @ways = ways
+    :impossible => return false
+    :gave_up => {
+      if format == demand.format { @undecided.push(demand) }
+      return false
     }
   }
 
   @kept.push(Kept { demand, format, wish })
   true
+}
+
+fn Planner.settle_all(edit self, setup: Setup) {
+  loop {
+    met_count = @kept.size
+    for demand in setup.demands() {
+      if not @kept.any(kept => kept.demand == demand) { @settle(setup, demand) }
+    }
+
+    if not @recover(setup, met_count) { return }
+  }
+}
+
+// A later rewiring may have left a way open for a demand that the search gave up on. If so, this
+// meets that demand, and drops the fallbacks to be settled again.
+fn Planner.recover(edit self, setup: Setup, met_count: Size) -> Bool {
+  for demand in copy @undecided {
+    var retry = self
+    retry.kept.truncate(met_count)
+    retry.ways.truncate(met_count)
+    if not retry.add(setup, demand, demand.format) { continue }
+    retry.undecided.retain(other => other != demand)
+    self = retry
+    return true
+  }
+
+  false
 }
 
 // Keeps the best fallback that there is. A source sends only one picture and one sound at a time.

@@ -76,6 +76,18 @@ test "a search that runs out of effort says so" {
   expect propose(two_players(), effort: 1).undecided == two_players().demands()
 }
 
+test "a search that's cut short calls a demand undecided before it calls a possible one blocked" (
+  seed: u32,
+  effort: u8,
+) {
+  setup = random_room(seed)
+  full = propose(setup).plan
+  short = propose(setup, effort: effort)
+  missed = setup.demands().first_where(demand => short.plan.meets(demand) != full.meets(demand))
+  if missed is some(demand) { expect short.undecided.has(demand) }
+  expect not short.undecided.any(demand => short.plan.meets(demand))
+}
+
 test "an empty setup has an empty plan" { expect propose(Setup.empty()).plan.links.is_empty() }
 
 test "a port with a pinned cable isn't mistaken for a twin of its neighbor" {

@@ -1,7 +1,7 @@
 // The brief's rules, proved of every Plan. They're written in terms of what the owner entered, and
 // share nothing with the check but the lookups by id and the two ends of a hop.
-import ./formats { Capabilities, Format }
-import ./gear { Demand, Socket }
+import ./formats { Capabilities, Connector, Format }
+import ./gear { Demand, Device, Socket }
 import ./plan { Plan }
 import ./routes { Hop }
 import ./setup { Setup }
@@ -24,6 +24,21 @@ spec fn hop_is_ticked(setup: Setup, hop: Hop, format: Format) -> Bool {
     and is_ticked(cable.carries, format)
     and port_is_ticked(setup, hop.link.output, hop.is_return, format)
     and port_is_ticked(setup, hop.link.input, hop.is_return, format)
+}
+
+spec fn is_picture(format: Format) -> Bool { format is :hd | :uhd | :uhd_hdr | :uhd_120 }
+
+spec fn is_sound(format: Format) -> Bool { format is :stereo | :surround | :lossless | :atmos }
+
+spec fn is_screen(device: Device) -> Bool { device.kind is :television | :projector }
+
+spec fn fits_through(format: Format, plug: Connector) -> Bool {
+  match format {
+    :stereo => plug is :hdmi | :optical | :coaxial | :rca
+    :surround => plug is :hdmi | :optical | :coaxial
+    :hd => plug is :hdmi | :component
+    else => plug == :hdmi
+  }
 }
 
 // The page says "Works" by `meets`, and names a fallback by `route`.
@@ -60,6 +75,45 @@ pub proof fn a_promised_format_is_ticked_all_the_way(plan: Plan) {
 
   claim every route in plan.routes {
     plan.setup.device(route.demand.target) is some(target) and is_ticked(target.plays, route.format)
+  }
+}
+
+// The next four hold whatever was ticked. Where they speak of a cable's plug, `every_plug_fits`
+// says that the ports at its ends have the same one.
+pub proof fn every_plug_on_the_way_can_carry_the_format(plan: Plan) {
+  claim every route in plan.routes {
+    every hop in route.hops {
+      plan.setup.cable(hop.link.cable) is some(cable)
+        and fits_through(route.format, cable.connector)
+    }
+  }
+}
+
+pub proof fn only_sound_goes_backward_and_only_along_hdmi(plan: Plan) {
+  claim every route in plan.routes {
+    every hop in route.hops {
+      if hop.from() != hop.link.output {
+        is_sound(route.format)
+          and plan.setup.cable(hop.link.cable) is some(cable)
+          and cable.connector == :hdmi
+      }
+    }
+  }
+}
+
+pub proof fn a_screen_passes_on_no_picture(plan: Plan) {
+  claim every route in plan.routes {
+    every hop in route.hops {
+      plan.setup.device(hop.from().device) is some(sender)
+        and not (is_screen(sender) and is_picture(route.format))
+    }
+  }
+}
+
+pub proof fn a_picture_ends_at_a_screen_and_a_sound_at_speakers(plan: Plan) {
+  claim every route in plan.routes {
+    plan.setup.device(route.demand.target) is some(target)
+      and (is_screen(target) or (is_sound(route.format) and target.kind is :receiver | :soundbar))
   }
 }
 
@@ -137,11 +191,42 @@ pub proof fn pinned_cables_stay_put(plan: Plan) {
   }
 }
 
+// Nobody is told to stretch a loose cable up to the ceiling.
+pub proof fn only_a_pinned_cable_gets_out_of_reach(plan: Plan) {
+  claim every link in plan.links {
+    plan.setup.cable(link.cable) is some(cable)
+      and plan.setup.device(link.output.device) is some(from)
+      and plan.setup.device(link.input.device) is some(to)
+      and (not from.is_out_of_reach or cable.output_pin == link.output)
+      and (not to.is_out_of_reach or cable.input_pin == link.input)
+  }
+}
+
+pub proof fn a_source_sends_one_picture_and_one_sound(plan: Plan) {
+  claim every a in plan.routes {
+    every b in plan.routes {
+      if a.demand.activity == b.demand.activity and is_picture(a.format) == is_picture(b.format) {
+        a.format == b.format
+      }
+    }
+  }
+}
+
 // Someone who follows an activity's settings gets all that it was promised, at the same time.
 pub proof fn the_settings_serve_every_route(plan: Plan) {
   claim every route in plan.routes {
     every hop in route.hops {
       plan.input_setting(route.demand.activity, hop.to().device) == hop.to()
     }
+  }
+}
+
+// Nobody is told to switch a device that an activity doesn't use.
+pub proof fn every_setting_has_a_purpose(plan: Plan, activity: Int, device: Int) {
+  claim if plan.input_setting(activity, device) is some(socket) {
+    socket.device == device
+      and plan.routes.any(
+        route => route.demand.activity == activity and route.hops.any(hop => hop.to() == socket)
+      )
   }
 }

@@ -20,9 +20,13 @@ pub Format is Json
 
 pub fn Medium.formats(self) -> List<Format> { Format.all.filter(format => format.medium == self) }
 
+pub fn Format.is_humbler_than(self, other: Format) -> Bool {
+  @medium == other.medium and Int(self) < Int(other)
+}
+
 // The formats to settle for when this one can't be had, with the best first.
 pub fn Format.fallbacks(self) -> List<Format> {
-  @medium.formats().filter(other => Int(other) < Int(self)).reversed()
+  Format.all.filter(other => other.is_humbler_than(self)).reversed()
 }
 
 pub table Connector | label: Str {

@@ -1,5 +1,5 @@
-import ./bench { at, cables, device, watch }
-import ./formats { Answer }
+import ./bench { at, cables, device, everything, watch }
+import ./formats { Answer, Format }
 import ./routes { Hop }
 
 // A disc player feeds a television through a receiver.
@@ -58,6 +58,41 @@ test "a route that is broken, stops short or isn't plugged in is refused" {
   expect Plan.checked(chain(), [first, second], [route(0, [second])]) is none
   expect Plan.checked(chain(), [first, second], [route(0, [first])]) is none
   expect Plan.checked(chain(), [first], [route(0, [first, second])]) is none
+}
+
+test "a route that nobody asked for is refused" {
+  var setup = chain()
+  match each(0..5) {
+    0 => setup.activities.clear()
+    1 => setup.activities[0].id = 1
+    2 => setup.activities[0].source = 2
+    3 => setup.activities[0].screens.clear()
+    else => setup.activities[0].picture = :uhd_hdr
+  }
+
+  expect not accepts_picture(setup)
+}
+
+test "only a humbler picture can stand in for a picture, and a humbler sound for a sound" {
+  for (wanted, accepted) in [
+    (route(0, [first, second]), [Format.hd, :uhd]),
+    (route(1, [first]), [Format.stereo, :surround]),
+  ] {
+    expect Format.all.filter(
+      format => Plan.checked(chain(), [first, second], [Route { ..wanted, format }]) is not none
+    ) == accepted
+  }
+}
+
+test "a television can't hear its own apps by way of the receiver" {
+  var setup = Setup { ..chain(), activities: [watch(0, 2, speakers: [1, 2])] }
+  setup.devices[1].ports[2].return_channel = everything()
+  setup.devices[2].ports[0].return_channel = everything()
+  (out, back) = (Hop { link: second, is_return: true }, Hop { link: second })
+  one_way = Route { demand: setup.demands()[0], format: :surround, hops: [out] }
+  round_trip = Route { demand: setup.demands()[1], format: :surround, hops: [out, back] }
+  expect Plan.checked(setup, [second], [one_way]) is not none
+  expect Plan.checked(setup, [second], [round_trip]) is none
 }
 
 test "a shared port, a reused cable and a wrong plug are refused" {

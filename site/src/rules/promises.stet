@@ -1,7 +1,7 @@
 // The brief's rules, proved of every Plan. They're written in terms of what the owner entered, and
 // share nothing with the check but the lookups by id and the two ends of a hop.
 import ./formats { Capabilities, Connector, Format }
-import ./gear { Demand, Device, Socket }
+import ./gear { Activity, Demand, Device, Socket }
 import ./plan { Plan }
 import ./routes { Hop }
 import ./setup { Setup }
@@ -41,11 +41,49 @@ spec fn fits_through(format: Format, plug: Connector) -> Bool {
   }
 }
 
+spec fn is_a_step_down(format: Format, wanted: Format) -> Bool {
+  match wanted {
+    :hd | :stereo => false
+    :uhd => format == :hd
+    :uhd_hdr => format is :hd | :uhd
+    :uhd_120 => format is :hd | :uhd | :uhd_hdr
+    :surround => format == :stereo
+    :lossless => format is :stereo | :surround
+    :atmos => format is :stereo | :surround | :lossless
+  }
+}
+
+spec fn asks_for(activity: Activity, demand: Demand) -> Bool {
+  is_shown = demand.format == activity.picture and activity.screens.has(demand.target)
+  is_heard = demand.format == activity.sound and activity.speakers.has(demand.target)
+  demand.activity == activity.id and demand.source == activity.source and (is_shown or is_heard)
+}
+
+// The page gives a verdict on each of these, so it leaves nothing out and makes nothing up.
+pub proof fn the_demands_are_what_the_activities_ask_for(setup: Setup, demand: Demand) {
+  claim setup.demands().has(demand) == setup.activities.any(activity => asks_for(activity, demand))
+}
+
+pub proof fn every_route_was_asked_for(plan: Plan) {
+  claim every route in plan.routes {
+    plan.setup.activities.any(activity => asks_for(activity, route.demand))
+  }
+}
+
+pub proof fn a_fallback_is_a_humbler_format_of_the_same_medium(plan: Plan) {
+  claim every route in plan.routes {
+    route.format == route.demand.format or is_a_step_down(route.format, route.demand.format)
+  }
+}
+
 // The page says "Works" by `meets`, and names a fallback by `route`.
 pub proof fn every_promise_has_a_route(plan: Plan, demand: Demand) {
   claim plan.meets(demand)
     == plan.routes.any(route => route.demand == demand and route.format == demand.format)
   claim if plan.route(demand) is some(route) { plan.routes.has(route) and route.demand == demand }
+
+  // The two never disagree.
+  claim plan.meets(demand) == (plan.route(demand)?.format == demand.format)
 }
 
 // The claims below share these lookups with the check, so they need claims of their own.
@@ -135,6 +173,13 @@ pub proof fn a_route_is_plugged_in_from_source_to_target(plan: Plan) {
       route.hops[0].from().device == route.demand.source
         and route.hops[route.hops.size - 1].to().device == route.demand.target
     }
+  }
+}
+
+// A television that was switched to an input would stop playing its own apps.
+pub proof fn no_route_comes_back_to_its_source(plan: Plan) {
+  claim every route in plan.routes {
+    every hop in route.hops { hop.to().device != route.demand.source }
   }
 }
 

@@ -24,6 +24,11 @@ pub data Route { demand: Demand, format: Format, hops: List<Hop> }
 
 pub fn Route.is_as_wanted(self) -> Bool { @format == @demand.format }
 
+// Whether the route is for one of a setup's demands, and brings its format or a humbler one.
+pub fn Route.is_asked_for(self, setup: Setup) -> Bool {
+  setup.demands().has(@demand) and (@is_as_wanted() or @format.is_humbler_than(@demand.format))
+}
+
 pub fn Hop.carries(self, setup: Setup, format: Format) -> Bool {
   setup.answer(:sender(@from().device), format) == :yes
     and setup.answer(port_carrier(@from(), @is_return), format) == :yes
@@ -38,10 +43,12 @@ pub fn Route.device_after(self, count: Int) -> Int {
   if count == 0 { @demand.source } else { @hops[count - 1].to().device }
 }
 
-// Whether the route is unbroken, is plugged in, and is supported all the way.
+// Whether the route is unbroken, never comes back to its source, is plugged in, and is supported
+// all the way.
 pub fn Route.delivers(self, setup: Setup, links: [Link]) -> Bool {
   for at, hop in @hops {
     if hop.from().device != @device_after(at) { return false }
+    if hop.to().device == @demand.source { return false }
     if not links.has(hop.link) or not hop.carries(setup, @format) { return false }
   }
 

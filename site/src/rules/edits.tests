@@ -1,3 +1,4 @@
+import json
 import ../search/planner
 import ./bench { at, cables, device, everything, watch }
 
@@ -68,6 +69,12 @@ type Step =
   | pin(cable: Few, from: (Few, Few), to: (Few, Few))
   | unpin(cable: Few)
   | add_activity(source: Few, screen: Few)
+  | remove_activity(activity: Few)
+  | move_activity(activity: Few, before: Few?)
+  | remove_cable(cable: Few)
+  | buy_long_cable(to: (Few, Few))
+  | buy_gadget(shop.Gadget)
+  | answer(cable: Few, format: Format, answer: Answer)
 
 fn Step.as_edit(self) -> Edit {
   match self {
@@ -76,6 +83,20 @@ fn Step.as_edit(self) -> Edit {
     :pin(cable, from, to) => :pin(Link { cable, output: at(from.0, from.1), input: at(to.0, to.1) })
     :unpin(cable) => :unpin(cable)
     :add_activity(source, screen) => :put_activity(watch(unsaved, source, screens: [screen]))
+    :remove_activity(id) => :remove_activity(id)
+    :move_activity(id, before) => :move_activity(id, before)
+    :remove_cable(id) => :remove_cable(id)
+    :buy_long_cable(to) => :add_part(:long_cable(:hdmi, at(to.0, to.1)))
+    :buy_gadget(gadget) => :add_part(:gadget(gadget, [:hdmi, :hdmi]))
+    :answer(id, format, answer) => :answer(:cable(id), format, answer)
+  }
+}
+
+fn Step.is_about(self, cable: Cable, socket: Socket) -> Bool {
+  match self {
+    :refit(id, _) | :remove(id) => id == socket.device
+    :pin(id, _, _) | :unpin(id) | :remove_cable(id) => id == cable.id
+    else => false
   }
 }
 
@@ -83,6 +104,40 @@ test "any edits leave a setup that's consistent and can be planned" (steps: List
   setup = after(steps.map(step => step.as_edit()))
   expect is_consistent(setup)
   expect planner.propose(setup).plan.setup == setup
+}
+
+// A setup that couldn't be read back would be replaced by the example on the next visit.
+test "any edits leave a setup that reads back as it was saved" (steps: List<Step>) {
+  setup = after(steps.map(step => step.as_edit()))
+  expect json.try_decode<Setup>(json.encode(setup)) == setup
+}
+
+fn check_pins(steps: [Step]) {
+  var setup = after([:pin(to_television)])
+  for step in steps {
+    before = copy setup.cables
+    apply(edit setup, step.as_edit())
+    for cable in before {
+      for end in Direction.all {
+        socket = cable.pin(end) else continue
+        expect step.is_about(cable, socket) or setup.cable(cable.id)?.pin(end) == socket
+      }
+    }
+  }
+}
+
+test "a pin lasts until its own cable or device is changed" (steps: List<Step>) {
+  check_pins(steps)
+}
+
+test "a long cable that's bought for a pinned port doesn't free the pin that's there" {
+  check_pins([:buy_long_cable((1, 0))])
+}
+
+test "an activity moves to just before another, or to the end" {
+  moves: List<Edit> = [:move_activity(0, 2), :move_activity(2, 0), :move_activity(0, none)]
+  expect moves.map(move => after([move]).activities.map(activity => activity.id))
+    == [[1, 0, 2], [2, 0, 1], [1, 2, 0]]
 }
 
 test "a repeated id, a stray pin and a sound for a picture are inconsistent" {

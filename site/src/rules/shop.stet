@@ -58,7 +58,10 @@ pub fn with_part(take setup: Setup, part: Part) -> Setup {
     :cable(connector) => grown.cables.push(new_cable(grown, connector))
     :long_cable(connector, socket) => {
       var cable = new_cable(grown, connector)
-      if grown.port(socket) is some(port) { cable.set_pin(port.direction, socket) }
+
+      // Another tab may have pinned a cable to the port since this part was suggested.
+      is_free = not grown.cables.any(other => other.is_pinned_to(socket))
+      if is_free and grown.port(socket) is some(port) { cable.set_pin(port.direction, socket) }
       grown.cables.push(cable)
     }
     :gadget(gadget, leads) => {

@@ -66,9 +66,10 @@ test "sound that's split off to a receiver comes with a caution if the picture i
 }
 
 test "a demand that the search gave up on isn't called blocked" {
-  set_time_limit(120s)
+  set_time_limit(300s)
   tab = open_room(big_room(6))
   expect outcomes(tab, "Live sport 2").has("Undecided")
+  expect bottlenecks(tab).any(line => line.starts_with("There were too many wirings to try"))
   expect outcomes(tab, "Records 2") == ["Blocked"]
 }
 

@@ -147,3 +147,22 @@ test "a repeated id, a stray pin and a sound for a picture are inconsistent" {
   muddled.activities[0].picture = :stereo
   expect [twins, stray, muddled].all(setup => not is_consistent(setup))
 }
+
+test "so is each other way that a file could be wrong" {
+  var setup = room()
+  expect is_consistent(setup)
+  match each(0..10) {
+    0 => setup.devices.push(device(2, :receiver))
+    1 => setup.devices[1].ports[1].id = 0
+    2 => setup.activities[1].id = 0
+    3 => setup.cables[0].id = unsaved
+    4 => setup.activities[0].sound = :hd
+    5 => setup.activities[0].screens.push(1)
+    6 => setup.activities[0].speakers.push(2)
+    7 => setup.activities[0].screens.push(9)
+    8 => setup.activities[0].speakers.push(9)
+    else => setup.activities[0].source = 9
+  }
+
+  expect not is_consistent(setup)
+}

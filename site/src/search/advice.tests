@@ -2,7 +2,7 @@ import ../rules/bench { at, cables, device, watch }
 import ../rules/formats { only }
 import ../rules/gear { Activity }
 import ./big_room { big_room }
-import ./rooms { random_room }
+import ./rooms { random_room, small_room }
 
 fn parts(setup: Setup) -> List<Part> {
   advise(planner.propose(setup).plan).map(advice => advice.part)
@@ -59,6 +59,50 @@ fn check_advice(setup: Setup) {
 test "adding a suggested part gains and loses just what was said" (seed: u32) {
   set_time_limit(120s)
   check_advice(random_room(seed))
+}
+
+// Which demands are met once these parts are bought.
+fn met_with(take setup: Setup, bought: [Part]) -> List<Bool> {
+  var grown = setup
+  for part in bought { grown = with_part(grown, part) }
+  plan = planner.propose(grown, with_fallbacks: false).plan
+  grown.demands().map(demand => plan.meets(demand))
+}
+
+test "a cable is suggested exactly when it helps, and a gadget whenever its leads alone won't do" {
+  set_time_limit(120s)
+  setup = small_room(u32(each(0..150)))
+  suggested = parts(setup)
+  var wires = Connector.all.map(connector => Part.cable(connector))
+  for far in setup.devices.filter(it => it.is_out_of_reach) {
+    free = far.ports.filter(port => setup.cables.all(it => not it.is_pinned_to(far.socket(port))))
+    wires += free.map(port => Part.long_cable(port.connector, far.socket(port)))
+  }
+
+  before = met_with(setup, [])
+  for part in wires {
+    expect suggested.has(part) == (met_with(setup, [part]) > before)
+  }
+
+  for gadget in Gadget.all {
+    leads = gadget.ports().map(port => port.connector)
+    if met_with(setup, [:gadget(gadget, leads)])
+        > met_with(setup, leads.map(it => Part.cable(it))) {
+      expect suggested.any(part => part is :gadget(found, _) and found == gadget)
+    }
+  }
+}
+
+test "two players can share an optical input through a switch" {
+  expect parts(Setup {
+    devices: [
+      device(0, :tuner, outputs: [:optical]),
+      device(1, :console, outputs: [:optical]),
+      device(2, :soundbar, inputs: [:optical]),
+    ],
+    cables: cables([:optical, :optical]),
+    activities: [watch(0, 0, speakers: [2]), watch(1, 1, speakers: [2])],
+  }) == [:gadget(:optical_switch, [:optical])]
 }
 
 test "a wiring can be replayed though the search filled twin ports in another order" {

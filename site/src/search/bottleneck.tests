@@ -129,6 +129,13 @@ test "a weak cable is named only if it's pinned" {
   expect obstacles(setup) == [:lacking(:cable(0))]
 }
 
+test "a doubtful cable isn't asked about while there's a good one to spare" {
+  var setup = Setup { ..direct(), cables: cables([:hdmi, :hdmi]) }
+  setup.cables[each(0, 1)].carries.set(:uhd, :unknown)
+  setup.devices[1].ports[0].carries.set(:uhd, :no)
+  expect obstacles(setup) == [:lacking(:port(at(1, 0)))]
+}
+
 test "a port that another activity needs is named, with who has it" {
   var setup = Setup { ..direct(), cables: cables([:hdmi, :hdmi]) }
   setup.devices.push(device(2, :tuner, outputs: [:hdmi]))

@@ -5,6 +5,7 @@ A web page that works out which device plugs into which port, so that every sour
     stet run --watch    # serves the page, and needs Node 22.15 or later
     stet test           # most of the page tests need Chromium
     stet prove
+    slow/plant.py       # tests the tests, in a few minutes
     stet release        # writes the site to site/dist
 
 ## Using it
@@ -18,33 +19,42 @@ A first visit shows an example room. Change it, or start over with an empty one.
 
 ## The rules that it keeps
 
-The search only proposes a plan. A small check accepts or refuses it on every call, and the page can show only a plan that was accepted. These are **proved** of every accepted plan, in `site/src/rules/promises.stet`:
+The search only proposes a plan. A small check accepts or refuses it **on every call**, and the page can show only a plan that was accepted. These are **proved** of every accepted plan, in `site/src/rules/promises.stet`:
 
-- A format is promised only if a chain of plugged-in cables leads from the source to the screen or speaker, and that format is marked yes for every port, device and cable on the way. A blank never counts.
+- A format is promised only if a chain of plugged-in cables leads from the source to the screen or speaker, and that format is marked yes for every port, device and cable on the way. A blank never counts, and no chain comes back to its source.
+- Whatever was ticked, each plug on the way is of a kind that can carry the format, and a screen passes on no picture. A picture ends at a screen, and a sound at a screen, a receiver or a soundbar.
+- Only sound goes backward, and only along HDMI between two ports marked ARC.
+- The demands are just what the activities ask for, and every path is for one of them. It brings the format that was wanted, or else a humbler picture for a picture and a humbler sound for a sound. A fallback never counts as meeting the demand.
+- An activity's source sends at most one picture and one sound.
 - No port takes two cables, and no cable is used twice.
 - Every cable is one that you own, and joins an output to an input that both fit its plug.
-- A pinned end is never moved, and no other cable takes its port.
-- An activity's input settings serve all of its paths at once.
+- A pinned end is never moved, and no other cable takes its port. Only a cable that's pinned there gets to a device that's out of reach.
+- An activity's input settings serve all of its paths at once, and each of them is on one of those paths.
+
+**The proofs stop at the plan.** One that promised nothing could keep them all, so they don't say that a demand is met when it could be. Nor do they say what the page draws. After a change, it shows the plan for the setup before until the next is ready.
 
 These are **only tested**:
 
-- That the search's plans pass the check, and are the best there are. It's compared with trying every wiring and setting of small random rooms.
-- The fallbacks, the bottlenecks, the cautions and the suggested parts.
-- That only a pinned cable gets to a device that's out of reach.
-- Editing, saving, undo, the drawing, and all that the page shows.
+- That the search's plans pass the check and are the best there are, fallbacks included. It's compared with trying every wiring, setting and format of over 600 random rooms of four or five devices, whose plans use every kind of device, plug and format. Rooms of up to eight devices have to get the same formats when their gear is listed in another order.
+- That an unmet demand has a named bottleneck, and that the blanks, noes and taken ports that it names are real. Where it names only what a tick, a cable or a move within reach would mend, mending that has to make the demand work. A no at the source or the target is the exception, since the report stops there. Which path comes closest is tested only by examples.
+- That a suggested part gains and loses what was said, and that in small rooms, a cable is suggested exactly when it helps, and a box whenever it does more than its leads would alone.
+- That an edit leaves a setup that can be read back, and frees no pin of another cable or device.
+- The cautions, undo, the drawing, and all that the page shows.
+
+`slow/plant.py` plants each mistake in `slow/mistakes.txt`, and checks that a test or a proof catches it.
 
 ## Where the brief is silent
 
 **An open question:** the brief judges each format along its own path, and so does the page. But real HDMI wraps the sound in the picture, so a splitter that sends sound to an old receiver has to scale a 4K picture down. The page allows that wiring and adds a caution. Should it refuse it?
 
 - A higher activity outweighs all of the lower ones together. Within one, screens come before speakers, in the order that they were ticked.
-- An unmet demand gets the best humbler format that costs no other demand anything. A source sends one picture and one sound at a time, so two screens never get different formats.
+- An unmet demand gets the best humbler format that costs no demand what it asked for, and no higher one its fallback. A source sends one picture and one sound at a time, so two screens never get different formats.
 - No format implies another, so a yes to 4K says nothing of 1080p. Optical and coaxial plugs carry at most stereo and 5.1, RCA carries stereo, and component carries 1080p.
 - A device listens to one input at a time, feeds all of its outputs from that, and converts no format into another. A screen passes on sound but no picture, and can be a source through its own apps. Sound goes backward along HDMI only between two ports marked ARC.
 - Cables have no lengths. A loose one reaches any device that isn't marked as out of reach.
 - A bottleneck is what blocks the path that comes closest to working, with the rest of the plan left as it is.
 - The parts that are tried are a cable of each kind, a long cable, a splitter, three switches and an audio extractor, each with every format that its plugs allow. A box counts as one part with the leads that it needs, which are listed.
-- The search has a limit. In a room twice the size of the example and short of cables, it can take many seconds, call a demand undecided, or miss a box that would help.
+- The search has a limit. In a room twice the size of the example and short of cables, it can take many seconds, call a demand undecided, or miss a fallback or a box that would help. Rarely, a smaller room reaches the limit too. The bottleneck of an undecided demand says that the search gave up.
 
 ## The code
 

@@ -1,5 +1,7 @@
 import test_tabs { css }
 import ./example
+import ./rules/bench { cables, device, watch }
+import ./rules/setup { Setup }
 import ./visit { click, open_example, open_room, outcomes, score }
 
 with test_tabs
@@ -32,4 +34,28 @@ test "the page says when no part helps" {
   setup.activities[0].sound = :atmos
   expect open_room(setup)
     .is_visible("No single cable, splitter, switch or extractor was found to help.")
+}
+
+test "a part that would take away an activity's fallback says so" {
+  var setup = Setup {
+    devices: [
+      device(0, :console, outputs: [:hdmi]),
+      device(1, :tuner, outputs: [:hdmi]),
+      device(2, :television, inputs: [:hdmi]),
+      device(3, :projector, inputs: [:hdmi]),
+    ],
+    cables: cables([:hdmi, :hdmi, :hdmi, :hdmi]),
+    activities: [watch(0, 0, screens: [3, 2]), watch(1, 1, screens: [2])],
+  }
+
+  setup.devices[1].sends.set(:uhd, :no)
+  tab = open_room(setup)
+  expect outcomes(tab, "Show 1") == ["Only 1080p"]
+  expect tab.texts(css(".suggestion:has([aria-label='Add HDMI splitter']) p"))[1..]
+    == ["Gains 4K on Television for Show 0", "Loses 1080p on Television for Show 1"]
+
+  // The switch gains as much, and loses nothing.
+  expect tab.texts(css(".suggestion h3")) == ["Two-output switch", "HDMI splitter"]
+  click(tab, "Add HDMI splitter")
+  expect outcomes(tab, "Show 1") == ["Blocked"]
 }

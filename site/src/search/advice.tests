@@ -52,6 +52,11 @@ fn check_advice(setup: Setup) {
     for demand in before.setup.demands() {
       is_kept = before.meets(demand) and not advice.losses.has(demand)
       expect after.meets(demand) == (is_kept or advice.gains.has(demand))
+
+      // Whatever plays now, even as a fallback, plays at least as well unless it's listed as lost.
+      had = before.route(demand)?.format else continue
+      is_as_good = after.route(demand) is some(route) and Int(route.format) >= Int(had)
+      expect advice.losses.has(Demand { ..demand, format: had }) == not is_as_good
     }
   }
 }
@@ -59,6 +64,11 @@ fn check_advice(setup: Setup) {
 test "adding a suggested part gains and loses just what was said" (seed: u32) {
   set_time_limit(120s)
   check_advice(random_room(seed))
+}
+
+test "it does in the same rooms on every run" {
+  set_time_limit(120s)
+  check_advice(small_room(u32(each(0..150))))
 }
 
 // Which demands are met once these parts are bought.

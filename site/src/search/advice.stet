@@ -11,6 +11,7 @@ import ./planner
 const screening_effort = 100_000
 
 // A part can have losses, when an important demand that it makes possible takes another's port.
+// Each loss has the format that plays now, which may be a fallback.
 pub data Advice { part: Part, gains: List<Demand>, losses: List<Demand> }
 
 // The parts that help most come first, and then the simplest.
@@ -22,23 +23,33 @@ pub fn advise(plan: Plan) -> List<Advice> {
   for part in cables_to_try(plan.setup) + Gadget.all.filter_map(gadget => kit_for(plan, gadget)) {
     trial = improved(plan, part) else continue
     gains = demands.filter(demand => trial.meets(demand) and not plan.meets(demand))
-    losses = demands.filter(demand => plan.meets(demand) and not trial.meets(demand))
+    losses = demands.filter_map(demand => loss(plan, trial, demand))
     found.push(Advice { part, gains, losses })
   }
 
-  found.sorted_by(advice => (advice.losses.size - advice.gains.size, advice.losses.size))
+  // As in the planner, a fallback only breaks a tie.
+  found.sorted_by(advice => {
+    unmet = advice.losses.count(lost => demands.has(lost))
+    (unmet - advice.gains.size, unmet, advice.losses.size)
+  })
+}
+
+fn loss(before: Plan, after: Plan, demand: Demand) -> Demand? {
+  format = try before.route(demand)?.format
+  if after.route(demand) is some(route) and not route.format.is_humbler_than(format) { return none }
+  Demand { ..demand, format }
 }
 
 // The plan with a part added, if it's better. This is the same search that adding the part would
-// run, so what's reported comes true. Its fallbacks can change only an undecided demand.
+// run, so what's reported comes true.
 fn improved(plan: Plan, part: Part) -> Plan? {
   grown = with_part(copy plan.setup, part)
-  trial = replan(grown)
-  if score(trial.plan) <= score(plan) { return none }
-  if trial.undecided.is_empty() { trial.plan } else { planner.propose(grown).plan }
+  if full_score(grown) > score(plan) { planner.propose(grown).plan } else { none }
 }
 
-fn replan(setup: Setup) -> planner.Proposal { planner.propose(setup, with_fallbacks: false) }
+fn full_score(setup: Setup) -> List<Bool> {
+  score(planner.propose(setup, with_fallbacks: false).plan)
+}
 
 fn quick_score(setup: Setup) -> List<Bool> {
   score(planner.propose(setup, effort: screening_effort, with_fallbacks: false).plan)
@@ -76,6 +87,6 @@ fn kit_for(plan: Plan, gadget: Gadget) -> Part? {
 
   var leads_alone = plan.setup
   for connector in leads { leads_alone = with_part(leads_alone, :cable(connector)) }
-  if score(replan(leads_alone).plan) >= best { return none }
+  if full_score(leads_alone) >= best { return none }
   :gadget(gadget, leads)
 }

@@ -1,4 +1,5 @@
 import ./rules/bench { at, one_arc_port }
+import ./rules/shop { Gadget, with_part }
 
 fn explained(found: Obstacle) -> Text {
   setup = one_arc_port()
@@ -12,4 +13,15 @@ test explained {
   :pinned_apart(at(0, 0), at(1, 0))   => "Streaming box’s Out 1 and Television’s In 1 are pinned to different cables."
   :lacking(:return_channel(at(1, 0))) => "Television’s In 1 (ARC) can’t carry Stereo."
   :unknown(:cable(1))                 => "It’s unknown whether Cable 1 can carry Stereo."
+}
+
+test "a part is added with a yes to just the formats that its suggestion names" {
+  parts = Connector.all.map(plug => Part.cable(plug))
+    + Gadget.all.map(gadget => Part.gadget(gadget, gadget.ports().map(it => it.connector)))
+  bought = parts[each(0..parts.size)]
+  added = with_part(Setup.empty(), bought)
+  ratings = added.cables.map(it => it.carries)
+    + added.devices.flat_map(box => [box.sends] + box.ports.map(it => it.carries))
+  ticked = Format.all.filter(format => ratings.any(it => it.answer(format) == :yes))
+  expect part_detail(bought).contains("Rated for {ticked.map(format => format.label).join(", ")}.")
 }

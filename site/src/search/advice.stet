@@ -12,7 +12,13 @@ const screening_effort = 100_000
 
 // A part can have losses, when an important demand that it makes possible takes another's port.
 // Each loss has the format that plays now, which may be a fallback.
-pub data Advice { part: Part, gains: List<Demand>, losses: List<Demand> }
+pub data Advice {
+  part: Part,
+  gains: List<Demand>,
+  losses: List<Demand>,
+  // The demands that would get a new caution about scaling.
+  cautioned: List<Demand> = [],
+}
 
 // The parts that help most come first, and then the simplest.
 pub fn advise(plan: Plan) -> List<Advice> {

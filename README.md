@@ -37,7 +37,7 @@ These are **only tested**:
 
 - That the search's plans pass the check and are the best there are, fallbacks included. It's compared with trying every wiring, setting and format of over 600 random rooms of four or five devices, whose plans use every kind of device, plug and format. Rooms of up to eight devices have to get the same formats when their gear is listed in another order.
 - That an unmet demand has a named bottleneck, and that the blanks, noes and taken ports that it names are real. Where it names only what a tick, a cable or a move within reach would mend, mending that has to make the demand work. A no at the source or the target is the exception, since the report stops there. Which path comes closest is tested only by examples.
-- That a suggested part gains and loses what was said, lost fallbacks included, and that in small rooms, a cable is suggested exactly when it helps, and a box whenever it does more than its leads would alone.
+- That a suggested part gains and loses what was said, lost fallbacks included, that it names each format and caution that it relies on, and that in small rooms, a cable is suggested exactly when it helps, and a box whenever it does more than its leads would alone.
 - That an edit leaves a setup that can be read back, and frees no pin of another cable or device.
 - The cautions, undo, the drawing, and all that the page shows.
 

@@ -11,7 +11,7 @@ test "the parts that help are listed with the best first, and a trade-off is spe
   expect tab.texts(css(".suggestion h3"))
     == ["Two-output switch", "HDMI splitter", "Audio extractor"]
   expect tab.texts(css(".suggestion:nth-child(2) p")) == [
-    "One input, copied to two outputs. Get it with 1 HDMI cable.",
+    "One input, copied to two outputs. Rated for 1080p, 4K, 4K HDR, 4K 120Hz, Stereo, 5.1, 7.1, Atmos. Get it with 1 HDMI cable to match.",
     "Gains 4K HDR on Television for Film night",
     "Loses 4K HDR on Television for Series",
   ]

@@ -84,11 +84,13 @@ pub fn part(setup: Setup, bought: Part) -> Text {
 }
 
 pub fn part_detail(bought: Part) -> Text {
+  rating = "Rated for {bought.formats().map(format => format.label).join(", ")}."
   match bought {
-    :cable(connector) | :long_cable(connector, _) =>
-      "Rated for {connector.formats().map(format => format.label).join(", ")}."
-    :gadget(gadget, leads) if leads.is_empty() => "{gadget.detail}. Your own cables will do."
-    :gadget(gadget, leads) => "{gadget.detail}. Get it with {count_cables(leads)}."
+    :cable(_) | :long_cable(_, _) => rating
+    :gadget(gadget, leads) if leads.is_empty() =>
+      "{gadget.detail}. {rating} Your own cables will do."
+    :gadget(gadget, leads) =>
+      "{gadget.detail}. {rating} Get it with {count_cables(leads)} to match."
   }
 }
 

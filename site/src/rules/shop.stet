@@ -51,6 +51,14 @@ pub type Part =
   // `leads` are the new cables that it takes to plug the gadget in.
   | gadget(Gadget, leads: List<Connector>)
 
+// The formats that a part has to be rated for.
+pub fn Part.formats(self) -> List<Format> {
+  match self {
+    :cable(connector) | :long_cable(connector, _) => connector.formats()
+    :gadget(gadget, _) => gadget.ports()[0].connector.formats()
+  }
+}
+
 // What's new goes at the ends of the lists.
 pub fn with_part(take setup: Setup, part: Part) -> Setup {
   var grown = setup

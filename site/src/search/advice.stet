@@ -1,4 +1,5 @@
 // Finds the single parts that would help, by planning the room again with each one added.
+import ../rules/cautions { scaling_needed }
 import ../rules/formats { Connector }
 import ../rules/gear { Demand }
 import ../rules/plan { Plan }
@@ -17,7 +18,7 @@ pub data Advice {
   gains: List<Demand>,
   losses: List<Demand>,
   // The demands that would get a new caution about scaling.
-  cautioned: List<Demand> = [],
+  cautioned: List<Demand>,
 }
 
 // The parts that help most come first, and then the simplest.
@@ -30,7 +31,10 @@ pub fn advise(plan: Plan) -> List<Advice> {
     trial = improved(plan, part) else continue
     gains = demands.filter(demand => trial.meets(demand) and not plan.meets(demand))
     losses = demands.filter_map(demand => loss(plan, trial, demand))
-    found.push(Advice { part, gains, losses })
+    cautioned = demands.filter(
+      demand => scaling_needed(trial, demand) is some(it) and it != scaling_needed(plan, demand)
+    )
+    found.push(Advice { part, gains, losses, cautioned })
   }
 
   // As in the planner, a fallback only breaks a tie.

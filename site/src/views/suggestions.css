@@ -4,3 +4,4 @@
 header { display: flex; align-items: center; justify-content: space-between; gap: 0.5rem; }
 .gain { color: var(--good); }
 .loss { color: var(--bad); }
+.doubt { color: var(--doubt); }

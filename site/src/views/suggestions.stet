@@ -14,7 +14,7 @@ pub view Suggestions(plan: Plan) {
   <Section
     class="screen-only"
     title="One more part"
-    hint="Each was tried in your room. Buy one that’s rated for the formats you want."
+    hint="Each was tried in your room. If the one that you buy is rated for less, say so under Your gear."
   >
     match room.suggestions {
       none => <p class="panel muted">"Trying cables, splitters and switches…"</p>
@@ -49,6 +49,12 @@ view Suggestion(advice: Advice) {
     }
     for demand in advice.losses key demand {
       <p><b class="loss">"Loses "</b><Mention demand={demand}/></p>
+    }
+    for demand in advice.cautioned key demand {
+      <p class="doubt">
+        <Mention demand={demand}/>
+        " would travel with a picture. Check that it can be scaled down or dropped on the way."
+      </p>
     }
   </li>
 }

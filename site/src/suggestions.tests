@@ -78,3 +78,18 @@ test "a box's suggestion says what it has to be able to do" {
   )
   expect open_room(setup).has_text(css(".suggestion", showing: "HDMI splitter"), need)
 }
+
+test "one long cable is suggested between two devices that are both out of reach" {
+  var setup = Setup {
+    devices: [device(0, :console, outputs: [:hdmi]), device(1, :projector, inputs: [:hdmi])],
+    cables: [],
+    activities: [watch(0, 0, screens: [1])],
+  }
+
+  for edit far in setup.devices { far.is_out_of_reach = true }
+  tab = open_room(setup)
+  name = "Long cable from Game console’s Out 1 to Projector’s In 1"
+  expect tab.texts(css(".suggestion h3")) == [name]
+  click(tab, "Add {name}")
+  expect score(tab) == "1 of 1 demand met"
+}

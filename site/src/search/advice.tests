@@ -1,7 +1,7 @@
 import ../rules/bench { at, cables, device, watch }
 import ../rules/cautions { scaling_needed }
 import ../rules/formats { only }
-import ../rules/gear { Activity }
+import ../rules/gear { Activity, Cable }
 import ./big_room { big_room }
 import ./rooms { random_room, small_room }
 
@@ -105,6 +105,25 @@ test "a cable is suggested exactly when it helps, and a gadget whenever its lead
     if met_with(setup, [:gadget(gadget, leads)])
         > met_with(setup, leads.map(it => Part.cable(it))) {
       expect suggested.any(part => part is :gadget(found, _) and found == gadget)
+    }
+  }
+}
+
+test "no new cable, wherever it's run, does more than the best one that's suggested" {
+  set_time_limit(120s)
+  seed = each(0..100)
+  var setup = small_room(u32(seed))
+  for far in 0..seed % 5 { setup.devices[far].is_out_of_reach = true }
+  suggested = parts(setup).filter(part => part is not :gadget(_, _))
+  best = suggested.map(part => met_with(setup, [part])).max() else met_with(setup, [])
+
+  for ideal in cables(Connector.all) {
+    new = Cable { ..ideal, id: setup.fresh_id() }
+    for output_pin in setup.pinnable(new, :output) {
+      for input_pin in setup.pinnable(new, :input) {
+        run = Cable { ..new, output_pin, input_pin }
+        expect met_with(Setup { ..setup, cables: setup.cables + [run] }, []) <= best
+      }
     }
   }
 }

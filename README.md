@@ -53,7 +53,7 @@ These are **only tested**:
 - A device listens to one input at a time, feeds all of its outputs from that, and converts no format into another. A screen passes on sound but no picture, and can be a source through its own apps. Sound goes backward along HDMI only between two ports marked ARC.
 - Cables have no lengths. A loose one reaches any device that isn't marked as out of reach.
 - A bottleneck is what blocks the path that comes closest to working, with the rest of the plan left as it is.
-- The parts that are tried are a cable of each kind, a long cable, a splitter, three switches and an audio extractor, each with every format that its plugs allow. A box counts as one part with the leads that it needs, which are listed.
+- The parts that are tried are a cable of each kind, a long cable to a device that's out of reach or between two of them, a splitter, three switches and an audio extractor, each with every format that its plugs allow. A box counts as one part with the leads that it needs, which are listed.
 - The search has a limit. In a room twice the size of the example and short of cables, it can take many seconds, call a demand undecided, or miss a fallback or a box that would help. Rarely, a smaller room reaches the limit too. The bottleneck of an undecided demand says that the search gave up.
 
 ## The code

@@ -78,7 +78,8 @@ pub fn obstacle(setup: Setup, found: Obstacle, wanted: Demand) -> Text {
 pub fn part(setup: Setup, bought: Part) -> Text {
   match bought {
     :cable(connector) => "{connector.label} cable"
-    :long_cable(_, at) => "Long cable to {socket(setup, at)}"
+    :long_cable(_, [from, to]) => "Long cable from {socket(setup, from)} to {socket(setup, to)}"
+    :long_cable(_, pins) => "Long cable to {socket(setup, pins[0])}"
     :gadget(gadget, _) => gadget.label
   }
 }

@@ -86,7 +86,7 @@ fn Step.as_edit(self) -> Edit {
     :remove_activity(id) => :remove_activity(id)
     :move_activity(id, before) => :move_activity(id, before)
     :remove_cable(id) => :remove_cable(id)
-    :buy_long_cable(to) => :add_part(:long_cable(:hdmi, at(to.0, to.1)))
+    :buy_long_cable(to) => :add_part(:long_cable(:hdmi, [at(to.0, to.1)]))
     :buy_gadget(gadget) => :add_part(:gadget(gadget, [:hdmi, :hdmi]))
     :answer(id, format, answer) => :answer(:cable(id), format, answer)
   }

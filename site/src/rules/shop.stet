@@ -46,8 +46,8 @@ fn port_name(side: [Connector], at: Int, word: Str) -> Text {
 
 pub type Part =
   | cable(Connector)
-  // A cable that's run to a port which loose cables can't reach.
-  | long_cable(Connector, Socket)
+  // A cable that's run to a port which loose cables can't reach, or from one such port to another.
+  | long_cable(Connector, pins: List<Socket>)
   // `leads` are the new cables that it takes to plug the gadget in.
   | gadget(Gadget, leads: List<Connector>)
 
@@ -64,12 +64,14 @@ pub fn with_part(take setup: Setup, part: Part) -> Setup {
   var grown = setup
   match part {
     :cable(connector) => grown.cables.push(new_cable(grown, connector))
-    :long_cable(connector, socket) => {
+    :long_cable(connector, pins) => {
       var cable = new_cable(grown, connector)
+      for socket in pins {
+        // Another tab may have pinned a cable to the port since this part was suggested.
+        is_free = not grown.cables.any(other => other.is_pinned_to(socket))
+        if is_free and grown.port(socket) is some(port) { cable.set_pin(port.direction, socket) }
+      }
 
-      // Another tab may have pinned a cable to the port since this part was suggested.
-      is_free = not grown.cables.any(other => other.is_pinned_to(socket))
-      if is_free and grown.port(socket) is some(port) { cable.set_pin(port.direction, socket) }
       grown.cables.push(cable)
     }
     :gadget(gadget, leads) => {

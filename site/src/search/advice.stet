@@ -1,7 +1,7 @@
 // Finds the single parts that would help, by planning the room again with each one added.
 import ../rules/cautions { scaling_needed }
 import ../rules/formats { Connector }
-import ../rules/gear { Demand }
+import ../rules/gear { Demand, Port, Socket }
 import ../rules/plan { Plan }
 import ../rules/setup { Setup }
 import ../rules/shop { Gadget, Part, with_part }
@@ -70,15 +70,31 @@ fn score(plan: Plan) -> List<Bool> { plan.setup.demands().map(demand => plan.mee
 
 fn cables_to_try(setup: Setup) -> List<Part> {
   var parts = Connector.all.map(connector => Part.cable(connector))
-  for device in setup.devices.filter(device => device.is_out_of_reach) {
-    for port in device.ports {
-      socket = device.socket(port)
-      if setup.cables.any(cable => cable.is_pinned_to(socket)) { continue }
-      parts.push(:long_cable(port.connector, socket))
+  far = unreached_ports(setup)
+  for (socket, port) in far {
+    parts.push(:long_cable(port.connector, [socket]))
+    if port.direction != :output { continue }
+    for (end, other) in far {
+      if end.device == socket.device or other.direction != :input { continue }
+      if other.connector == port.connector {
+        parts.push(:long_cable(port.connector, [socket, end]))
+      }
     }
   }
 
   parts
+}
+
+fn unreached_ports(setup: Setup) -> List<(Socket, Port)> {
+  var found = List<(Socket, Port)>()
+  for device in setup.devices.filter(device => device.is_out_of_reach) {
+    for port in device.ports {
+      socket = device.socket(port)
+      if not setup.cables.any(cable => cable.is_pinned_to(socket)) { found.push((socket, port)) }
+    }
+  }
+
+  found
 }
 
 // A gadget with just the new leads that it needs, or none if the gadget itself does no good.

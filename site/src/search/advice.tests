@@ -30,7 +30,7 @@ test "a gadget isn't sold for the sake of its leads" {
 test "a device that's out of reach needs a long cable" {
   var setup = direct()
   setup.devices[1].is_out_of_reach = true
-  expect parts(setup) == [:long_cable(:hdmi, at(1, 0))]
+  expect parts(setup) == [:long_cable(:hdmi, [at(1, 0)])]
 }
 
 test "two screens need a splitter, and spare cables count toward its leads" {
@@ -92,7 +92,7 @@ test "a cable is suggested exactly when it helps, and a gadget whenever its lead
   var wires = Connector.all.map(connector => Part.cable(connector))
   for far in setup.devices.filter(it => it.is_out_of_reach) {
     free = far.ports.filter(port => setup.cables.all(it => not it.is_pinned_to(far.socket(port))))
-    wires += free.map(port => Part.long_cable(port.connector, far.socket(port)))
+    wires += free.map(port => Part.long_cable(port.connector, [far.socket(port)]))
   }
 
   before = met_with(setup, [])

@@ -2,6 +2,7 @@ import test_tabs { css, open_tab }
 import ./rules/bench { cables, device, one_arc_port, watch }
 import ./rules/setup { Setup }
 import ./search/big_room { big_room }
+import ./search/rooms { random_room, shuffled }
 import ./visit { bottlenecks, click, open_example, open_room, outcomes, score, settle }
 
 with test_tabs
@@ -71,6 +72,14 @@ test "a demand that the search gave up on isn't called blocked" {
   expect outcomes(tab, "Live sport 2").has("Undecided")
   expect bottlenecks(tab).any(line => line.starts_with("There were too many wirings to try"))
   expect outcomes(tab, "Records 2") == ["Blocked"]
+}
+
+test "the page owns up when the search gave up on a fallback" {
+  set_time_limit(300s)
+
+  // If the random rooms change and this fails, look for another seed.
+  tab = open_room(shuffled(random_room(5180), 5180))
+  expect bottlenecks(tab).count(line => line.contains("a fallback may have been missed")) == 1
 }
 
 test "every cable of a big room is listed, so that it can be printed" {

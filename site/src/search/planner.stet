@@ -14,7 +14,8 @@ import ./ways { Way }
 const usual_effort = 3_000_000
 
 // `undecided` has the demands that the search gave up on, which may yet be possible.
-pub data Proposal { plan: Plan, undecided: List<Demand> }
+// `unsettled` has those for which it gave up on a fallback.
+pub data Proposal { plan: Plan, undecided: List<Demand>, unsettled: List<Demand> = [] }
 
 data Kept { demand: Demand, format: Format, wish: Wish }
 

@@ -1,6 +1,6 @@
 import ../rules/bench { at, cables, device, everything, watch }
 import ../rules/formats { only }
-import ./rooms { random_room, shuffled }
+import ./rooms { random_room, shuffled, small_room }
 
 // The format that each demand gets.
 fn delivered(setup: Setup) -> List<Format?> {
@@ -86,6 +86,20 @@ test "a search that's cut short calls a demand undecided before it calls a possi
   missed = setup.demands().first_where(demand => short.plan.meets(demand) != full.meets(demand))
   if missed is some(demand) { expect short.undecided.has(demand) }
   expect not short.undecided.any(demand => short.plan.meets(demand))
+}
+
+test "a search that's cut short owns up to the first fallback that it misses" {
+  setup = small_room(u32(each(0..100)))
+  full = propose(setup)
+  short = propose(setup, effort: each(10, 30, 100))
+  expect full.unsettled.is_empty()
+  expect not short.unsettled.any(demand => short.plan.meets(demand))
+  if setup.demands().any(it => short.plan.meets(it) != full.plan.meets(it)) { return }
+  if first_difference(short.plan, full.plan) is some(demand) { expect short.unsettled.has(demand) }
+}
+
+fn first_difference(a: Plan, b: Plan) -> Demand? {
+  a.setup.demands().first_where(demand => a.route(demand)?.format != b.route(demand)?.format)
 }
 
 test "an empty setup has an empty plan" { expect propose(Setup.empty()).plan.links.is_empty() }

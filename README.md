@@ -35,7 +35,7 @@ The search only proposes a plan. A small check accepts or refuses it **on every 
 
 These are **only tested**:
 
-- That the search's plans pass the check and are the best there are, fallbacks included. It's compared with trying every wiring, setting and format of over 600 random rooms of four or five devices, whose plans use every kind of device, plug and format. Rooms of up to eight devices have to get the same formats when their gear is listed in another order.
+- That the search's plans pass the check and are the best there are, fallbacks included. It's compared with trying every wiring, setting and format of over 600 random rooms of four or five devices, whose plans use every kind of device, plug and format. Rooms of up to eight devices have to get the same formats when their gear is listed in another order, unless the search says that it gave up on a fallback.
 - That an unmet demand has a named bottleneck, and that the blanks, noes and taken ports that it names are real. Where it names only what a tick, a cable or a move within reach would mend, mending that has to make the demand work. A no at the source or the target is the exception, since the report stops there. Which path comes closest is tested only by examples.
 - That a suggested part gains and loses what was said, lost fallbacks included, that it names each format and caution that it relies on, and that in small rooms, a cable is suggested exactly when it helps, and a box whenever it does more than its leads would alone.
 - That an edit leaves a setup that can be read back, and frees no pin of another cable or device.
@@ -54,7 +54,7 @@ These are **only tested**:
 - Cables have no lengths. A loose one reaches any device that isn't marked as out of reach.
 - A bottleneck is what blocks the path that comes closest to working, with the rest of the plan left as it is.
 - The parts that are tried are a cable of each kind, a long cable to a device that's out of reach or between two of them, a splitter, three switches and an audio extractor, each with every format that its plugs allow. A box counts as one part with the leads that it needs, which are listed.
-- The search has a limit. In a room twice the size of the example and short of cables, it can take many seconds, call a demand undecided, or miss a fallback or a box that would help. Rarely, a smaller room reaches the limit too. The bottleneck of an undecided demand says that the search gave up.
+- The search has a limit. In a room twice the size of the example and short of cables, it can take many seconds, call a demand undecided, or miss a fallback or a box that would help. Rarely, a smaller room reaches the limit too. A demand's bottleneck says so if the search gave up on it, or on a fallback for it.
 
 ## The code
 

@@ -70,7 +70,8 @@ test "a demand that the search gave up on isn't called blocked" {
   set_time_limit(300s)
   tab = open_room(big_room(6))
   expect outcomes(tab, "Live sport 2").has("Undecided")
-  expect bottlenecks(tab).any(line => line.starts_with("There were too many wirings to try"))
+  expect bottlenecks(tab)
+    .any(line => line.contains("too many wirings to try, so one may still exist"))
   expect outcomes(tab, "Records 2") == ["Blocked"]
 }
 

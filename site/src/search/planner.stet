@@ -15,7 +15,7 @@ const usual_effort = 3_000_000
 
 // `undecided` has the demands that the search gave up on, which may yet be possible.
 // `unsettled` has those for which it gave up on a fallback.
-pub data Proposal { plan: Plan, undecided: List<Demand>, unsettled: List<Demand> = [] }
+pub data Proposal { plan: Plan, undecided: List<Demand>, unsettled: List<Demand> }
 
 data Kept { demand: Demand, format: Format, wish: Wish }
 
@@ -27,6 +27,7 @@ type Planner {
   // The way for each of `kept`.
   ways: List<Way> = [],
   undecided: List<Demand> = [],
+  unsettled: List<Demand> = [],
 }
 
 pub fn propose(setup: Setup, effort: Int = usual_effort, with_fallbacks: Bool = true) -> Proposal {
@@ -37,7 +38,7 @@ pub fn propose(setup: Setup, effort: Int = usual_effort, with_fallbacks: Bool = 
   // Fallbacks come last, so that none of them costs another activity what it asked for.
   if with_fallbacks { planner.settle_all(setup) }
 
-  Proposal { plan: planner.plan(setup), undecided: planner.undecided }
+  Proposal { plan: planner.plan(setup), undecided: planner.undecided, unsettled: planner.unsettled }
 }
 
 // Tries to add to the wiring so far.
@@ -57,7 +58,7 @@ fn Planner.keep(edit self, setup: Setup, demand: Demand, format: Format) -> Bool
     :found(ways) => @ways = ways
     :impossible => return false
     :gave_up => {
-      if format == demand.format { @undecided.push(demand) }
+      if format == demand.format { @undecided.push(demand) } else { @unsettled.push(demand) }
       return false
     }
   }
@@ -69,6 +70,7 @@ fn Planner.keep(edit self, setup: Setup, demand: Demand, format: Format) -> Bool
 fn Planner.settle_all(edit self, setup: Setup) {
   loop {
     met_count = @kept.size
+    @unsettled.clear()
     for demand in setup.demands() {
       if not @kept.any(kept => kept.demand == demand) { @settle(setup, demand) }
     }

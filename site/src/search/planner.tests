@@ -124,7 +124,20 @@ test "a fallback doesn't take the port that a lower activity's demand needs" {
 
 // These rooms are too big for the slow planner, but a search that missed a wiring would be unlikely
 // to miss it in both orders.
+fn compare_orders(seed: u32) {
+  a = propose(random_room(seed))
+  b = propose(shuffled(random_room(seed), seed))
+  expect a.plan.setup.demands().all(demand => a.plan.meets(demand) == b.plan.meets(demand))
+  if first_difference(a.plan, b.plan) is some(demand) {
+    expect a.unsettled.has(demand) or b.unsettled.has(demand)
+  }
+}
+
 test "the order that the gear is listed in changes nothing that a demand gets" (seed: u32) {
-  setup = random_room(seed)
-  expect delivered(shuffled(setup, seed)) == delivered(setup)
+  compare_orders(seed)
+}
+
+test "the exception is a fallback that the search says it gave up on" {
+  set_time_limit(120s)
+  compare_orders(5180)
 }

@@ -51,6 +51,10 @@ view Outcome(proposal: Proposal, demand: Demand) {
       <p>
         "There were too many wirings to try, so one may still exist. Pin some cables to narrow the search."
       </p>
+    } else if proposal.unsettled.has(demand) {
+      <p>
+        "There were too many wirings to try, so a fallback may have been missed. Pin some cables to narrow the search."
+      </p>
     }
   </div>
 }

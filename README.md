@@ -31,7 +31,7 @@ The search only proposes a plan. A small check accepts or refuses it **on every 
 - A pinned end is never moved, and no other cable takes its port. Only a cable that's pinned there gets to a device that's out of reach.
 - An activity's input settings serve all of its paths at once, and each of them is on one of those paths.
 
-**The proofs stop at the plan.** One that promised nothing could keep them all, so they don't say that a demand is met when it could be. Nor do they say what the page draws. After a change, it shows the plan for the setup before until the next is ready.
+**The proofs stop at the plan.** One that promised nothing could keep them all, so they don't say that a demand is met when it could be. Nor do they say what the page draws. After a change, it shows the last plan, dimmed, until the next is ready, but only if that plan passes the check for the changed setup too.
 
 These are **only tested**:
 

@@ -54,6 +54,9 @@ h1 :global(svg) { color: var(--primary-text); font-size: 1.5rem; }
 /* Most plans come back before the delay is over, so the page doesn't flicker. */
 .stale { opacity: 0.45; transition: opacity 0.15s 0.15s; }
 
+/* It keeps its room, so that the page doesn't jump, and the drawing keeps its tab and its zoom. */
+.outdated { visibility: hidden; }
+
 @media (max-width: 60rem) {
   .hookup { grid-template-columns: minmax(0, 1fr); }
   .score { margin-inline: 0 auto; }

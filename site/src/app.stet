@@ -96,7 +96,7 @@ view EmptyRoom() {
 view Hookup() {
   <div class="hookup" class.stale={room.is_planning}>
     <Activities/>
-    <div class="sections">
+    <div class="sections" class.outdated={room.is_outdated}>
       if room.proposal is some(proposal) {
         <Drawing plan={proposal.plan}/>
         <Suggestions plan={proposal.plan}/>

@@ -28,6 +28,9 @@ pub live can_redo = @history.can_redo()
 pub var proposal: Proposal? = none
 pub live is_planning = @proposal?.plan.setup != @setup
 
+// Whether a change has made that plan untrue, so that it mustn't be shown.
+pub live is_outdated = @is_planning and @proposal?.plan.holds_in(@setup) == false
+
 var advice_for_proposal: List<Advice>? = none
 pub live suggestions = if @is_planning { none } else { @advice_for_proposal }
 

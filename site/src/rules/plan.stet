@@ -33,6 +33,11 @@ pub fn Plan.checked(
   Plan { setup, links, routes: proposed }
 }
 
+// Whether the same wiring and promises would pass the check in a setup that has been changed.
+pub fn Plan.holds_in(self, changed: Setup) -> Bool {
+  Plan.checked(changed, @links, @routes) is not none
+}
+
 pub fn Plan.route(self, demand: Demand) -> read Route? {
   @routes.first_where(route => route.demand == demand)
 }

@@ -1,7 +1,9 @@
 // One tab mustn't undo another's work without asking.
 import json
 import test_tabs { BrowserTab, open_tab }
+import ./example
 import ./rules/edits { Edit }
+import ./rules/gear { Activity, Cable, Device }
 import ./rules/setup { Setup }
 import ./visit { click, open_example, outcomes, settle }
 
@@ -52,4 +54,42 @@ test "Undo in a tab that was frozen doesn't erase what another did meanwhile" {
   change_elsewhere(tab, [:add_part(:cable(:rca))], is_heard: false)
   click(tab, "Undo")
   expect saved(tab).cables.size == 9
+}
+
+test "any form asks before it saves over or removes what another tab has changed, and only then" {
+  set_time_limit(300s)
+  room = example.living_room()
+  changes: List<Edit> = [
+    :put_device(Device { ..room.devices[1], name: "Newer" }),
+    :put_cable(Cable { ..room.cables[1], name: "Newer" }),
+    :put_activity(Activity { ..room.activities[1], name: "Newer" }),
+  ]
+
+  // These three have the same id.
+  opened = each(0..3)
+  is_same = each(true, false)
+  tab = open_example()
+  click(tab, ["Your gear", "Your gear", "Hookup"][opened])
+  click(tab, ["Edit Console", "Edit Ultra HDMI", "Edit Gaming"][opened])
+  tab.type("Name", "Older")
+  change_elsewhere(tab, [changes[if is_same { opened } else { (opened + 1) % 3 }]])
+  before = saved(tab)
+  click(tab, each("Save", "Remove"))
+  expect json.encode(saved(tab)).contains("Newer")
+  expect (saved(tab) == before) == is_same
+  expect tab.is_visible("Lose another tab’s changes to “Newer”?") == is_same
+}
+
+test "no steps in a tab that missed a change take that change back" {
+  set_time_limit(300s)
+  tab = open_example()
+  for label in ["Pin RCA pair", "Pin Coaxial lead", "Undo"] { click(tab, label) }
+  change_elsewhere(tab, [:add_part(:cable(:rca))], is_heard: false)
+  if each(false, true) { click(tab, "Pin Optical lead") }
+  keys = each("ctrl+z", "ctrl+shift+z")
+  for _ in 0..2 {
+    tab.press(keys)
+    settle()
+    expect saved(tab).cables.size == 9
+  }
 }

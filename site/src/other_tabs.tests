@@ -5,7 +5,7 @@ import ./example
 import ./rules/edits { Edit }
 import ./rules/gear { Activity, Cable, Device }
 import ./rules/setup { Setup }
-import ./visit { click, open_example, outcomes, settle }
+import ./visit { click, open_example, outcomes, score, settle }
 
 with test_tabs
 
@@ -92,4 +92,13 @@ test "no steps in a tab that missed a change take that change back" {
     settle()
     expect saved(tab).cables.size == 9
   }
+}
+
+test "looking for another tab's changes doesn't drop this one's when they couldn't be stored" {
+  tab = open_example()
+  tab.set_storage_full(true)
+  for label in ["Television can send out 5.1", "Edit Records", "Remove"] { click(tab, label) }
+  expect score(tab) == "8 of 9 demands met"
+  click(tab, "Undo")
+  expect score(tab) == "9 of 10 demands met"
 }

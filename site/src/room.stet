@@ -60,12 +60,17 @@ pub fn change(wanted: Edit) {
   if before != @setup { @history.record(before) }
 }
 
+// A tab that was frozen may not have heard of another's changes.
+pub fn catch_up() { @store.read_again() }
+
 pub fn undo_change() {
+  catch_up()
   var current = copy @setup
   if @history.undo(edit current) { @store.set(current) }
 }
 
 pub fn redo_change() {
+  catch_up()
   var current = copy @setup
   if @history.redo(edit current) { @store.set(current) }
 }

@@ -15,7 +15,8 @@ pub fn add_activity() {
 fn problem_with(activity: Activity) -> Text? {
   others = room.setup.activities.filter(other => other.id != activity.id).map(other => other.name)
   if name_problem(activity.name, "activity", others) is some(problem) { return problem }
-  if activity.demands().is_empty() { return "Tick at least one screen or speaker." }
+  has_target = activity.demands().any(demand => room.setup.device(demand.target) is not none)
+  if not has_target { return "Tick at least one screen or speaker." }
   if room.setup.device(activity.source) is none { return "That source has been removed." }
   none
 }

@@ -4,6 +4,7 @@ import widgets/toasts
 import ../room
 import ../rules/edits { Edit }
 import ../rules/gear { Activity, Cable, Device }
+import ../rules/setup { Setup }
 
 pub type Subject = activity(Activity) | cable(Cable) | device(Device)
 
@@ -28,7 +29,7 @@ pub view Editor(
 
   fn save() {
     @has_tried = true
-    if problem is not none { return }
+    if problem is not none or not await may_overwrite() { return }
     room.change(saving)
     @subject = none
   }
@@ -39,13 +40,13 @@ pub view Editor(
     aria-label={@title}
     on.close={dismiss(is_changed)}
   >
-    <form on.submit={save()}>
+    <form on.submit={await save()}>
       <h2>{@title}</h2>
       children()
       <footer>
         if @has_tried and problem is some(message) { <p class="danger" role="alert">{message}</p> }
         if not is_new {
-          <button type="button" class="ghost danger remove" on.click={remove(noun, removing)}>
+          <button type="button" class="ghost danger remove" on.click={await remove(noun, removing)}>
             "Remove"
           </button>
         }
@@ -69,7 +70,26 @@ action dismiss(is_changed: Bool) {
   @subject = none
 }
 
+// A form saves its whole draft, so it asks first if its subject has changed since it was opened.
+fn may_overwrite() -> Bool {
+  room.catch_up()
+  opened = @subject else return false
+  name = opened.name_if_changed(room.setup) else return true
+  question = "Lose another tab’s changes to “{name}”?"
+  await dialog.confirm(question, accept: "Go ahead", decline: "Keep editing", is_destructive: true)
+}
+
+fn Subject.name_if_changed(self, setup: Setup) -> Text? {
+  match self {
+    :activity(was) if setup.activity(was.id) is some(now) and now != was => now.name
+    :cable(was) if setup.cable(was.id) is some(now) and now != was => now.name
+    :device(was) if setup.device(was.id) is some(now) and now != was => now.name
+    else => none
+  }
+}
+
 fn remove(noun: Str, removing: Edit) {
+  if not await may_overwrite() { return }
   activity_count = room.setup.activities.size
   room.change(removing)
   @subject = none

@@ -61,3 +61,26 @@ test "the page owns up when it can't read what was saved" {
   tab.reload()
   expect tab.is_visible("Your saved setup couldn’t be read, so this is the example.")
 }
+
+test "the browser asks before a reload loses a form's changes, and not once they're saved" {
+  set_time_limit(120s)
+  tab = open_example()
+  for label in ["Your gear", "Edit Television"] { click(tab, label) }
+  steps: List<Text> = ["Passes on 5.1: unknown", "Save"]
+  taken = each(0..3)
+  for label in steps[..taken] { click(tab, label) }
+  tab.reload()
+  expect tab.browser_messages().has("Leave site?") == (taken == 1)
+}
+
+test "it also asks for as long as the setup couldn't be stored" {
+  set_time_limit(120s)
+  tab = open_example()
+  tab.set_storage_full(true)
+  click(tab, "Pin RCA pair")
+  is_still_full = each(true, false)
+  tab.set_storage_full(is_still_full)
+  click(tab, "Pin Coaxial lead")
+  tab.reload()
+  expect tab.browser_messages().has("Leave site?") == is_still_full
+}

@@ -1,5 +1,6 @@
 // The owner's setup, which is saved in the browser, and the plan that follows from it.
 import json
+import router
 import storage
 import worker
 import extra/undo
@@ -43,6 +44,12 @@ task keep_planning {
   @proposal = found
   @advice_for_proposal = none
   @advice_for_proposal = await worker.run(() => advise(found.plan)) else advise(found.plan)
+}
+
+task guard_unstored {
+  run while @store.has_failed
+
+  await router.ask_before_leaving("Your changes couldn’t be saved. Leave anyway?")
 }
 
 pub fn read_setup(text: Str) -> Setup? {

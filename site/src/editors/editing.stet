@@ -1,4 +1,5 @@
 // Which editor is open, and the dialog that they all share.
+import router
 import widgets/dialog
 import widgets/toasts
 import ../room
@@ -26,6 +27,12 @@ pub view Editor(
 ) {
   var has_tried = false
   live title = if is_new { "New {noun}" } else { "Edit {noun}" }
+
+  task guard_draft {
+    run while is_changed
+
+    await router.ask_before_leaving("Discard your changes?")
+  }
 
   fn save() {
     @has_tried = true

@@ -67,3 +67,15 @@ test "a cable's input end can be pinned, and freed again" {
     expect row(tab, "Flat HDMI")[2] == pins
   }
 }
+
+test "a stray space doesn't let two cables look alike" {
+  tab = open_gear()
+  click(tab, "Edit Ultra HDMI")
+  tab.type("Name", "Flat HDMI 2 ")
+  for label in ["Save", "Add another Flat HDMI"] { click(tab, label) }
+  expect tab.texts(css(".cables tbody td:first-child")).last() == "Flat HDMI 3"
+  click(tab, "Edit Mystery HDMI")
+  tab.type("Name", "Flat  HDMI")
+  click(tab, "Save")
+  expect tab.has_text(css("dialog"), "Another cable is called")
+}

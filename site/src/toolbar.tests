@@ -1,7 +1,7 @@
 import json
 import test_tabs { css, open_tab }
 import ./example
-import ./visit { click, open_example, score, settle }
+import ./visit { click, open_example, score, settle, wiring }
 
 with test_tabs
 
@@ -53,6 +53,15 @@ test "a file that's damaged or inconsistent changes nothing" {
   open_file(tab, contents[each(0..3)])
   expect tab.is_visible("That file isn’t a setup from this page.")
   expect score(tab) == "8 of 10 demands met"
+}
+
+test "two ports that a file gives one name are told apart in the wiring" {
+  var muddled = example.living_room()
+  muddled.devices[6].ports[2].name = "HDMI 1"
+  tab = open_example()
+  open_file(tab, json.encode(muddled))
+  expect tab.is_visible("Opened. Undo brings back what you had.")
+  expect wiring(tab).count(row => row.ends_with("Television · HDMI 1")) == 1
 }
 
 test "the page owns up when it can't read what was saved" {

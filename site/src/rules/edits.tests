@@ -1,4 +1,5 @@
 import json
+import random
 import ../search/planner
 import ./bench { at, cables, device, everything, watch }
 
@@ -165,4 +166,35 @@ test "so is each other way that a file could be wrong" {
   }
 
   expect not is_consistent(setup)
+}
+
+// Each name is followed by how a reader would say it.
+const spellings: List<(Text, Text)> = [
+  ("In", "in"), ("in ", "in"), ("In 2", "in 2"), (" In  2", "in 2"), ("In\u{a0}2", "in 2"),
+  ("IN 3\t", "in 3"), ("", ""), (" ", ""),
+]
+
+fn expect_told_apart(names: [Text]) {
+  said = names.map(name => spellings.first_where(it => it.0 == name)?.1 else name.lower_ascii())
+  expect Set.of(said).size == said.size and not said.has("")
+}
+
+test "whatever names a file has, they and a copy's can all be told apart" (seed: u32) {
+  var rng = random.new(seed), file = room()
+  for edit one in file.devices {
+    one.name = spellings[rng.below(spellings.size)].0
+    for edit port in one.ports { port.name = spellings[rng.below(spellings.size)].0 }
+  }
+
+  for edit cable in file.cables { cable.name = spellings[rng.below(spellings.size)].0 }
+  for edit activity in file.activities { activity.name = spellings[rng.below(spellings.size)].0 }
+
+  setup = after([:replace_all(file)])
+  expect_told_apart(setup.devices.map(it => it.name))
+  for one in setup.devices { expect_told_apart(one.ports.map(it => it.name)) }
+  expect_told_apart(setup.activities.map(it => it.name))
+  expect_told_apart(setup.cables.map(it => it.name) + [setup.fresh_name(setup.cables[0].name)])
+
+  // Names that are fine are left alone.
+  expect after([:replace_all(setup)]) == setup and after([:replace_all(room())]) == room()
 }

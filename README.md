@@ -54,6 +54,7 @@ These are **only tested**:
 - Cables have no lengths. A loose one reaches any device that isn't marked as out of reach.
 - A bottleneck is what blocks the path that comes closest to working, with the rest of the plan left as it is.
 - The parts that are tried are a cable of each kind, a long cable to a device that's out of reach or between two of them, a splitter, three switches and an audio extractor, each with every format that its plugs allow. A box counts as one part with the leads that it needs, which are listed.
+- Two things of a kind can't have names that differ only in case or spacing. A form refuses such a name, and one in a file gets a number.
 - Tabs share one setup. A form asks before it saves over, or removes, what another tab has changed since it was opened. Undo lasts until a reload or another tab's change.
 - The browser asks before the page is left with changes in a form, or with a setup that it couldn't store.
 - The search has a limit. In a room twice the size of the example and short of cables, it can take many seconds, call a demand undecided, or miss a fallback or a box that would help. Rarely, a smaller room reaches the limit too. A demand's bottleneck says so if the search gave up on it, or on a fallback for it.

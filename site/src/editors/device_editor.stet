@@ -5,7 +5,8 @@ import ../room
 import ../rules/edits { unsaved }
 import ../rules/formats { Capabilities, Connector, Medium }
 import ../rules/gear { Device, Direction, Kind, Port, Role }
-import ../rules/setup { first_unused, numbered }
+import ../rules/names { numbered }
+import ../rules/setup { first_unused }
 import ../views/chips { ChipButtons, ChipKey }
 import ../views/parts { IconButton }
 import ../words

@@ -5,6 +5,7 @@ import widgets/toasts
 import ../room
 import ../rules/edits { Edit }
 import ../rules/gear { Activity, Cable, Device }
+import ../rules/names
 import ../rules/setup { Setup }
 
 pub type Subject = activity(Activity) | cable(Cable) | device(Device)
@@ -110,10 +111,9 @@ fn remove(noun: Str, removing: Edit) {
   toasts.show("The {noun} is removed{also}. You can undo that.")
 }
 
-// The instructions go by names, so two things of a kind can't share one.
 pub fn name_problem(name: Str, noun: Str, others: [Text]) -> Text? {
-  if name.is_blank() { return "Give the {noun} a name." }
-  if others.any(other => other.trim() == name.trim()) {
+  if names.is_missing(name) { return "Give the {noun} a name." }
+  if names.is_taken(name, others) {
     return "Another {noun} is called “{name.trim()}”."
   }
 

@@ -2,6 +2,7 @@
 // activity refers to something that has gone.
 import ./formats { Answer, Format }
 import ./gear { Activity, Cable, Device, Direction, Port, Socket }
+import ./names { told_apart }
 import ./setup { Carrier, Setup }
 import ./shop { Part }
 import ./wiring { Link }
@@ -25,7 +26,7 @@ pub type Edit =
 
 pub fn apply(edit setup: Setup, change: Edit) {
   match change {
-    :replace_all(other) => setup = other
+    :replace_all(other) => setup = with_clear_names(other)
     :put_device(device) => {
       id = real_id(setup, device.id)
       put(edit setup.devices, Device { ..device, id }, other => other.id == id)
@@ -68,6 +69,22 @@ fn is_sensible(activity: Activity) -> Bool {
 }
 
 fn are_distinct(ids: [Int]) -> Bool { Set.of(ids).size == ids.size and not ids.has(unsaved) }
+
+// A file's names haven't been through the forms.
+fn with_clear_names(take given: Setup) -> Setup {
+  var setup = given
+  for at, name in told_apart(setup.devices.map(it => it.name)) { setup.devices[at].name = name }
+  for at, name in told_apart(setup.cables.map(it => it.name)) { setup.cables[at].name = name }
+  for at, name in told_apart(setup.activities.map(it => it.name)) {
+    setup.activities[at].name = name
+  }
+
+  for edit device in setup.devices {
+    for at, name in told_apart(device.ports.map(it => it.name)) { device.ports[at].name = name }
+  }
+
+  setup
+}
 
 fn real_id(setup: Setup, id: Int) -> Int {
   if id == unsaved { setup.fresh_id() } else { id }

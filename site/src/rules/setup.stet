@@ -2,6 +2,7 @@
 import json { Json }
 import ./formats { Answer, Format }
 import ./gear { Activity, Cable, Demand, Device, Direction, Port, Socket }
+import ./names { numbered }
 
 // The activities are in order of importance.
 pub data Setup is Json { devices: List<Device>, cables: List<Cable>, activities: List<Activity> }
@@ -43,22 +44,6 @@ pub fn Setup.fresh_name(self, wanted: Str) -> Text {
     @devices.map(it => it.name) + @cables.map(it => it.name) + @activities.map(it => it.name),
   )
 }
-
-// If a name is taken, this adds a number to it, or changes the number that it ends with.
-pub fn numbered(wanted: Str, taken: [Text]) -> Text {
-  (before, last_word) = wanted.cut_last(' ')
-  stem = if last_word?.to_int() is none { wanted } else { before }
-  var name: Text = wanted, number = 1
-  while taken.has(name) {
-    number += 1
-    name = "{stem} {number}"
-  }
-
-  name
-}
-
-expect numbered("HDMI in", ["HDMI in"]) == "HDMI in 2"
-expect numbered("HDMI 1", ["HDMI 1", "HDMI 2"]) == "HDMI 3"
 
 // Anything on a signal's way that has to support its format.
 pub type Carrier =

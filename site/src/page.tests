@@ -1,6 +1,7 @@
 // Tests of the page as a whole.
 import test_tabs { css }
-import ./visit { click, open_example, score, wiring }
+import ./example
+import ./visit { click, open_example, open_room, score, settle, wiring }
 
 with test_tabs
 
@@ -27,6 +28,12 @@ test "both screens and the widest form fit a phone" {
   expect not tab.overflows_horizontally(css("html"))
   click(tab, "Edit Television")
   expect not tab.overflows_horizontally(css("dialog.editor"))
+}
+
+test "a device's long name doesn't push its port out of the wiring list" {
+  var setup = example.living_room()
+  setup.devices[6].name = "Samsung QE65 QN90B television"
+  expect not open_room(setup).overflows_horizontally(css(".wiring td"))
 }
 
 test "random clicks and typing don't break the page" {

@@ -36,6 +36,30 @@ test "a device's long name doesn't push its port out of the wiring list" {
   expect not open_room(setup).overflows_horizontally(css(".wiring td"))
 }
 
+test "no long name is cut off in a list or a card, at any width" {
+  set_time_limit(120s)
+  var setup = example.living_room()
+  more = " that came from the old flat in 2019"
+  for edit cable in setup.cables { cable.name += more }
+  for edit activity in setup.activities { activity.name += more }
+  for edit device in setup.devices {
+    device.name += more
+    for edit port in device.ports { port.name += more }
+  }
+
+  tab = open_room(setup)
+  for screen in ["Hookup", "Your gear"] {
+    click(tab, screen)
+    for width in [390, 800, 1280] {
+      tab.resize(width, 800)
+      settle()
+      for part in ["html", "td", "h3", ".tiles p", ".activity"] {
+        expect tab.count(css(part)) == 0 or not tab.overflows_horizontally(css(part))
+      }
+    }
+  }
+}
+
 test "random clicks and typing don't break the page" {
   set_time_limit(120s)
   open_example().run_random_steps(80)

@@ -26,6 +26,7 @@ test "both screens and the widest form fit a phone" {
   expect not tab.overflows_horizontally(css("html"))
   click(tab, "Your gear")
   expect not tab.overflows_horizontally(css("html"))
+  expect not tab.bounding_box("Edit Flat HDMI").overlaps(tab.bounding_box("Add another Flat HDMI"))
   click(tab, "Edit Television")
   expect not tab.overflows_horizontally(css("dialog.editor"))
 }

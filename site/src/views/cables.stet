@@ -22,10 +22,10 @@ fn row_for(cable: Cable) -> Row {
 
 pub view Cables() {
   live columns = [
-    data_table.column("name", "Cable"),
+    data_table.column("name", "Cable", cell_class: "wrap"),
     data_table.column("plug", "Plug", width: 120),
     data_table.column("carries", "Carries", width: 440, has_data: false),
-    data_table.column("pins", "Pinned to"),
+    data_table.column("pins", "Pinned to", cell_class: "wrap"),
     data_table.actions_column("Actions", width: 96),
   ]
   live rows = room.setup.cables.map(cable => row_for(cable))

@@ -11,7 +11,7 @@
   font-size: 0.85rem;
 }
 
-.settings b { text-align: end; }
+.settings b { flex: none; max-width: 70%; text-align: end; }
 
 /* This looks like the display on a receiver's front. */
 .display {

@@ -24,9 +24,9 @@ fn row_for(plan: Plan, link: Link) -> Row {
 
 pub view WiringList(plan: Plan) {
   live columns = [
-    data_table.column("name", "Cable"),
-    data_table.column("from", "From"),
-    data_table.column("to", "To"),
+    data_table.column("name", "Cable", cell_class: "wrap"),
+    data_table.column("from", "From", cell_class: "wrap"),
+    data_table.column("to", "To", cell_class: "wrap"),
     data_table.column("cable", "Stays put", sortable: false),
   ]
   live rows = plan.links.map(link => row_for(plan, link))

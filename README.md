@@ -39,13 +39,22 @@ These are **only tested**:
 - That an unmet demand has a named bottleneck, and that the blanks, noes and taken ports that it names are real. Where it names only what a tick, a cable or a move within reach would mend, mending that has to make the demand work. A no at the source or the target is the exception, since the report stops there. Which path comes closest is tested only by examples.
 - That a suggested part gains and loses what was said, lost fallbacks included, that it names each format and caution that it relies on, and that in small rooms, a cable is suggested exactly when it helps, and a box whenever it does more than its leads would alone.
 - That an edit leaves a setup that can be read back, and frees no pin of another cable or device.
+- That names can be told apart, that one tab doesn't undo another's work unasked, and that a plan which a change has made untrue is hidden.
 - The cautions, undo, the drawing, and all that the page shows.
 
 `slow/plant.py` plants each mistake in `slow/mistakes.txt`, and checks that a test or a proof catches it.
 
 ## Where the brief is silent
 
-**An open question:** the brief judges each format along its own path, and so does the page. But real HDMI wraps the sound in the picture, so a splitter that sends sound to an old receiver has to scale a 4K picture down. The page allows that wiring and adds a caution. Should it refuse it?
+**Open questions for the owner:**
+
+1. The brief judges each format along its own path, and so does the page. But real HDMI wraps the sound in the picture, so a splitter that sends sound to an old receiver has to scale a 4K picture down. The page says "Works", and adds a caution there and to a suggested part. Should it refuse that wiring?
+2. A device that passes on a format is taken to pass it between any two of its plugs. So 1080p that enters a receiver by component "Works" out of its HDMI port, though many old receivers can't do that, and nobody was asked. Should that be a blank of its own?
+3. Unpinning a cable in the wiring list frees both ends, unless just one is out of reach. That includes an end that was pinned in the cable's form, which the next plan may then move. Should the page remember which end is buried?
+4. A bottleneck may name a port that a lower activity has, though that would give way. The example's film names the television's HDMI 1 in this way. Should it name only what higher activities hold?
+5. A setup can still be lost. After Start over or Open, a reload ends the chance to undo. A browser that's killed can lose the last minute's changes. A stored setup that can't be read is set aside, and the page has no way to fetch it. Should it keep backups?
+
+**What was decided:**
 
 - A higher activity outweighs all of the lower ones together. Within one, screens come before speakers, in the order that they were ticked.
 - An unmet demand gets the best humbler format that costs no demand what it asked for, and no higher one its fallback. A source sends one picture and one sound at a time, so two screens never get different formats.

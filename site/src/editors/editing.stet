@@ -113,9 +113,7 @@ fn remove(noun: Str, removing: Edit) {
 
 pub fn name_problem(name: Str, noun: Str, others: [Text]) -> Text? {
   if names.is_missing(name) { return "Give the {noun} a name." }
-  if names.is_taken(name, others) {
-    return "Another {noun} is called “{name.trim()}”."
-  }
+  if names.is_taken(name, others) { return "Another {noun} is called “{name.trim()}”." }
 
   none
 }

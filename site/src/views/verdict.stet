@@ -17,7 +17,9 @@ pub view Verdict(demand: Demand) {
       <Icon name={if medium == :picture { icons.monitor } else { icons.volume_2 }}/>
     </span>
     <span class="wanted">{words.demand(room.setup, demand)}</span>
-    if not room.is_outdated and room.proposal is some(proposal) and proposal.plan.setup.demands().has(demand) {
+    if not room.is_outdated
+        and room.proposal is some(proposal)
+        and proposal.plan.setup.demands().has(demand) {
       <Outcome proposal={proposal} demand={demand}/>
       <ScalingCaution plan={proposal.plan} demand={demand}/>
     } else {

@@ -46,13 +46,16 @@ These are **only tested**:
 
 ## Where the brief is silent
 
-**Open questions for the owner:**
+**What the owner has ruled:**
 
-1. The brief judges each format along its own path, and so does the page. But real HDMI wraps the sound in the picture, so a splitter that sends sound to an old receiver has to scale a 4K picture down. The page says "Works", and adds a caution there and to a suggested part. Should it refuse that wiring?
-2. A device that passes on a format is taken to pass it between any two of its plugs. So 1080p that enters a receiver by component "Works" out of its HDMI port, though many old receivers can't do that, and nobody was asked. Should that be a blank of its own?
-3. Unpinning a cable in the wiring list frees both ends, unless just one is out of reach. That includes an end that was pinned in the cable's form, which the next plan may then move. Should the page remember which end is buried?
-4. A bottleneck may name a port that a lower activity has, though that would give way. The example's film names the television's HDMI 1 in this way. Should it name only what higher activities hold?
-5. A setup can still be lost. After Start over or Open, a reload ends the chance to undo. A browser that's killed can lose the last minute's changes. A stored setup that can't be read is set aside, and the page has no way to fetch it. Should it keep backups?
+- Each receiver, soundbar and box has a yes, no or unknown for scaling the picture down or dropping it, and for each conversion that its ports make possible, such as component to HDMI. They start unknown, also in older setups and files.
+- Sound that leaves its source in the same HDMI cable as the activity's picture, fallback or not, is inside that picture. It comes free when it leaves by ARC or another kind of plug, leaves a screen, or is sent by a device that scales down a cable that isn't on the picture's path. Until then, every port and cable that it crosses, and every device that passes it on, must be yes for the picture too.
+- A signal enters a receiver, soundbar or box by one kind of plug and leaves by another only on a yes to that conversion. ARC counts as HDMI. Playing a sound needs no conversion, and screens aren't asked.
+- Where a yes to one such blank would alone get a demand met, the page asks it under that demand, even if the plan now wires around that device.
+- A suggested box says that it must scale only where what it gains relies on that. It's added with a yes to just what its suggestion stated.
+- A bottleneck never blames a port, cable or input setting that's held only for a lower demand. Pins still count.
+- After "Pin other end" in the wiring list, unpinning there keeps the end that was pinned before.
+- The page keeps no backups. **Saving to a file is the backup.** After Start over or Open, a reload ends the chance to undo, and a browser that's killed can lose the last minute's changes.
 
 **What was decided:**
 

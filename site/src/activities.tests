@@ -1,5 +1,6 @@
 import test_tabs { css, role }
-import ./visit { bottlenecks, click, open_example, outcomes, score, settings }
+import ./rules/bench { split_room }
+import ./visit { bottlenecks, click, open_example, open_room, outcomes, score, settings }
 
 with test_tabs
 
@@ -57,4 +58,16 @@ test "removing the activity that's being traced shows all the cables again" {
   click(tab, "Edit Records")
   click(tab, "Remove")
   expect score(tab) == "7 of 9 demands met" and tab.count(css(".scene .dim")) == 0
+}
+
+test "a picture that a file asks for on a player can be unticked" {
+  var setup = split_room()
+  setup.activities[0].screens.push(0)
+  tab = open_room(setup)
+  click(tab, "Edit Show 0")
+  expect tab.is_checked("Picture on Console")
+  tab.click("Picture on Console")
+  expect not tab.is_checked("Picture on Console")
+  click(tab, "Save")
+  expect tab.texts(css(".wanted")) == ["4K on Television", "7.1 on Receiver"]
 }

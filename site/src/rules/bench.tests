@@ -51,3 +51,23 @@ pub fn one_arc_port(television_inputs: [Connector] = [:hdmi]) -> Setup {
   for id in [1, 2] { setup.devices[id].ports[0].return_channel = everything() }
   setup
 }
+
+// A splitter sends a console's 4K to a television, and its 7.1 to a receiver that takes only 1080p.
+pub fn split_room() -> Setup {
+  var setup = Setup {
+    devices: [
+      Device { ..device(0, :console, outputs: [:hdmi]), name: "Console" },
+      device(1, :television, inputs: [:hdmi]),
+      device(2, :receiver, inputs: [:hdmi]),
+      Device { ..device(3, :box, inputs: [:hdmi], outputs: [:hdmi, :hdmi]), name: "Splitter" },
+    ],
+    cables: cables([:hdmi, :hdmi, :hdmi]),
+    activities: [Activity { ..watch(0, 0, screens: [1], speakers: [2]), sound: :lossless }],
+  }
+
+  for format in [Format.uhd, :uhd_hdr, :uhd_120] {
+    setup.devices[2].ports[0].carries.set(format, :no)
+  }
+
+  setup
+}

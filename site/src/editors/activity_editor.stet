@@ -24,6 +24,11 @@ fn problem_with(activity: Activity) -> Text? {
 pub view ActivityEditor(activity: Activity) {
   var draft = activity
 
+  // A file may have chosen a source or a target that the form wouldn't offer.
+  choices = room.setup.devices.filter(
+    device => device.kind.role.could_be_source() or device.id == activity.source
+  )
+
   <Editor
     noun="activity"
     is_new={activity.id == unsaved}
@@ -36,7 +41,7 @@ pub view ActivityEditor(activity: Activity) {
     <label>
       "Source"
       <select value={edit @draft.source}>
-        for source in @sources {
+        for source in choices {
           <option value={source.id}>
             if source.kind.role == :screen { "{source.name}’s own apps" } else { {source.name} }
           </option>
@@ -52,8 +57,12 @@ pub view ActivityEditor(activity: Activity) {
 }
 
 view Wanted(medium: Medium, edit format: Format, edit targets: List<Int>) {
+  var first_ticked = @targets
+
   title = if medium == :picture { "Picture" } else { "Sound" }
-  candidates = room.setup.devices.filter(device => could_play(device.kind.role, medium))
+  candidates = room.setup.devices.filter(
+    device => could_play(device.kind.role, medium) or @first_ticked.has(device.id)
+  )
 
   <div class="wanted-at">
     <label>

@@ -106,6 +106,9 @@ view AddPort(direction: Direction, on.add: Port) {
 }
 
 view PortFields(edit port: Port, role: Role, on.copy, on.remove) {
+  // A file may have marked a port that the form wouldn't offer to.
+  var was_marked_arc = @port.return_channel is not none
+
   <div class="port panel">
     <header>
       <input id="port-{@port.id}" aria-label="Port name" value={edit @port.name}/>
@@ -119,7 +122,7 @@ view PortFields(edit port: Port, role: Role, on.copy, on.remove) {
       capabilities={@port.carries}
       on.change={@port.carries = value}
     />
-    if @port.connector == :hdmi and role != :player {
+    if (@port.connector == :hdmi and role != :player) or @was_marked_arc {
       <ReturnChannel name={@port.name} channel={edit @port.return_channel}/>
     }
   </div>

@@ -1,5 +1,5 @@
 import test_tabs { BrowserTab, css, role }
-import ./visit { bottlenecks, click, open_example, outcomes, score, wiring }
+import ./visit { bottlenecks, click, open_example, outcomes, score, settle, wiring }
 
 with test_tabs
 
@@ -78,4 +78,22 @@ test "a stray space doesn't let two cables look alike" {
   tab.type("Name", "Flat  HDMI")
   click(tab, "Save")
   expect tab.has_text(css("dialog"), "Another cable is called")
+}
+
+test "unpinning in the wiring list keeps the end that was pinned in the form, even after a reload" {
+  set_time_limit(120s)
+  tab = open_gear()
+  click(tab, "Edit Flat HDMI")
+  tab.type(role(:field, "To the input"), "Television · HDMI 3")
+  for label in ["Save", "Hookup"] { click(tab, label) }
+  expect tab.texts(css("[aria-label='Pin Flat HDMI']")) == ["Pin other end"]
+  for label in ["Pin Flat HDMI", "Pin Ultra HDMI", "Your gear"] { click(tab, label) }
+  expect row(tab, "Flat HDMI")[2] == "Television · HDMI 3 and Cable box · HDMI out"
+  expect row(tab, "Ultra HDMI")[2] == "Television · HDMI 1 and Console · HDMI out"
+
+  tab.reload()
+  settle()
+  for label in ["Pin Flat HDMI", "Pin Ultra HDMI", "Your gear"] { click(tab, label) }
+  expect row(tab, "Flat HDMI")[2] == "Television · HDMI 3"
+  expect row(tab, "Ultra HDMI")[2] == ""
 }

@@ -135,6 +135,34 @@ test "a long cable that's bought for a pinned port doesn't free the pin that's t
   check_pins([:buy_long_cable((1, 0))])
 }
 
+// A button can be pressed twice before the next plan is drawn, or on a plan that's out of date.
+type Press = pin | pin_elsewhere | unpin | reload | rename
+
+test "no presses in the wiring list free or move the one end that was pinned in a form" (
+  buried: Direction,
+  far_device: Few,
+  presses: List<Press>,
+) {
+  var cable = copy room().cables[0], start = room()
+  socket = if buried == :output { at(0, 0) } else { at(1, 0) }
+  cable.set_pin(buried, socket)
+  start.devices[0].ports.push(Port.output(1, "Out 2", :hdmi, everything()))
+  start.devices[far_device].is_out_of_reach = true
+  var setup = after([:replace_all(start), :put_cable(cable)])
+  for press in presses {
+    apply(edit setup, match press {
+      :pin => :pin(to_television)
+      :pin_elsewhere => :pin(Link { cable: 0, output: at(0, 1), input: at(1, 1) })
+      :unpin => :unpin(0)
+      :reload => :replace_all(json.decode<Setup>(json.encode(setup)))
+      :rename => :put_cable(Cable { ..setup.cables[0], name: "Renamed" })
+    })
+
+    expect setup.cables[0].pin(buried) == socket
+    if press == :unpin { expect pins(setup.cables[0]) == pins(cable) }
+  }
+}
+
 test "an activity moves to just before another, or to the end" {
   moves: List<Edit> = [:move_activity(0, 2), :move_activity(2, 0), :move_activity(0, none)]
   expect moves.map(move => after([move]).activities.map(activity => activity.id))

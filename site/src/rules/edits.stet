@@ -112,6 +112,7 @@ fn without_bad_pins(setup: Setup, cable: Cable) -> Cable {
     }
   }
 
+  if wiring.pinned_link(fitted) is none { fitted.buried_end = none }
   fitted
 }
 
@@ -137,23 +138,46 @@ fn move_activity(edit activities: List<Activity>, id: Int, before: Int?) {
 
 fn pin(edit setup: Setup, link: Link) {
   cable = setup.cable(link.cable) else return
-  pinned = Cable { ..cable, output_pin: link.output, input_pin: link.input }
-  put_cable(edit setup, pinned)
+  put_cable(edit setup, with_both_pins(cable, link))
 }
 
-// If just one end is out of reach, that end stays, since a loose cable couldn't get back there.
 fn unpin(edit setup: Setup, id: Int) {
-  var cable = copy (setup.cable(id) else return)
-  near_ends = Direction.all.filter(end => {
-    socket = cable.pin(end) else return true
-    setup.device(socket.device)?.is_out_of_reach != true
-  })
+  cable = setup.cable(id) else return
+  put_cable(edit setup, unpinned(setup, cable))
+}
 
-  for end in Direction.all {
-    if near_ends.has(end) or near_ends.is_empty() { cable.set_pin(end, none) }
+// The button may have been drawn for an older plan, so a pin that's there outranks the link.
+fn with_both_pins(cable: Cable, link: Link) -> Cable {
+  match (cable.output_pin, cable.input_pin) {
+    (none, none) => Cable { ..cable, output_pin: link.output, input_pin: link.input }
+    (none, _) => Cable { ..cable, output_pin: link.output, buried_end: :input }
+    (_, none) => Cable { ..cable, input_pin: link.input, buried_end: :output }
+    else => cable
   }
+}
 
-  put_cable(edit setup, cable)
+// A buried end stays. So does the only end that's out of reach, since a loose cable couldn't get
+// back there. A second press, before the button is redrawn, frees nothing more.
+fn unpinned(setup: Setup, cable: Cable) -> Cable {
+  link = wiring.pinned_link(cable) else return cable
+  is_output_far = setup.device(link.output.device)?.is_out_of_reach == true
+  is_input_far = setup.device(link.input.device)?.is_out_of_reach == true
+  match (cable.buried_end, is_output_far, is_input_far) {
+    (some(:output), _, _) | (none, true, false) => Cable { ..cable, input_pin: none }
+    (some(:input), _, _) | (none, false, true) => Cable { ..cable, output_pin: none }
+    else => Cable { ..cable, output_pin: none, input_pin: none }
+  }
+}
+
+pub proof fn a_buried_end_outlasts_pinning_and_unpinning_the_other(
+  setup: Setup,
+  cable: Cable,
+  link: Link,
+) {
+  spec after = unpinned(setup, with_both_pins(cable, link))
+  claim if (cable.output_pin is none) != (cable.input_pin is none) {
+    after.output_pin == cable.output_pin and after.input_pin == cable.input_pin
+  }
 }
 
 fn device_in(setup: Setup, id: Int) -> edit Device? {

@@ -50,6 +50,14 @@ test "unpinning leaves the end that's out of reach" {
     == (none, at(1, 0))
 }
 
+test "a cable that's pinned at both ends in its form has no end that stays" {
+  half = Cable { ..room().cables[0], input_pin: at(1, 0) }
+  var setup = after([:put_cable(half), :pin(to_television), :unpin(0)])
+  apply(edit setup, :put_cable(Cable { ..setup.cables[0], output_pin: at(0, 0) }))
+  apply(edit setup, :unpin(0))
+  expect pins(setup.cables[0]) == (none, none)
+}
+
 test "an answer changes the thing that was asked about, and nothing else" {
   carriers: List<Carrier> = [
     :sender(1), :destination(1), :port(at(1, 0)), :port(at(1, 1)), :return_channel(at(1, 1)),

@@ -103,6 +103,8 @@ pub data Cable is Json {
   carries: Capabilities = Capabilities {},
   output_pin: Socket? = none,
   input_pin: Socket? = none,
+  // The end that was already pinned when the wiring list pinned the other.
+  buried_end: Direction? = none,
 }
 
 pub fn Cable.answer(self, format: Format) -> Answer {

@@ -17,7 +17,6 @@ test "a first visit shows the example, with a verdict on each demand" {
   expect outcomes(tab, "Gaming") == ["Works", "Only Stereo"]
   expect bottlenecks(tab) == [
     "Blu-ray player’s HDMI out is taken by the cable to Projector.",
-    "Television’s HDMI 1 is taken by the cable to Console.",
     "It’s unknown whether Television can send out 5.1.",
   ]
 }

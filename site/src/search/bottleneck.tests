@@ -85,8 +85,23 @@ fn works_without(plan: Plan, demand: Demand, cleared: [Obstacle]) -> Bool {
   can_meet(setup, working.map(route => route.demand) + [demand])
 }
 
-fn find_and_check(plan: Plan, demand: Demand) -> List<Obstacle> {
-  found = find(plan, demand)
+// The plan with the lower demands given up, and the cables that only they used back in the drawer.
+fn without_lower(plan: Plan, demand: Demand) -> Plan {
+  demands = plan.setup.demands()
+  lower = demands[(demands.find(demand) else panic("it was asked for")) + 1..]
+  routes = plan.routes.filter(route => not lower.has(route.demand))
+  links = plan.links.filter(link => {
+    routes.any(route => route.hops.any(hop => hop.link == link))
+      or plan.setup.cables.any(cable => wiring.pinned_link(cable) == link)
+  })
+
+  Plan.checked(plan.setup, links, routes) else panic("a plan still holds with less in it")
+}
+
+fn find_and_check(whole: Plan, demand: Demand) -> List<Obstacle> {
+  found = find(whole, demand)
+  plan = without_lower(whole, demand)
+  expect found == find(plan, demand)
   expect found.all(obstacle => is_true(plan, demand, obstacle))
   if not plan.meets(demand) and found.all(obstacle => is_mendable(plan.setup, demand, obstacle)) {
     expect works_without(plan, demand, found)
@@ -141,6 +156,28 @@ test "a port that another activity needs is named, with who has it" {
   setup.devices.push(device(2, :tuner, outputs: [:hdmi]))
   setup.activities.push(watch(1, 2, screens: [1]))
   expect obstacles(setup) == [:taken(at(1, 0), at(0, 0))]
+}
+
+test "a port, a cable or a setting that only a lower demand holds isn't blamed, but a pin is" {
+  var setup = Setup {
+    devices: [
+      device(0, :console, outputs: [:hdmi, :hdmi]),
+      device(1, :television, inputs: [:hdmi, :hdmi]),
+    ],
+    cables: cables([:hdmi]),
+    activities: [watch(0, 0, screens: [1], speakers: [1])],
+  }
+
+  setup.devices[0].ports[0].carries = only([], blank: [:uhd])
+  setup.devices[0].ports[1].carries = only([:surround])
+  setup.devices[1].ports[each(0, 1)].carries = only([:surround])
+  picture = setup.demands()[0]
+  expect find_and_check(planner.propose(setup).plan, picture) == [:unknown(:port(at(0, 0)))]
+
+  setup.devices[1].ports = [Port.input(0, "In", :hdmi, everything())]
+  setup.cables = cables([:hdmi, :hdmi])
+  (setup.cables[0].output_pin, setup.cables[0].input_pin) = (at(0, 1), at(1, 0))
+  expect find_and_check(planner.propose(setup).plan, picture).has(:taken(at(1, 0), at(0, 1)))
 }
 
 test "a device may be out of reach, or have no matching port" {

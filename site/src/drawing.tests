@@ -14,7 +14,7 @@ test "the drawing has every device and each cable in use, and marks the bottlene
   tab = open_example()
   expect tab.count(css(".scene .device")) == 8 and tab.count(css(".lead")) == 7
   expect tab.count(css(".jack.plugged")) == 14 and tab.count(css(".scene .dim")) == 0
-  expect tab.texts(css(".jack.blamed")) == ["HDMI out", "HDMI 1"]
+  expect tab.texts(css(".jack.blamed")) == ["HDMI out"]
   expect tab.texts(css(".device.blamed .name")) == ["Television"]
 }
 

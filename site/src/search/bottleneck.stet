@@ -1,5 +1,5 @@
-// Explains an unmet demand. It finds the path that comes closest to working, with the rest of the
-// plan left as it is, and lists what stands in the way along that path.
+// Explains an unmet demand. It finds the path that comes closest to working, with what the higher
+// demands hold left as it is, and lists what stands in the way along that path.
 import ../rules/formats { Connector, could_carry }
 import ../rules/gear { Cable, Demand, Direction, Port, Socket }
 import ../rules/plan { Plan }
@@ -41,11 +41,14 @@ pub fn find(plan: Plan, demand: Demand) -> List<Obstacle> {
   path.obstacles + [survey.doubt(:destination(demand.target))].filter_map(doubt => doubt)
 }
 
-// `links` and `settings` leave out what only a fallback uses, since that would give way.
+// `links` and `settings` leave out what only a fallback or a lower demand uses, since that would
+// give way.
 type Survey { setup: Setup, demand: Demand, links: List<Link>, settings: List<Socket> }
 
 fn Survey.new(plan: Plan, demand: Demand) -> Survey {
-  routes = plan.routes.filter(route => route.is_as_wanted())
+  ranked = plan.setup.demands()
+  rank = ranked.find(demand) else panic("the demand is one of the plan's")
+  routes = plan.routes.filter(route => route.is_as_wanted() and ranked[..=rank].has(route.demand))
   used = routes.flat_map(route => route.hops.map(hop => hop.link))
   siblings = routes.filter(route => route.demand.activity == demand.activity)
   Survey {

@@ -8,5 +8,5 @@ test "the example is short of one picture and one sound, for different reasons" 
   expect (film.source, film.target) == (blu_ray, television)
   expect bottleneck.find(plan, film).all(obstacle => obstacle is :taken(_, _))
   expect plan.route(game)?.format == :stereo
-  expect bottleneck.find(plan, game) == [:unknown(:sender(television))]
+  expect bottleneck.find(plan, game) == [:unknown(:support(:sender(television), :surround))]
 }

@@ -34,13 +34,13 @@ test "the last plan shows only for as long as it's true of the gear" {
   }
 
   changes: List<(Edit, Bool)> = [
-    (:answer(:cable(0), :atmos, :no), true),
+    (:answer(:support(:cable(0), :atmos), :no), true),
     (:pin(Link { cable: 0, output: at(0, 0), input: at(1, 0) }), true),
     (:add_part(:cable(:hdmi)), true),
-    (:answer(:sender(0), :uhd, :unknown), false),
-    (:answer(:port(at(0, 0)), :uhd, :no), false),
-    (:answer(:cable(0), :uhd, :unknown), false),
-    (:answer(:destination(1), :uhd, :no), false),
+    (:answer(:support(:sender(0), :uhd), :unknown), false),
+    (:answer(:support(:port(at(0, 0)), :uhd), :no), false),
+    (:answer(:support(:cable(0), :uhd), :unknown), false),
+    (:answer(:support(:destination(1), :uhd), :no), false),
     (:pin(Link { cable: 0, output: at(0, 0), input: at(1, 1) }), false),
     (:put_device(Device { ..setup.devices[1], is_out_of_reach: true }), false),
     (:put_activity(Activity { ..setup.activities[0], picture: :hd }), false),

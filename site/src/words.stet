@@ -1,7 +1,7 @@
 // How the page names things and explains obstacles.
 import ./rules/formats { Connector, Format }
 import ./rules/gear { Demand, Role, Socket }
-import ./rules/setup { Carrier, Setup }
+import ./rules/setup { Ability, Carrier, Setup }
 import ./rules/shop { Part }
 import ./search/bottleneck { Obstacle }
 
@@ -49,16 +49,19 @@ table verb(carrier: Carrier, medium: formats.Medium) -> Str {
 }
 
 // For example, "Television can send out 5.1".
-pub fn ability(setup: Setup, carrier: Carrier, format: Format, is_able: Bool) -> Text {
+pub fn ability(setup: Setup, asked: Ability, is_able: Bool) -> Text {
   can = if is_able { "can" } else { "can’t" }
-  "{subject(setup, carrier)} {can} {verb(carrier, format.medium)} {format.label}"
+  match asked {
+    :support(carrier, format) =>
+      "{subject(setup, carrier)} {can} {verb(carrier, format.medium)} {format.label}"
+  }
 }
 
 pub fn obstacle(setup: Setup, found: Obstacle, wanted: Demand) -> Text {
   format = wanted.format
   match found {
-    :unknown(carrier) => "It’s unknown whether {ability(setup, carrier, format, true)}."
-    :lacking(carrier) => "{ability(setup, carrier, format, false)}."
+    :unknown(blank) => "It’s unknown whether {ability(setup, blank, true)}."
+    :lacking(lack) => "{ability(setup, lack, false)}."
     :no_cable(connector, from, to) => "No spare {connector.label} cable can carry {format.label} between {device(setup, from)} and {device(setup, to)}."
     :taken(at, peer) => {
       is_pinned = setup.cables.any(it => it.is_pinned_to(at) and it.is_pinned_to(peer))

@@ -23,7 +23,7 @@ pub fn Spotlight.new(plan: Plan, activity: Int?) -> Spotlight {
 
 fn spots_of(obstacle: Obstacle) -> List<Spot> {
   match obstacle {
-    :unknown(carrier) | :lacking(carrier) => match carrier {
+    :unknown(:support(carrier, _)) | :lacking(:support(carrier, _)) => match carrier {
       :sender(id) | :destination(id) => [:device(id)]
       :port(socket) | :return_channel(socket) => [:port(socket)]
       :cable(id) => [:cable(id)]

@@ -3,7 +3,7 @@
 import ./formats { Answer, Format }
 import ./gear { Activity, Cable, Device, Direction, Port, Socket }
 import ./names { told_apart }
-import ./setup { Carrier, Setup }
+import ./setup { Ability, Carrier, Setup }
 import ./shop { Part }
 import ./wiring { Link }
 
@@ -22,7 +22,7 @@ pub type Edit =
   | add_part(Part)
   | pin(Link)
   | unpin(cable: Int)
-  | answer(Carrier, Format, Answer)
+  | answer(Ability, Answer)
 
 pub fn apply(edit setup: Setup, change: Edit) {
   match change {
@@ -43,7 +43,7 @@ pub fn apply(edit setup: Setup, change: Edit) {
     :add_part(part) => setup = shop.with_part(setup, part)
     :pin(link) => pin(edit setup, link)
     :unpin(id) => unpin(edit setup, id)
-    :answer(carrier, format, answer) => set_answer(edit setup, carrier, format, answer)
+    :answer(ability, answer) => set_answer(edit setup, ability, answer)
   }
 
   tidy(edit setup)
@@ -198,8 +198,11 @@ fn capabilities_of(setup: Setup, carrier: Carrier) -> edit formats.Capabilities?
   }
 }
 
-fn set_answer(edit setup: Setup, carrier: Carrier, format: Format, answer: Answer) {
-  if edit capabilities_of(edit setup, carrier) is some(capabilities) {
-    capabilities.set(format, answer)
+fn set_answer(edit setup: Setup, ability: Ability, answer: Answer) {
+  match ability {
+    :support(carrier, format) => if edit capabilities_of(edit setup, carrier)
+        is some(capabilities) {
+      capabilities.set(format, answer)
+    }
   }
 }

@@ -66,7 +66,7 @@ test "an answer changes the thing that was asked about, and nothing else" {
   asked = carriers[each(0..6)]
   var setup = room()
   setup.devices[1].ports[1].return_channel = everything()
-  apply(edit setup, :answer(asked, :atmos, :no))
+  apply(edit setup, :answer(:support(asked, :atmos), :no))
   expect carriers.filter(carrier => setup.answer(carrier, :atmos) == :no) == [asked]
 }
 
@@ -97,7 +97,7 @@ fn Step.as_edit(self) -> Edit {
     :remove_cable(id) => :remove_cable(id)
     :buy_long_cable(to) => :add_part(:long_cable(:hdmi, [at(to.0, to.1)]))
     :buy_gadget(gadget) => :add_part(:gadget(gadget, [:hdmi, :hdmi]))
-    :answer(id, format, answer) => :answer(:cable(id), format, answer)
+    :answer(id, format, answer) => :answer(:support(:cable(id), format), answer)
   }
 }
 

@@ -65,6 +65,15 @@ pub fn Setup.answer(self, carrier: Carrier, format: Format) -> Answer {
   found else :no
 }
 
+// One thing that the owner says yes or no to, or leaves blank.
+pub type Ability = support(Carrier, Format)
+
+pub fn Setup.answer_on(self, ability: Ability) -> Answer {
+  match ability {
+    :support(carrier, format) => @answer(carrier, format)
+  }
+}
+
 // Whether one end of a cable may go in a port.
 pub fn Setup.may_plug(self, cable: Cable, end: Direction, socket: Socket) -> Bool {
   device = @device(socket.device) else return false

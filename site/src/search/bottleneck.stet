@@ -4,12 +4,12 @@ import ../rules/formats { Connector, could_carry }
 import ../rules/gear { Cable, Demand, Direction, Port, Socket }
 import ../rules/plan { Plan }
 import ../rules/routes { port_carrier }
-import ../rules/setup { Carrier, Setup }
+import ../rules/setup { Ability, Carrier, Setup }
 import ../rules/wiring { Link }
 
 pub type Obstacle =
-  | unknown(Carrier)
-  | lacking(Carrier)
+  | unknown(Ability)
+  | lacking(Ability)
   | no_cable(connector: Connector, from: Int, to: Int)
   | taken(socket: Socket, peer: Socket)
   // The sound would have to enter a port by one cable, and leave it by another.
@@ -24,11 +24,11 @@ pub type Obstacle =
 // The lightest path is the one that's reported. A blank only has to be looked up. A weak port
 // weighs more than a taken one, so that where good ports are scarce, the report says who has them.
 table weight(obstacle: Obstacle) -> Int {
-  :unknown(_)                                 => 3
-  :no_cable(_, _, _)                          => 6
-  :lacking(:sender(_)) or :lacking(:cable(_)) => 9
-  :lacking(_)                                 => 20
-  else                                        => 12
+  :unknown(_)        => 3
+  :no_cable(_, _, _) => 6
+  :lacking(:support(:sender(_), _)) or :lacking(:support(:cable(_), _)) => 9
+  :lacking(_)        => 20
+  else               => 12
 }
 
 pub fn find(plan: Plan, demand: Demand) -> List<Obstacle> {
@@ -65,10 +65,14 @@ fn Survey.ends(self) -> List<Carrier> {
 }
 
 fn Survey.doubt(self, carrier: Carrier) -> Obstacle? {
-  match @setup.answer(carrier, @demand.format) {
+  @doubt_about(:support(carrier, @demand.format))
+}
+
+fn Survey.doubt_about(self, ability: Ability) -> Obstacle? {
+  match @setup.answer_on(ability) {
     :yes => none
-    :no => :lacking(carrier)
-    :unknown => :unknown(carrier)
+    :no => :lacking(ability)
+    :unknown => :unknown(ability)
   }
 }
 

@@ -7,8 +7,8 @@ import ./rooms { random_room }
 
 fn is_true(plan: Plan, demand: Demand, obstacle: Obstacle) -> Bool {
   match obstacle {
-    :unknown(carrier) => plan.setup.answer(carrier, demand.format) == :unknown
-    :lacking(carrier) => plan.setup.answer(carrier, demand.format) == :no
+    :unknown(ability) => plan.setup.answer_on(ability) == :unknown and is_relevant(demand, ability)
+    :lacking(ability) => plan.setup.answer_on(ability) == :no and is_relevant(demand, ability)
     :taken(socket, peer) => plan.links.any(link => link.touches(socket) and link.touches(peer))
     :on_other_input(socket) => plan.input_setting(demand.activity, socket.device) == socket
     :needed_twice(socket, from, to) =>
@@ -21,6 +21,10 @@ fn is_true(plan: Plan, demand: Demand, obstacle: Obstacle) -> Bool {
     )
     :no_path => not can_meet(flawless(plan.setup), [demand])
   }
+}
+
+fn is_relevant(demand: Demand, ability: Ability) -> Bool {
+  ability is :support(_, format) and format == demand.format
 }
 
 // Whether these demands could all be met, if there were no others.
@@ -54,11 +58,11 @@ fn flawless(take setup: Setup) -> Setup {
 // Whether an owner can clear an obstacle without unplugging anything.
 fn is_mendable(setup: Setup, demand: Demand, obstacle: Obstacle) -> Bool {
   match obstacle {
-    :unknown(_) | :no_cable(_, _, _) | :out_of_reach(_) | :lacking(:cable(_)) => true
+    :unknown(_) | :no_cable(_, _, _) | :out_of_reach(_) | :lacking(:support(:cable(_), _)) => true
     // These end the report, so there may be more behind them.
-    :lacking(:destination(_)) => false
-    :lacking(:sender(id)) if id == demand.source => false
-    :lacking(carrier) => flawless(setup).answer(carrier, demand.format) == :yes
+    :lacking(:support(:destination(_), _)) => false
+    :lacking(:support(:sender(id), _)) if id == demand.source => false
+    :lacking(ability) => flawless(setup).answer_on(ability) == :yes
     else => false
   }
 }
@@ -70,7 +74,7 @@ fn works_without(plan: Plan, demand: Demand, cleared: [Obstacle]) -> Bool {
   for hop in working.flat_map(route => route.hops) { edits.apply(edit setup, :pin(hop.link)) }
   for obstacle in cleared {
     change: edits.Edit = match obstacle {
-      :unknown(carrier) | :lacking(carrier) => :answer(carrier, demand.format, :yes)
+      :unknown(ability) | :lacking(ability) => :answer(ability, :yes)
       :no_cable(connector, _, _) => :add_part(:cable(connector))
       :out_of_reach(id) => {
         far = setup.device(id) else panic("an obstacle names a real device")
@@ -127,13 +131,14 @@ test "a blank is told apart from a no" {
   var setup = direct()
   setup.cables[0].carries.set(:uhd, :unknown)
   setup.devices[1].ports[0].carries.set(:uhd, :no)
-  expect obstacles(setup) == [:unknown(:cable(0)), :lacking(:port(at(1, 0)))]
+  expect obstacles(setup)
+    == [:unknown(:support(:cable(0), :uhd)), :lacking(:support(:port(at(1, 0)), :uhd))]
 }
 
 test "a screen that can't show the format is the whole story" {
   var setup = Setup { ..direct(), cables: [] }
   setup.devices[1].plays = only([:hd])
-  expect obstacles(setup) == [:lacking(:destination(1))]
+  expect obstacles(setup) == [:lacking(:support(:destination(1), :uhd))]
 }
 
 test "a weak cable is named only if it's pinned" {
@@ -141,14 +146,14 @@ test "a weak cable is named only if it's pinned" {
   setup.cables[0].carries = only([:hd])
   expect obstacles(setup) == [:no_cable(:hdmi, 0, 1)]
   setup.cables[0].input_pin = at(1, 0)
-  expect obstacles(setup) == [:lacking(:cable(0))]
+  expect obstacles(setup) == [:lacking(:support(:cable(0), :uhd))]
 }
 
 test "a doubtful cable isn't asked about while there's a good one to spare" {
   var setup = Setup { ..direct(), cables: cables([:hdmi, :hdmi]) }
   setup.cables[each(0, 1)].carries.set(:uhd, :unknown)
   setup.devices[1].ports[0].carries.set(:uhd, :no)
-  expect obstacles(setup) == [:lacking(:port(at(1, 0)))]
+  expect obstacles(setup) == [:lacking(:support(:port(at(1, 0)), :uhd))]
 }
 
 test "a port that another activity needs is named, with who has it" {
@@ -172,7 +177,8 @@ test "a port, a cable or a setting that only a lower demand holds isn't blamed, 
   setup.devices[0].ports[1].carries = only([:surround])
   setup.devices[1].ports[each(0, 1)].carries = only([:surround])
   picture = setup.demands()[0]
-  expect find_and_check(planner.propose(setup).plan, picture) == [:unknown(:port(at(0, 0)))]
+  expect find_and_check(planner.propose(setup).plan, picture)
+    == [:unknown(:support(:port(at(0, 0)), :uhd))]
 
   setup.devices[1].ports = [Port.input(0, "In", :hdmi, everything())]
   setup.cables = cables([:hdmi, :hdmi])
@@ -219,7 +225,7 @@ test "a port can't take the sound in by one cable and send it back by another" {
 test "an ARC port isn't blamed if the sound could come in by another" {
   var setup = one_arc_port([:hdmi, :hdmi])
   setup.devices[1].ports[1].carries.set(:stereo, :unknown)
-  expect obstacles(setup) == [:unknown(:port(at(1, 1)))]
+  expect obstacles(setup) == [:unknown(:support(:port(at(1, 1)), :stereo))]
 }
 
 test "a device on the way is called out of reach once, and not for each of its ports" {

@@ -4,7 +4,7 @@ import ../room
 import ../rules/cautions
 import ../rules/gear { Demand }
 import ../rules/plan { Plan }
-import ../rules/setup { Carrier }
+import ../rules/setup { Ability }
 import ../search/bottleneck
 import ../search/planner { Proposal }
 import ../words
@@ -45,8 +45,8 @@ view Outcome(proposal: Proposal, demand: Demand) {
     <strong>"Bottleneck"</strong>
     for index, obstacle in bottleneck.find(proposal.plan, demand) key index {
       <p>{words.obstacle(proposal.plan.setup, obstacle, demand)}</p>
-      if obstacle is :unknown(carrier) {
-        <Question plan={proposal.plan} carrier={carrier} demand={demand}/>
+      if obstacle is :unknown(blank) {
+        <Question plan={proposal.plan} blank={blank}/>
       }
     }
     if proposal.undecided.has(demand) {
@@ -71,14 +71,14 @@ view ScalingCaution(plan: Plan, demand: Demand) {
 }
 
 // Fills in a blank on the spot.
-view Question(plan: Plan, carrier: Carrier, demand: Demand) {
+view Question(plan: Plan, blank: Ability) {
   <div class="question screen-only">
     <span class="muted">"Check its manual:"</span>
     for is_able in [true, false] {
       <button
         class="small"
-        aria-label={words.ability(plan.setup, carrier, demand.format, is_able)}
-        on.click={room.change(:answer(carrier, demand.format, if is_able { :yes } else { :no }))}
+        aria-label={words.ability(plan.setup, blank, is_able)}
+        on.click={room.change(:answer(blank, if is_able { :yes } else { :no }))}
       >
         if is_able { "It can" } else { "It can’t" }
       </button>

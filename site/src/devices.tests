@@ -42,6 +42,25 @@ test "a device's card says what it and each port support" {
   ]
 }
 
+test "a receiver's form sets its scaling and the conversions of its ports, and its card shows them" {
+  set_time_limit(120s)
+  tab = open_example()
+  click_each(tab, ["Your gear", "Edit Old receiver", "Remove Coaxial", "Add input", "Component in"])
+  click_each(tab, ["Can scale the picture down or drop it: unknown", "RCA to HDMI: unknown"])
+  click_each(tab, ["RCA to HDMI: yes", "Component to HDMI: unknown", "Component to HDMI: yes"])
+  click_each(tab, ["Component to HDMI: no", "Optical to HDMI: unknown", "Save"])
+  tab.reload()
+  click(tab, "Your gear")
+  expect tab.texts(css(".gear .skill")) == [
+    "Can scale the picture down or drop it: yes",
+    "Optical to HDMI: yes",
+    "RCA to HDMI: no",
+    "Component to HDMI: unknown",
+  ]
+  click(tab, "Edit Television")
+  expect tab.count(css("dialog .skill")) == 0
+}
+
 test "marking a port ARC opens a way back for the television's sound" {
   tab = open_example()
   click_each(tab, ["Your gear", "Edit Old receiver", "Remove Optical", "Save"])

@@ -1,7 +1,8 @@
 import json
 import test_tabs { css, open_tab }
 import ./example
-import ./visit { click, open_example, score, settle, wiring }
+import ./rules/setup { Setup }
+import ./visit { bottlenecks, click, open_example, open_room, outcomes, score, settle, wiring }
 
 with test_tabs
 
@@ -43,6 +44,30 @@ test "a saved file opens again" {
   click(tab, "Undo")
   open_file(tab, tab.downloads()[0].body)
   expect score(tab) == "9 of 10 demands met"
+}
+
+const first_saved_example: [u8] = embed "first_saved_example.json"
+
+test "the example opens as it was saved before devices had skills, from storage or from a file" {
+  set_time_limit(120s)
+  tab = open_room(Setup.empty())
+  if each(true, false) {
+    open_file(tab, first_saved_example)
+  } else {
+    tab.store(:local, "setup", first_saved_example.utf8_lossy())
+    tab.reload()
+    settle()
+  }
+
+  expect score(tab) == "8 of 10 demands met"
+  expect outcomes(tab, "Film night") == ["Works", "Blocked", "Works"]
+  expect outcomes(tab, "Gaming") == ["Works", "Only Stereo"]
+  expect bottlenecks(tab) == [
+    "Blu-ray player’s HDMI out is taken by the cable to Projector.",
+    "It’s unknown whether Television can send out 5.1.",
+  ]
+  click(tab, "Your gear")
+  expect tab.count(css(".skill")) == 4 and tab.count(css(".skill.unknown")) == 4
 }
 
 test "a file that's damaged or inconsistent changes nothing" {

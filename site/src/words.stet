@@ -1,5 +1,5 @@
 // How the page names things and explains obstacles.
-import ./rules/formats { Connector, Format }
+import ./rules/formats { Connector, Format, Skill }
 import ./rules/gear { Demand, Role, Socket }
 import ./rules/setup { Ability, Carrier, Setup }
 import ./rules/shop { Part }
@@ -31,6 +31,15 @@ pub fn sending(role: Role) -> Text {
 pub fn playing(role: Role) -> Text {
   if role == :screen { "Shows and plays" } else { "Plays" }
 }
+
+pub fn skill(named: Skill) -> Text {
+  match named {
+    :scale => "Can scale the picture down or drop it"
+    :convert(from, to) => "{from.label} to {to.label}"
+  }
+}
+
+pub const skills_title = "Scales and converts"
 
 fn subject(setup: Setup, carrier: Carrier) -> Text {
   match carrier {

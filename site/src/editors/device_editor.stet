@@ -7,7 +7,7 @@ import ../rules/formats { Capabilities, Connector, Medium }
 import ../rules/gear { Device, Direction, Kind, Port, Role }
 import ../rules/names { numbered }
 import ../rules/setup { first_unused }
-import ../views/chips { ChipButtons, ChipKey }
+import ../views/chips { ChipButtons, ChipKey, SkillButtons }
 import ../views/parts { IconButton }
 import ../words
 import ./editing { Editor, name_problem }
@@ -90,6 +90,13 @@ pub view DeviceEditor(device: Device) {
         <AddPort direction={:output} on.add={add_port(value)}/>
       </div>
     </div>
+    // This comes after the ports, since they decide which conversions there are.
+    if role.has_skills() {
+      <div class="ability">
+        <h3>{words.skills_title}</h3>
+        <SkillButtons device={edit @draft}/>
+      </div>
+    }
   </Editor>
 }
 

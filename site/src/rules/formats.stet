@@ -54,6 +54,10 @@ pub fn Connector.formats(self) -> List<Format> {
 
 pub type Answer = unknown | yes | no
 
+// Something that a device may be able to do to a signal that it passes on.
+pub type Skill = scale | convert(from: Connector, to: Connector)
+pub Skill is Json
+
 // A format that isn't in `stated` was left blank.
 pub data Capabilities is Json { stated: Map<Format, Bool> = Map() }
 

@@ -1,6 +1,6 @@
 // The things that an owner describes: devices, their ports, cables and activities.
 import json { Json }
-import ./formats { Answer, Capabilities, Connector, Format, Medium, could_carry }
+import ./formats { Answer, Capabilities, Connector, Format, Medium, Skill, could_carry }
 
 pub type Role = player | screen | amplifier | relay
 
@@ -38,6 +38,10 @@ pub fn Role.playable(self) -> List<Format> { Format.all.filter(it => could_play(
 // A screen counts, for the sake of its built-in apps.
 pub fn Role.could_be_source(self) -> Bool { self is :player | :screen }
 
+// Whether it's asked about scaling and converting. What a screen passes on is all that's asked of
+// it.
+pub fn Role.has_skills(self) -> Bool { self is :amplifier | :relay }
+
 pub type Direction = input | output
 pub Direction is Json
 
@@ -68,6 +72,12 @@ pub fn Port.return_answer(self, format: Format) -> Answer {
   if @connector == :hdmi and format.medium == :sound { channel.answer(format) } else { :no }
 }
 
+// Whether a port is a way in, or a way out, for a format, whatever was ticked. ARC runs backward.
+fn Port.could_serve(self, way: Direction, format: Format) -> Bool {
+  if @direction == way { return could_carry(@connector, format) }
+  @connector == :hdmi and @return_channel is not none and format.medium == :sound
+}
+
 // A device listens to one input at a time, and feeds all of its outputs from that.
 pub data Device is Json {
   key id: Int,
@@ -80,6 +90,8 @@ pub data Device is Json {
   ports: List<Port> = [],
   // Loose cables don't reach it, as with a projector on the ceiling.
   is_out_of_reach: Bool = false,
+  // A skill that isn't here was left blank.
+  skills: Map<Skill, Bool> = Map(),
 }
 
 pub fn Device.send_answer(self, format: Format) -> Answer {
@@ -88,6 +100,35 @@ pub fn Device.send_answer(self, format: Format) -> Answer {
 
 pub fn Device.play_answer(self, format: Format) -> Answer {
   if could_play(@kind.role, format.medium) { @plays.answer(format) } else { :no }
+}
+
+pub fn Device.skill_answer(self, skill: Skill) -> Answer {
+  if not @kind.role.has_skills() { return :no }
+  is_able = @skills.get(skill) else return :unknown
+  if is_able { :yes } else { :no }
+}
+
+pub fn Device.set_skill(edit self, skill: Skill, answer: Answer) {
+  if answer == :unknown { _ = @skills.swap_remove(skill) } else { @skills[skill] = answer == :yes }
+}
+
+// Scaling, and each conversion that its ports make possible.
+pub fn Device.possible_skills(self) -> List<Skill> {
+  if not @kind.role.has_skills() { return [] }
+  var found: List<Skill> = [:scale]
+  for from in Connector.all {
+    for to in Connector.all.filter(other => other != from) {
+      is_possible =
+        Format.all.any(format => @has_way(:input, from, format) and @has_way(:output, to, format))
+      if is_possible { found.push(:convert(from, to)) }
+    }
+  }
+
+  found
+}
+
+fn Device.has_way(self, way: Direction, plug: Connector, format: Format) -> Bool {
+  @ports.any(port => port.connector == plug and port.could_serve(way, format))
 }
 
 // Names one port of one device.

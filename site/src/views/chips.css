@@ -19,3 +19,5 @@ button.format { min-height: 1.8rem; padding-inline: 0.5rem; font-size: 0.8rem; }
 .yes { background: color-mix(in srgb, var(--tint) 16%, transparent); color: var(--tint); }
 .no { border-color: var(--border); color: var(--muted-foreground); text-decoration: line-through; }
 .unknown { border: 1px dashed color-mix(in srgb, var(--doubt) 60%, transparent); color: var(--doubt); }
+.skill { --tint: var(--good); white-space: normal; text-align: start; }
+span.skill { text-decoration: none; }

@@ -1,6 +1,8 @@
-// A chip for each format, which says yes, no or unknown.
+// A chip for each format or skill, which says yes, no or unknown.
 import icons { Icon }
 import ../rules/formats { Answer, Capabilities, Format }
+import ../rules/gear { Device }
+import ../words
 
 table after(answer: Answer) -> Answer {
   :unknown => :yes
@@ -16,7 +18,7 @@ table mark(answer: Answer) -> icons.Drawing {
 
 pub view ChipKey() {
   <small class="muted">
-    "Click a format to go from unknown to yes to no. An unknown is never relied on."
+    "Click a chip to go from unknown to yes to no. An unknown is never relied on."
   </small>
 }
 
@@ -69,5 +71,30 @@ pub view Chips(formats: [Format], capabilities: Capabilities) {
       </span>
     }
     if listed.is_empty() { <span class="muted">"Nothing"</span> }
+  </span>
+}
+
+pub view SkillButtons(edit device: Device) {
+  <div class="chips" role="group" aria-label={words.skills_title}>
+    for skill in @device.possible_skills() key skill {
+      answer = @device.skill_answer(skill)
+      <button
+        type="button"
+        class="plain format skill {answer.name}"
+        aria-label="{words.skill(skill)}: {answer.name}"
+        on.click={@device.set_skill(skill, after(answer))}
+      >
+        <Icon name={mark(answer)}/>{words.skill(skill)}
+      </button>
+    }
+  </div>
+}
+
+pub view SkillChips(device: Device) {
+  <span class="chips">
+    for skill in device.possible_skills() key skill {
+      answer = device.skill_answer(skill)
+      <span class="format skill {answer.name}">"{words.skill(skill)}: {answer.name} "</span>
+    }
   </span>
 }

@@ -7,7 +7,7 @@ import ../room
 import ../rules/formats { Capabilities, Format, Medium }
 import ../rules/gear { Device, Kind }
 import ../words
-import ./chips { Chips }
+import ./chips { Chips, SkillChips }
 import ./parts { IconButton, Section, icon_of }
 
 pub view Devices() {
@@ -51,6 +51,9 @@ view DeviceCard(device: Device) {
       <Line label={words.playing(role)} formats={role.playable()} capabilities={device.plays}/>
     }
     <Line label={words.sending(role)} formats={role.sendable()} capabilities={device.sends}/>
+    if role.has_skills() {
+      <p><span class="muted">"{words.skills_title} "</span><SkillChips device={device}/></p>
+    }
     <hr/>
     for port in device.ports {
       <Line label={port.name} formats={port.connector.formats()} capabilities={port.carries}/>

@@ -71,3 +71,16 @@ pub fn split_room() -> Setup {
 
   setup
 }
+
+// A player's 1080p can get to the projector only by entering a receiver as component.
+pub fn component_room() -> Setup {
+  Setup {
+    devices: [
+      Device { ..device(0, :disc_player, outputs: [:component]), name: "Player" },
+      device(1, :receiver, inputs: [:component], outputs: [:hdmi]),
+      device(2, :projector, inputs: [:hdmi]),
+    ],
+    cables: cables([:component, :hdmi]),
+    activities: [Activity { ..watch(0, 0, screens: [2]), picture: :hd }],
+  }
+}

@@ -1,9 +1,14 @@
-// Gear for tests. Everything here supports every format until a test says otherwise.
-import ./formats { Capabilities, Connector, Format }
+// Gear for tests. Everything here supports every format until a test says otherwise, and its
+// skills are unknown.
+import ./formats { Capabilities, Connector, Format, Skill }
 import ./gear { Activity, Cable, Device, Kind, Port, Socket }
 import ./setup { Setup }
 
 pub fn everything() -> Capabilities { formats.only(Format.all) }
+
+pub fn every_skill() -> List<Skill> {
+  [Skill.scale] + Connector.all.flat_map(from => Connector.all.map(to => Skill.convert(from, to)))
+}
 
 // A device's ports are numbered from 0, with the inputs first.
 pub fn device(id: Int, kind: Kind, inputs: [Connector] = [], outputs: [Connector] = []) -> Device {

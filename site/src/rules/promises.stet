@@ -32,6 +32,8 @@ spec fn is_sound(format: Format) -> Bool { format is :stereo | :surround | :loss
 
 spec fn is_screen(device: Device) -> Bool { device.kind is :television | :projector }
 
+spec fn is_asked_for_skills(device: Device) -> Bool { device.kind is :receiver | :soundbar | :box }
+
 spec fn fits_through(format: Format, plug: Connector) -> Bool {
   match format {
     :stereo => plug is :hdmi | :optical | :coaxial | :rca
@@ -113,6 +115,20 @@ pub proof fn a_promised_format_is_ticked_all_the_way(plan: Plan) {
 
   claim every route in plan.routes {
     plan.setup.device(route.demand.target) is some(target) and is_ticked(target.plays, route.format)
+  }
+}
+
+// A port that's marked ARC has an HDMI plug like any other.
+pub proof fn a_change_of_plug_was_ticked(plan: Plan) {
+  claim every route in plan.routes {
+    every at in 1..route.hops.size {
+      plan.setup.device(route.hops[at].from().device) is some(device)
+        and plan.setup.port(route.hops[at - 1].to()) is some(entry)
+        and plan.setup.port(route.hops[at].from()) is some(exit)
+        and (entry.connector == exit.connector
+          or not is_asked_for_skills(device)
+          or device.skills.get(:convert(entry.connector, exit.connector)) == true)
+    }
   }
 }
 

@@ -43,6 +43,14 @@ fn says_yes(capabilities: Capabilities, format: Format) -> Bool {
 
 fn is_screen(device: Device) -> Bool { device.kind is :television | :projector }
 
+fn is_asked(device: Device) -> Bool { device.kind is :receiver | :soundbar | :box }
+
+fn converts(entry: End, exit: Connector) -> Bool {
+  entry.port.connector == exit
+    or not is_asked(entry.device)
+    or entry.device.skills.get(:convert(entry.port.connector, exit)) == true
+}
+
 fn can_play(device: Device, format: Format) -> Bool {
   is_heard = device.kind is :receiver | :soundbar and not pictures.has(format)
   (is_screen(device) or is_heard) and says_yes(device.plays, format)
@@ -142,12 +150,13 @@ fn Room.plays(self, heard: [Wire], source: Int, target: Int, format: Format) -> 
     return false
   }
 
-  var at = target
+  var at = target, exit: Connector? = none
   for _ in @setup.devices {
     if at == source { return true }
     wire = heard.first_where(wire => @ends[wire.to].device.id == at) else return false
     if not @passes(wire, format) { return false }
-    at = @ends[wire.from].device.id
+    if exit is some(plug) and not converts(@ends[wire.to], plug) { return false }
+    (at, exit) = (@ends[wire.from].device.id, @ends[wire.from].port.connector)
   }
 
   false
@@ -203,7 +212,10 @@ fn features(plan: Plan) -> List<Text> {
     found.push(route.format.name)
     if not route.is_as_wanted() { found.push("a fallback") }
     if route.hops.size >= 3 { found.push("three cables in a row") }
-    for hop in route.hops {
+    plugs = route.hops.map(hop => plan.setup.port(hop.from())?.connector)
+    for at, hop in route.hops {
+      sender = plan.setup.device(hop.from().device) else panic("a plan's devices are its setup's")
+      if at > 0 and plugs[at - 1] != plugs[at] and is_asked(sender) { found.push("a conversion") }
       cable = plan.setup.cable(hop.link.cable) else panic("a plan's cables are its setup's")
       found.push(cable.connector.name)
       if cable.is_pinned() { found.push("a pin") }
@@ -240,6 +252,7 @@ test "the usual rooms aren't all easy or all hopeless, and their plans use every
     "both screens",
     "three cables in a row",
     "a pin",
+    "a conversion",
     "a fallback",
     "a device that's out of reach",
   ]

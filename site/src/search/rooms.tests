@@ -1,7 +1,7 @@
 // Random setups, with every kind of device, plug and format, and tight enough that demands clash.
 import random
 import ../rules/bench
-import ../rules/formats { Capabilities, Connector, Format, Medium }
+import ../rules/formats { Answer, Capabilities, Connector, Format, Medium }
 import ../rules/gear { Activity, Cable, Device, Direction, Kind, Role, Socket }
 import ../rules/setup { Setup }
 
@@ -29,7 +29,8 @@ const casts: List<List<Role>> = [
 pub fn random_room(seed: u32) -> Setup {
   var dice = Dice { rng: random.new(seed) }
   cast = dice.one_of(casts) + dice.one_of(casts)
-  dice.room(cast[..dice.between(1, cast.size)])
+  setup = dice.room(cast[..dice.between(1, cast.size)])
+  dice.with_skills(setup)
 }
 
 // A room that's small enough to try every wiring of.
@@ -38,7 +39,7 @@ pub fn small_room(seed: u32) -> Setup {
   cast = dice.one_of(casts)
   loop {
     setup = dice.room(cast)
-    if wirings(setup) <= 12_000 { return setup }
+    if wirings(setup) <= 12_000 { return dice.with_skills(setup) }
   }
 }
 
@@ -87,6 +88,18 @@ fn Dice.room(edit self, cast: [Role]) -> Setup {
   // With these shuffled, an id that's mistaken for a position gives a wrong answer.
   @shuffle_gear(edit setup)
   setup.activities.reverse()
+  setup
+}
+
+// A file could give skills to any device, though they count only for some.
+fn Dice.with_skills(edit self, take bare: Setup) -> Setup {
+  var setup = bare
+  for edit device in setup.devices {
+    for skill in bench.every_skill() {
+      device.set_skill(skill, @one_of([Answer.yes, :yes, :no, :unknown]))
+    }
+  }
+
   setup
 }
 

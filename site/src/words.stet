@@ -63,6 +63,8 @@ pub fn ability(setup: Setup, asked: Ability, is_able: Bool) -> Text {
   match asked {
     :support(carrier, format) =>
       "{subject(setup, carrier)} {can} {verb(carrier, format.medium)} {format.label}"
+    :skill(id, :scale) => "{device(setup, id)} {can} scale the picture down or drop it"
+    :skill(id, :convert(from, to)) => "{device(setup, id)} {can} convert {from.label} to {to.label}"
   }
 }
 

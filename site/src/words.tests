@@ -25,3 +25,16 @@ test "a part is added with a yes to just the formats that its suggestion names" 
   ticked = Format.all.filter(format => ratings.any(it => it.answer(format) == :yes))
   expect part_detail(bought).contains("Rated for {ticked.map(format => format.label).join(", ")}.")
 }
+
+test "a box is added with a yes to just the conversions that its suggestion names" {
+  gadget = each(Gadget.all)
+  box = with_part(Setup.empty(), :gadget(gadget, [])).devices[0]
+  if gadget != :extractor {
+    expect box.skills.is_empty()
+    return
+  }
+
+  expect part_detail(:gadget(gadget, [])).contains("copies the sound to optical, coaxial and RCA")
+  expect box.skills
+    == Map.of([Connector.optical, :coaxial, :rca], to => (Skill.convert(:hdmi, to), true))
+}

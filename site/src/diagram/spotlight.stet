@@ -28,6 +28,7 @@ fn spots_of(obstacle: Obstacle) -> List<Spot> {
       :port(socket) | :return_channel(socket) => [:port(socket)]
       :cable(id) => [:cable(id)]
     }
+    :unknown(:skill(id, _)) | :lacking(:skill(id, _)) => [:device(id)]
     :taken(socket, _) | :needed_twice(socket, _, _) | :on_other_input(socket) => [:port(socket)]
     :pinned_apart(a, b) => [:port(a), :port(b)]
     :out_of_reach(id) => [:device(id)]

@@ -200,9 +200,11 @@ fn capabilities_of(setup: Setup, carrier: Carrier) -> edit formats.Capabilities?
 
 fn set_answer(edit setup: Setup, ability: Ability, answer: Answer) {
   match ability {
-    :support(carrier, format) => if edit capabilities_of(edit setup, carrier)
-        is some(capabilities) {
-      capabilities.set(format, answer)
+    :support(carrier, format) => {
+      if edit capabilities_of(edit setup, carrier) is some(stated) { stated.set(format, answer) }
+    }
+    :skill(id, skill) => {
+      if edit device_in(edit setup, id) is some(device) { device.set_skill(skill, answer) }
     }
   }
 }

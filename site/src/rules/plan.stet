@@ -13,6 +13,7 @@ pub type Plan {
   claim wiring.is_possible(@setup, @links)
   claim every route in @routes { route.is_asked_for(@setup) }
   claim every route in @routes { route.delivers(@setup, @links) }
+  claim every route in @routes { route.converts(@setup) }
   claim every a in @routes {
     every b in @routes { a.agrees_with(b) }
   }
@@ -29,6 +30,7 @@ pub fn Plan.checked(
   if not wiring.is_possible(setup, links) { return none }
   if not proposed.all(route => route.is_asked_for(setup)) { return none }
   if not proposed.all(route => route.delivers(setup, links)) { return none }
+  if not proposed.all(route => route.converts(setup)) { return none }
   if not proposed.all(a => proposed.all(b => a.agrees_with(b))) { return none }
   Plan { setup, links, routes: proposed }
 }

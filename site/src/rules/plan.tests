@@ -54,6 +54,16 @@ test "a no or a blank anywhere on the path is refused" {
   expect not accepts_picture(setup)
 }
 
+test "a change of plug is accepted only on a yes to that very conversion, and playing needs none" {
+  var setup = Setup { ..chain(), activities: [watch(0, 0, speakers: [2, 1])] }
+  setup.devices[1].set_skill(:convert(:hdmi, :optical), :yes)
+  answer = each(Answer.all)
+  setup.devices[1].set_skill(:convert(:optical, :hdmi), answer)
+  passed = Route { ..route(1, [optical, second]), demand: setup.demands()[0] }
+  expect (Plan.checked(setup, [optical, second], [passed]) is not none) == (answer == :yes)
+  expect Plan.checked(setup, [optical], [route(1, [optical])]) is not none
+}
+
 test "a route that is broken, stops short or isn't plugged in is refused" {
   expect Plan.checked(chain(), [first, second], [route(0, [second])]) is none
   expect Plan.checked(chain(), [first, second], [route(0, [first])]) is none

@@ -56,6 +56,16 @@ pub fn Route.delivers(self, setup: Setup, links: [Link]) -> Bool {
     and setup.answer(:destination(@demand.target), @format) == :yes
 }
 
+// Whether each device on the way is known to make the change of plug that's asked of it.
+pub fn Route.converts(self, setup: Setup) -> Bool {
+  for at in 1..@hops.size {
+    entry = setup.port(@hops[at - 1].to()) else return false
+    if not setup.may_leave(entry.connector, @hops[at].from()) { return false }
+  }
+
+  true
+}
+
 // Whether two routes can both be promised. Those of one activity play at the same time, so their
 // source sends one picture and one sound, and each device stays on one input.
 pub fn Route.agrees_with(self, other: Route) -> Bool {

@@ -1,6 +1,6 @@
 // Everything that an owner has described, and the questions that can be asked of it.
 import json { Json }
-import ./formats { Answer, Format }
+import ./formats { Answer, Connector, Format, Skill }
 import ./gear { Activity, Cable, Demand, Device, Direction, Port, Socket }
 import ./names { numbered }
 
@@ -66,12 +66,25 @@ pub fn Setup.answer(self, carrier: Carrier, format: Format) -> Answer {
 }
 
 // One thing that the owner says yes or no to, or leaves blank.
-pub type Ability = support(Carrier, Format)
+pub type Ability = support(Carrier, Format) | skill(device: Int, Skill)
 
 pub fn Setup.answer_on(self, ability: Ability) -> Answer {
   match ability {
     :support(carrier, format) => @answer(carrier, format)
+    :skill(id, skill) => @device(id)?.skill_answer(skill) else :no
   }
+}
+
+// The conversion that it takes to leave by a port, after coming in by some kind of plug, if any.
+pub fn Setup.conversion(self, entry: Connector, exit: Socket) -> Ability? {
+  plug = try @port(exit)?.connector
+  if plug == entry or @device(exit.device)?.kind.role.has_skills() != true { return none }
+  :skill(exit.device, :convert(entry, plug))
+}
+
+pub fn Setup.may_leave(self, entry: Connector, exit: Socket) -> Bool {
+  needed = @conversion(entry, exit) else return true
+  @answer_on(needed) == :yes
 }
 
 // Whether one end of a cable may go in a port.

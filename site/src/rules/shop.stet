@@ -91,5 +91,18 @@ fn new_cable(setup: Setup, connector: Connector) -> Cable {
 fn new_device(setup: Setup, gadget: Gadget) -> Device {
   ports = gadget.ports()
   name = setup.fresh_name(gadget.label)
-  Device { id: setup.fresh_id(), name, kind: :box, sends: best(ports[0].connector), ports }
+  var box = Device {
+    id: setup.fresh_id(),
+    name,
+    kind: :box,
+    sends: best(ports[0].connector),
+    ports,
+  }
+
+  // A gadget's detail names the plugs that it converts to.
+  for skill in box.possible_skills() {
+    if skill is :convert(_, _) { box.set_skill(skill, :yes) }
+  }
+
+  box
 }

@@ -24,11 +24,12 @@ pub type Obstacle =
 // The lightest path is the one that's reported. A blank only has to be looked up. A weak port
 // weighs more than a taken one, so that where good ports are scarce, the report says who has them.
 table weight(obstacle: Obstacle) -> Int {
-  :unknown(_)        => 3
-  :no_cable(_, _, _) => 6
+  :unknown(_)            => 3
+  :no_cable(_, _, _)     => 6
   :lacking(:support(:sender(_), _)) or :lacking(:support(:cable(_), _)) => 9
-  :lacking(_)        => 20
-  else               => 12
+  :lacking(:skill(_, _)) => 9
+  :lacking(_)            => 20
+  else                   => 12
 }
 
 pub fn find(plan: Plan, demand: Demand) -> List<Obstacle> {
@@ -85,7 +86,14 @@ data Trail {
   cables: List<Int> = [],
   // The port that it has just put a new cable in, if that's marked ARC and so is also a way out.
   filled: Socket? = none,
+  // The kind of plug that it came in by.
+  entry: Connector? = none,
 }
+
+// All that decides how a trail can go on, apart from the cables that it has used up.
+data Arrival { device: Int, filled: Socket?, entry: Connector? }
+
+fn Trail.arrival(self) -> Arrival { Arrival { device: @device, filled: @filled, entry: @entry } }
 
 fn Trail.cost(self) -> Int { @behind.size + @obstacles.sum(weight) }
 
@@ -93,17 +101,18 @@ fn Trail.note(edit self, obstacle: Obstacle?) {
   if obstacle is some(found) and not @obstacles.has(found) { @obstacles.push(found) }
 }
 
-// This is Dijkstra's algorithm. A device is done with once it's reached with every way out still
-// open. Until then, it may be worth reaching by another port.
+// This is Dijkstra's algorithm. A device may be worth reaching again by another kind of plug, or by
+// another port if the first one filled a way out.
 fn Survey.closest_path(self) -> Trail? {
-  var open: List<Trail> = [Trail { device: @demand.source }], reached = Set<(Int, Socket?)>()
+  var open: List<Trail> = [Trail { device: @demand.source }], reached = Set<Arrival>()
   loop {
     trail = copy try open.min_by(candidate => candidate.cost())
     if trail.device == @demand.target { return trail }
-    reached.add((trail.device, trail.filled))
+    reached.add(trail.arrival())
     open.extend(@extensions(trail))
     open.retain(
-      it => not reached.has((it.device, none)) and not reached.has((it.device, it.filled))
+      it => not reached.has(it.arrival())
+        and not reached.has(Arrival { ..it.arrival(), filled: none })
     )
   }
 }
@@ -133,8 +142,15 @@ fn could_join(from: Port, to: Port) -> Bool {
 // Adds a hop to a trail. `exit` is the port at `from`.
 fn Survey.extended(self, trail: Trail, from: Socket, to: Socket, exit: Port) -> Trail {
   is_return = exit.direction == :input
-  var next = Trail { ..trail, device: to.device, behind: trail.behind + [from.device] }
+  var next = Trail {
+    ..trail,
+    device: to.device,
+    behind: trail.behind + [from.device],
+    entry: exit.connector,
+  }
+
   next.note(@doubt(:sender(from.device)))
+  next.note(@conversion_doubt(trail, from))
   next.note(@doubt(port_carrier(from, is_return)))
   if @links.first_where(link => link.touches(from) and link.touches(to)) is some(link) {
     next.note(@doubt(:cable(link.cable)))
@@ -155,6 +171,13 @@ fn Survey.extended(self, trail: Trail, from: Socket, to: Socket, exit: Port) -> 
   other_input = @settings.first_where(setting => setting.device == to.device and setting != to)
   next.note(other_input.map(setting => Obstacle.on_other_input(setting)))
   next
+}
+
+// A trail may go backward where no ARC could. That's reported, and has no conversion to ask about.
+fn Survey.conversion_doubt(self, trail: Trail, exit: Socket) -> Obstacle? {
+  needed = try @setup.conversion(try trail.entry, exit)
+  possible = (try @setup.device(exit.device)).possible_skills()
+  if needed is :skill(_, skill) and possible.has(skill) { @doubt_about(needed) } else { none }
 }
 
 // Why a new cable can't go in a port, if it can't.

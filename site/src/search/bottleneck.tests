@@ -1,4 +1,4 @@
-import ../rules/bench { at, cables, device, everything, one_arc_port, watch }
+import ../rules/bench { at, cables, device, every_skill, everything, one_arc_port, watch }
 import ../rules/edits
 import ../rules/formats { only }
 import ../rules/gear { Device }
@@ -7,8 +7,9 @@ import ./rooms { random_room }
 
 fn is_true(plan: Plan, demand: Demand, obstacle: Obstacle) -> Bool {
   match obstacle {
-    :unknown(ability) => plan.setup.answer_on(ability) == :unknown and is_relevant(demand, ability)
-    :lacking(ability) => plan.setup.answer_on(ability) == :no and is_relevant(demand, ability)
+    :unknown(ability) =>
+      plan.setup.answer_on(ability) == :unknown and is_relevant(plan, demand, ability)
+    :lacking(ability) => plan.setup.answer_on(ability) == :no and is_relevant(plan, demand, ability)
     :taken(socket, peer) => plan.links.any(link => link.touches(socket) and link.touches(peer))
     :on_other_input(socket) => plan.input_setting(demand.activity, socket.device) == socket
     :needed_twice(socket, from, to) =>
@@ -23,8 +24,11 @@ fn is_true(plan: Plan, demand: Demand, obstacle: Obstacle) -> Bool {
   }
 }
 
-fn is_relevant(demand: Demand, ability: Ability) -> Bool {
-  ability is :support(_, format) and format == demand.format
+fn is_relevant(plan: Plan, demand: Demand, ability: Ability) -> Bool {
+  match ability {
+    :support(_, format) => format == demand.format
+    :skill(id, skill) => plan.setup.device(id)?.possible_skills().has(skill) == true
+  }
 }
 
 // Whether these demands could all be met, if there were no others.
@@ -46,6 +50,7 @@ fn flawless(take setup: Setup) -> Setup {
   ideal.cables = cables(ideal.devices.flat_map(it => it.ports.map(port => port.connector)))
   for edit one in ideal.devices {
     (one.sends, one.plays, one.is_out_of_reach) = (everything(), everything(), false)
+    for skill in every_skill() { one.set_skill(skill, :yes) }
     for edit port in one.ports {
       port.carries = everything()
       if port.return_channel is not none { port.return_channel = everything() }
@@ -206,6 +211,23 @@ test "a device can't take the sound from one input while it shows another" {
 
   setup.devices[0].ports[0].carries = only([:uhd])
   expect obstacles(setup) == [:on_other_input(at(1, 0))]
+}
+
+test "a blank conversion is named, though the device is nearer by a plug that it can't convert" {
+  var setup = Setup {
+    devices: [
+      device(0, :tuner, outputs: [:optical, :coaxial]),
+      device(1, :box, inputs: [:optical, :coaxial], outputs: [:hdmi]),
+      device(2, :soundbar, inputs: [:hdmi]),
+    ],
+    cables: cables([:optical, :coaxial, :hdmi]),
+    activities: [watch(0, 0, speakers: [2])],
+  }
+
+  setup.devices[1].set_skill(:convert(:optical, :hdmi), :no)
+  setup.cables[1].carries.set(:surround, :unknown)
+  expect obstacles(setup)
+    == [:unknown(:support(:cable(1), :surround)), :unknown(:skill(1, :convert(:coaxial, :hdmi)))]
 }
 
 test "two ports can't be joined while each has its own pinned cable" {

@@ -1,5 +1,5 @@
 // A setup as the search sees it: every hop that could ever be made, in numbered lists.
-import ../rules/formats { Format }
+import ../rules/formats { Connector, Format }
 import ../rules/gear { Demand, Port, Socket }
 import ../rules/routes { port_carrier }
 import ../rules/setup { Carrier, Setup }
@@ -10,7 +10,14 @@ pub type Formats = u16
 pub fn bit(format: Format) -> Formats { u16(1) << Int(format) }
 
 // A port. Its `twin` is an earlier one on the same device that would do just as well.
-pub data Jack { socket: Socket, device: Int, port: Port, twin: Int? }
+pub data Jack {
+  socket: Socket,
+  device: Int,
+  port: Port,
+  twin: Int?,
+  // A signal that came in by one of these plugs can't leave by this port.
+  unconverted: List<Connector>,
+}
 
 // A hop between two jacks. `cables` are those that could join them, with the humblest first.
 pub data Move { output: Int, input: Int, is_return: Bool, formats: Formats, cables: List<Int> }
@@ -66,6 +73,11 @@ pub fn Network.new(setup: Setup) -> Network {
 
 pub fn Network.device_count(self) -> Int { @exits.size }
 
+// Numbers each pair of an activity and a device, which is given by one of its jacks.
+pub fn Network.slot(self, activity: Int, jack: Int) -> Int {
+  activity * @device_count() + @jacks[jack].device
+}
+
 fn Network.facing(self, direction: gear.Direction) -> List<Int> {
   positions(@jacks.size).filter(jack => @jacks[jack].port.direction == direction)
 }
@@ -103,7 +115,9 @@ fn list_jacks(setup: Setup) -> List<Jack> {
   var jacks = List<Jack>()
   for position, device in setup.devices {
     for port in device.ports {
-      jack = Jack { socket: device.socket(port), device: position, port, twin: none }
+      socket = device.socket(port)
+      unconverted = Connector.all.filter(entry => not setup.may_leave(entry, socket))
+      jack = Jack { socket, device: position, port, twin: none, unconverted }
       twin = jacks.find_last_where(other => are_twins(setup, jack, other))
       jacks.push(Jack { ..jack, twin })
     }

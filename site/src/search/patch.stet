@@ -58,7 +58,13 @@ pub fn Patch.advance(edit self, network: Network, index: Int, wish: Wish) -> Ste
   is_open = @peers[move.output] is none and @peers[move.input] is none
   if not is_open and not @has_link(move) { return none }
 
-  slot = wish.activity * network.device_count() + network.jacks[move.to()].device
+  exit = network.jacks[move.from()]
+  if @settings[network.slot(wish.activity, move.from())] is some(entry)
+      and exit.unconverted.has(network.jacks[entry].port.connector) {
+    return none
+  }
+
+  slot = network.slot(wish.activity, move.to())
   if @settings[slot] is some(setting) and setting != move.to() { return none }
 
   step = Step { move: index, slot, setting: @settings[slot], needs: @plugged[move.output]?.needs }

@@ -3,7 +3,7 @@
 import ./formats { Capabilities, Connector, Format }
 import ./gear { Activity, Demand, Device, Socket }
 import ./plan { Plan }
-import ./routes { Hop }
+import ./routes { Hop, Route }
 import ./setup { Setup }
 
 // A blank has no entry, so it isn't ticked.
@@ -129,6 +129,62 @@ pub proof fn a_change_of_plug_was_ticked(plan: Plan) {
           or not is_asked_for_skills(device)
           or device.skills.get(:convert(entry.connector, exit.connector)) == true)
     }
+  }
+}
+
+spec fn is_on_the_pictures_path(plan: Plan, activity: Int, hop: Hop) -> Bool {
+  plan.routes.any(
+    route => route.demand.activity == activity and is_picture(route.format) and route.hops.has(hop)
+  )
+}
+
+spec fn sound_comes_free(plan: Plan, activity: Int, hop: Hop) -> Bool {
+  sender = plan.setup.device(hop.from().device) else return false
+  cable = plan.setup.cable(hop.link.cable) else return false
+  is_scaled = is_asked_for_skills(sender)
+    and sender.skills.get(:scale) == true
+    and not is_on_the_pictures_path(plan, activity, hop)
+  hop.is_return or cable.connector != :hdmi or is_screen(sender) or is_scaled
+}
+
+spec fn are_sound_and_its_picture(plan: Plan, sound: Route, picture: Route) -> Bool {
+  plan.routes.has(sound)
+    and plan.routes.has(picture)
+    and sound.demand.activity == picture.demand.activity
+    and is_sound(sound.format)
+    and is_picture(picture.format)
+}
+
+pub proof fn sound_goes_only_where_the_picture_that_its_inside_can(
+  plan: Plan,
+  sound: Route,
+  picture: Route,
+  at: Int,
+) {
+  require are_sound_and_its_picture(plan, sound, picture) and 0 <= at < sound.hops.size
+  require sound.hops.first() == picture.hops.first()
+  claim hop_is_ticked(plan.setup, sound.hops[at], picture.format) or any so_far in 0..=at {
+    sound_comes_free(plan, sound.demand.activity, sound.hops[so_far])
+  }
+}
+
+// Nobody buys a plain splitter and gets silence. Whatever came before, if a picture and its sound
+// go into a box together, the sound goes on by HDMI to a port that can't take that picture only if
+// that very box scales.
+pub proof fn only_a_scaler_feeds_a_port_that_is_too_poor_for_its_picture(
+  plan: Plan,
+  sound: Route,
+  picture: Route,
+  at: Int,
+) {
+  require are_sound_and_its_picture(plan, sound, picture) and 1 <= at < sound.hops.size
+  require picture.hops.has(sound.hops[at - 1])
+  claim if plan.setup.device(sound.hops[at].from().device) is some(box)
+      and box.kind == :box
+      and plan.setup.port(sound.hops[at].to()) is some(port)
+      and port.connector == :hdmi
+      and port.direction == :input {
+    is_ticked(port.carries, picture.format) or box.skills.get(:scale) == true
   }
 }
 

@@ -1,12 +1,12 @@
 // A slow, plain planner to compare the real one with. It plugs the cables in every way that they
 // fit, and then tries every setting of every device, and every format that a source could send. It
 // calls none of the rules' code.
-import ../rules/formats { Capabilities, Connector, Format }
+import ../rules/formats { Answer, Capabilities, Connector, Format }
 import ../rules/gear { Activity, Cable, Device, Kind, Port, Socket }
 import ../rules/plan { Plan }
 import ../rules/setup { Setup }
 import ./planner
-import ./rooms { small_room }
+import ./rooms { branching_room, small_room }
 
 // From the humblest to the best.
 const pictures: List<Format> = [:hd, :uhd, :uhd_hdr, :uhd_120]
@@ -44,6 +44,8 @@ fn says_yes(capabilities: Capabilities, format: Format) -> Bool {
 fn is_screen(device: Device) -> Bool { device.kind is :television | :projector }
 
 fn is_asked(device: Device) -> Bool { device.kind is :receiver | :soundbar | :box }
+
+fn scales(device: Device) -> Bool { is_asked(device) and device.skills.get(:scale) == true }
 
 fn converts(entry: End, exit: Connector) -> Bool {
   entry.port.connector == exit
@@ -115,11 +117,7 @@ fn Room.best_settings(
   heard: List<Wire>,
   next: Int,
 ) -> Score {
-  device = @setup.devices.get(next) else {
-    picture = @best_format(heard, activity.source, activity.screens, activity.picture)
-    sound = @best_format(heard, activity.source, activity.speakers, activity.sound)
-    return picture.followed_by(sound)
-  }
+  device = @setup.devices.get(next) else return @best_formats(activity, heard)
 
   var best: Score? = none
   for wire in wires {
@@ -132,34 +130,101 @@ fn Room.best_settings(
   best else @best_settings(activity, wires, heard, next + 1)
 }
 
-// A source sends one format to all of its targets: the one that's wanted, or a humbler one.
-fn Room.best_format(self, heard: [Wire], source: Int, targets: [Int], wanted: Format) -> Score {
-  var best = Score {}
+// A source sends one format to all of its targets. `paths` has the wires to each that it gets to.
+data Signal { format: Format, paths: List<List<Wire>?> }
+
+fn Signal.score(self, wanted: Format) -> Score {
+  Score {
+    met: @paths.map(path => path is not none and @format == wanted),
+    ranks: @paths.map(path => if path is none { 0 } else { rank(@format) }),
+  }
+}
+
+// The same signal with each choice of its targets left out.
+fn Signal.choices(self) -> List<Signal> {
+  var found: List<Signal> = [self]
+  for at, path in @paths {
+    if path is none { continue }
+    var without = copy found
+    for edit signal in without { signal.paths[at] = none }
+    found += without
+  }
+
+  found
+}
+
+// The format that's wanted and each humbler one, where they get to any target.
+fn Room.signals(self, heard: [Wire], source: Int, targets: [Int], wanted: Format) -> List<Signal> {
+  var found = List<Signal>()
   for format in ladder(wanted)[..rank(wanted)] {
-    reached = targets.map(target => @plays(heard, source, target, format))
-    met = reached.map(is_reached => is_reached and format == wanted)
-    ranks = reached.map(is_reached => if is_reached { rank(format) } else { 0 })
-    best = max(best, Score { met, ranks })
+    if targets.all(target => @path(heard, source, target, format) is none) { continue }
+    found.push(Signal {
+      format,
+      paths: targets.map(target => @path(heard, source, target, format)),
+    })
+  }
+
+  if found.is_empty() {
+    found.push(Signal { format: wanted, paths: targets.map(_ => none) })
+  }
+
+  found
+}
+
+// A screen may have to go dark for the sake of the sound.
+fn Room.best_formats(self, activity: Activity, heard: [Wire]) -> Score {
+  var best = Score {}
+  voices = @signals(heard, activity.source, activity.speakers, activity.sound)
+  for offered in @signals(heard, activity.source, activity.screens, activity.picture) {
+    for picture in offered.choices() {
+      for voice in voices {
+        paths = voice.paths.map(path => if @survives(try path, picture) { path } else { none })
+        sound = Signal { format: voice.format, paths }
+        best = max(best, picture.score(activity.picture).followed_by(sound.score(activity.sound)))
+      }
+    }
   }
 
   best
 }
 
-fn Room.plays(self, heard: [Wire], source: Int, target: Int, format: Format) -> Bool {
+// Whether a sound's path can take any picture that the sound is inside.
+fn Room.survives(self, path: [Wire], picture: Signal) -> Bool {
+  first = path.first() else return true
+  shown = picture.paths.filter_map(it => it)
+  if not shown.any(wires => wires.first()?.cable == first.cable) { return true }
+  for wire in path {
+    from = @ends[wire.from]
+    if from.port.direction == :input or from.port.connector != :hdmi { return true }
+    if is_screen(from.device) { return true }
+    is_on_path = shown.any(wires => wires.any(other => other.cable == wire.cable))
+    if scales(from.device) and not is_on_path { return true }
+    if not @passes(wire, picture.format) { return false }
+  }
+
+  true
+}
+
+fn Room.path(self, heard: [Wire], source: Int, target: Int, format: Format) -> List<Wire>? {
   if not @setup.devices.any(device => device.id == target and can_play(device, format)) {
-    return false
+    return none
   }
 
-  var at = target, exit: Connector? = none
+  var at = target, wires = List<Wire>()
   for _ in @setup.devices {
-    if at == source { return true }
-    wire = heard.first_where(wire => @ends[wire.to].device.id == at) else return false
-    if not @passes(wire, format) { return false }
-    if exit is some(plug) and not converts(@ends[wire.to], plug) { return false }
-    (at, exit) = (@ends[wire.from].device.id, @ends[wire.from].port.connector)
+    if at == source { return wires }
+    wire = try heard.first_where(wire => @ends[wire.to].device.id == at)
+    if not @passes(wire, format) { return none }
+    if wires.first() is some(next)
+        and not converts(@ends[wire.to], @ends[next.from].port.connector) {
+      return none
+    }
+
+    wires.insert(0, wire)
+    at = @ends[wire.from].device.id
   }
 
-  false
+  none
 }
 
 fn Room.passes(self, wire: Wire, format: Format) -> Bool {
@@ -203,6 +268,32 @@ const usual_rooms = 600
 test "it does in each of the usual rooms" {
   set_time_limit(120s)
   compare(small_room(u32(each(0..usual_rooms))))
+}
+
+test "it does in rooms where the sound has to branch off the picture" (seed: u32) {
+  set_time_limit(120s)
+  compare(branching_room(seed))
+}
+
+const usual_branching_rooms = 300
+
+test "it does in each of the usual branching rooms" {
+  set_time_limit(120s)
+  compare(branching_room(u32(each(0..usual_branching_rooms))))
+}
+
+fn formats_if_scaling(take room: Setup, answer: Answer) -> List<Format?> {
+  var setup = room
+  for edit device in setup.devices { device.set_skill(:scale, answer) }
+  plan = planner.propose(setup).plan
+  setup.demands().map(demand => plan.route(demand)?.format)
+}
+
+test "scaling often matters in the usual branching rooms" {
+  set_time_limit(120s)
+  rooms = List.filled_by(usual_branching_rooms, seed => branching_room(u32(seed)))
+  expect rooms.count(it => formats_if_scaling(it, :yes) != formats_if_scaling(it, :no))
+    > rooms.size / 5
 }
 
 // What a plan puts to use.

@@ -43,6 +43,39 @@ pub fn small_room(seed: u32) -> Setup {
   }
 }
 
+// A small room in which a player's one output has to feed screens and speakers alike, and many of
+// the ways to the speakers are too poor for the picture.
+pub fn branching_room(seed: u32) -> Setup {
+  var dice = Dice { rng: random.new(seed), plug_odds: 12, flaw_odds: 60 }, setup = Setup.empty()
+  extra = dice.one_of([Kind.box, :receiver, :soundbar, :projector])
+  setup.devices = [
+    bench.device(0, :console, outputs: [:hdmi]),
+    bench.device(1, dice.one_of([Kind.box, :receiver]), [:hdmi], [:hdmi] + dice.connectors(1, 1)),
+    bench.device(2, :television, [:hdmi], dice.connectors(0, 1)),
+    bench.device(3, :receiver, dice.connectors(1, 1)),
+    bench.device(4, extra, [:hdmi], dice.connectors(1, if extra == :box { 2 } else { 1 })),
+  ]
+
+  for edit device in setup.devices {
+    odds = if device.id >= 3 { 3 } else { 12 }
+    device.sends = dice.poor_at_pictures(odds * 2)
+    for edit port in device.ports {
+      port.carries = dice.poor_at_pictures(odds)
+      if device.id != 0 and dice.one_in(3) { port.return_channel = dice.capabilities() }
+    }
+  }
+
+  inputs = setup.devices.flat_map(it => it.ports.filter(port => port.direction == :input))
+  setup.cables = bench.cables(inputs.map(port => port.connector))
+  for edit cable in setup.cables { cable.carries = dice.poor_at_pictures(5) }
+  for id in 0..dice.between(1, 2) {
+    setup.activities.push(Activity { ..dice.activity(id, setup.devices), source: 0 })
+  }
+
+  dice.shuffle_gear(edit setup)
+  dice.with_skills(setup)
+}
+
 // The same room, with its devices, ports and cables listed in another order.
 pub fn shuffled(take setup: Setup, seed: u32) -> Setup {
   var dice = Dice { rng: random.new(seed) }, reordered = setup
@@ -131,6 +164,15 @@ fn Dice.capabilities(edit self) -> Capabilities {
     if @one_in(@flaw_odds) {
       capabilities.set(format, if @one_in(2) { :no } else { :unknown })
     }
+  }
+
+  capabilities
+}
+
+fn Dice.poor_at_pictures(edit self, odds: Int) -> Capabilities {
+  var capabilities = @capabilities()
+  for format in Medium.picture.formats() {
+    if @one_in(odds) { capabilities.set(format, @one_of([Answer.no, :unknown])) }
   }
 
   capabilities

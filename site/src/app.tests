@@ -1,6 +1,5 @@
 import test_tabs { css, open_tab }
-import ./rules/bench { cables, device, one_arc_port, watch }
-import ./rules/setup { Setup }
+import ./rules/bench { one_arc_port }
 import ./search/big_room { big_room }
 import ./search/rooms { random_room, shuffled }
 import ./visit { bottlenecks, click, open_example, open_room, outcomes, score, settle }
@@ -43,26 +42,6 @@ test "a port that would need two cables is named, and ringed in the drawing" {
   expect bottlenecks(tab)
     == ["Television’s In 1 can’t take both a cable from Streaming box and one to Soundbar."]
   expect tab.texts(css(".jack.blamed")) == ["In 1"]
-}
-
-test "sound that's split off to a receiver comes with a caution if the picture is too much for it" {
-  var setup = Setup {
-    devices: [
-      device(0, :console, outputs: [:hdmi]),
-      device(1, :box, inputs: [:hdmi], outputs: [:hdmi, :hdmi]),
-      device(2, :television, inputs: [:hdmi]),
-      device(3, :receiver, inputs: [:hdmi]),
-    ],
-    cables: cables([:hdmi, :hdmi, :hdmi]),
-    activities: [watch(0, 0, screens: [2], speakers: [3])],
-  }
-
-  expect open_room(setup).count(css(".caution")) == 0
-  setup.devices[3].ports[0].carries.set(:uhd, :no)
-  expect open_room(setup).texts(css(".caution")) == [
-    "This sound travels with a 4K picture. Check that Switch or splitter’s Out 2 can scale that down or drop it.",
-  ]
-  expect open_example().count(css(".caution")) == 0
 }
 
 test "a demand that the search gave up on isn't called blocked" {

@@ -1,6 +1,6 @@
 // What the page asks before it trusts a device to scale or convert.
 import test_tabs { BrowserTab, css }
-import ./rules/bench { at, cables, component_room, device, split_room }
+import ./rules/bench { at, cables, component_room, device, pinned_split_room, split_room }
 import ./rules/setup { Setup }
 import ./visit { bottlenecks, click, open_room, outcomes }
 
@@ -25,7 +25,7 @@ const can_scale = "Splitter can scale the picture down or drop it"
 const cannot_scale = "Splitter can’t scale the picture down or drop it"
 
 test "sound is split off a 4K picture only once the splitter is known to scale" {
-  tab = open_room(split_room())
+  tab = open_room(pinned_split_room())
   expect outcomes(tab, "Show 0") == ["Works", "Blocked"] and answers(tab) == ["It can", "It can’t"]
   expect bottlenecks(tab)
     == ["It’s unknown whether {can_scale}. This sound is inside that picture."]

@@ -60,25 +60,6 @@ test "a part that would take away an activity's fallback says so" {
   expect outcomes(tab, "Show 1") == ["Blocked"]
 }
 
-test "a box's suggestion says what it has to be able to do" {
-  var setup = Setup {
-    devices: [
-      device(0, :console, outputs: [:hdmi]),
-      device(1, :television, inputs: [:hdmi]),
-      device(2, :receiver, inputs: [:hdmi]),
-    ],
-    cables: cables([:hdmi, :hdmi, :hdmi]),
-    activities: [watch(0, 0, screens: [1], speakers: [2])],
-  }
-
-  setup.devices[2].ports[0].carries.set(:uhd, :no)
-  need = each(
-    "Rated for 1080p, 4K, 4K HDR, 4K 120Hz, Stereo, 5.1, 7.1, Atmos.",
-    "5.1 on Receiver for Show 0 would travel with a picture. Check that it can be scaled down or dropped on the way.",
-  )
-  expect open_room(setup).has_text(css(".suggestion", showing: "HDMI splitter"), need)
-}
-
 test "one long cable is suggested between two devices that are both out of reach" {
   var setup = Setup {
     devices: [device(0, :console, outputs: [:hdmi]), device(1, :projector, inputs: [:hdmi])],

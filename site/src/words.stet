@@ -68,12 +68,22 @@ pub fn ability(setup: Setup, asked: Ability, is_able: Bool) -> Text {
   }
 }
 
+// Why a sound's bottleneck speaks of a picture, if it does.
+fn reason(asked: Ability, wanted: Format) -> Text {
+  is_about_picture =
+    asked is :skill(_, :scale) or (asked is :support(_, format) and format != wanted)
+  if is_about_picture { " This sound is inside that picture." } else { "" }
+}
+
 pub fn obstacle(setup: Setup, found: Obstacle, wanted: Demand) -> Text {
   format = wanted.format
   match found {
-    :unknown(blank) => "It’s unknown whether {ability(setup, blank, true)}."
-    :lacking(lack) => "{ability(setup, lack, false)}."
-    :no_cable(connector, from, to) => "No spare {connector.label} cable can carry {format.label} between {device(setup, from)} and {device(setup, to)}."
+    :unknown(blank) => "It’s unknown whether {ability(setup, blank, true)}.{reason(blank, format)}"
+    :lacking(lack) => "{ability(setup, lack, false)}.{reason(lack, format)}"
+    :no_cable(connector, from, to, picture) => {
+      load = picture.map(it => "{format.label} inside a {it.label} picture") else format.label
+      "No spare {connector.label} cable can carry {load} between {device(setup, from)} and {device(setup, to)}."
+    }
     :taken(at, peer) => {
       is_pinned = setup.cables.any(it => it.is_pinned_to(at) and it.is_pinned_to(peer))
       holder = if is_pinned { "pinned cable" } else { "cable" }

@@ -15,6 +15,13 @@ test explained {
   :unknown(:support(:cable(1), :stereo)) => "It’s unknown whether Cable 1 can carry Stereo."
 }
 
+test "a sound's bottleneck says why it speaks of a picture" {
+  expect explained(:lacking(:support(:cable(1), :uhd)))
+    == "Cable 1 can’t carry 4K. This sound is inside that picture."
+  expect explained(:no_cable(:hdmi, 1, 2, :uhd))
+    == "No spare HDMI cable can carry Stereo inside a 4K picture between Television and Soundbar."
+}
+
 test "a part is added with a yes to just the formats that its suggestion names" {
   parts = Connector.all.map(plug => Part.cable(plug))
     + Gadget.all.map(gadget => Part.gadget(gadget, gadget.ports().map(it => it.connector)))

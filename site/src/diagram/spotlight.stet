@@ -32,7 +32,7 @@ fn spots_of(obstacle: Obstacle) -> List<Spot> {
     :taken(socket, _) | :needed_twice(socket, _, _) | :on_other_input(socket) => [:port(socket)]
     :pinned_apart(a, b) => [:port(a), :port(b)]
     :out_of_reach(id) => [:device(id)]
-    :no_cable(_, _, _) | :no_path => []
+    :no_cable(_, _, _, _) | :no_path => []
   }
 }
 

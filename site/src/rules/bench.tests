@@ -77,6 +77,13 @@ pub fn split_room() -> Setup {
   setup
 }
 
+// With the console pinned to the splitter, no plan can wire around that.
+pub fn pinned_split_room() -> Setup {
+  var setup = split_room()
+  (setup.cables[0].output_pin, setup.cables[0].input_pin) = (at(0, 0), at(3, 0))
+  setup
+}
+
 // A player's 1080p can get to the projector only by entering a receiver as component.
 pub fn component_room() -> Setup {
   Setup {

@@ -17,6 +17,9 @@ pub type Plan {
   claim every a in @routes {
     every b in @routes { a.agrees_with(b) }
   }
+  claim every a in @routes {
+    every b in @routes { a.has_room_for(b, @setup) }
+  }
 
 pub fn Plan.checked(
   take setup: Setup,
@@ -32,6 +35,7 @@ pub fn Plan.checked(
   if not proposed.all(route => route.delivers(setup, links)) { return none }
   if not proposed.all(route => route.converts(setup)) { return none }
   if not proposed.all(a => proposed.all(b => a.agrees_with(b))) { return none }
+  if not proposed.all(a => proposed.all(b => a.has_room_for(b, setup))) { return none }
   Plan { setup, links, routes: proposed }
 }
 

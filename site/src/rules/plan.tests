@@ -1,4 +1,4 @@
-import ./bench { at, cables, device, everything, watch }
+import ./bench { at, cables, device, everything, split_room, watch }
 import ./formats { Answer, Format }
 import ./routes { Hop }
 
@@ -62,6 +62,42 @@ test "a change of plug is accepted only on a yes to that very conversion, and pl
   passed = Route { ..route(1, [optical, second]), demand: setup.demands()[0] }
   expect (Plan.checked(setup, [optical, second], [passed]) is not none) == (answer == :yes)
   expect Plan.checked(setup, [optical], [route(1, [optical])]) is not none
+}
+
+// The split room's 7.1 goes through the splitter, with or without the picture.
+fn accepts_split(setup: Setup, picture: Format?) -> Bool {
+  trunk = Link { cable: 0, output: at(0, 0), input: at(3, 0) }
+  to_screen = Link { cable: 1, output: at(3, 1), input: at(1, 0) }
+  to_speakers = Link { cable: 2, output: at(3, 2), input: at(2, 0) }
+  [shown, heard] = setup.demands() else panic("not two")
+  var routes: List<Route> = [
+    Route {
+      demand: heard,
+      format: :lossless,
+      hops: [Hop { link: trunk }, Hop { link: to_speakers }],
+    },
+  ]
+  if picture is some(format) {
+    routes.push(Route {
+      demand: shown,
+      format,
+      hops: [Hop { link: trunk }, Hop { link: to_screen }],
+    })
+  }
+
+  Plan.checked(setup, [trunk, to_screen, to_speakers], routes) is not none
+}
+
+test "sound is refused where the picture that it's inside can't go, unless that's scaled" {
+  var setup = split_room()
+  answer = each(Answer.all)
+  setup.devices[3].set_skill(:scale, answer)
+  setup.devices[2].set_skill(:scale, :yes)
+  expect accepts_split(setup, :uhd) == (answer == :yes)
+  expect accepts_split(setup, :hd) and accepts_split(setup, none)
+
+  setup.cables[2].carries.set(:hd, :unknown)
+  expect accepts_split(setup, :hd) == (answer == :yes)
 }
 
 test "a route that is broken, stops short or isn't plugged in is refused" {

@@ -66,6 +66,27 @@ pub fn Route.converts(self, setup: Setup) -> Bool {
   true
 }
 
+// Sound is inside its activity's picture on any hop that they share. This is whether the hops after
+// that can carry the picture too, up to where the sound comes free.
+pub fn Route.has_room_for(self, other: Route, setup: Setup) -> Bool {
+  is_its_picture = @demand.activity == other.demand.activity and other.format.medium == :picture
+  if @format.medium != :sound or not is_its_picture { return true }
+  for shared, hop in @hops {
+    if other.hops.has(hop) and not @carries_on(setup, shared + 1, other.format) { return false }
+  }
+
+  true
+}
+
+fn Route.carries_on(self, setup: Setup, start: Int, picture: Format) -> Bool {
+  for at in start..@hops.size {
+    if setup.frees_sound(@hops[at].from()) { return true }
+    if not @hops[at].carries(setup, picture) { return false }
+  }
+
+  true
+}
+
 // Whether two routes can both be promised. Those of one activity play at the same time, so their
 // source sends one picture and one sound, and each device stays on one input.
 pub fn Route.agrees_with(self, other: Route) -> Bool {

@@ -87,6 +87,20 @@ pub fn Setup.may_leave(self, entry: Connector, exit: Socket) -> Bool {
   @answer_on(needed) == :yes
 }
 
+// Whether sound that's inside a picture is still inside it after leaving by a port, if nothing
+// scales that picture. It isn't after ARC, another kind of plug or a screen.
+pub fn Setup.passes_picture(self, exit: Socket) -> Bool {
+  port = @port(exit) else return false
+  port.connector == :hdmi
+    and port.direction == :output
+    and @device(exit.device)?.kind.role != :screen
+}
+
+// Whether sound comes free of its picture by leaving by a port that the picture isn't sent out of.
+pub fn Setup.frees_sound(self, exit: Socket) -> Bool {
+  not @passes_picture(exit) or @answer_on(:skill(exit.device, :scale)) == :yes
+}
+
 // Whether one end of a cable may go in a port.
 pub fn Setup.may_plug(self, cable: Cable, end: Direction, socket: Socket) -> Bool {
   device = @device(socket.device) else return false

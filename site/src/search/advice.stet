@@ -1,5 +1,4 @@
 // Finds the single parts that would help, by planning the room again with each one added.
-import ../rules/cautions { scaling_needed }
 import ../rules/formats { Connector }
 import ../rules/gear { Demand, Port, Socket }
 import ../rules/plan { Plan }
@@ -13,13 +12,7 @@ const screening_effort = 100_000
 
 // A part can have losses, when an important demand that it makes possible takes another's port.
 // Each loss has the format that plays now, which may be a fallback.
-pub data Advice {
-  part: Part,
-  gains: List<Demand>,
-  losses: List<Demand>,
-  // The demands that would get a new caution about scaling.
-  cautioned: List<Demand>,
-}
+pub data Advice { part: Part, gains: List<Demand>, losses: List<Demand> }
 
 // The parts that help most come first, and then the simplest.
 pub fn advise(plan: Plan) -> List<Advice> {
@@ -31,10 +24,7 @@ pub fn advise(plan: Plan) -> List<Advice> {
     trial = improved(plan, part) else continue
     gains = demands.filter(demand => trial.meets(demand) and not plan.meets(demand))
     losses = demands.filter_map(demand => loss(plan, trial, demand))
-    cautioned = demands.filter(
-      demand => scaling_needed(trial, demand) is some(it) and it != scaling_needed(plan, demand)
-    )
-    found.push(Advice { part, gains, losses, cautioned })
+    found.push(Advice { part, gains, losses })
   }
 
   // As in the planner, a fallback only breaks a tie.

@@ -1,5 +1,4 @@
 import ../rules/bench { at, cables, device, watch }
-import ../rules/cautions { scaling_needed }
 import ../rules/formats { only }
 import ../rules/gear { Activity, Cable }
 import ./big_room { big_room }
@@ -53,11 +52,6 @@ fn check_advice(setup: Setup) {
     for demand in before.setup.demands() {
       is_kept = before.meets(demand) and not advice.losses.has(demand)
       expect after.meets(demand) == (is_kept or advice.gains.has(demand))
-
-      // No caution comes as a surprise once the part is bought.
-      caution = scaling_needed(after, demand)
-      is_expected = caution is none or caution == scaling_needed(before, demand)
-      expect advice.cautioned.has(demand) == not is_expected
 
       // Whatever plays now, even as a fallback, plays at least as well unless it's listed as lost.
       had = before.route(demand)?.format else continue

@@ -1,16 +1,17 @@
 // Explains an unmet demand. It finds the path that comes closest to working, with what the higher
 // demands hold left as it is, and lists what stands in the way along that path.
-import ../rules/formats { Connector, could_carry }
+import ../rules/formats { Connector, Format, could_carry }
 import ../rules/gear { Cable, Demand, Direction, Port, Socket }
 import ../rules/plan { Plan }
-import ../rules/routes { port_carrier }
+import ../rules/routes { Route, port_carrier }
 import ../rules/setup { Ability, Carrier, Setup }
 import ../rules/wiring { Link }
 
 pub type Obstacle =
   | unknown(Ability)
   | lacking(Ability)
-  | no_cable(connector: Connector, from: Int, to: Int)
+  // The cable would also have to carry any `picture` that the sound is inside.
+  | no_cable(connector: Connector, from: Int, to: Int, picture: Format?)
   | taken(socket: Socket, peer: Socket)
   // The sound would have to enter a port by one cable, and leave it by another.
   | needed_twice(socket: Socket, from: Int, to: Int)
@@ -25,7 +26,7 @@ pub type Obstacle =
 // weighs more than a taken one, so that where good ports are scarce, the report says who has them.
 table weight(obstacle: Obstacle) -> Int {
   :unknown(_)            => 3
-  :no_cable(_, _, _)     => 6
+  :no_cable(_, _, _, _)  => 6
   :lacking(:support(:sender(_), _)) or :lacking(:support(:cable(_), _)) => 9
   :lacking(:skill(_, _)) => 9
   :lacking(_)            => 20
@@ -44,7 +45,14 @@ pub fn find(plan: Plan, demand: Demand) -> List<Obstacle> {
 
 // `links` and `settings` leave out what only a fallback or a lower demand uses, since that would
 // give way.
-type Survey { setup: Setup, demand: Demand, links: List<Link>, settings: List<Socket> }
+type Survey {
+  setup: Setup,
+  demand: Demand,
+  links: List<Link>,
+  settings: List<Socket>,
+  // The routes of the picture that the demand could be inside.
+  pictures: List<Route>,
+}
 
 fn Survey.new(plan: Plan, demand: Demand) -> Survey {
   ranked = plan.setup.demands()
@@ -57,6 +65,9 @@ fn Survey.new(plan: Plan, demand: Demand) -> Survey {
     demand,
     links: used + plan.setup.cables.filter_map(wiring.pinned_link),
     settings: siblings.flat_map(route => route.hops.map(hop => hop.to())),
+    pictures: siblings.filter(
+      route => demand.format.medium == :sound and route.format.medium == :picture
+    ),
   }
 }
 
@@ -88,12 +99,16 @@ data Trail {
   filled: Socket? = none,
   // The kind of plug that it came in by.
   entry: Connector? = none,
+  // The picture that it's inside.
+  picture: Format? = none,
 }
 
 // All that decides how a trail can go on, apart from the cables that it has used up.
-data Arrival { device: Int, filled: Socket?, entry: Connector? }
+data Arrival { device: Int, filled: Socket?, entry: Connector?, picture: Format? }
 
-fn Trail.arrival(self) -> Arrival { Arrival { device: @device, filled: @filled, entry: @entry } }
+fn Trail.arrival(self) -> Arrival {
+  Arrival { device: @device, filled: @filled, entry: @entry, picture: @picture }
+}
 
 fn Trail.cost(self) -> Int { @behind.size + @obstacles.sum(weight) }
 
@@ -101,8 +116,17 @@ fn Trail.note(edit self, obstacle: Obstacle?) {
   if obstacle is some(found) and not @obstacles.has(found) { @obstacles.push(found) }
 }
 
-// This is Dijkstra's algorithm. A device may be worth reaching again by another kind of plug, or by
-// another port if the first one filled a way out.
+// Notes what a carrier may not do for a trail's signal, or for the picture that it's inside.
+fn Survey.inspect(self, edit trail: Trail, carrier: Carrier) {
+  for format in @formats(trail) { trail.note(@doubt_about(:support(carrier, format))) }
+}
+
+fn Survey.formats(self, trail: Trail) -> List<Format> {
+  if trail.picture is some(picture) { [@demand.format, picture] } else { [@demand.format] }
+}
+
+// This is Dijkstra's algorithm. A device may be worth reaching again by another kind of plug, free
+// of the picture, or by another port if the first one filled a way out.
 fn Survey.closest_path(self) -> Trail? {
   var open: List<Trail> = [Trail { device: @demand.source }], reached = Set<Arrival>()
   loop {
@@ -124,12 +148,28 @@ fn Survey.extensions(self, trail: Trail) -> List<Trail> {
     for there in @setup.devices {
       if there.id == here.id or trail.behind.has(there.id) { continue }
       for to in there.ports.filter(port => could_join(from, port)) {
-        found.push(@extended(trail, here.socket(from), there.socket(to), from))
+        for leaving in @departures(trail, here.socket(from), there.socket(to)) {
+          found.push(@extended(leaving, here.socket(from), there.socket(to), from))
+        }
       }
     }
   }
 
   found
+}
+
+// A trail as it leaves for a hop. Sound that branches off its picture has two ways to go on: with
+// the picture scaled down, or still inside it.
+fn Survey.departures(self, trail: Trail, from: Socket, to: Socket) -> List<Trail> {
+  for route in @pictures {
+    is_shared = route.hops.any(hop => hop.from() == from and hop.to() == to)
+    if is_shared { return [Trail { ..trail, picture: route.format }] }
+  }
+
+  var freed = Trail { ..trail, picture: none }
+  if trail.picture is none or @setup.frees_sound(from) { return [freed] }
+  freed.note(@doubt_about(:skill(from.device, :scale)))
+  [freed, trail]
 }
 
 fn could_join(from: Port, to: Port) -> Bool {
@@ -149,11 +189,11 @@ fn Survey.extended(self, trail: Trail, from: Socket, to: Socket, exit: Port) -> 
     entry: exit.connector,
   }
 
-  next.note(@doubt(:sender(from.device)))
+  @inspect(edit next, :sender(from.device))
   next.note(@conversion_doubt(trail, from))
-  next.note(@doubt(port_carrier(from, is_return)))
+  @inspect(edit next, port_carrier(from, is_return))
   if @links.first_where(link => link.touches(from) and link.touches(to)) is some(link) {
-    next.note(@doubt(:cable(link.cable)))
+    @inspect(edit next, :cable(link.cable))
     next.filled = none
   } else {
     (output, input) = if is_return { (to, from) } else { (from, to) }
@@ -167,7 +207,7 @@ fn Survey.extended(self, trail: Trail, from: Socket, to: Socket, exit: Port) -> 
     next.filled = if @setup.port(to)?.return_channel is none { none } else { to }
   }
 
-  next.note(@doubt(port_carrier(to, is_return)))
+  @inspect(edit next, port_carrier(to, is_return))
   other_input = @settings.first_where(setting => setting.device == to.device and setting != to)
   next.note(other_input.map(setting => Obstacle.on_other_input(setting)))
   next
@@ -197,27 +237,32 @@ fn Survey.blocker(self, socket: Socket) -> Obstacle? {
 // Takes the most promising spare cable. One that can't do the job is named only if it's pinned
 // here, since otherwise the point is that no cable can.
 fn Survey.lay_cable(self, edit trail: Trail, connector: Connector, output: Socket, input: Socket) {
+  formats = @formats(trail)
   spares = @setup.cables.filter(cable => {
     cable.connector == connector
       and not trail.cables.has(cable.id)
       and not @links.any(link => link.cable == cable.id)
       and @reaches(trail, cable, :output, output)
       and @reaches(trail, cable, :input, input)
-      and (cable.is_pinned() or cable.answer(@demand.format) != :no)
+      and (cable.is_pinned() or formats.all(format => cable.answer(format) != :no))
   })
 
-  best = spares.min_by(cable => @doubt(:cable(cable.id)).map(weight) else 0) else {
+  best = spares.min_by(cable => @drawbacks(cable, formats)) else {
     if @is_waiting_on_pin(trail, output) and @is_waiting_on_pin(trail, input) {
       trail.note(:pinned_apart(output, input))
     } else {
-      trail.note(:no_cable(connector, output.device, input.device))
+      trail.note(:no_cable(connector, output.device, input.device, trail.picture))
     }
 
     return
   }
 
   trail.cables.push(best.id)
-  trail.note(@doubt(:cable(best.id)))
+  @inspect(edit trail, :cable(best.id))
+}
+
+fn Survey.drawbacks(self, cable: Cable, formats: [Format]) -> Int {
+  formats.filter_map(format => @doubt_about(:support(:cable(cable.id), format))).sum(weight)
 }
 
 // A port that's blocked has been reported already, so any loose end is allowed to reach it.

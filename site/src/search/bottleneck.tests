@@ -1,9 +1,11 @@
-import ../rules/bench { at, cables, device, every_skill, everything, one_arc_port, watch }
+import ../rules/bench {
+  at, cables, device, every_skill, everything, one_arc_port, pinned_split_room, watch,
+}
 import ../rules/edits
 import ../rules/formats { only }
 import ../rules/gear { Device }
 import ./planner
-import ./rooms { random_room }
+import ./rooms { branching_room, random_room }
 
 fn is_true(plan: Plan, demand: Demand, obstacle: Obstacle) -> Bool {
   match obstacle {
@@ -17,16 +19,21 @@ fn is_true(plan: Plan, demand: Demand, obstacle: Obstacle) -> Bool {
     :pinned_apart(a, b) =>
       plan.setup.cables.count(it => it.is_pinned_to(a) or it.is_pinned_to(b)) == 2
     :out_of_reach(id) => plan.setup.device(id)?.is_out_of_reach == true
-    :no_cable(connector, from, to) => [from, to].all(
+    :no_cable(connector, from, to, _) => [from, to].all(
       id => plan.setup.device(id)?.ports.any(port => port.connector == connector) == true
     )
     :no_path => not can_meet(flawless(plan.setup), [demand])
   }
 }
 
+// A sound may be held up by its activity's picture, if that's shown as it was asked for.
 fn is_relevant(plan: Plan, demand: Demand, ability: Ability) -> Bool {
+  shown = plan.setup.demands().first_where(
+    it => it.activity == demand.activity and it.format.medium == :picture and plan.meets(it)
+  )
   match ability {
-    :support(_, format) => format == demand.format
+    :support(_, format) => format == demand.format or format == shown?.format
+    :skill(_, :scale) if demand.format.medium == :picture or shown is none => false
     :skill(id, skill) => plan.setup.device(id)?.possible_skills().has(skill) == true
   }
 }
@@ -63,7 +70,8 @@ fn flawless(take setup: Setup) -> Setup {
 // Whether an owner can clear an obstacle without unplugging anything.
 fn is_mendable(setup: Setup, demand: Demand, obstacle: Obstacle) -> Bool {
   match obstacle {
-    :unknown(_) | :no_cable(_, _, _) | :out_of_reach(_) | :lacking(:support(:cable(_), _)) => true
+    :unknown(_) | :no_cable(_, _, _, _) | :out_of_reach(_) | :lacking(:support(:cable(_), _)) =>
+      true
     // These end the report, so there may be more behind them.
     :lacking(:support(:destination(_), _)) => false
     :lacking(:support(:sender(id), _)) if id == demand.source => false
@@ -80,7 +88,7 @@ fn works_without(plan: Plan, demand: Demand, cleared: [Obstacle]) -> Bool {
   for obstacle in cleared {
     change: edits.Edit = match obstacle {
       :unknown(ability) | :lacking(ability) => :answer(ability, :yes)
-      :no_cable(connector, _, _) => :add_part(:cable(connector))
+      :no_cable(connector, _, _, _) => :add_part(:cable(connector))
       :out_of_reach(id) => {
         far = setup.device(id) else panic("an obstacle names a real device")
         :put_device(Device { ..far, is_out_of_reach: false })
@@ -149,7 +157,7 @@ test "a screen that can't show the format is the whole story" {
 test "a weak cable is named only if it's pinned" {
   var setup = direct()
   setup.cables[0].carries = only([:hd])
-  expect obstacles(setup) == [:no_cable(:hdmi, 0, 1)]
+  expect obstacles(setup) == [:no_cable(:hdmi, 0, 1, none)]
   setup.cables[0].input_pin = at(1, 0)
   expect obstacles(setup) == [:lacking(:support(:cable(0), :uhd))]
 }
@@ -230,6 +238,18 @@ test "a blank conversion is named, though the device is nearer by a plug that it
     == [:unknown(:support(:cable(1), :surround)), :unknown(:skill(1, :convert(:coaxial, :hdmi)))]
 }
 
+test "sound that's inside a picture is held up by a blank or a lack for that picture" {
+  var setup = pinned_split_room()
+  expect obstacles(setup) == [:unknown(:skill(3, :scale))]
+  setup.devices[3].set_skill(:scale, :no)
+  expect obstacles(setup) == [:lacking(:skill(3, :scale))]
+  setup.devices[2].ports[0].carries.set(:uhd, :unknown)
+  expect obstacles(setup) == [:unknown(:support(:port(at(2, 0)), :uhd))]
+  setup.devices[2].ports[0].carries.set(:uhd, :yes)
+  setup.cables[each(1, 2)].carries.set(:uhd, :no)
+  expect obstacles(setup) == [:no_cable(:hdmi, 3, 2, :uhd)]
+}
+
 test "two ports can't be joined while each has its own pinned cable" {
   var setup = Setup { ..direct(), cables: cables([:hdmi, :hdmi, :hdmi]) }
   setup.cables[0].output_pin = at(0, 0)
@@ -271,6 +291,11 @@ test "a demand has obstacles exactly when it's unmet, and they're true and compl
 test "that holds in the same thousand rooms on every run" {
   set_time_limit(120s)
   check_room(random_room(u32(each(0..1000))))
+}
+
+test "it holds in rooms where the sound has to branch off the picture" {
+  set_time_limit(120s)
+  check_room(branching_room(u32(each(0..1000))))
 }
 
 test "a demand that the search gave up on is met if the final wiring leaves nothing in its way" {

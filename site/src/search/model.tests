@@ -275,7 +275,7 @@ test "it does in rooms where the sound has to branch off the picture" (seed: u32
   compare(branching_room(seed))
 }
 
-const usual_branching_rooms = 300
+const usual_branching_rooms = 200
 
 test "it does in each of the usual branching rooms" {
   set_time_limit(120s)

@@ -1,5 +1,5 @@
 // A setup as the search sees it: every hop that could ever be made, in numbered lists.
-import ../rules/formats { Connector, Format }
+import ../rules/formats { Connector, Format, Medium }
 import ../rules/gear { Demand, Port, Socket }
 import ../rules/routes { port_carrier }
 import ../rules/setup { Carrier, Setup }
@@ -9,6 +9,8 @@ pub type Formats = u16
 
 pub fn bit(format: Format) -> Formats { u16(1) << Int(format) }
 
+pub const pictures: Formats = u16(Medium.picture.formats().sum(format => bit(format)))
+
 // A port. Its `twin` is an earlier one on the same device that would do just as well.
 pub data Jack {
   socket: Socket,
@@ -17,6 +19,7 @@ pub data Jack {
   twin: Int?,
   // A signal that came in by one of these plugs can't leave by this port.
   unconverted: List<Connector>,
+  frees_sound: Bool,
 }
 
 // A hop between two jacks. `cables` are those that could join them, with the humblest first.
@@ -73,10 +76,8 @@ pub fn Network.new(setup: Setup) -> Network {
 
 pub fn Network.device_count(self) -> Int { @exits.size }
 
-// Numbers each pair of an activity and a device, which is given by one of its jacks.
-pub fn Network.slot(self, activity: Int, jack: Int) -> Int {
-  activity * @device_count() + @jacks[jack].device
-}
+// Numbers each pair of an activity and a device.
+pub fn Network.slot(self, activity: Int, device: Int) -> Int { activity * @device_count() + device }
 
 fn Network.facing(self, direction: gear.Direction) -> List<Int> {
   positions(@jacks.size).filter(jack => @jacks[jack].port.direction == direction)
@@ -117,7 +118,15 @@ fn list_jacks(setup: Setup) -> List<Jack> {
     for port in device.ports {
       socket = device.socket(port)
       unconverted = Connector.all.filter(entry => not setup.may_leave(entry, socket))
-      jack = Jack { socket, device: position, port, twin: none, unconverted }
+      jack = Jack {
+        socket,
+        device: position,
+        port,
+        twin: none,
+        unconverted,
+        frees_sound: setup.frees_sound(socket),
+      }
+
       twin = jacks.find_last_where(other => are_twins(setup, jack, other))
       jacks.push(Jack { ..jack, twin })
     }

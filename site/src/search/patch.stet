@@ -4,10 +4,14 @@
 // are matched to the links, and swapped round, as those needs grow.
 import ../rules/setup { Setup }
 import ../rules/wiring { Link }
-import ./network { Formats, Move, Network, Wish }
+import ./network { Formats, Move, Network, Wish, pictures }
 
 // `move` is the one that made the link.
 data Plugged { move: Int, needs: Formats, cable: Int? }
+
+// What a device listens to in one activity. `formats` includes any picture that the sound is
+// inside.
+data Feed { move: Int, formats: Formats }
 
 pub type Patch {
   // For each jack, the one that it's joined to.
@@ -16,12 +20,13 @@ pub type Patch {
   plugged: List<Plugged?>,
   // For each cable, the output jack whose link has it.
   holders: List<Int?>,
-  // For each activity and device, the jack that the device listens to.
-  settings: List<Int?>,
+  // For each activity and device, its feed.
+  feeds: List<Feed?>,
 }
 
-// What a move changed. `needs` is none if the link wasn't there before.
-pub type Step { move: Int, slot: Int, setting: Int?, needs: Formats? }
+// What a move changed. `needs` is none if the link wasn't there before. `onward` has the steps
+// by which a picture followed its sound from there.
+pub type Step { move: Int, slot: Int, feed: Feed?, needs: Formats?, onward: List<Step> = [] }
 
 // Starts with only the cables that are pinned at both ends.
 pub fn Patch.new(setup: Setup, network: Network) -> Patch {
@@ -29,7 +34,7 @@ pub fn Patch.new(setup: Setup, network: Network) -> Patch {
     peers: List.filled(network.jacks.size, none),
     plugged: List.filled(network.jacks.size, none),
     holders: List.filled(setup.cables.size, none),
-    settings: List.filled(network.activity_count * network.device_count(), none),
+    feeds: List.filled(network.activity_count * network.device_count(), none),
   }
 
   for index, move in network.moves {
@@ -58,25 +63,56 @@ pub fn Patch.advance(edit self, network: Network, index: Int, wish: Wish) -> Ste
   is_open = @peers[move.output] is none and @peers[move.input] is none
   if not is_open and not @has_link(move) { return none }
 
-  exit = network.jacks[move.from()]
-  if @settings[network.slot(wish.activity, move.from())] is some(entry)
-      and exit.unconverted.has(network.jacks[entry].port.connector) {
-    return none
+  here = network.jacks[move.to()].device
+  slot = network.slot(wish.activity, here)
+  feed = @feeds[slot]
+  if feed is some(other) and other.move != index { return none }
+
+  formats = try @sent(network, move, wish)
+  var step = Step { move: index, slot, feed, needs: @plugged[move.output]?.needs }
+  if not @plug(network, index, (step.needs else 0) | formats) { return none }
+  @feeds[slot] = Feed { move: index, formats: (feed?.formats else 0) | formats }
+
+  // If the sound was wired first, it's now inside this picture, which has to go on with it.
+  if feed is some(sound) and (wish.format & pictures & ~sound.formats) != 0 {
+    for next in @sound_moves(network, wish.activity, here) {
+      followed = @advance(network, next, wish) else {
+        @retreat(network, step)
+        return none
+      }
+
+      step.onward.push(followed)
+    }
   }
 
-  slot = network.slot(wish.activity, move.to())
-  if @settings[slot] is some(setting) and setting != move.to() { return none }
-
-  step = Step { move: index, slot, setting: @settings[slot], needs: @plugged[move.output]?.needs }
-  if not @plug(network, index, (step.needs else 0) | wish.format) { return none }
-  @settings[slot] = move.to()
   step
+}
+
+// A wish's format, with any picture that it's still inside on a move. This is none if the move
+// can't carry both, or would take a conversion that isn't known.
+fn Patch.sent(self, network: Network, move: Move, wish: Wish) -> Formats? {
+  exit = network.jacks[move.from()]
+  arriving = @feeds[network.slot(wish.activity, exit.device)] else return wish.format
+  entry = network.jacks[network.moves[arriving.move].to()]
+  if exit.unconverted.has(entry.port.connector) { return none }
+  formats = if exit.frees_sound { wish.format } else { wish.format | (arriving.formats & pictures) }
+  if (move.formats & formats) == formats { formats } else { none }
+}
+
+// The moves by which an activity's sound leaves a device without coming free.
+fn Patch.sound_moves(self, network: Network, activity: Int, device: Int) -> List<Int> {
+  feeds = @feeds[network.slot(activity, 0)..network.slot(activity + 1, 0)]
+  feeds.filter_map(feed => feed?.move).filter(index => {
+    exit = network.jacks[network.moves[index].from()]
+    exit.device == device and not exit.frees_sound
+  })
 }
 
 // Takes back the latest step. Any cables that it swapped can stay, since they still suit.
 pub fn Patch.retreat(edit self, network: Network, step: Step) {
+  for later in reverse step.onward { @retreat(network, later) }
   move = network.moves[step.move]
-  @settings[step.slot] = step.setting
+  @feeds[step.slot] = step.feed
   link = @plugged[move.output] else panic("a step has a link")
   if step.needs is some(needs) {
     @plugged[move.output] = Plugged { ..link, needs }

@@ -69,7 +69,14 @@ pub fn branching_room(seed: u32) -> Setup {
   setup.cables = bench.cables(inputs.map(port => port.connector))
   for edit cable in setup.cables { cable.carries = dice.poor_at_pictures(5) }
   for id in 0..dice.between(1, 2) {
-    setup.activities.push(Activity { ..dice.activity(id, setup.devices), source: 0 })
+    screens = dice.targets(setup.devices, :picture)
+    speakers = [3] + dice.targets(setup.devices, :sound).filter(target => target != 3)
+    setup.activities.push(Activity {
+      ..dice.activity(id, setup.devices),
+      source: 0,
+      screens,
+      speakers,
+    })
   }
 
   dice.shuffle_gear(edit setup)

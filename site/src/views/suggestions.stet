@@ -50,12 +50,6 @@ view Suggestion(advice: Advice) {
     for demand in advice.losses key demand {
       <p><b class="loss">"Loses "</b><Mention demand={demand}/></p>
     }
-    for demand in advice.cautioned key demand {
-      <p class="doubt">
-        <Mention demand={demand}/>
-        " would travel with a picture. Check that it can be scaled down or dropped on the way."
-      </p>
-    }
   </li>
 }
 

@@ -22,8 +22,6 @@ li {
 .doubt { color: var(--doubt); }
 .bad { color: var(--bad); }
 
-.caution { grid-column: 2 / -1; font-size: 0.8rem; }
-
 .bottleneck {
   display: grid;
   grid-column: 1 / -1;

@@ -1,7 +1,6 @@
 // Whether one demand is met, and if it isn't, what's in the way.
 import icons { Icon }
 import ../room
-import ../rules/cautions
 import ../rules/gear { Demand }
 import ../rules/plan { Plan }
 import ../rules/setup { Ability }
@@ -21,7 +20,6 @@ pub view Verdict(demand: Demand) {
         and room.proposal is some(proposal)
         and proposal.plan.setup.demands().has(demand) {
       <Outcome proposal={proposal} demand={demand}/>
-      <ScalingCaution plan={proposal.plan} demand={demand}/>
     } else {
       <span class="outcome muted">"Checking…"</span>
     }
@@ -59,15 +57,6 @@ view Outcome(proposal: Proposal, demand: Demand) {
       </p>
     }
   </div>
-}
-
-view ScalingCaution(plan: Plan, demand: Demand) {
-  caution = cautions.scaling_needed(plan, demand) else return
-
-  <p class="caution doubt">
-    "This sound travels with a {caution.picture.label} picture. "
-    "Check that {words.socket(plan.setup, caution.output)} can scale that down or drop it."
-  </p>
 }
 
 // Fills in a blank on the spot.

@@ -1,6 +1,6 @@
 import test_tabs { css }
 import ./example
-import ./rules/bench { cables, device, watch }
+import ./rules/bench { cables, device, split_room, watch }
 import ./rules/setup { Setup }
 import ./visit { click, open_example, open_room, outcomes, score }
 
@@ -58,6 +58,29 @@ test "a part that would take away an activity's fallback says so" {
   expect tab.texts(css(".suggestion h3")) == ["Two-output switch", "HDMI splitter"]
   click(tab, "Add HDMI splitter")
   expect outcomes(tab, "Show 1") == ["Blocked"]
+}
+
+test "a box says that it must scale only where it must, and is added with just what it said" {
+  var setup = split_room()
+  setup.devices.truncate(3)
+  must_scale = each(true, false)
+  if not must_scale { setup.activities[0].picture = :hd }
+  tab = open_room(setup)
+  var lines: List<Text> = [
+    "One input, copied to two outputs. Rated for 1080p, 4K, 4K HDR, 4K 120Hz, Stereo, 5.1, 7.1, Atmos. Your own cables will do.",
+    "Gains 7.1 on Receiver for Show 0",
+  ]
+  if must_scale {
+    lines.insert(1, "It must be able to scale the picture down or drop it, and not all can.")
+  }
+
+  expect tab.texts(css(".suggestion:has([aria-label='Add HDMI splitter']) p")) == lines
+
+  click(tab, "Add HDMI splitter")
+  expect outcomes(tab, "Show 0") == ["Works", "Works"] and tab.count(css(".question")) == 0
+  click(tab, "Your gear")
+  expect tab.texts(css(".gear[aria-label='HDMI splitter'] .skill"))
+    == ["Can scale the picture down or drop it: {if must_scale { "yes" } else { "unknown" }}"]
 }
 
 test "one long cable is suggested between two devices that are both out of reach" {

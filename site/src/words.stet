@@ -104,7 +104,7 @@ pub fn part(setup: Setup, bought: Part) -> Text {
     :cable(connector) => "{connector.label} cable"
     :long_cable(_, [from, to]) => "Long cable from {socket(setup, from)} to {socket(setup, to)}"
     :long_cable(_, pins) => "Long cable to {socket(setup, pins[0])}"
-    :gadget(gadget, _) => gadget.label
+    :gadget(gadget, _, _) => gadget.label
   }
 }
 
@@ -112,9 +112,9 @@ pub fn part_detail(bought: Part) -> Text {
   rating = "Rated for {bought.formats().map(format => format.label).join(", ")}."
   match bought {
     :cable(_) | :long_cable(_, _) => rating
-    :gadget(gadget, leads) if leads.is_empty() =>
+    :gadget(gadget, leads, _) if leads.is_empty() =>
       "{gadget.detail}. {rating} Your own cables will do."
-    :gadget(gadget, leads) =>
+    :gadget(gadget, leads, _) =>
       "{gadget.detail}. {rating} Get it with {count_cables(leads)} to match."
   }
 }

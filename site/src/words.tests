@@ -24,7 +24,7 @@ test "a sound's bottleneck says why it speaks of a picture" {
 
 test "a part is added with a yes to just the formats that its suggestion names" {
   parts = Connector.all.map(plug => Part.cable(plug))
-    + Gadget.all.map(gadget => Part.gadget(gadget, gadget.ports().map(it => it.connector)))
+    + Gadget.all.map(gadget => Part.gadget(gadget, gadget.ports().map(it => it.connector), false))
   bought = parts[each(0..parts.size)]
   added = with_part(Setup.empty(), bought)
   ratings = added.cables.map(it => it.carries)
@@ -35,13 +35,14 @@ test "a part is added with a yes to just the formats that its suggestion names" 
 
 test "a box is added with a yes to just the conversions that its suggestion names" {
   gadget = each(Gadget.all)
-  box = with_part(Setup.empty(), :gadget(gadget, [])).devices[0]
+  box = with_part(Setup.empty(), :gadget(gadget, [], false)).devices[0]
   if gadget != :extractor {
     expect box.skills.is_empty()
     return
   }
 
-  expect part_detail(:gadget(gadget, [])).contains("copies the sound to optical, coaxial and RCA")
+  expect part_detail(:gadget(gadget, [], false))
+    .contains("copies the sound to optical, coaxial and RCA")
   expect box.skills
     == Map.of([Connector.optical, :coaxial, :rca], to => (Skill.convert(:hdmi, to), true))
 }

@@ -48,6 +48,8 @@ test "everything is in the drawing, and no device hides a cable or another devic
 test "the same holds for the example with any gadget added" {
   gadget = Gadget.all[each(0..Gadget.all.size)]
   check_layout(
-    planner.propose(shop.with_part(example.living_room(), :gadget(gadget, [:hdmi, :hdmi]))).plan
+    planner.propose(
+      shop.with_part(example.living_room(), :gadget(gadget, [:hdmi, :hdmi], false))
+    ).plan
   )
 }

@@ -96,7 +96,7 @@ fn Step.as_edit(self) -> Edit {
     :move_activity(id, before) => :move_activity(id, before)
     :remove_cable(id) => :remove_cable(id)
     :buy_long_cable(to) => :add_part(:long_cable(:hdmi, [at(to.0, to.1)]))
-    :buy_gadget(gadget) => :add_part(:gadget(gadget, [:hdmi, :hdmi]))
+    :buy_gadget(gadget) => :add_part(:gadget(gadget, [:hdmi, :hdmi], false))
     :answer(id, format, answer) => :answer(:support(:cable(id), format), answer)
   }
 }

@@ -49,13 +49,13 @@ pub type Part =
   // A cable that's run to a port which loose cables can't reach, or from one such port to another.
   | long_cable(Connector, pins: List<Socket>)
   // `leads` are the new cables that it takes to plug the gadget in.
-  | gadget(Gadget, leads: List<Connector>)
+  | gadget(Gadget, leads: List<Connector>, must_scale: Bool)
 
 // The formats that a part has to be rated for.
 pub fn Part.formats(self) -> List<Format> {
   match self {
     :cable(connector) | :long_cable(connector, _) => connector.formats()
-    :gadget(gadget, _) => gadget.ports()[0].connector.formats()
+    :gadget(gadget, _, _) => gadget.ports()[0].connector.formats()
   }
 }
 
@@ -74,8 +74,8 @@ pub fn with_part(take setup: Setup, part: Part) -> Setup {
 
       grown.cables.push(cable)
     }
-    :gadget(gadget, leads) => {
-      grown.devices.push(new_device(grown, gadget))
+    :gadget(gadget, leads, must_scale) => {
+      grown.devices.push(new_device(grown, gadget, must_scale))
       for connector in leads { grown.cables.push(new_cable(grown, connector)) }
     }
   }
@@ -88,7 +88,7 @@ fn new_cable(setup: Setup, connector: Connector) -> Cable {
   Cable { id: setup.fresh_id(), name, connector, carries: best(connector) }
 }
 
-fn new_device(setup: Setup, gadget: Gadget) -> Device {
+fn new_device(setup: Setup, gadget: Gadget, must_scale: Bool) -> Device {
   ports = gadget.ports()
   name = setup.fresh_name(gadget.label)
   var box = Device {
@@ -98,6 +98,8 @@ fn new_device(setup: Setup, gadget: Gadget) -> Device {
     sends: best(ports[0].connector),
     ports,
   }
+
+  if must_scale { box.set_skill(:scale, :yes) }
 
   // A gadget's detail names the plugs that it converts to.
   for skill in box.possible_skills() {

@@ -87,16 +87,28 @@ fn unreached_ports(setup: Setup) -> List<(Socket, Port)> {
   found
 }
 
-// A gadget with just the new leads that it needs, or none if the gadget itself does no good.
+// A gadget with just the new leads that it needs, or none if the gadget itself does no good. It has
+// to scale only if it gains something by that.
 fn kit_for(plan: Plan, gadget: Gadget) -> Part? {
   var leads = gadget.ports().map(port => port.connector)
-  best = quick_score(with_part(plan.setup, :gadget(gadget, leads)))
+  var best = quick_score(with_part(plan.setup, :gadget(gadget, leads, true)))
   if best <= score(plan) { return none }
+
+  // The short search may have missed a way to do without scaling, so the long one has the last
+  // word.
+  plain = with_part(plan.setup, :gadget(gadget, leads, false))
+  var plain_best = quick_score(plain)
+  if misses_a_gain(plan, best, plain_best) { plain_best = full_score(plain) }
+  must_scale = misses_a_gain(plan, best, plain_best)
+  if not must_scale { best = plain_best }
 
   for connector in Connector.all {
     while leads.find(connector) is some(position) {
       fewer = leads[..position] + leads[position + 1..]
-      if quick_score(with_part(copy plan.setup, :gadget(gadget, fewer))) < best { break }
+      if quick_score(with_part(copy plan.setup, :gadget(gadget, fewer, must_scale))) < best {
+        break
+      }
+
       leads = fewer
     }
   }
@@ -104,5 +116,14 @@ fn kit_for(plan: Plan, gadget: Gadget) -> Part? {
   var leads_alone = plan.setup
   for connector in leads { leads_alone = with_part(leads_alone, :cable(connector)) }
   if full_score(leads_alone) >= best { return none }
-  :gadget(gadget, leads)
+  :gadget(gadget, leads, must_scale)
+}
+
+// Whether one score meets a demand that neither the plan nor another score does.
+fn misses_a_gain(plan: Plan, better: [Bool], other: [Bool]) -> Bool {
+  for at, is_met in score(plan) {
+    if better[at] and not is_met and not other[at] { return true }
+  }
+
+  false
 }

@@ -1,8 +1,8 @@
-import ../rules/bench { at, cables, device, watch }
+import ../rules/bench { at, cables, device, split_room, watch }
 import ../rules/formats { only }
 import ../rules/gear { Activity, Cable }
 import ./big_room { big_room }
-import ./rooms { random_room, small_room }
+import ./rooms { branching_room, random_room, small_room }
 
 fn parts(setup: Setup) -> List<Part> {
   advise(planner.propose(setup).plan).map(advice => advice.part)
@@ -36,7 +36,7 @@ test "two screens need a splitter, and spare cables count toward its leads" {
   var setup = Setup { ..direct(), cables: cables([:hdmi, :hdmi]) }
   setup.devices.push(device(2, :projector, inputs: [:hdmi]))
   setup.activities[0].screens.push(2)
-  expect parts(setup) == [:gadget(:splitter, [:hdmi]), :gadget(:twin_switch, [:hdmi])]
+  expect parts(setup) == [:gadget(:splitter, [:hdmi], false), :gadget(:twin_switch, [:hdmi], false)]
 }
 
 test "a big room that's short of cables is told to buy one" {
@@ -49,6 +49,11 @@ fn check_advice(setup: Setup) {
   for advice in advise(before) {
     after = planner.propose(with_part(before.setup, advice.part)).plan
     expect not advice.gains.is_empty()
+    if advice.part is :gadget(gadget, leads, true) {
+      plain = planner.propose(with_part(before.setup, :gadget(gadget, leads, false))).plan
+      expect not advice.gains.all(demand => plain.meets(demand))
+    }
+
     for demand in before.setup.demands() {
       is_kept = before.meets(demand) and not advice.losses.has(demand)
       expect after.meets(demand) == (is_kept or advice.gains.has(demand))
@@ -71,6 +76,25 @@ test "it does in the same rooms on every run" {
   check_advice(small_room(u32(each(0..150))))
 }
 
+test "it does where the sound branches off, and a box must scale only if its gains rely on that" {
+  set_time_limit(120s)
+  check_advice(branching_room(u32(each(0..100))))
+}
+
+test "a box needn't scale where that would only spare it a loss" {
+  var setup = split_room()
+  setup.devices.truncate(3)
+  setup.activities.insert(0, watch(1, 0, speakers: [2]))
+  demands = setup.demands()
+  splitter = Advice {
+    part: :gadget(:splitter, [], false),
+    gains: [demands[1]],
+    losses: [demands[2]],
+  }
+
+  expect advise(planner.propose(setup).plan).has(splitter)
+}
+
 // Which demands are met once these parts are bought.
 fn met_with(take setup: Setup, bought: [Part]) -> List<Bool> {
   var grown = setup
@@ -81,7 +105,8 @@ fn met_with(take setup: Setup, bought: [Part]) -> List<Bool> {
 
 test "a cable is suggested exactly when it helps, and a gadget whenever its leads alone won't do" {
   set_time_limit(120s)
-  setup = small_room(u32(each(0..150)))
+  seed = u32(each(0..200))
+  setup = if seed < 150 { small_room(seed) } else { branching_room(seed) }
   suggested = parts(setup)
   var wires = Connector.all.map(connector => Part.cable(connector))
   for far in setup.devices.filter(it => it.is_out_of_reach) {
@@ -96,9 +121,9 @@ test "a cable is suggested exactly when it helps, and a gadget whenever its lead
 
   for gadget in Gadget.all {
     leads = gadget.ports().map(port => port.connector)
-    if met_with(setup, [:gadget(gadget, leads)])
+    if met_with(setup, [:gadget(gadget, leads, true)])
         > met_with(setup, leads.map(it => Part.cable(it))) {
-      expect suggested.any(part => part is :gadget(found, _) and found == gadget)
+      expect suggested.any(part => part is :gadget(found, _, _) and found == gadget)
     }
   }
 }
@@ -108,7 +133,7 @@ test "no new cable, wherever it's run, does more than the best one that's sugges
   seed = each(0..100)
   var setup = small_room(u32(seed))
   for far in 0..seed % 5 { setup.devices[far].is_out_of_reach = true }
-  suggested = parts(setup).filter(part => part is not :gadget(_, _))
+  suggested = parts(setup).filter(part => part is not :gadget(_, _, _))
   best = suggested.map(part => met_with(setup, [part])).max() else met_with(setup, [])
 
   for ideal in cables(Connector.all) {
@@ -131,7 +156,7 @@ test "two players can share an optical input through a switch" {
     ],
     cables: cables([:optical, :optical]),
     activities: [watch(0, 0, speakers: [2]), watch(1, 1, speakers: [2])],
-  }) == [:gadget(:optical_switch, [:optical])]
+  }) == [:gadget(:optical_switch, [:optical], false)]
 }
 
 test "a wiring can be replayed though the search filled twin ports in another order" {

@@ -17,7 +17,7 @@ pub fn big_room(new_cables: Int) -> Setup {
     edits.apply(edit setup, :put_activity(Activity { ..activity, id: unsaved, name, source }))
   }
 
-  for gadget in Gadget.all { setup = shop.with_part(setup, :gadget(gadget, [])) }
+  for gadget in Gadget.all { setup = shop.with_part(setup, :gadget(gadget, [], false)) }
   for _ in 0..new_cables { setup = shop.with_part(setup, :cable(:hdmi)) }
   setup
 }

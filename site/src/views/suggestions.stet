@@ -44,6 +44,9 @@ view Suggestion(advice: Advice) {
       </button>
     </header>
     <p class="muted">{words.part_detail(advice.part)}</p>
+    if advice.part is :gadget(_, _, true) {
+      <p class="doubt">"It must be able to scale the picture down or drop it, and not all can."</p>
+    }
     for demand in advice.gains key demand {
       <p><b class="gain">"Gains "</b><Mention demand={demand}/></p>
     }

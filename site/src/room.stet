@@ -7,7 +7,7 @@ import extra/undo
 import ./example
 import ./rules/edits { Edit }
 import ./rules/setup { Setup }
-import ./search/advice { Advice, advise }
+import ./search/advice { Advice, Prospect, advise, prospects }
 import ./search/planner { Proposal }
 
 var history = undo.History<Setup>.new(max_steps: 200)
@@ -35,6 +35,9 @@ pub live is_outdated = @is_planning and @proposal?.plan.holds_in(@setup) == fals
 var advice_for_proposal: List<Advice>? = none
 pub live suggestions = if @is_planning { none } else { @advice_for_proposal }
 
+var prospects_for_proposal: List<Prospect> = []
+pub live open_prospects = if @is_planning { [] } else { @prospects_for_proposal }
+
 // The searches run in a worker, or here if the browser can't start one.
 task keep_planning {
   restart on @setup
@@ -43,6 +46,8 @@ task keep_planning {
   found = await worker.run(() => planner.propose(current)) else planner.propose(current)
   @proposal = found
   @advice_for_proposal = none
+  @prospects_for_proposal = []
+  @prospects_for_proposal = await worker.run(() => prospects(found.plan)) else prospects(found.plan)
   @advice_for_proposal = await worker.run(() => advise(found.plan)) else advise(found.plan)
 }
 

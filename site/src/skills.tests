@@ -1,8 +1,9 @@
 // What the page asks before it trusts a device to scale or convert.
 import test_tabs { BrowserTab, css }
-import ./rules/bench { at, cables, component_room, device, pinned_split_room, split_room }
+import ./rules/bench { at, cables, component_room, device, pinned_split_room, split_room, watch }
+import ./rules/gear { Activity }
 import ./rules/setup { Setup }
-import ./visit { bottlenecks, click, open_room, outcomes }
+import ./visit { bottlenecks, click, open_room, outcomes, wiring }
 
 with test_tabs
 
@@ -35,6 +36,29 @@ test "sound is split off a 4K picture only once the splitter is known to scale" 
   for label in ["Undo", cannot_scale] { click(tab, label) }
   expect outcomes(tab, "Show 0") == ["Works", "Blocked"] and answers(tab).is_empty()
   expect bottlenecks(tab) == ["{cannot_scale}. This sound is inside that picture."]
+}
+
+test "it's asked about though the plan goes around it, and no longer once it's answered" {
+  taken = "Console’s Out 1 is taken by the cable to Television."
+  tab = open_room(split_room())
+  expect outcomes(tab, "Show 0") == ["Works", "Blocked"] and answers(tab) == ["It can", "It can’t"]
+  expect wiring(tab) == ["Cable 0: Console · Out 1 > Television · In 1"]
+  expect bottlenecks(tab) == [taken, "It’s unknown whether {can_scale}. If so, this would work."]
+  click(tab, can_scale)
+  expect tab.texts(css(".activity li")) == ["4K on Television Works", "7.1 on Receiver Works"]
+
+  for label in ["Undo", cannot_scale] { click(tab, label) }
+  expect outcomes(tab, "Show 0") == ["Works", "Blocked"] and answers(tab).is_empty()
+  expect bottlenecks(tab) == [taken]
+}
+
+test "a question is asked only under the demands that it would get met" {
+  var setup = split_room()
+  setup.activities.push(Activity { ..watch(1, 1, speakers: [2]), name: "Apps" })
+  tab = open_room(setup)
+  expect outcomes(tab, "Apps") == ["Blocked"]
+  expect tab.count(css(".question")) == 1
+  expect tab.count(css(".activity[aria-label='Show 0'] li:last-child .question")) == 1
 }
 
 test "nothing is asked where the receiver takes the picture too" {

@@ -99,6 +99,10 @@ pub fn obstacle(setup: Setup, found: Obstacle, wanted: Demand) -> Text {
   }
 }
 
+pub fn prospect(setup: Setup, blank: Ability) -> Text {
+  "It’s unknown whether {ability(setup, blank, true)}. If so, this would work."
+}
+
 pub fn part(setup: Setup, bought: Part) -> Text {
   match bought {
     :cable(connector) => "{connector.label} cable"

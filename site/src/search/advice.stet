@@ -1,8 +1,9 @@
-// Finds the single parts that would help, by planning the room again with each one added.
+// Finds the single parts and answers that would help, by planning the room again with each one.
+import ../rules/edits
 import ../rules/formats { Connector }
 import ../rules/gear { Demand, Port, Socket }
 import ../rules/plan { Plan }
-import ../rules/setup { Setup }
+import ../rules/setup { Ability, Setup }
 import ../rules/shop { Gadget, Part, with_part }
 import ./planner
 
@@ -21,8 +22,8 @@ pub fn advise(plan: Plan) -> List<Advice> {
   if demands.all(demand => plan.meets(demand)) { return found }
 
   for part in cables_to_try(plan.setup) + Gadget.all.filter_map(gadget => kit_for(plan, gadget)) {
-    trial = improved(plan, part) else continue
-    gains = demands.filter(demand => trial.meets(demand) and not plan.meets(demand))
+    trial = improved(plan, with_part(copy plan.setup, part)) else continue
+    gains = gained(plan, trial)
     losses = demands.filter_map(demand => loss(plan, trial, demand))
     found.push(Advice { part, gains, losses })
   }
@@ -34,17 +35,48 @@ pub fn advise(plan: Plan) -> List<Advice> {
   })
 }
 
+// A blank skill, and a demand that a yes to it would alone get met.
+pub data Prospect { blank: Ability, demand: Demand }
+
+// A bottleneck leaves the wiring as it is, so it can't see a device that the plan goes around.
+pub fn prospects(plan: Plan) -> List<Prospect> {
+  var found = List<Prospect>()
+  blanks = plan.setup.devices
+    .flat_map(device => device.possible_skills().map(skill => Ability.skill(device.id, skill)))
+    .filter(skill => plan.setup.answer_on(skill) == :unknown)
+  if blanks.is_empty() or score(plan).all(is_met => is_met) { return found }
+
+  // If they do nothing together, none does anything alone.
+  if full_score(with_yes(plan.setup, blanks)) == score(plan) { return found }
+
+  for blank in blanks {
+    trial = improved(plan, with_yes(copy plan.setup, [blank])) else continue
+    found += gained(plan, trial).map(demand => Prospect { blank, demand })
+  }
+
+  found
+}
+
+fn with_yes(take setup: Setup, blanks: [Ability]) -> Setup {
+  var answered = setup
+  for blank in blanks { edits.apply(edit answered, :answer(blank, :yes)) }
+  answered
+}
+
+fn gained(before: Plan, after: Plan) -> List<Demand> {
+  before.setup.demands().filter(demand => after.meets(demand) and not before.meets(demand))
+}
+
 fn loss(before: Plan, after: Plan, demand: Demand) -> Demand? {
   format = try before.route(demand)?.format
   if after.route(demand) is some(route) and not route.format.is_humbler_than(format) { return none }
   Demand { ..demand, format }
 }
 
-// The plan with a part added, if it's better. This is the same search that adding the part would
-// run, so what's reported comes true.
-fn improved(plan: Plan, part: Part) -> Plan? {
-  grown = with_part(copy plan.setup, part)
-  if full_score(grown) > score(plan) { planner.propose(grown).plan } else { none }
+// The plan for a changed setup, if it's better. This is the same search that making the change
+// would run, so what's reported comes true.
+fn improved(plan: Plan, changed: Setup) -> Plan? {
+  if full_score(changed) > score(plan) { planner.propose(changed).plan } else { none }
 }
 
 fn full_score(setup: Setup) -> List<Bool> {

@@ -1,4 +1,4 @@
-import ../rules/bench { at, cables, device, split_room, watch }
+import ../rules/bench { at, cables, device, every_skill, split_room, watch }
 import ../rules/formats { only }
 import ../rules/gear { Activity, Cable }
 import ./big_room { big_room }
@@ -145,6 +145,37 @@ test "no new cable, wherever it's run, does more than the best one that's sugges
       }
     }
   }
+}
+
+// Tries a yes to every blank skill, even one that the device's form doesn't list.
+fn check_prospects(setup: Setup) {
+  before = planner.propose(setup).plan
+  var expected = List<Prospect>()
+  for at, one in setup.devices {
+    for skill in every_skill().filter(it => one.skill_answer(it) == :unknown) {
+      var answered = copy setup
+      answered.devices[at].skills[skill] = true
+      after = planner.propose(answered).plan
+      for demand in setup.demands().filter(it => after.meets(it) and not before.meets(it)) {
+        expected.push(Prospect { blank: :skill(one.id, skill), demand })
+      }
+    }
+  }
+
+  expect prospects(before) == expected
+}
+
+fn unanswered(take setup: Setup) -> Setup {
+  var blank = setup
+  for edit one in blank.devices { one.skills.clear() }
+  blank
+}
+
+test "a skill is asked about exactly where a yes to it alone would get a demand met" {
+  set_time_limit(120s)
+  seed = u32(each(0..100))
+  setup = if each(true, false) { small_room(seed) } else { branching_room(seed) }
+  check_prospects(if each(true, false) { setup } else { unanswered(setup) })
 }
 
 test "two players can share an optical input through a switch" {

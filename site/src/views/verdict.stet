@@ -39,13 +39,21 @@ view Outcome(proposal: Proposal, demand: Demand) {
   } else {
     <span class="outcome bad"><Icon name={icons.x}/>"Blocked"</span>
   }
+
+  obstacles = bottleneck.find(proposal.plan, demand)
+
   <div class="bottleneck">
     <strong>"Bottleneck"</strong>
-    for index, obstacle in bottleneck.find(proposal.plan, demand) key index {
+    for index, obstacle in obstacles key index {
       <p>{words.obstacle(proposal.plan.setup, obstacle, demand)}</p>
       if obstacle is :unknown(blank) {
         <Question plan={proposal.plan} blank={blank}/>
       }
+    }
+    for prospect in room.open_prospects key prospect {
+      if prospect.demand != demand or obstacles.has(:unknown(prospect.blank)) { continue }
+      <p>{words.prospect(proposal.plan.setup, prospect.blank)}</p>
+      <Question plan={proposal.plan} blank={prospect.blank}/>
     }
     if proposal.undecided.has(demand) {
       <p>

@@ -162,9 +162,84 @@ pub proof fn sound_goes_only_where_the_picture_that_its_inside_can(
   at: Int,
 ) {
   require are_sound_and_its_picture(plan, sound, picture) and 0 <= at < sound.hops.size
-  require sound.hops.first() == picture.hops.first()
+  require sound.demand.source == picture.demand.source and not picture.hops.is_empty()
+  require sound.hops[0].link.cable == picture.hops[0].link.cable
   claim hop_is_ticked(plan.setup, sound.hops[at], picture.format) or any so_far in 0..=at {
     sound_comes_free(plan, sound.demand.activity, sound.hops[so_far])
+  }
+
+  the_same_first_cable_is_the_same_hop(plan, sound, picture)
+  inside_so_far(plan, sound, picture, at)
+}
+
+proof fn the_same_first_cable_is_the_same_hop(plan: Plan, a: Route, b: Route) {
+  require plan.routes.has(a) and plan.routes.has(b) and a.demand.source == b.demand.source
+  require a.hops.size > 0 and b.hops.size > 0 and a.hops[0].link.cable == b.hops[0].link.cable
+  claim a.hops[0] == b.hops[0]
+
+  a_route_is_plugged_in_from_source_to_target(plan)
+  no_cable_is_used_twice(plan)
+  no_route_comes_back_to_its_source(plan)
+  prove plan.links.has(a.hops[0].link) and plan.links.has(b.hops[0].link)
+  prove a.hops[0].link == b.hops[0].link
+}
+
+// By induction along the sound's hops. The check starts afresh at each one that a picture shares.
+proof fn inside_so_far(plan: Plan, sound: Route, picture: Route, at: Int) {
+  require are_sound_and_its_picture(plan, sound, picture) and 0 <= at < sound.hops.size
+  require sound.hops.first() == picture.hops.first()
+  claim (hop_is_ticked(plan.setup, sound.hops[at], picture.format)
+      and sound.carries_on(plan.setup, at + 1, picture.format))
+    or any so_far in 0..=at {
+      sound_comes_free(plan, sound.demand.activity, sound.hops[so_far])
+    }
+
+  hop = sound.hops[at]
+  if plan.routes.first_where(
+    route => route.demand.activity == sound.demand.activity
+      and is_picture(route.format)
+      and route.hops.has(hop)
+  ) is some(sharer) {
+    a_source_sends_one_picture_and_one_sound(plan)
+    prove sharer.format == picture.format
+    on_a_shared_hop(plan, sound, sharer, at)
+  } else {
+    prove not is_on_the_pictures_path(plan, sound.demand.activity, hop)
+    prove at > 0
+    inside_so_far(plan, sound, picture, at - 1)
+    if sound.carries_on(plan.setup, at, picture.format) {
+      on_its_own_hop(plan, sound, picture.format, at)
+    }
+  }
+}
+
+proof fn on_a_shared_hop(plan: Plan, sound: Route, picture: Route, at: Int) {
+  require are_sound_and_its_picture(plan, sound, picture) and 0 <= at < sound.hops.size
+  require picture.hops.has(sound.hops[at])
+  claim hop_is_ticked(plan.setup, sound.hops[at], picture.format)
+  claim sound.carries_on(plan.setup, at + 1, picture.format)
+
+  a_promised_format_is_ticked_all_the_way(plan)
+  prove sound.has_room_for(picture, plan.setup)
+}
+
+proof fn on_its_own_hop(plan: Plan, sound: Route, picture: Format, at: Int) {
+  require plan.routes.has(sound) and 0 <= at < sound.hops.size
+  require sound.carries_on(plan.setup, at, picture)
+  require not is_on_the_pictures_path(plan, sound.demand.activity, sound.hops[at])
+  claim (hop_is_ticked(plan.setup, sound.hops[at], picture)
+      and sound.carries_on(plan.setup, at + 1, picture))
+    or sound_comes_free(plan, sound.demand.activity, sound.hops[at])
+
+  a_route_is_plugged_in_from_source_to_target(plan)
+  every_plug_fits(plan)
+  prove plan.links.has(sound.hops[at].link)
+  if plan.setup.frees_sound(sound.hops[at].from()) {
+    prove sound_comes_free(plan, sound.demand.activity, sound.hops[at])
+  } else {
+    prove sound.hops[at].carries(plan.setup, picture)
+    prove hop_is_ticked(plan.setup, sound.hops[at], picture)
+    prove sound.carries_on(plan.setup, at + 1, picture)
   }
 }
 
@@ -186,6 +261,13 @@ pub proof fn only_a_scaler_feeds_a_port_that_is_too_poor_for_its_picture(
       and port.direction == :input {
     is_ticked(port.carries, picture.format) or box.skills.get(:scale) == true
   }
+
+  on_a_shared_hop(plan, sound, picture, at - 1)
+  a_route_is_plugged_in_from_source_to_target(plan)
+  every_plug_fits(plan)
+  prove plan.links.has(sound.hops[at].link)
+  prove plan.setup.frees_sound(sound.hops[at].from())
+    or sound.hops[at].carries(plan.setup, picture.format)
 }
 
 // The next four hold whatever was ticked. Where they speak of a cable's plug, `every_plug_fits`

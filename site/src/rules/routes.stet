@@ -78,7 +78,9 @@ pub fn Route.has_room_for(self, other: Route, setup: Setup) -> Bool {
   true
 }
 
-fn Route.carries_on(self, setup: Setup, start: Int, picture: Format) -> Bool {
+pub fn Route.carries_on(self, setup: Setup, start: Int, picture: Format) -> Bool {
+  require 0 <= start <= @hops.size
+
   for at in start..@hops.size {
     if setup.frees_sound(@hops[at].from()) { return true }
     if not @hops[at].carries(setup, picture) { return false }

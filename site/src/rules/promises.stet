@@ -179,9 +179,6 @@ proof fn the_same_first_cable_is_the_same_hop(plan: Plan, a: Route, b: Route) {
 
   a_route_is_plugged_in_from_source_to_target(plan)
   no_cable_is_used_twice(plan)
-  no_route_comes_back_to_its_source(plan)
-  prove plan.links.has(a.hops[0].link) and plan.links.has(b.hops[0].link)
-  prove a.hops[0].link == b.hops[0].link
 }
 
 // By induction along the sound's hops. The check starts afresh at each one that a picture shares.
@@ -200,12 +197,8 @@ proof fn inside_so_far(plan: Plan, sound: Route, picture: Route, at: Int) {
       and is_picture(route.format)
       and route.hops.has(hop)
   ) is some(sharer) {
-    a_source_sends_one_picture_and_one_sound(plan)
-    prove sharer.format == picture.format
     on_a_shared_hop(plan, sound, sharer, at)
   } else {
-    prove not is_on_the_pictures_path(plan, sound.demand.activity, hop)
-    prove at > 0
     inside_so_far(plan, sound, picture, at - 1)
     if sound.carries_on(plan.setup, at, picture.format) {
       on_its_own_hop(plan, sound, picture.format, at)

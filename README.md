@@ -12,7 +12,7 @@ A web page that works out which device plugs into which port, so that every sour
 
 A first visit shows an example room. Change it, or start over with an empty one.
 
-1. Under **Your gear**, describe your devices, ports and cables. Each format is yes, no or unknown.
+1. Under **Your gear**, describe your devices, ports and cables. Each format is yes, no or unknown, and so is whether a receiver, soundbar or box can scale or convert.
 2. Under **Hookup**, add activities, such as a film in 4K on both screens with 5.1 sound, and drag them into order of importance.
 3. Read the wiring and the input settings, or print them. An activity's tab traces its picture and sound through the drawing.
 4. Pin the cables that are buried in the wall, answer any question about a blank, or add a suggested part. The plan follows each change, and each can be undone.
@@ -23,6 +23,8 @@ The search only proposes a plan. A small check accepts or refuses it **on every 
 
 - A format is promised only if a chain of plugged-in cables leads from the source to the screen or speaker, and that format is marked yes for every port, device and cable on the way. A blank never counts, and no chain comes back to its source.
 - Whatever was ticked, each plug on the way is of a kind that can carry the format, and a screen passes on no picture. A picture ends at a screen, and a sound at a screen, a receiver or a soundbar.
+- A signal changes its kind of plug in a receiver, soundbar or box only where that very conversion is marked yes.
+- Sound that leaves its source in the same cable as its activity's picture crosses only ports, cables and devices that are yes for that picture too, until it comes free in one of the ways given below. A scaler that's further back on the picture's path doesn't excuse a plain splitter.
 - Only sound goes backward, and only along HDMI between two ports marked ARC.
 - The demands are just what the activities ask for, and every path is for one of them. It brings the format that was wanted, or else a humbler picture for a picture and a humbler sound for a sound. A fallback never counts as meeting the demand.
 - An activity's source sends at most one picture and one sound.
@@ -31,16 +33,20 @@ The search only proposes a plan. A small check accepts or refuses it **on every 
 - A pinned end is never moved, and no other cable takes its port. Only a cable that's pinned there gets to a device that's out of reach.
 - An activity's input settings serve all of its paths at once, and each of them is on one of those paths.
 
+It's also proved, in `site/src/rules/edits.stet`, that a cable with one end pinned has just that pin again after the wiring list's pinning and unpinning. That this lasts through saving, a reload and other edits is only tested.
+
 **The proofs stop at the plan.** One that promised nothing could keep them all, so they don't say that a demand is met when it could be. Nor do they say what the page draws. After a change, it shows the last plan, dimmed, until the next is ready, but only if that plan passes the check for the changed setup too.
 
 These are **only tested**:
 
-- That the search's plans pass the check and are the best there are, fallbacks included. It's compared with trying every wiring, setting and format of over 600 random rooms of four or five devices, whose plans use every kind of device, plug and format. Rooms of up to eight devices have to get the same formats when their gear is listed in another order, unless the search says that it gave up on a fallback.
-- That an unmet demand has a named bottleneck, and that the blanks, noes and taken ports that it names are real. Where it names only what a tick, a cable or a move within reach would mend, mending that has to make the demand work. A no at the source or the target is the exception, since the report stops there. Which path comes closest is tested only by examples.
-- That a suggested part gains and loses what was said, lost fallbacks included, that it names each format and caution that it relies on, and that in small rooms, a cable is suggested exactly when it helps, and a box whenever it does more than its leads would alone.
+- That the search's plans pass the check and are the best there are, fallbacks included. It's compared with trying every wiring, setting and format of over 800 random rooms of four or five devices, whose plans use every kind of device, plug and format, and conversions. In 200 of them, the sound has to branch off the picture. Rooms of up to eight devices have to get the same formats when their gear is listed in another order, unless the search says that it gave up on a fallback.
+- That an unmet demand has a named bottleneck, and that the blanks, noes and taken ports that it names are real, and don't depend on what a lower demand holds. Where it names only what a tick, a cable or a move within reach would mend, mending that has to make the demand work. A no at the source or the target is the exception, since the report stops there. Which path comes closest is tested only by examples.
+- That a suggested part gains and loses what was said, lost fallbacks included, that it names each format and conversion that it's added with, that it must scale only if a gain relies on that, and that in small rooms, a cable is suggested exactly when it helps, and a box whenever it does more than its leads would alone.
+- That in small rooms, the page is given a blank about scaling or converting to ask exactly where a yes would get a demand met.
 - That an edit leaves a setup that can be read back, and frees no pin of another cable or device.
 - That names can be told apart, that one tab doesn't undo another's work unasked, and that a plan which a change has made untrue is hidden.
-- The cautions, undo, the drawing, and all that the page shows.
+- That setups which were saved earlier still open, and that the forms show any source, target or ARC mark that a file has.
+- Which conversions a device is asked about, undo, the drawing, and all that the page shows.
 
 `slow/plant.py` plants each mistake in `slow/mistakes.txt`, and checks that a test or a proof catches it.
 
@@ -63,20 +69,24 @@ These are **only tested**:
 - An unmet demand gets the best humbler format that costs no demand what it asked for, and no higher one its fallback. A source sends one picture and one sound at a time, so two screens never get different formats.
 - No format implies another, so a yes to 4K says nothing of 1080p. Optical and coaxial plugs carry at most stereo and 5.1, RCA carries stereo, and component carries 1080p.
 - A device listens to one input at a time, feeds all of its outputs from that, and converts no format into another. A screen passes on sound but no picture, and can be a source through its own apps. Sound goes backward along HDMI only between two ports marked ARC.
+- Sound is inside a picture only if the plan shows that picture somewhere. So a fallback picture gives way, even to nothing, rather than cost the sound that was asked for.
+- ARC brings no picture, so it doesn't by itself make a device be asked about HDMI and component. An answer about a conversion is kept if its port is removed, and shows again with the next such port.
+- If scaling would only spare a suggested box a loss, it's suggested without, and the loss is listed. Once it's added, the page asks whether it can scale.
+- Unpinning in the wiring list frees both ends of any other cable, unless just one is out of reach. That includes one that was pinned at both ends in its form, or before the page remembered buried ends.
 - Cables have no lengths. A loose one reaches any device that isn't marked as out of reach.
-- A bottleneck is what blocks the path that comes closest to working, with the rest of the plan left as it is.
+- A bottleneck is what blocks the path that comes closest to working, with what the higher demands hold left as it is. So it may name a taken port, and then ask about a device that the plan goes around.
 - The parts that are tried are a cable of each kind, a long cable to a device that's out of reach or between two of them, a splitter, three switches and an audio extractor, each with every format that its plugs allow. A box counts as one part with the leads that it needs, which are listed.
 - Two things of a kind can't have names that differ only in case or spacing. A form refuses such a name, and one in a file gets a number.
 - Tabs share one setup. A form asks before it saves over, or removes, what another tab has changed since it was opened. Undo lasts until a reload or another tab's change.
 - The browser asks before the page is left with changes in a form, or with a setup that it couldn't store.
-- The search has a limit. In a room twice the size of the example and short of cables, it can take many seconds, call a demand undecided, or miss a fallback or a box that would help. Rarely, a smaller room reaches the limit too. A demand's bottleneck says so if the search gave up on it, or on a fallback for it.
+- The search has a limit. In a room twice the size of the example and short of cables, it can take many seconds, call a demand undecided, or miss a fallback, or a box or an answer that would help. Rarely, a smaller room reaches the limit too. A demand's bottleneck says so if the search gave up on it, or on a fallback for it.
 
 ## The code
 
 | In `site/src` | |
 |-|-|
 | `rules/` | The gear, the edits, the check and its proofs |
-| `search/` | The planner, the bottlenecks and the advice |
+| `search/` | The planner, the bottlenecks, and the advice on parts and blanks |
 | `diagram/` | The drawing's layout, and what it picks out |
 | `room.stet` | The saved setup, undo, and planning in a worker |
 | `views/`, `editors/`, `words.stet` | What the page shows and says |

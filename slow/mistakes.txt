@@ -61,7 +61,42 @@ rules/formats.stet, caught by rules/promises.stet
 - @medium == other.medium and Int(self)
 + Int(self)
 
+A blank counts as a yes to scaling
+rules/setup.stet, caught by rules/promises.stet
+- :scale)) == :yes
++ :scale)) != :no
+
+A scaler on the picture's path frees the sound
+rules/routes.stet, caught by rules/promises.stet
+- if other.hops.has(hop) and not
++ if shared == 0 and other.hops.has(hop) and not
+
+A conversion is taken to work both ways
+rules/setup.stet, caught by rules/promises.stet
+- :convert(entry, plug)
++ :convert(plug, entry)
+
+A soundbar converts unasked
+rules/gear.stet, caught by rules/promises.stet
+- self is :amplifier | :relay
++ self is :relay
+
 # The search
+
+Sound is still inside the picture after a screen
+rules/setup.stet, caught by search/model.tests
+- ?.kind.role != :screen
++ ?.kind.role != :player
+
+A picture doesn't follow sound that was wired first
+search/patch.stet, caught by search/model.tests
+- exit.device == device and not exit.frees_sound
++ exit.device == device and not exit.frees_sound and activity < 0
+
+A picture that followed its sound isn't taken back
+search/patch.stet, caught by search/model.tests
+- in reverse step.onward {
++ in reverse step.onward[..0] {
 
 Only the best fallback is tried
 search/planner.stet, caught by search/model.tests
@@ -117,8 +152,8 @@ search/bottleneck.stet, caught by search/bottleneck.tests
 
 A device is tried by only one of its ARC ports
 search/bottleneck.stet, caught by search/bottleneck.tests
-- reached.add((trail.device, trail.filled))
-+ reached.add((trail.device, none))
+- reached.add(trail.arrival())
++ reached.add(Arrival { ..trail.arrival(), filled: none })
 
 A path uses one spare cable twice
 search/bottleneck.stet, caught by search/bottleneck.tests
@@ -135,6 +170,16 @@ search/bottleneck.stet, caught by search/bottleneck.tests
 - used = routes.flat_map
 + used = plan.routes.flat_map
 
+A lower demand's cables are blamed
+search/bottleneck.stet, caught by search/bottleneck.tests
+- ranked[..=rank].has
++ ranked[rank - rank..].has
+
+A device is tried by only one kind of plug
+search/bottleneck.stet, caught by search/bottleneck.tests
+- entry: @entry, picture
++ entry: none, picture
+
 A cable with a blank is tried before a good one
 search/bottleneck.stet, caught by search/bottleneck.tests
 - spares.min_by
@@ -145,7 +190,7 @@ search/bottleneck.stet, caught by search/bottleneck.tests
 - cable.connector == connector
 + cable.connector == connector and (cable.input_pin is none or trail.behind.size < 2)
 
-# The advice and the cautions
+# The advice
 
 No RCA cable is ever suggested
 search/advice.stet, caught by search/advice.tests
@@ -162,10 +207,20 @@ search/advice.stet, caught by search/advice.tests
 - if best <= score(plan) {
 + if best <= score(plan) or gadget == :optical_switch {
 
-Another activity's picture brings a caution
-rules/cautions.stet, caught by rules/cautions.tests
-- route.demand.activity == demand.activity
-+ route.demand.source == demand.source
+Every box is said to need scaling
+search/advice.stet, caught by search/advice.tests
+- must_scale = misses_a_gain(plan, best, plain_best)
++ must_scale = plain_best <= best
+
+Every box is added with a yes to scaling
+rules/shop.stet, caught by words.tests
+- if must_scale {
++ if must_scale or gadget == :switch {
+
+A skill that's marked no is asked about again
+search/advice.stet, caught by search/advice.tests
+- answer_on(skill) == :unknown
++ answer_on(skill) != :yes
 
 # Files and the page
 
@@ -178,6 +233,11 @@ A file may have a picture for a sound
 rules/edits.stet, caught by rules/edits.tests
 - activity.sound.medium == :sound
 + activity.picture.medium != :sound
+
+The wrong end of a cable is remembered as buried
+rules/edits.stet, caught by rules/edits.tests
+- buried_end: :input }
++ buried_end: :output }
 
 A fallback is shown as working
 views/verdict.stet, caught by activities.tests

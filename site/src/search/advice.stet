@@ -126,8 +126,7 @@ fn kit_for(plan: Plan, gadget: Gadget) -> Part? {
   var best = quick_score(with_part(plan.setup, :gadget(gadget, leads, true)))
   if best <= score(plan) { return none }
 
-  // The short search may have missed a way to do without scaling, so the long one has the last
-  // word.
+  // The short search may miss a way to do without scaling, so the long one has the last word.
   plain = with_part(plan.setup, :gadget(gadget, leads, false))
   var plain_best = quick_score(plain)
   if misses_a_gain(plan, best, plain_best) { plain_best = full_score(plain) }

@@ -25,12 +25,13 @@ pub type Obstacle =
 // The lightest path is the one that's reported. A blank only has to be looked up. A weak port
 // weighs more than a taken one, so that where good ports are scarce, the report says who has them.
 table weight(obstacle: Obstacle) -> Int {
-  :unknown(_)            => 3
-  :no_cable(_, _, _, _)  => 6
-  :lacking(:support(:sender(_), _)) or :lacking(:support(:cable(_), _)) => 9
-  :lacking(:skill(_, _)) => 9
-  :lacking(_)            => 20
-  else                   => 12
+  :unknown(_)                       => 3
+  :no_cable(_, _, _, _)             => 6
+  :lacking(:support(:sender(_), _)) => 9
+  :lacking(:support(:cable(_), _))  => 9
+  :lacking(:skill(_, _))            => 9
+  :lacking(_)                       => 20
+  else                              => 12
 }
 
 pub fn find(plan: Plan, demand: Demand) -> List<Obstacle> {

@@ -9,8 +9,7 @@ import ./network { Formats, Move, Network, Wish, pictures }
 // `move` is the one that made the link.
 data Plugged { move: Int, needs: Formats, cable: Int? }
 
-// What a device listens to in one activity. `formats` includes any picture that the sound is
-// inside.
+// What a device listens to in one activity, counting any picture that the sound is inside.
 data Feed { move: Int, formats: Formats }
 
 pub type Patch {

@@ -5,7 +5,7 @@ A web page that works out which device plugs into which port, so that every sour
     stet run --watch    # serves the page, and needs Node 22.15 or later
     stet test           # most of the page tests need Chromium
     stet prove
-    slow/plant.py       # tests the tests, in a few minutes
+    slow/plant.py       # tests the tests, in a quarter of an hour
     stet release        # writes the site to site/dist
 
 ## Using it

@@ -94,7 +94,7 @@ search/patch.stet, caught by search/model.tests
 + exit.device == device and not exit.frees_sound and activity < 0
 
 A picture that followed its sound isn't taken back
-search/patch.stet, caught by search/model.tests
+search/patch.stet, caught by search/patch.tests
 - in reverse step.onward {
 + in reverse step.onward[..0] {
 

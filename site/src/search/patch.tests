@@ -1,4 +1,4 @@
-import ../rules/bench { at, cables, device, watch }
+import ../rules/bench { at, cables, device, split_room, watch }
 import ../rules/formats { Format, only }
 import ../rules/gear { Socket }
 import ./network { bit }
@@ -46,4 +46,27 @@ test "a move that's refused or taken back leaves its ports and cable free" {
   patch.retreat(Network(setup), step)
   expect patch.links(setup, Network(setup)).is_empty()
   expect patch.send(1, at(2, 0), :uhd) is not none
+}
+
+test "a picture goes on with sound that was wired first, and is taken back from all of that way" {
+  setup = split_room()
+  network = Network(setup)
+  [trunk, branch] = [(at(0, 0), at(3, 0)), (at(3, 2), at(2, 0))].map(((from, to)) => {
+    network.moves.find_where(
+      move => network.jacks[move.from()].socket == from and network.jacks[move.to()].socket == to
+    ) else panic("no such move")
+  }) else panic("not two")
+
+  sound = Wish { activity: 0, source: 0, target: 2, format: bit(:lossless) }
+  var patch = Patch(setup, network)
+  for move in [trunk, branch] { expect patch.advance(network, move, sound) is not none }
+  before = copy patch
+  expect patch.advance(network, trunk, Wish { ..sound, target: 1, format: bit(:uhd) }) is none
+  expect patch == before
+
+  step = patch.advance(network, trunk, Wish { ..sound, target: 1, format: bit(:hd) })
+    else panic("refused")
+  expect patch.plugged[network.moves[branch].output]?.needs == bit(:lossless) | bit(:hd)
+  patch.retreat(network, step)
+  expect patch == before
 }

@@ -79,7 +79,7 @@ These are **only tested**:
 - Two things of a kind can't have names that differ only in case or spacing. A form refuses such a name, and one in a file gets a number.
 - Tabs share one setup. A form asks before it saves over, or removes, what another tab has changed since it was opened. Undo lasts until a reload or another tab's change.
 - The browser asks before the page is left with changes in a form, or with a setup that it couldn't store.
-- The search has a limit. In a room twice the size of the example and short of cables, it can take many seconds, call a demand undecided, or miss a fallback, or a box or an answer that would help. Rarely, a smaller room reaches the limit too. A demand's bottleneck says so if the search gave up on it, or on a fallback for it.
+- The search has a limit. In a room twice the size of the example and short of cables, it can take many seconds, call a demand undecided, or miss a fallback, or a box or an answer that would help. Finding the blanks to ask about there can take several times as long as the suggestions. Rarely, a smaller room reaches the limit too. A demand's bottleneck says so if the search gave up on it, or on a fallback for it.
 
 ## The code
 

@@ -6,6 +6,7 @@ import worker
 import extra/undo
 import ./example
 import ./rules/edits { Edit }
+import ./rules/plan { Plan }
 import ./rules/setup { Setup }
 import ./search/advice { Advice, Prospect, advise, prospects }
 import ./search/planner { Proposal }
@@ -42,13 +43,21 @@ pub live open_prospects = if @is_planning { [] } else { @prospects_for_proposal 
 task keep_planning {
   restart on @setup
 
+  find_prospects.stop()
   current = @setup
   found = await worker.run(() => planner.propose(current)) else planner.propose(current)
   @proposal = found
   @advice_for_proposal = none
-  @prospects_for_proposal = []
-  @prospects_for_proposal = await worker.run(() => prospects(found.plan)) else prospects(found.plan)
+  find_prospects(found.plan)
   @advice_for_proposal = await worker.run(() => advise(found.plan)) else advise(found.plan)
+}
+
+// This runs beside the advice, since in a big room either can take a while.
+action find_prospects(plan: Plan) {
+  restart if running
+
+  @prospects_for_proposal = []
+  @prospects_for_proposal = await worker.run(() => prospects(plan)) else prospects(plan)
 }
 
 task guard_unstored {

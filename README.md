@@ -61,6 +61,14 @@ These are **only tested**:
 - A suggested box says that it must scale only where what it gains relies on that. It's added with a yes to just what its suggestion stated.
 - A bottleneck never blames a port, cable or input setting that's held only for a lower demand. Pins still count.
 - After "Pin other end" in the wiring list, unpinning there keeps the end that was pinned before.
+- Each end of a cable can be noted in the port that it's in today, if it fits and no other cable is there. A note isn't a pin, and neither sets the other. An edit drops only the notes that no longer fit, and a copy of a cable has none.
+- What a demand gets today is worked out by the usual rules from just the cables with both ends noted, whatever is pinned or out of reach.
+- Notes never change what the plan gets a demand. Of the wirings that get each demand just that, the plan is one with the fewest changes, where a change is one end that's plugged in, moved or unplugged. If the search gives up, the page says that fewer may do.
+- A cable that the plan doesn't need stays as it is, except that a pinned end goes to its pin, and an end comes out of a port that the plan or another cable's pin needs.
+- There's one step for each change, and one more for each ring of ends that trade ports.
+- The plan can't rely on an unpinned end that's in an out-of-reach device. The page offers to pin it there, unless another cable is pinned to that port.
+- "It's wired like this" notes every end where the steps would leave it, and does nothing while the plan is out of date.
+- With no notes, there are no steps and no verdicts for today. With some, a suggested part says how many changes it would take in all.
 - The page keeps no backups. **Saving to a file is the backup.** After Start over or Open, a reload ends the chance to undo, and a browser that's killed can lose the last minute's changes.
 
 **What was decided:**

@@ -51,8 +51,8 @@ test "a copy isn't pinned, and can't take its original's port or name" {
   click(tab, "Add another In-wall HDMI")
   expect row(tab, "In-wall HDMI 2")[2] == ""
   click(tab, "Edit In-wall HDMI 2")
-  expect tab.count(css("select:has(option[value='7/1'])")) == 1
-  expect tab.count(css("select:has(option[value='8/1'])")) == 0
+  expect tab.count(css(".pins select:has(option[value='7/1'])")) == 1
+  expect tab.count(css(".pins select:has(option[value='8/1'])")) == 0
   tab.type("Name", "In-wall HDMI")
   click(tab, "Save")
   expect tab.is_visible("Another cable is called “In-wall HDMI”.")

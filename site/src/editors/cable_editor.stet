@@ -1,4 +1,4 @@
-// The form for a cable: what it carries, and where its ends are pinned.
+// The form for a cable: what it carries, where its ends are today, and where they're pinned.
 import ../room
 import ../rules/edits { unsaved }
 import ../rules/formats { Connector }
@@ -14,7 +14,8 @@ pub fn add_cable(connector: Connector) {
 
 pub fn copy_cable(cable: Cable) {
   name = room.setup.fresh_name(cable.name)
-  room.change(:put_cable(Cable { ..cable, id: unsaved, name, output_pin: none, input_pin: none }))
+  spare = Cable { ..cable.without_notes(), id: unsaved, name, output_pin: none, input_pin: none }
+  room.change(:put_cable(spare))
 }
 
 pub view CableEditor(cable: Cable) {
@@ -43,7 +44,12 @@ pub view CableEditor(cable: Cable) {
       />
       <ChipKey/>
     </div>
-    <div class="stack">
+    <div class="notes stack">
+      <h3>"Where it’s plugged in today"</h3>
+      <NoteField label="Output end today" end={:output} cable={edit @draft}/>
+      <NoteField label="Input end today" end={:input} cable={edit @draft}/>
+    </div>
+    <div class="pins stack">
       <h3>"If it’s buried in the wall, pin either end or both"</h3>
       <PinField label="From the output" end={:output} cable={edit @draft}/>
       <PinField label="To the input" end={:input} cable={edit @draft}/>
@@ -51,23 +57,39 @@ pub view CableEditor(cable: Cable) {
   </Editor>
 }
 
-fn option_for(pin: Socket?) -> Text {
-  pin.map(socket => "{socket.device}/{socket.port}") else "loose"
+view NoteField(label: Str, end: Direction, edit cable: Cable) {
+  <PortField
+    label={label}
+    blank="Not plugged in"
+    sockets={room.setup.sockets().filter(socket => room.setup.may_note(@cable, end, socket))}
+    chosen={@cable.note(end)}
+    on.choose={@cable.set_note(end, value)}
+  />
 }
 
 view PinField(label: Str, end: Direction, edit cable: Cable) {
-  live sockets = room.setup.pinnable(@cable, end)
+  <PortField
+    label={label}
+    blank="Not pinned"
+    sockets={room.setup.pinnable(@cable, end)}
+    chosen={@cable.pin(end)}
+    on.choose={@cable.set_pin(end, value)}
+  />
+}
 
-  fn choose(option: Str) {
-    chosen = copy @sockets.first_where(socket => option_for(socket) == option)
-    @cable.set_pin(end, chosen)
-  }
+fn option_for(choice: Socket?) -> Text {
+  choice.map(socket => "{socket.device}/{socket.port}") else "loose"
+}
 
+view PortField(label: Str, blank: Str, sockets: [Socket], chosen: Socket?, on.choose: Socket?) {
   <label>
     {label}
-    <select value={option_for(@cable.pin(end))} on.change={choose(value)}>
-      <option value={option_for(none)}>"Not pinned"</option>
-      for socket in @sockets key socket {
+    <select
+      value={option_for(chosen)}
+      on.change={on.choose(sockets.first_where(socket => option_for(socket) == value))}
+    >
+      <option value={option_for(none)}>{blank}</option>
+      for socket in sockets key socket {
         <option value={option_for(socket)}>{words.place(room.setup, socket)}</option>
       }
     </select>

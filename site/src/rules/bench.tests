@@ -84,6 +84,32 @@ pub fn pinned_split_room() -> Setup {
   setup
 }
 
+// Red joins the player to HDMI 1 today, Blue joins the console to HDMI 2, and Green is spare.
+pub fn den() -> Setup {
+  var setup = Setup {
+    devices: [
+      Device { ..device(0, :disc_player, outputs: [:hdmi]), name: "Player" },
+      Device { ..device(1, :console, outputs: [:hdmi]), name: "Console" },
+      device(2, :television, inputs: [:hdmi, :hdmi]),
+    ],
+    cables: cables([:hdmi, :hdmi, :hdmi]),
+    activities: [
+      Activity { ..watch(0, 0, screens: [2]), name: "Film" },
+      Activity { ..watch(1, 1, screens: [2]), name: "Game" },
+    ],
+  }
+
+  for id, name in ["Red", "Blue", "Green"] { setup.cables[id].name = name }
+  for id in [0, 1] {
+    setup.devices[id].ports[0].name = "HDMI out"
+    setup.devices[2].ports[id].name = "HDMI {id + 1}"
+    (setup.cables[id].output_note, setup.cables[id].input_note) = (at(id, 0), at(2, id))
+  }
+
+  setup.devices[2].ports[1].carries.set(:uhd_120, :no)
+  setup
+}
+
 // A player's 1080p can get to the projector only by entering a receiver as component.
 pub fn component_room() -> Setup {
   Setup {

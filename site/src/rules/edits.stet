@@ -1,5 +1,5 @@
-// The changes that can be made to a setup. Each one leaves it consistent, so that no pin or
-// activity refers to something that has gone.
+// The changes that can be made to a setup. Each one leaves it consistent, so that no pin, note
+// or activity refers to something that has gone.
 import ./formats { Answer, Format }
 import ./gear { Activity, Cable, Device, Direction, Port, Socket }
 import ./names { told_apart }
@@ -98,9 +98,9 @@ fn put<T>(edit items: List<T>, take item: T, is_same: fn(T) -> Bool) {
   }
 }
 
-// A pin that's already in a port outranks a new one.
+// A pin or a note that's already in a port outranks a new one.
 fn put_cable(edit setup: Setup, cable: Cable) {
-  fitted = without_bad_pins(setup, cable)
+  fitted = without_bad_notes(setup, without_bad_pins(setup, cable))
   put(edit setup.cables, fitted, other => other.id == cable.id)
 }
 
@@ -116,8 +116,22 @@ fn without_bad_pins(setup: Setup, cable: Cable) -> Cable {
   fitted
 }
 
+fn without_bad_notes(setup: Setup, cable: Cable) -> Cable {
+  Cable {
+    ..cable,
+    output_note: fitting_note(setup, cable, :output),
+    input_note: fitting_note(setup, cable, :input),
+  }
+}
+
+fn fitting_note(setup: Setup, cable: Cable, end: Direction) -> Socket? {
+  socket = try cable.note(end)
+  if setup.may_note(cable, end, socket) { socket } else { none }
+}
+
 fn tidy(edit setup: Setup) {
   setup.cables = setup.cables.map(cable => without_bad_pins(setup, cable))
+  setup.cables = setup.cables.map(cable => without_bad_notes(setup, cable))
   ids = setup.devices.map(device => device.id)
   for edit activity in setup.activities {
     activity.screens.retain(id => ids.has(id))

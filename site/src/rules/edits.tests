@@ -1,7 +1,7 @@
 import json
 import random
 import ../search/planner
-import ./bench { at, cables, device, everything, watch }
+import ./bench { at, cables, den, device, everything, watch }
 
 fn room() -> Setup {
   Setup {
@@ -58,6 +58,56 @@ test "a cable that's pinned at both ends in its form has no end that stays" {
   expect pins(setup.cables[0]) == (none, none)
 }
 
+fn notes(setup: Setup) -> List<(Socket?, Socket?)> {
+  setup.cables.map(cable => (cable.output_note, cable.input_note))
+}
+
+fn den_after(change: Edit) -> Setup {
+  var setup = den()
+  apply(edit setup, change)
+  setup
+}
+
+test "removing a device or a port, or changing a plug, drops only the notes that no longer fit" {
+  expect notes(den_after(:remove_device(0)))
+    == [(none, at(2, 0)), (at(1, 0), at(2, 1)), (none, none)]
+
+  var television = copy den().devices[2]
+  match each(0..3) {
+    0 => television.ports.truncate(1)
+    1 => television.ports[1].connector = :component
+    else => television.ports[1].direction = :output
+  }
+
+  expect notes(den_after(:put_device(television)))
+    == [(at(0, 0), at(2, 0)), (at(1, 0), none), (none, none)]
+  expect notes(den_after(:put_cable(Cable { ..den().cables[0], connector: :optical })))
+    == [(none, none), (at(1, 0), at(2, 1)), (none, none)]
+}
+
+test "a note can't push another out of its port" {
+  expect den_after(:put_cable(Cable { ..den().cables[2], input_note: at(2, 0) })) == den()
+}
+
+test "pins and reach neither set nor drop a note" {
+  pinned = den_after(:pin(Link { cable: 2, output: at(0, 0), input: at(2, 1) }))
+  expect pinned.cables.map(pins) == [(none, none), (none, none), (at(0, 0), at(2, 1))]
+  far = den_after(:put_device(Device { ..den().devices[2], is_out_of_reach: true }))
+  expect notes(pinned) == notes(den()) and notes(far) == notes(den())
+}
+
+test "a file can't have two cables in one port today, or one in a port that it doesn't fit" {
+  var setup = den()
+  expect is_consistent(setup)
+  match each(0..3) {
+    0 => setup.cables[2].input_note = at(2, 0)
+    1 => setup.cables[0].input_note = at(2, 9)
+    else => setup.cables[0].input_note = at(0, 0)
+  }
+
+  expect not is_consistent(setup)
+}
+
 test "an answer changes the thing that was asked about, and nothing else" {
   carriers: List<Carrier> = [
     :sender(1), :destination(1), :port(at(1, 0)), :port(at(1, 1)), :return_channel(at(1, 1)),
@@ -77,6 +127,7 @@ type Step =
   | remove(device: Few)
   | pin(cable: Few, from: (Few, Few), to: (Few, Few))
   | unpin(cable: Few)
+  | note(cable: Few, from: (Few, Few), to: (Few, Few))
   | add_activity(source: Few, screen: Few)
   | remove_activity(activity: Few)
   | move_activity(activity: Few, before: Few?)
@@ -91,6 +142,11 @@ fn Step.as_edit(self) -> Edit {
     :remove(id) => :remove_device(id)
     :pin(cable, from, to) => :pin(Link { cable, output: at(from.0, from.1), input: at(to.0, to.1) })
     :unpin(cable) => :unpin(cable)
+    :note(id, from, to) => :put_cable(Cable {
+      ..room().cables[id],
+      output_note: at(from.0, from.1),
+      input_note: at(to.0, to.1),
+    })
     :add_activity(source, screen) => :put_activity(watch(unsaved, source, screens: [screen]))
     :remove_activity(id) => :remove_activity(id)
     :move_activity(id, before) => :move_activity(id, before)
@@ -104,7 +160,7 @@ fn Step.as_edit(self) -> Edit {
 fn Step.is_about(self, cable: Cable, socket: Socket) -> Bool {
   match self {
     :refit(id, _) | :remove(id) => id == socket.device
-    :pin(id, _, _) | :unpin(id) | :remove_cable(id) => id == cable.id
+    :pin(id, _, _) | :unpin(id) | :note(id, _, _) | :remove_cable(id) => id == cable.id
     else => false
   }
 }

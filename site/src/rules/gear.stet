@@ -146,6 +146,9 @@ pub data Cable is Json {
   input_pin: Socket? = none,
   // The end that was already pinned when the wiring list pinned the other.
   buried_end: Direction? = none,
+  // Where each end is plugged in today. Unlike a pin, this doesn't bind the plan.
+  output_note: Socket? = none,
+  input_note: Socket? = none,
 }
 
 pub fn Cable.answer(self, format: Format) -> Answer {
@@ -165,6 +168,20 @@ pub fn Cable.is_pinned(self) -> Bool { @output_pin is not none or @input_pin is 
 pub fn Cable.is_pinned_to(self, socket: Socket) -> Bool {
   @output_pin == socket or @input_pin == socket
 }
+
+pub fn Cable.note(self, direction: Direction) -> Socket? {
+  if direction == :output { @output_note } else { @input_note }
+}
+
+pub fn Cable.set_note(edit self, direction: Direction, socket: Socket?) {
+  if direction == :output { @output_note = socket } else { @input_note = socket }
+}
+
+pub fn Cable.is_noted_in(self, socket: Socket) -> Bool {
+  @output_note == socket or @input_note == socket
+}
+
+pub fn Cable.without_notes(self) -> Cable { Cable { ..self, output_note: none, input_note: none } }
 
 // One source, playing on all of `screens` and through all of `speakers` at once.
 pub data Activity is Json {

@@ -111,12 +111,23 @@ pub fn Setup.may_plug(self, cable: Cable, end: Direction, socket: Socket) -> Boo
   pinned == socket
 }
 
+pub fn Setup.sockets(self) -> List<Socket> {
+  @devices.flat_map(device => device.ports.map(port => device.socket(port)))
+}
+
 // The ports that one end of a cable could be pinned to.
 pub fn Setup.pinnable(self, cable: Cable, end: Direction) -> List<Socket> {
-  sockets = @devices.flat_map(device => device.ports.map(port => device.socket(port)))
-  sockets.filter(socket => {
+  @sockets().filter(socket => {
     var pinned = copy cable
     pinned.set_pin(end, socket)
     @may_plug(pinned, end, socket)
   })
+}
+
+// Whether one end of a cable could be in a port today. Pins and reach have no say in that.
+pub fn Setup.may_note(self, cable: Cable, end: Direction, socket: Socket) -> Bool {
+  port = @port(socket) else return false
+  port.connector == cable.connector
+    and port.direction == end
+    and not @cables.any(other => other.id != cable.id and other.is_noted_in(socket))
 }

@@ -12,12 +12,13 @@ import ../words
 import ./chips { Chips }
 import ./parts { IconButton, Section }
 
-data Row { id: Int, name: Text, plug: Text, pins: Text }
+data Row { id: Int, name: Text, plug: Text, pins: Text, notes: Text }
 pub Row is fields.Fields
 
 fn row_for(cable: Cable) -> Row {
   pins = Direction.all.filter_map(end => cable.pin(end)).map(pin => words.place(room.setup, pin))
-  Row { id: cable.id, name: cable.name, plug: cable.connector.label, pins: pins.join(" and ") }
+  notes = [cable.output_note, cable.input_note].filter_map(note => words.place(room.setup, try note))
+  Row { id: cable.id, name: cable.name, plug: cable.connector.label, pins: pins.join(" and "), notes: notes.join(" to ") }
 }
 
 pub view Cables() {
@@ -26,6 +27,7 @@ pub view Cables() {
     data_table.column("plug", "Plug", width: 120),
     data_table.column("carries", "Carries", width: 440, has_data: false),
     data_table.column("pins", "Pinned to", cell_class: "wrap"),
+    data_table.column("notes", "Plugged in today", cell_class: "wrap"),
     data_table.actions_column("Actions", width: 96),
   ]
   live rows = room.setup.cables.map(cable => row_for(cable))
@@ -51,7 +53,7 @@ pub view Cables() {
       view cell(row, field) {
         cable = room.setup.cable(row.id) else return
         match field {
-          "name" | "plug" | "pins" => "{@table.cell_text(row, field)}"
+          "name" | "plug" | "pins" | "notes" => "{@table.cell_text(row, field)}"
           "carries" => <Chips formats={cable.connector.formats()} capabilities={cable.carries}/>
           else => <CableButtons cable={cable}/>
         }

@@ -8,7 +8,9 @@ fn click_each(tab: BrowserTab, labels: [Str]) {
   for label in labels { click(tab, label) }
 }
 
-fn card(tab: BrowserTab, name: Str) -> List<Text> { tab.texts(css(".gear[aria-label='{name}'] p")) }
+fn card(tab: BrowserTab, name: Str) -> List<Text> {
+  tab.texts(css(".gear[aria-label='{name}'] :is(p, h4)"))
+}
 
 test "a room is built from nothing, and works only once its last blank is filled" {
   set_time_limit(120s)
@@ -28,18 +30,21 @@ test "a room is built from nothing, and works only once its last blank is filled
   expect wiring(tab) == ["New HDMI cable: Game console · HDMI out > Television · HDMI in"]
 }
 
-test "a device's card says what it and each port support" {
+test "a device's card says what it and each port support, with inputs apart from outputs" {
   tab = open_example()
   click_each(tab, ["Your gear", "Edit Television", "Add another HDMI 3", "Remove HDMI 1", "Save"])
   expect card(tab, "Television") == [
     "Shows and plays 1080p 4K 4K HDR 4K 120Hz Stereo",
     "Passes on Stereo 5.1?",
+    "Inputs",
     "HDMI 2 1080p 4K 4K HDR Stereo 5.1 7.1 Atmos",
     "HDMI 2 ARC Stereo 5.1",
     "HDMI 3 1080p 4K? Stereo 5.1 7.1",
-    "Optical out Stereo 5.1",
     "HDMI 4 1080p 4K? Stereo 5.1 7.1",
+    "Outputs",
+    "Optical out Stereo 5.1",
   ]
+  expect card(tab, "Turntable") == ["Sends out Stereo", "Outputs", "RCA out Stereo"]
 }
 
 test "a receiver's form sets its scaling and the conversions of its ports, and its card shows them" {

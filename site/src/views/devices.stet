@@ -5,7 +5,7 @@ import ../editors/device_editor
 import ../editors/editing
 import ../room
 import ../rules/formats { Capabilities, Format, Medium }
-import ../rules/gear { Device, Kind }
+import ../rules/gear { Device, Kind, Port }
 import ../words
 import ./chips { Chips, SkillChips }
 import ./parts { IconButton, Section, icon_of }
@@ -55,14 +55,22 @@ view DeviceCard(device: Device) {
       <p><span class="muted">"{words.skills_title} "</span><SkillChips device={device}/></p>
     }
     <hr/>
-    for port in device.ports {
-      <Line label={port.name} formats={port.connector.formats()} capabilities={port.carries}/>
-      if port.return_channel is some(channel) {
-        <Line label="{port.name} ARC" formats={Medium.sound.formats()} capabilities={channel}/>
-      }
-    }
+    <Ports title="Inputs" ports={device.ports.filter(port => port.direction == :input)}/>
+    <Ports title="Outputs" ports={device.ports.filter(port => port.direction == :output)}/>
     if device.ports.is_empty() { <span class="muted">"It has no ports yet."</span> }
   </li>
+}
+
+view Ports(title: Str, ports: [Port]) {
+  if ports.is_empty() { return }
+
+  <h4>{title}</h4>
+  for port in ports {
+    <Line label={port.name} formats={port.connector.formats()} capabilities={port.carries}/>
+    if port.return_channel is some(channel) {
+      <Line label="{port.name} ARC" formats={Medium.sound.formats()} capabilities={channel}/>
+    }
+  }
 }
 
 view Line(label: Str, formats: [Format], capabilities: Capabilities) {

@@ -77,6 +77,10 @@ view Score() {
           for index, is_met in results key index { <i class.lit={is_met}></i> }
         </span>
         "{results.count(is_met => is_met)} of {results.size.with_noun("demand", "demands")} met"
+        if room.today is some(today) {
+          met = room.setup.demands().count(demand => today.plan.meets(demand))
+          " in the plan, {met} today"
+        }
       }
     } else {
       "Planning…"

@@ -51,7 +51,9 @@ test "the last plan shows only for as long as it's true of the gear" {
   edits.apply(edit setup, change)
   tab.store(:local, "setup", json.encode(setup))
   expect score(tab) == "Planning…"
-  for part in [css(".outcome.good"), css(".scene"), css(".wiring"), css(".pin"), css(".settings")] {
+  for part in [
+    css(".outcome .good"), css(".scene"), css(".wiring"), css(".pin"), css(".settings"),
+  ] {
     expect tab.is_visible(part) == is_still_true
   }
 }

@@ -33,6 +33,16 @@ pub live is_planning = @proposal?.plan.setup != @setup
 // Whether a change has made that plan untrue, so that it mustn't be shown.
 pub live is_outdated = @is_planning and @proposal?.plan.holds_in(@setup) == false
 
+// What works with nothing moved. That too mustn't be shown once a change has made it untrue.
+var today_for_proposal: Proposal? = none
+
+pub live today = if @is_planning
+    and @today_for_proposal?.plan.holds_in(@setup.as_wired_today()) == false {
+  none
+} else {
+  @today_for_proposal
+}
+
 var advice_for_proposal: List<Advice>? = none
 pub live suggestions = if @is_planning { none } else { @advice_for_proposal }
 
@@ -45,11 +55,16 @@ task keep_planning {
 
   find_prospects.stop()
   current = @setup
-  found = await worker.run(() => planner.propose(current)) else planner.propose(current)
+  (found, unmoved) = await worker.run(() => proposals(current)) else proposals(current)
   @proposal = found
+  @today_for_proposal = unmoved
   @advice_for_proposal = none
   find_prospects(found.plan)
   @advice_for_proposal = await worker.run(() => advise(found.plan)) else advise(found.plan)
+}
+
+fn proposals(current: Setup) -> (Proposal, Proposal?) {
+  (planner.propose(current), planner.for_today(current))
 }
 
 // This runs beside the advice, since in a big room either can take a while.

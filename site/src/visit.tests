@@ -28,6 +28,11 @@ pub fn outcomes(tab: BrowserTab, activity: Str) -> List<Text> {
   tab.texts(css(".activity[aria-label='{activity}'] .outcome"))
 }
 
+// Today's verdicts, which show only where they differ from the plan's.
+pub fn today(tab: BrowserTab, activity: Str) -> List<Text> {
+  tab.texts(css(".activity[aria-label='{activity}'] .today .mark"))
+}
+
 pub fn bottlenecks(tab: BrowserTab) -> List<Text> { tab.texts(css(".bottleneck p")) }
 
 // Each cable in the plan, with its two ends.

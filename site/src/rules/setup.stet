@@ -131,3 +131,16 @@ pub fn Setup.may_note(self, cable: Cable, end: Direction, socket: Socket) -> Boo
     and port.direction == end
     and not @cables.any(other => other.id != cable.id and other.is_noted_in(socket))
 }
+
+pub fn Setup.has_notes(self) -> Bool {
+  @cables.any(cable => cable.output_note is not none or cable.input_note is not none)
+}
+
+// The room with nothing moved. It has only the cables with both ends noted, each pinned there.
+pub fn Setup.as_wired_today(self) -> Setup {
+  joined = @cables.filter(cable => cable.output_note is not none and cable.input_note is not none)
+  Setup {
+    ..self,
+    cables: joined.map(it => Cable { ..it, output_pin: it.output_note, input_pin: it.input_note }),
+  }
+}

@@ -6,7 +6,7 @@ import ../rules/gear { Activity, Cable, Device, Kind, Port, Socket }
 import ../rules/plan { Plan }
 import ../rules/setup { Setup }
 import ./planner
-import ./rooms { branching_room, small_room }
+import ./rooms { branching_room, small_room, with_notes }
 
 // From the humblest to the best.
 const pictures: List<Format> = [:hd, :uhd, :uhd_hdr, :uhd_120]
@@ -246,11 +246,18 @@ fn returns(port: Port, format: Format) -> Bool {
   port.connector == :hdmi and port.return_channel is some(channel) and says_yes(channel, format)
 }
 
-fn compare(setup: Setup) {
+fn Room.new(setup: Setup) -> Room {
   ends = setup.devices.flat_map(device => device.ports.map(port => End { device, port }))
-  proposal = planner.propose(setup)
+  Room { setup, ends }
+}
+
+fn compare(setup: Setup) {
+  expect_score(planner.propose(setup), Room(setup).best([], 0))
+}
+
+fn expect_score(proposal: planner.Proposal, best: Score) {
+  setup = proposal.plan.setup
   expect proposal.undecided.is_empty()
-  best = Room { setup, ends }.best([], 0)
   expect setup.demands().map(demand => proposal.plan.meets(demand)) == best.met
   for index, demand in setup.demands() {
     expect proposal.plan.route(demand)?.format == ladder(demand.format).get(best.ranks[index] - 1)
@@ -280,6 +287,29 @@ const usual_branching_rooms = 200
 test "it does in each of the usual branching rooms" {
   set_time_limit(120s)
   compare(branching_room(u32(each(0..usual_branching_rooms))))
+}
+
+fn compare_today(setup: Setup) {
+  room = Room(setup)
+  var wires = List<Wire>()
+  for at, cable in setup.cables {
+    from = room.ends.find_where(end => end.socket() == cable.output_note) else continue
+    to = room.ends.find_where(end => end.socket() == cable.input_note) else continue
+    wires.push(Wire { cable: at, from, to })
+  }
+
+  today = planner.for_today(setup) else {
+    expect setup.cables.all(cable => cable.output_note is none and cable.input_note is none)
+    return
+  }
+
+  expect_score(today, room.score(wires))
+}
+
+test "today, each demand gets the same as trying every setting with the noted cables" {
+  set_time_limit(120s)
+  seed = u32(each(0..300))
+  compare_today(with_notes(if seed < 200 { small_room(seed) } else { branching_room(seed) }, seed))
 }
 
 fn formats_if_scaling(take room: Setup, answer: Answer) -> List<Format?> {

@@ -41,6 +41,11 @@ pub fn propose(setup: Setup, effort: Int = usual_effort, with_fallbacks: Bool = 
   Proposal { plan: planner.plan(setup), undecided: planner.undecided, unsettled: planner.unsettled }
 }
 
+// What each demand gets with nothing moved, if anything is noted.
+pub fn for_today(setup: Setup) -> Proposal? {
+  if setup.has_notes() { propose(setup.as_wired_today()) } else { none }
+}
+
 // Tries to add to the wiring so far.
 fn Planner.add(edit self, setup: Setup, demand: Demand, format: Format) -> Bool {
   wish = wish_for(setup, demand, format) else return false

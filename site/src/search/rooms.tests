@@ -4,6 +4,7 @@ import ../rules/bench
 import ../rules/formats { Answer, Capabilities, Connector, Format, Medium }
 import ../rules/gear { Activity, Cable, Device, Direction, Kind, Role, Socket }
 import ../rules/setup { Setup }
+import ./planner
 
 type Dice {
   rng: random.Rng,
@@ -88,6 +89,30 @@ pub fn shuffled(take setup: Setup, seed: u32) -> Setup {
   var dice = Dice { rng: random.new(seed) }, reordered = setup
   dice.shuffle_gear(edit reordered)
   reordered
+}
+
+// The same room with notes. They're a plan for its activities in another order, which has then
+// been disturbed a little or a lot, with no regard for pins or reach.
+pub fn with_notes(take setup: Setup, seed: u32) -> Setup {
+  var dice = Dice { rng: random.new(seed) }, noted = copy setup, earlier = setup
+  dice.shuffle_gear(edit earlier)
+  dice.rng.shuffle(edit earlier.activities)
+  links = planner.propose(earlier, effort: 10_000).plan.links
+  for edit cable in noted.cables {
+    link = links.first_where(it => it.cable == cable.id) else continue
+    (cable.output_note, cable.input_note) = (link.output, link.input)
+  }
+
+  for _ in 0..dice.one_of([1, 3, 8, 30]) {
+    (at, end) = (dice.rng.below(noted.cables.size), dice.one_of(Direction.all))
+    free = noted.sockets().filter(socket => noted.may_note(noted.cables[at], end, socket))
+    noted.cables[at].set_note(
+      end,
+      if free.is_empty() or dice.one_in(4) { none } else { dice.one_of(free) },
+    )
+  }
+
+  noted
 }
 
 // How many ways there are to plug in as many cables as fit, if none were pinned.

@@ -17,8 +17,15 @@ pub Row is fields.Fields
 
 fn row_for(cable: Cable) -> Row {
   pins = Direction.all.filter_map(end => cable.pin(end)).map(pin => words.place(room.setup, pin))
-  notes = [cable.output_note, cable.input_note].filter_map(note => words.place(room.setup, try note))
-  Row { id: cable.id, name: cable.name, plug: cable.connector.label, pins: pins.join(" and "), notes: notes.join(" to ") }
+  notes =
+    [cable.output_note, cable.input_note].filter_map(note => words.place(room.setup, try note))
+  Row {
+    id: cable.id,
+    name: cable.name,
+    plug: cable.connector.label,
+    pins: pins.join(" and "),
+    notes: notes.join(" to "),
+  }
 }
 
 pub view Cables() {

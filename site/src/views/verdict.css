@@ -10,13 +10,15 @@ li {
 .picture { color: var(--picture); }
 .sound { color: var(--sound); }
 
-.outcome {
+.outcome, .today, .mark {
   display: flex;
   align-items: center;
   gap: 0.2rem;
   font-weight: 600;
   white-space: nowrap;
 }
+
+.today { grid-column: 2 / -1; justify-content: end; gap: 0.4rem; font-size: 0.8rem; }
 
 .good { color: var(--good); }
 .doubt { color: var(--doubt); }

@@ -1,6 +1,7 @@
 // Whether one demand is met, and if it isn't, what's in the way.
 import icons { Icon }
 import ../room
+import ../rules/formats { Format }
 import ../rules/gear { Demand }
 import ../rules/plan { Plan }
 import ../rules/setup { Ability }
@@ -26,19 +27,33 @@ pub view Verdict(demand: Demand) {
   </li>
 }
 
-view Outcome(proposal: Proposal, demand: Demand) {
-  if proposal.plan.meets(demand) {
-    <span class="outcome good"><Icon name={icons.check}/>"Works"</span>
-    return
-  }
+type Grade = works | only(Format) | undecided | blocked
 
-  if proposal.plan.route(demand) is some(fallback) {
-    <span class="outcome doubt">"Only {fallback.format.label}"</span>
-  } else if proposal.undecided.has(demand) {
-    <span class="outcome doubt">"Undecided"</span>
-  } else {
-    <span class="outcome bad"><Icon name={icons.x}/>"Blocked"</span>
+fn grade_of(proposal: Proposal, demand: Demand) -> Grade {
+  if proposal.plan.meets(demand) { return :works }
+  if proposal.plan.route(demand) is some(fallback) { return :only(fallback.format) }
+  if proposal.undecided.has(demand) { :undecided } else { :blocked }
+}
+
+view Mark(grade: Grade) {
+  match grade {
+    :works => <span class="mark good"><Icon name={icons.check}/>"Works"</span>
+    :only(format) => <span class="mark doubt">"Only {format.label}"</span>
+    :undecided => <span class="mark doubt">"Undecided"</span>
+    :blocked => <span class="mark bad"><Icon name={icons.x}/>"Blocked"</span>
   }
+}
+
+view Outcome(proposal: Proposal, demand: Demand) {
+  grade = grade_of(proposal, demand)
+
+  <span class="outcome"><Mark grade={grade}/></span>
+  if room.today is some(today) and grade_of(today, demand) != grade {
+    <span class="today">
+      <span class="muted">"Today: "</span><Mark grade={grade_of(today, demand)}/>
+    </span>
+  }
+  if grade == :works { return }
 
   obstacles = bottleneck.find(proposal.plan, demand)
 

@@ -15,6 +15,7 @@ import ./views/cables { Cables }
 import ./views/devices { Devices }
 import ./views/drawing { Drawing }
 import ./views/instructions { InputSettings, WiringList }
+import ./views/moving { WhatToMove }
 import ./views/suggestions { Suggestions }
 import ./views/toolbar { Toolbar }
 
@@ -104,6 +105,7 @@ view Hookup() {
       if room.proposal is some(proposal) {
         <Drawing plan={proposal.plan}/>
         <Suggestions plan={proposal.plan}/>
+        if proposal.plan.setup.has_notes() { <WhatToMove plan={proposal.plan}/> }
         <WiringList plan={proposal.plan}/>
         <InputSettings plan={proposal.plan}/>
       }

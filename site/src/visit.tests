@@ -41,6 +41,9 @@ pub fn wiring(tab: BrowserTab) -> List<Text> {
   cells.chunks(4).map(row => "{row[0]}: {row[1]} > {row[2]}")
 }
 
+// The count under "What to move", and then the steps.
+pub fn to_move(tab: BrowserTab) -> List<Text> { tab.texts(css(".moving :is(.count, ol li)")) }
+
 // The lines of one activity's card of settings, counting from 1.
 pub fn settings(tab: BrowserTab, number: Int) -> List<Text> {
   tab.texts(css(".settings:nth-child({number}) p"))

@@ -3,6 +3,7 @@ import ./rules/formats { Connector, Format, Skill }
 import ./rules/gear { Demand, Role, Socket }
 import ./rules/setup { Ability, Carrier, Setup }
 import ./rules/shop { Part }
+import ./rules/steps { Step }
 import ./search/bottleneck { Obstacle }
 
 // A name can be asked for just after its thing is removed, while the next plan is on its way.
@@ -101,6 +102,18 @@ pub fn obstacle(setup: Setup, found: Obstacle, wanted: Demand) -> Text {
 
 pub fn prospect(setup: Setup, blank: Ability) -> Text {
   "It’s unknown whether {ability(setup, blank, true)}. If so, this would work."
+}
+
+pub fn changes(count: Int) -> Text { count.with_noun("change", "changes") }
+
+pub fn step(setup: Setup, taken: Step) -> Text {
+  name = setup.cables[taken.cable].name
+  match (taken.from, taken.to) {
+    (some(from), some(to)) => "Move {name} from {place(setup, from)} to {place(setup, to)}"
+    (none, some(to)) => "Plug {name} into {place(setup, to)}"
+    (some(from), none) => "Unplug {name} from {place(setup, from)}"
+    (none, none) => panic("a step moves an end")
+  }
 }
 
 pub fn part(setup: Setup, bought: Part) -> Text {

@@ -1,0 +1,4 @@
+.panel { --gap: 0.5rem; overflow-wrap: anywhere; }
+.count { font-weight: 600; }
+ol { margin: 0; }
+.outdated { visibility: hidden; }

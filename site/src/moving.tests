@@ -2,11 +2,12 @@
 import json
 import test_tabs { css }
 import ./rules/bench { at, den }
-import ./visit { open_example, open_room, outcomes, score, settle, to_move, today }
+import ./visit { click, open_example, open_room, outcomes, score, settle, to_move, today }
 import ./rules/gear
 
 with test_tabs
 
+const done = "It’s wired like this"
 const nothing: List<Text> = ["There’s nothing to move."]
 
 test "the den has nothing to move, and a room with no notes has no such section" {
@@ -25,11 +26,15 @@ test "a spare cable comes out of a port before another moves there" {
   var setup = den()
   setup.activities = [gear.Activity { ..setup.activities[1], picture: :uhd_120 }]
   setup.cables[0].carries.set(:uhd_120, :no)
-  expect to_move(open_room(setup)) == [
+  tab = open_room(setup)
+  expect to_move(tab) == [
     "2 changes",
     "Unplug Red from Television · HDMI 1",
     "Move Blue from Television · HDMI 2 to Television · HDMI 1",
   ]
+  for label in [done, "Your gear"] { click(tab, label) }
+  expect tab.texts(css(".cables tbody td:nth-child(5)"))
+    == ["Player · HDMI out", "Console · HDMI out to Television · HDMI 1", ""]
 }
 
 test "cables that are pinned where they are today stay, even at a cost" {
@@ -51,4 +56,30 @@ test "the steps are hidden from when a note changes until the next plan is ready
   expect score(tab) == "Planning…" and not tab.is_visible(css(".moving ol"))
   settle()
   expect tab.is_visible(css(".moving ol"))
+}
+
+test "the button is the quick way to begin, sets no pin, and is taken back by one undo" {
+  set_time_limit(120s)
+  tab = open_example()
+  for _ in 0..2 { click(tab, done) }
+  expect score(tab) == "8 of 10 demands met in the plan, 8 today" and to_move(tab) == nothing
+  expect tab.count(css(".pin[aria-pressed=true]")) == 0
+  tab.press("ctrl+z")
+  settle()
+  expect score(tab) == "8 of 10 demands met" and tab.is_disabled("Undo")
+}
+
+test "the button does nothing while the plan is out of date, even if the tab hasn't heard so" {
+  var setup = den()
+  setup.cables[1].input_note = none
+  tab = open_room(setup)
+  setup.cables[2].name = "Teal"
+  is_heard = each(true, false)
+  tab.store(:local, "setup", json.encode(setup), is_heard: is_heard)
+  expect tab.is_disabled(done) == is_heard
+  tab.focus(done)
+  tab.press("enter")
+  settle()
+  expect tab.stored(:local, "setup") == json.encode(setup)
+  expect to_move(tab) == ["1 change", "Plug Blue into Television · HDMI 2"]
 }

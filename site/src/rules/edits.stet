@@ -3,8 +3,10 @@
 import ./formats { Answer, Format }
 import ./gear { Activity, Cable, Device, Direction, Port, Socket }
 import ./names { told_apart }
+import ./plan { Plan }
 import ./setup { Ability, Carrier, Setup }
 import ./shop { Part }
+import ./steps
 import ./wiring { Link }
 
 // The id of something that hasn't been added yet. It gets a real one when it is.
@@ -23,6 +25,7 @@ pub type Edit =
   | pin(Link)
   | unpin(cable: Int)
   | answer(Ability, Answer)
+  | note_as_planned(Plan)
 
 pub fn apply(edit setup: Setup, change: Edit) {
   match change {
@@ -44,6 +47,8 @@ pub fn apply(edit setup: Setup, change: Edit) {
     :pin(link) => pin(edit setup, link)
     :unpin(id) => unpin(edit setup, id)
     :answer(ability, answer) => set_answer(edit setup, ability, answer)
+    // The plan may be out of date, if only by another tab's change that hasn't been heard of.
+    :note_as_planned(plan) => if plan.setup == setup { setup.cables = steps.rewired(plan) }
   }
 
   tidy(edit setup)

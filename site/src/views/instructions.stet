@@ -37,6 +37,17 @@ pub view WiringList(plan: Plan) {
     title="Plug it in"
     hint="Pin a cable that’s buried in the wall, and the plan works around it."
   >
+    // A button that's really disabled would lose the focus, and the key for undo with it.
+    view tools() {
+      <button
+        class="small"
+        aria-disabled={room.is_planning}
+        data-tip="Notes the plan as today’s wiring"
+        on.click={room.change(:note_as_planned(plan))}
+      >
+        <Icon name={icons.check}/>"It’s wired like this"
+      </button>
+    }
     <data_table.Table
       table={@table}
       label="Wiring"

@@ -83,3 +83,26 @@ test "the button does nothing while the plan is out of date, even if the tab has
   expect tab.stored(:local, "setup") == json.encode(setup)
   expect to_move(tab) == ["1 change", "Plug Blue into Television · HDMI 2"]
 }
+
+test "a cable that can't do its job, or whose port has another's pin, is replaced by a spare" {
+  var setup = den()
+  if each(true, false) {
+    setup.cables[1].carries.set(:uhd, :unknown)
+  } else {
+    setup.cables[2].input_pin = at(2, 1)
+  }
+
+  expect to_move(open_room(setup)) == [
+    "4 changes",
+    "Unplug Blue from Console · HDMI out",
+    "Unplug Blue from Television · HDMI 2",
+    "Plug Green into Console · HDMI out",
+    "Plug Green into Television · HDMI 2",
+  ]
+}
+
+test "cables that would do as well as each other aren't swapped" {
+  var setup = den()
+  setup.cables.reverse()
+  expect to_move(open_room(setup)) == nothing
+}

@@ -10,6 +10,7 @@ import ./rules/plan { Plan }
 import ./rules/setup { Setup }
 import ./search/advice { Advice, Prospect, advise, prospects }
 import ./search/planner { Proposal }
+import ./search/rewiring
 
 var history = undo.History<Setup>.new(max_steps: 200)
 
@@ -64,7 +65,7 @@ task keep_planning {
 }
 
 fn proposals(current: Setup) -> (Proposal, Proposal?) {
-  (planner.propose(current), planner.for_today(current))
+  (rewiring.propose(current), planner.for_today(current))
 }
 
 // This runs beside the advice, since in a big room either can take a while.

@@ -136,6 +136,10 @@ pub fn Setup.has_notes(self) -> Bool {
   @cables.any(cable => cable.output_note is not none or cable.input_note is not none)
 }
 
+pub fn Setup.without_notes(self) -> Setup {
+  Setup { ..self, cables: @cables.map(cable => cable.without_notes()) }
+}
+
 // The room with nothing moved. It has only the cables with both ends noted, each pinned there.
 pub fn Setup.as_wired_today(self) -> Setup {
   joined = @cables.filter(cable => cable.output_note is not none and cable.input_note is not none)

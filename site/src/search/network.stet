@@ -1,7 +1,7 @@
 // A setup as the search sees it: every hop that could ever be made, in numbered lists.
 import ../rules/formats { Connector, Format, Medium }
 import ../rules/gear { Demand, Port, Socket }
-import ../rules/routes { port_carrier }
+import ../rules/routes { Hop, port_carrier }
 import ../rules/setup { Carrier, Setup }
 
 // A set of formats, with a bit for each.
@@ -78,6 +78,20 @@ pub fn Network.device_count(self) -> Int { @exits.size }
 
 // Numbers each pair of an activity and a device.
 pub fn Network.slot(self, activity: Int, device: Int) -> Int { activity * @device_count() + device }
+
+pub fn Network.can_carry(self, cable: Int, formats: Formats) -> Bool {
+  (@cable_formats[cable] & formats) == formats
+}
+
+pub fn Network.jack_at(self, socket: Socket) -> Int {
+  @jacks.find_where(jack => jack.socket == socket) else panic("the port is one of the setup's")
+}
+
+pub fn Network.move_for(self, hop: Hop) -> Int {
+  (from, to) = (@jack_at(hop.from()), @jack_at(hop.to()))
+  @moves.find_where(move => move.from() == from and move.to() == to)
+    else panic("the hop is possible")
+}
 
 fn Network.facing(self, direction: gear.Direction) -> List<Int> {
   positions(@jacks.size).filter(jack => @jacks[jack].port.direction == direction)

@@ -5,6 +5,7 @@
 import ../rules/setup { Setup }
 import ../rules/wiring { Link }
 import ./network { Formats, Move, Network, Wish, pictures }
+import ./tally { Need }
 
 // `move` is the one that made the link.
 data Plugged { move: Int, needs: Formats, cable: Int? }
@@ -167,6 +168,10 @@ fn Patch.find_cable(edit self, network: Network, output: Int, edit asked: List<I
   }
 
   false
+}
+
+pub fn Patch.needs(self) -> List<Need> {
+  @plugged.filter_map(link => link.map(it => Need { move: it.move, formats: it.needs }))
 }
 
 pub fn Patch.link_at(self, setup: Setup, network: Network, output: Int) -> Link? {

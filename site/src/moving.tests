@@ -2,7 +2,10 @@
 import json
 import test_tabs { css }
 import ./rules/bench { at, den }
-import ./visit { click, open_example, open_room, outcomes, score, settle, to_move, today }
+import ./example
+import ./visit {
+  click, open_example, open_room, outcomes, score, settings, settle, to_move, today, wiring,
+}
 import ./rules/gear
 
 with test_tabs
@@ -105,4 +108,78 @@ test "cables that would do as well as each other aren't swapped" {
   var setup = den()
   setup.cables.reverse()
   expect to_move(open_room(setup)) == nothing
+}
+
+test "the plan, with its settings and drawing, follows today's wiring where that's as good" {
+  var setup = den()
+  (setup.cables[0].input_note, setup.cables[1].input_note) = (at(2, 1), at(2, 0))
+  tab = open_room(setup)
+  expect score(tab) == "2 of 2 demands met in the plan, 2 today" and to_move(tab) == nothing
+  expect settings(tab, 1) == ["Player Send 4K", "Television HDMI 2"]
+  expect wiring(tab) == [
+    "Red: Player · HDMI out > Television · HDMI 2",
+    "Blue: Console · HDMI out > Television · HDMI 1",
+  ]
+  expect tab.count(css(".lead")) == 2 and tab.count(css(".lead[data-cable='2']")) == 0
+}
+
+test "two ends that trade ports take three steps, which the button notes as done" {
+  set_time_limit(120s)
+  var setup = den()
+  setup.activities[1].picture = :uhd_120
+  tab = open_room(setup)
+
+  // Trading at the television's end would be as good.
+  trade: List<Text> = [
+    "2 changes",
+    "Unplug Red from Player · HDMI out",
+    "Move Blue from Console · HDMI out to Player · HDMI out",
+    "Plug Red into Console · HDMI out",
+  ]
+  expect to_move(tab) == trade
+  click(tab, done)
+  expect score(tab) == "2 of 2 demands met in the plan, 2 today" and to_move(tab) == nothing
+  if each(true, false) {
+    tab.reload()
+    settle()
+    expect score(tab) == "2 of 2 demands met in the plan, 2 today" and to_move(tab) == nothing
+  } else {
+    click(tab, "Undo")
+    expect to_move(tab) == trade
+  }
+}
+
+test "removing the player leaves its cable in the television, with nothing to move" {
+  tab = open_room(den())
+  for label in ["Your gear", "Edit Player", "Remove"] { click(tab, label) }
+  expect tab.texts(css(".cables tbody td:nth-child(5)"))[0] == "Television · HDMI 1"
+  click(tab, "Hookup")
+  expect to_move(tab) == nothing
+}
+
+test "the example, as it might be wired today, takes four changes" {
+  var setup = example.living_room()
+  notes = [
+    (0, at(6, 6), at(8, 1)),
+    (2, at(1, 1), at(6, 1)),
+    (1, at(2, 1), at(7, 1)),
+    (3, at(3, 1), at(7, 2)),
+    (4, at(4, 1), at(7, 3)),
+    (5, at(7, 4), at(6, 3)),
+    (7, at(5, 1), at(6, 5)),
+  ]
+  for (cable, output, input) in notes {
+    (setup.cables[cable].output_note, setup.cables[cable].input_note) = (output, input)
+  }
+
+  tab = open_room(setup)
+  expect score(tab) == "8 of 10 demands met in the plan, 7 today"
+  expect today(tab, "Film night") == ["Only 1080p"] and tab.count(css(".today")) == 1
+  expect to_move(tab) == [
+    "4 changes",
+    "Unplug Braided HDMI from Blu-ray player · HDMI out",
+    "Move In-wall HDMI from Old receiver · HDMI out to Blu-ray player · HDMI out",
+    "Plug Coaxial lead into Blu-ray player · Coaxial out",
+    "Plug Coaxial lead into Old receiver · Coaxial",
+  ]
 }

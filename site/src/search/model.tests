@@ -5,7 +5,9 @@ import ../rules/formats { Answer, Capabilities, Connector, Format }
 import ../rules/gear { Activity, Cable, Device, Kind, Port, Socket }
 import ../rules/plan { Plan }
 import ../rules/setup { Setup }
+import ../rules/steps
 import ./planner
+import ./rewiring
 import ./rooms { branching_room, small_room, with_notes }
 
 // From the humblest to the best.
@@ -92,6 +94,13 @@ fn Room.best(self, wires: List<Wire>, next: Int) -> Score {
   cable = @setup.cables.get(next) else return @score(wires)
 
   var best = @best(wires, next + 1)
+  for wire in @places(wires, cable, next) { best = max(best, @best(wires + [wire], next + 1)) }
+  best
+}
+
+// Each way that one more cable could be plugged in.
+fn Room.places(self, wires: [Wire], cable: Cable, at: Int) -> List<Wire> {
+  var found = List<Wire>()
   for from, output in @ends {
     if output.port.direction != :output or not @is_open(wires, cable, cable.output_pin, from) {
       continue
@@ -102,11 +111,11 @@ fn Room.best(self, wires: List<Wire>, next: Int) -> Score {
         continue
       }
 
-      best = max(best, @best(wires + [Wire { cable: next, from, to }], next + 1))
+      found.push(Wire { cable: at, from, to })
     }
   }
 
-  best
+  found
 }
 
 // `heard` has the wire that each device so far listens to, turned to point at that device.
@@ -310,6 +319,82 @@ test "today, each demand gets the same as trying every setting with the noted ca
   set_time_limit(120s)
   seed = u32(each(0..300))
   compare_today(with_notes(if seed < 200 { small_room(seed) } else { branching_room(seed) }, seed))
+}
+
+// Where the end of a cable that a wiring doesn't use is left.
+fn Room.left_in(self, wires: [Wire], pin: Socket?, note: Socket?) -> Socket? {
+  if pin is not none { return pin }
+  socket = try note
+  is_wanted = wires.any(it => @ends[it.from].socket() == socket or @ends[it.to].socket() == socket)
+    or @setup.cables.any(it => it.output_pin == socket or it.input_pin == socket)
+  if is_wanted { none } else { socket }
+}
+
+fn Room.changes(self, wires: [Wire]) -> Int {
+  var count = 0
+  for at, cable in @setup.cables {
+    wire = wires.first_where(it => it.cable == at)
+    output = if wire is some(it) {
+      some(@ends[it.from].socket())
+    } else {
+      @left_in(wires, cable.output_pin, cable.output_note)
+    }
+
+    input = if wire is some(it) {
+      some(@ends[it.to].socket())
+    } else {
+      @left_in(wires, cable.input_pin, cable.input_note)
+    }
+
+    if output != cable.output_note { count += 1 }
+    if input != cable.input_note { count += 1 }
+  }
+
+  count
+}
+
+// The fewest changes of any wiring with a score, or `most` if none takes fewer than that.
+fn Room.fewest(self, wanted: Score, wires: List<Wire>, next: Int, most: Int) -> Int {
+  cable = @setup.cables.get(next) else {
+    count = @changes(wires)
+    return if count < most and @score(wires) == wanted { count } else { most }
+  }
+
+  var fewest = @fewest(wanted, wires, next + 1, most)
+  for wire in @places(wires, cable, next) {
+    fewest = @fewest(wanted, wires + [wire], next + 1, fewest)
+  }
+
+  fewest
+}
+
+// A search with little effort has to own up whenever it misses the fewest.
+fn compare_changes(setup: Setup) {
+  if not setup.has_notes() { return }
+  room = Room(setup)
+  best = room.best([], 0)
+  fewest = room.fewest(best, [], 0, Int.max_value())
+  proposal = rewiring.propose(setup)
+  expect_score(proposal, best)
+  expect steps.change_count(proposal.plan) == fewest and not proposal.may_take_fewer
+  for effort in [1, 300, 1000] {
+    hurried = rewiring.propose(setup, effort: effort)
+    expect_score(hurried, best)
+    expect steps.change_count(hurried.plan) == fewest or hurried.may_take_fewer
+  }
+}
+
+test "with notes, the plan takes as few changes as any wiring that's as good" (seed: u32) {
+  set_time_limit(120s)
+  compare_changes(with_notes(small_room(seed), seed))
+}
+
+test "the changes are the fewest in the same rooms on every run" {
+  set_time_limit(120s)
+  seed = u32(each(0..300))
+  compare_changes(
+    with_notes(if seed < 220 { small_room(seed) } else { branching_room(seed) }, seed)
+  )
 }
 
 fn formats_if_scaling(take room: Setup, answer: Answer) -> List<Format?> {

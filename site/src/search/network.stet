@@ -153,4 +153,5 @@ fn are_twins(setup: Setup, a: Jack, b: Jack) -> Bool {
   a.device == b.device
     and Port { ..a.port, id: b.port.id, name: b.port.name } == b.port
     and not setup.cables.any(cable => cable.is_pinned_to(a.socket) or cable.is_pinned_to(b.socket))
+    and not setup.cables.any(cable => cable.is_noted_in(a.socket) or cable.is_noted_in(b.socket))
 }

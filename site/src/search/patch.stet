@@ -4,6 +4,7 @@
 // are matched to the links, and swapped round, as those needs grow.
 import ../rules/setup { Setup }
 import ../rules/wiring { Link }
+import ./allowance { Allowance }
 import ./network { Formats, Move, Network, Wish, pictures }
 import ./tally { Need }
 
@@ -22,6 +23,9 @@ pub type Patch {
   holders: List<Int?>,
   // For each activity and device, its feed.
   feeds: List<Feed?>,
+  link_count: Int = 0,
+  // Any limit on the changes from today's wiring.
+  allowance: Allowance? = none,
 }
 
 // What a move changed. `needs` is none if the link wasn't there before. `onward` has the steps
@@ -43,6 +47,23 @@ pub fn Patch.new(setup: Setup, network: Network) -> Patch {
   }
 
   patch
+}
+
+// The same wiring, from now on held to a limit.
+pub fn Patch.limited(take self, network: Network, take allowance: Allowance) -> Patch {
+  var counted = allowance
+  for link in @needs() { counted.recount(network, link.move, none, link.formats) }
+  Patch { ..self, allowance: counted }
+}
+
+// What the search keeps low: the quick count of changes if there's a limit, and otherwise links.
+pub fn Patch.outlay(self) -> Int { @allowance?.least else @link_count }
+
+pub fn Patch.is_limited(self) -> Bool { @allowance is not none }
+
+pub fn Patch.is_within_limit(self, network: Network) -> Bool {
+  allowance = @allowance else return true
+  allowance.covers(network, @needs())
 }
 
 pub fn Patch.has_link(self, move: Move) -> Bool { @peers[move.output] == move.input }
@@ -70,7 +91,13 @@ pub fn Patch.advance(edit self, network: Network, index: Int, wish: Wish) -> Ste
 
   formats = try @sent(network, move, wish)
   var step = Step { move: index, slot, feed, needs: @plugged[move.output]?.needs }
-  if not @plug(network, index, (step.needs else 0) | formats) { return none }
+  needs = (step.needs else 0) | formats
+  @recount(network, index, step.needs, needs)
+  if @allowance?.is_overdrawn() == true or not @plug(network, index, needs) {
+    @recount(network, index, needs, step.needs)
+    return none
+  }
+
   @feeds[slot] = Feed { move: index, formats: (feed?.formats else 0) | formats }
 
   // If the sound was wired first, it's now inside this picture, which has to go on with it.
@@ -86,6 +113,13 @@ pub fn Patch.advance(edit self, network: Network, index: Int, wish: Wish) -> Ste
   }
 
   step
+}
+
+// None means that there's no link.
+fn Patch.recount(edit self, network: Network, move: Int, before: Formats?, after: Formats?) {
+  if before is none { @link_count += 1 }
+  if after is none { @link_count -= 1 }
+  if edit @allowance is some(allowance) { allowance.recount(network, move, before, after) }
 }
 
 // A wish's format, with any picture that it's still inside on a move. This is none if the move
@@ -114,6 +148,7 @@ pub fn Patch.retreat(edit self, network: Network, step: Step) {
   move = network.moves[step.move]
   @feeds[step.slot] = step.feed
   link = @plugged[move.output] else panic("a step has a link")
+  @recount(network, step.move, link.needs, step.needs)
   if step.needs is some(needs) {
     @plugged[move.output] = Plugged { ..link, needs }
     return

@@ -14,8 +14,14 @@ import ./ways { Way }
 const usual_effort = 3_000_000
 
 // `undecided` has the demands that the search gave up on, which may yet be possible.
-// `unsettled` has those for which it gave up on a fallback.
-pub data Proposal { plan: Plan, undecided: List<Demand>, unsettled: List<Demand> }
+// `unsettled` has those for which it gave up on a fallback. With `may_take_fewer`, it gave up on
+// finding a wiring that's nearer to today's.
+pub data Proposal {
+  plan: Plan,
+  undecided: List<Demand>,
+  unsettled: List<Demand>,
+  may_take_fewer: Bool = false,
+}
 
 data Kept { demand: Demand, format: Format, wish: Wish }
 
@@ -31,7 +37,7 @@ type Planner {
 }
 
 pub fn propose(setup: Setup, effort: Int = usual_effort, with_fallbacks: Bool = true) -> Proposal {
-  network = Network(setup)
+  network = Network(setup.without_notes())
   var planner = Planner { network, bare: Patch(setup, network), effort }
   for demand in setup.demands() { _ = planner.keep(setup, demand, demand.format) }
 

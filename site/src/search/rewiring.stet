@@ -4,6 +4,7 @@ import ../rules/plan { Plan }
 import ../rules/routes { Hop, Route }
 import ../rules/setup { Setup }
 import ../rules/wiring { Link }
+import ./allowance { Allowance }
 import ./network { Network, Wish, wish_for }
 import ./patch { Patch }
 import ./planner { Proposal }
@@ -11,12 +12,16 @@ import ./solver
 import ./tally { Tally }
 import ./ways { Way }
 
-pub fn propose(setup: Setup) -> Proposal {
+// How many moves to try for one limit on the changes before giving up on it.
+const usual_effort = 1_000_000
+
+pub fn propose(setup: Setup, effort: Int = usual_effort) -> Proposal {
   if not setup.has_notes() { return planner.propose(setup) }
   afresh = planner.propose(setup.without_notes())
-  rewirer = Rewirer(setup, afresh.plan.routes)
-  ways = afresh.plan.routes.map(route => route.hops.map(hop => rewirer.network.move_for(hop)))
-  Proposal { ..afresh, plan: rewirer.plan(setup, afresh.plan.routes, ways) }
+  routes = afresh.plan.routes
+  rewirer = Rewirer(setup, routes)
+  (ways, is_fewest) = rewirer.nearest(rewirer.ways_of(routes), effort)
+  Proposal { ..afresh, plan: rewirer.plan(setup, routes, ways), may_take_fewer: not is_fewest }
 }
 
 // There's a wish for each route of the plan without notes.
@@ -26,6 +31,45 @@ fn Rewirer.new(setup: Setup, routes: [Route]) -> Rewirer {
   network = Network(setup)
   wishes = routes.map(it => wish_for(setup, it.demand, it.format) else panic("it was granted"))
   Rewirer { bare: Patch(setup, network), tally: Tally(setup, network), network, wishes }
+}
+
+fn Rewirer.ways_of(self, routes: [Route]) -> List<Way> {
+  routes.map(route => route.hops.map(hop => @network.move_for(hop)))
+}
+
+// Improves on a way for each wish, and says whether the result is sure to take the fewest changes.
+fn Rewirer.nearest(self, take known: List<Way>, effort: Int) -> (List<Way>, Bool) {
+  var best = known, allowance = Allowance(@tally, @network, @wishes)
+
+  // Most rooms take few changes, and a low limit makes for a short search.
+  while allowance.limit < @changes(best) {
+    match @solve(allowance, effort) {
+      :found(ways) => return (ways, true)
+      :impossible => allowance.limit += 1
+      :gave_up => break
+    }
+  }
+
+  // Failing that, it comes down from above as far as it can.
+  fewest_possible = allowance.limit
+  while fewest_possible < @changes(best) {
+    allowance.limit = @changes(best) - 1
+    match @solve(allowance, effort) {
+      :found(ways) => best = ways
+      :impossible => break
+      :gave_up => return (best, false)
+    }
+  }
+
+  (best, true)
+}
+
+fn Rewirer.solve(self, allowance: Allowance, effort: Int) -> solver.Outcome {
+  solver.solve(@network, @bare.limited(@network, allowance), @wishes, effort)
+}
+
+fn Rewirer.changes(self, ways: [Way]) -> Int {
+  @tally.choose(@network, @wired(ways).needs()).changes
 }
 
 fn Rewirer.wired(self, ways: [Way]) -> Patch {

@@ -1,6 +1,9 @@
+import ../rules/edits
 import ../rules/formats { Format }
 import ../rules/steps
-import ./rooms { random_room, with_notes }
+import ./big_room { big_room }
+import ./rooms { random_room, shuffled, with_notes }
+import ../rules/gear
 
 fn delivered(plan: Plan) -> List<Format?> {
   plan.setup.demands().map(demand => plan.route(demand)?.format)
@@ -15,7 +18,43 @@ test "notes change nothing that a demand gets, and the search counts changes as 
   expect plan.setup == setup and delivered(plan) == delivered(afresh)
 
   rewirer = Rewirer(setup, plan.routes)
-  ways = plan.routes.map(route => route.hops.map(hop => rewirer.network.move_for(hop)))
-  choice = rewirer.tally.choose(rewirer.network, rewirer.wired(ways).needs())
-  expect choice.changes == steps.change_count(plan)
+  expect rewirer.changes(rewirer.ways_of(plan.routes)) == steps.change_count(plan)
+}
+
+// These rooms are too big for the slow planner.
+test "the order of the gear doesn't change the count, and once it's done there's no more to move" {
+  set_time_limit(120s)
+  seed = u32(each(0..200))
+  var setup = with_notes(random_room(seed), seed)
+  (a, b) = (propose(setup), propose(shuffled(setup, seed)))
+  expect not a.may_take_fewer and not b.may_take_fewer
+  expect steps.change_count(a.plan) == steps.change_count(b.plan)
+  edits.apply(edit setup, :note_as_planned(a.plan))
+  expect steps.change_count(propose(setup).plan) == 0
+  today = planner.for_today(setup) else return
+  expect delivered(today.plan) == delivered(a.plan)
+    or setup.cables.any(it => is_out_of_bounds(setup, it))
+}
+
+// Whether a cable may do more today than the plan could ask of it.
+fn is_out_of_bounds(setup: Setup, cable: gear.Cable) -> Bool {
+  gear.Direction.all.any(
+    end => cable.note(end) is some(socket) and not setup.may_plug(cable, end, socket)
+  )
+}
+
+test "a big room with a few ends pulled out has just those put back" {
+  set_time_limit(120s)
+  var setup = shuffled(big_room(10), 3)
+  edits.apply(edit setup, :note_as_planned(planner.propose(setup).plan))
+  setup = shuffled(setup, 4)
+  var pulled = 0
+  for edit cable in setup.cables {
+    if pulled == 3 or cable.output_note is none { continue }
+    cable.output_note = none
+    pulled += 1
+  }
+
+  proposal = propose(setup)
+  expect steps.change_count(proposal.plan) == 3 and not proposal.may_take_fewer
 }

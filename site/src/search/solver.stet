@@ -11,6 +11,9 @@ const plenty = 6
 
 const first_round_effort = 4000
 
+// Counting a wiring's changes takes about as long as trying this many moves.
+const count_effort = 50
+
 type Search { patch: Patch, chosen: List<Way?>, dead_ends: List<Int>, effort: Int }
 
 // Adds to `start`, trying about `effort` moves at most. It works in rounds that double in length.
@@ -45,27 +48,36 @@ pub fn follow(network: Network, edit patch: Patch, wish: Wish, way: Way) -> igno
 fn Search.finish(edit self, network: Network, wishes: [Wish]) -> Bool {
   urgent = @most_urgent(network, wishes) else return true
 
-  // The ways that need the fewest new cables go first, which keeps the wiring tidy.
-  for new_links in 0..network.device_count() {
-    scout = ways.scout(network, edit @patch, wishes[urgent], @effort, new_links: new_links)
+  // The ways that need the fewest new cables or changes go first, which keeps the wiring tidy.
+  var price = 0
+  loop {
+    scout = ways.scout(network, edit @patch, wishes[urgent], @effort, price: price)
     @effort = scout.effort
     for way in scout.ways {
       if @try_way(network, wishes, urgent, way) { return true }
       if @effort <= 0 { return false }
     }
 
-    if not scout.wanted_more_links { break }
+    if not scout.wanted_more { return false }
+    price += 1
   }
-
-  false
 }
 
 fn Search.try_way(edit self, network: Network, wishes: [Wish], index: Int, way: Way) -> Bool {
   steps = follow(network, edit @patch, wishes[index], way)
   @chosen[index] = way
-  if @finish(network, wishes) { return true }
+  if @may_go_on(network, index) and @finish(network, wishes) { return true }
   @chosen[index] = none
   for step in reverse steps { @patch.retreat(network, step) }
+  false
+}
+
+// Whether the wiring is within any limit on changes, now that a wish has been granted.
+fn Search.may_go_on(edit self, network: Network, index: Int) -> Bool {
+  if not @patch.is_limited() { return true }
+  @effort -= count_effort
+  if @patch.is_within_limit(network) { return true }
+  @dead_ends[index] += 1
   false
 }
 

@@ -43,6 +43,21 @@ fn home_of(setup: Setup, network: Network, cable: Cable, end: Direction) -> Home
   if is_claimed { :pushed_out } else { :jack(network.jack_at(socket)) }
 }
 
+// How many ends have to be brought to a link's two jacks, at best.
+pub fn Tally.arrivals(self, network: Network, index: Int, formats: Formats) -> Int {
+  move = network.moves[index]
+  (at_output, at_input) = (@residents[move.output], @residents[move.input])
+  if suits(network, move, at_output, formats) {
+    return if at_output == at_input { 0 } else { 1 }
+  }
+
+  if suits(network, move, at_input, formats) { 1 } else { 2 }
+}
+
+fn suits(network: Network, move: Move, resident: Int?, formats: Formats) -> Bool {
+  resident is some(cable) and network.can_carry(cable, formats) and move.cables.has(cable)
+}
+
 // A cable for each link, and the changes that they come to. No other choice comes to fewer.
 pub data Choice { cables: List<Int>, changes: Int }
 

@@ -11,30 +11,30 @@ pub type Scout {
   enough: Int,
   pub readonly effort: Int,
   pub readonly ways: List<Way> = [],
-  // Whether it turned back anywhere for want of another new link.
-  pub readonly wanted_more_links: Bool = false,
+  // Whether it turned back anywhere for want of more to spend.
+  pub readonly wanted_more: Bool = false,
   trail: Way = [],
 }
 
-// With `new_links`, it lists only the ways that add exactly that many. The patch ends as it began,
-// though its cables may have been swapped.
+// With `price`, it lists only the ways that add exactly that to the patch's outlay. The patch ends
+// as it began, though its cables may have been swapped.
 pub fn scout(
   network: Network,
   edit patch: Patch,
   wish: Wish,
   effort: Int,
   enough: Int = Int.max_value(),
-  new_links: Int? = none,
+  price: Int? = none,
 ) -> Scout {
   var found = Scout { wish, enough, effort }
-  found.explore(network, edit patch, wish.source, new_links)
+  found.explore(network, edit patch, wish.source, price.map(it => patch.outlay() + it))
   found.ways.sort_by(way => way.size)
   found
 }
 
-fn Scout.explore(edit self, network: Network, edit patch: Patch, device: Int, new_links: Int?) {
+fn Scout.explore(edit self, network: Network, edit patch: Patch, device: Int, outlay: Int?) {
   if device == @wish.target {
-    if (new_links else 0) == 0 { @ways.push(@trail) }
+    if outlay is none or outlay == patch.outlay() { @ways.push(@trail) }
     return
   }
 
@@ -43,19 +43,13 @@ fn Scout.explore(edit self, network: Network, edit patch: Patch, device: Int, ne
     @effort -= 1
     move = network.moves[index]
     next = network.jacks[move.to()].device
-    is_new = not patch.has_link(move)
     if patch.skips_a_twin(network, move) or @has_visited(network, next) { continue }
     step = patch.advance(network, index, @wish) else continue
-    if is_new and new_links == 0 {
-      @wanted_more_links = true
+    if outlay is some(most) and patch.outlay() > most {
+      @wanted_more = true
     } else {
       @trail.push(index)
-      @explore(
-        network,
-        edit patch,
-        next,
-        if is_new { new_links.map(left => left - 1) } else { new_links },
-      )
+      @explore(network, edit patch, next, outlay)
       _ = @trail.pop()
     }
 

@@ -105,7 +105,9 @@ view Hookup() {
       if room.proposal is some(proposal) {
         <Drawing plan={proposal.plan}/>
         <Suggestions plan={proposal.plan}/>
-        if proposal.plan.setup.has_notes() { <WhatToMove plan={proposal.plan}/> }
+        if proposal.plan.setup.has_notes() {
+          <WhatToMove plan={proposal.plan} may_take_fewer={proposal.may_take_fewer}/>
+        }
         <WiringList plan={proposal.plan}/>
         <InputSettings plan={proposal.plan}/>
       }

@@ -3,6 +3,7 @@ import json
 import test_tabs { css }
 import ./rules/bench { at, den }
 import ./example
+import ./search/rooms { random_room, with_notes }
 import ./visit {
   click, open_example, open_room, outcomes, score, settings, settle, to_move, today, wiring,
 }
@@ -182,4 +183,29 @@ test "the example, as it might be wired today, takes four changes" {
     "Plug Coaxial lead into Blu-ray player · Coaxial out",
     "Plug Coaxial lead into Old receiver · Coaxial",
   ]
+}
+
+test "the page offers to pin the ends that are out of reach, and then relies on them" {
+  var setup = den()
+  setup.devices[2].is_out_of_reach = true
+  tab = open_room(setup)
+  expect score(tab) == "0 of 2 demands met in the plan, 2 today" and to_move(tab) == nothing
+  expect tab.texts(css(".caveat")) == [
+    "Red is in Television · HDMI 1, which is out of reach, so the plan can’t rely on it.",
+    "Blue is in Television · HDMI 2, which is out of reach, so the plan can’t rely on it.",
+  ]
+  for label in ["Pin Red to Television · HDMI 1", "Pin Blue to Television · HDMI 2"] {
+    click(tab, label)
+  }
+
+  expect score(tab) == "2 of 2 demands met in the plan, 2 today" and to_move(tab) == nothing
+  expect tab.count(css(".caveat")) == 0
+}
+
+test "the page owns up when the search gave up on finding fewer changes" {
+  set_time_limit(300s)
+
+  // If the random rooms change and this fails, look for another seed.
+  tab = open_room(with_notes(random_room(494), 494))
+  expect tab.is_visible("There were too many wirings to try, so fewer changes may do.")
 }

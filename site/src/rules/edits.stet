@@ -24,6 +24,7 @@ pub type Edit =
   | add_part(Part)
   | pin(Link)
   | unpin(cable: Int)
+  | pin_far_end(cable: Int, Direction, Socket)
   | answer(Ability, Answer)
   | note_as_planned(Plan)
 
@@ -46,6 +47,7 @@ pub fn apply(edit setup: Setup, change: Edit) {
     :add_part(part) => setup = shop.with_part(setup, part)
     :pin(link) => pin(edit setup, link)
     :unpin(id) => unpin(edit setup, id)
+    :pin_far_end(id, end, socket) => pin_far_end(edit setup, id, end, socket)
     :answer(ability, answer) => set_answer(edit setup, ability, answer)
     // The plan may be out of date, if only by another tab's change that hasn't been heard of.
     :note_as_planned(plan) => if plan.setup == setup { setup.cables = steps.rewired(plan) }
@@ -163,6 +165,14 @@ fn pin(edit setup: Setup, link: Link) {
 fn unpin(edit setup: Setup, id: Int) {
   cable = setup.cable(id) else return
   put_cable(edit setup, unpinned(setup, cable))
+}
+
+// The offer may have lapsed since it was drawn.
+fn pin_far_end(edit setup: Setup, id: Int, end: Direction, socket: Socket) {
+  var cable = copy (setup.cable(id) else return)
+  if setup.far_end(cable, end) != socket { return }
+  cable.set_pin(end, socket)
+  put_cable(edit setup, cable)
 }
 
 // The button may have been drawn for an older plan, so a pin that's there outranks the link.

@@ -96,6 +96,24 @@ test "pins and reach neither set nor drop a note" {
   expect notes(pinned) == notes(den()) and notes(far) == notes(den())
 }
 
+test "an end that's out of reach is pinned where it is, but not once the offer has lapsed" {
+  var setup = den()
+  setup.devices[2].is_out_of_reach = true
+  lapse = each(0..5)
+  match lapse {
+    0 => setup.cables[0].input_pin = at(2, 1)
+    1 => setup.cables[2].input_pin = at(2, 0)
+    2 => setup.cables[0].input_note = none
+    3 => setup.devices[2].is_out_of_reach = false
+    else => {}
+  }
+
+  var expected = copy setup
+  if lapse == 4 { expected.cables[0].input_pin = at(2, 0) }
+  apply(edit setup, :pin_far_end(0, :input, at(2, 0)))
+  expect setup == expected
+}
+
 test "a file can't have two cables in one port today, or one in a port that it doesn't fit" {
   var setup = den()
   expect is_consistent(setup)

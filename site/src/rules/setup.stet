@@ -132,6 +132,14 @@ pub fn Setup.may_note(self, cable: Cable, end: Direction, socket: Socket) -> Boo
     and not @cables.any(other => other.id != cable.id and other.is_noted_in(socket))
 }
 
+// The out-of-reach port that an unpinned end is in today, unless another cable is pinned there.
+pub fn Setup.far_end(self, cable: Cable, end: Direction) -> Socket? {
+  socket = try cable.note(end)
+  is_far = @device(socket.device)?.is_out_of_reach == true
+  is_claimed = @cables.any(other => other.is_pinned_to(socket))
+  if is_far and cable.pin(end) is none and not is_claimed { socket } else { none }
+}
+
 pub fn Setup.has_notes(self) -> Bool {
   @cables.any(cable => cable.output_note is not none or cable.input_note is not none)
 }

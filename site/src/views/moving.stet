@@ -1,11 +1,14 @@
 // What to move, to get from today's wiring to the plan's.
+import icons { Icon }
 import ../room
+import ../rules/gear { Cable, Direction }
 import ../rules/plan { Plan }
+import ../rules/setup { Setup }
 import ../rules/steps
 import ../words
 import ./parts { Section }
 
-pub view WhatToMove(plan: Plan) {
+pub view WhatToMove(plan: Plan, may_take_fewer: Bool) {
   live listed = steps.in_order(plan)
 
   // Steps from a wiring that's no longer today's could put a plug in a full port.
@@ -24,6 +27,30 @@ pub view WhatToMove(plan: Plan) {
           for index, step in @listed key index { <li>{words.step(plan.setup, step)}</li> }
         </ol>
       }
+      if may_take_fewer {
+        <p class="caveat">"There were too many wirings to try, so fewer changes may do."</p>
+      }
+      for cable in plan.setup.cables {
+        for end in Direction.all { <FarEnd setup={plan.setup} cable={cable} end={end}/> }
+      }
     </div>
   </Section>
+}
+
+view FarEnd(setup: Setup, cable: Cable, end: Direction) {
+  socket = setup.far_end(cable, end) else return
+  place = words.place(setup, socket)
+
+  <div class="far row">
+    <p class="caveat">
+      "{cable.name} is in {place}, which is out of reach, so the plan can’t rely on it."
+    </p>
+    <button
+      class="small screen-only"
+      aria-label="Pin {cable.name} to {place}"
+      on.click={room.change(:pin_far_end(cable.id, end, socket))}
+    >
+      <Icon name={icons.pin}/>"Pin it there"
+    </button>
+  </div>
 }

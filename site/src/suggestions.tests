@@ -2,7 +2,7 @@ import test_tabs { css }
 import ./example
 import ./rules/bench { cables, device, split_room, watch }
 import ./rules/setup { Setup }
-import ./visit { click, open_example, open_room, outcomes, score }
+import ./visit { click, open_example, open_room, outcomes, score, to_move }
 
 with test_tabs
 
@@ -96,4 +96,16 @@ test "one long cable is suggested between two devices that are both out of reach
   expect tab.texts(css(".suggestion h3")) == [name]
   click(tab, "Add {name}")
   expect score(tab) == "1 of 1 demand met"
+}
+
+test "with notes, a part says how many changes it takes, and that's what there is to move" {
+  set_time_limit(120s)
+  tab = open_example()
+  expect tab.count(css(".suggestion")) == 3 and tab.count(css(".changes")) == 0
+  click(tab, "It’s wired like this")
+  expect tab.count(css(".changes")) == 3
+  expect tab.texts(css(".suggestion:has([aria-label='Add Two-output switch']) .changes"))
+    == ["Takes 6 changes from today’s wiring"]
+  click(tab, "Add Two-output switch")
+  expect score(tab) == "9 of 10 demands met in the plan, 8 today" and to_move(tab)[0] == "6 changes"
 }

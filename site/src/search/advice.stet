@@ -5,7 +5,9 @@ import ../rules/gear { Demand, Port, Socket }
 import ../rules/plan { Plan }
 import ../rules/setup { Ability, Setup }
 import ../rules/shop { Gadget, Part, with_part }
+import ../rules/steps
 import ./planner
+import ./rewiring
 
 // Choosing the gadgets' leads takes dozens of trials, so each gets a short search. That's enough in
 // a room of the usual size, and keeps a huge one from taking minutes.
@@ -13,7 +15,14 @@ const screening_effort = 100_000
 
 // A part can have losses, when an important demand that it makes possible takes another's port.
 // Each loss has the format that plays now, which may be a fallback.
-pub data Advice { part: Part, gains: List<Demand>, losses: List<Demand> }
+// If there are notes, `changes` is how many it would take in all, from today's wiring.
+pub data Advice {
+  part: Part,
+  gains: List<Demand>,
+  losses: List<Demand>,
+  changes: Int? = none,
+  may_take_fewer: Bool = false,
+}
 
 // The parts that help most come first, and then the simplest.
 pub fn advise(plan: Plan) -> List<Advice> {
@@ -22,10 +31,18 @@ pub fn advise(plan: Plan) -> List<Advice> {
   if demands.all(demand => plan.meets(demand)) { return found }
 
   for part in cables_to_try(plan.setup) + Gadget.all.filter_map(gadget => kit_for(plan, gadget)) {
-    trial = improved(plan, with_part(copy plan.setup, part)) else continue
-    gains = gained(plan, trial)
-    losses = demands.filter_map(demand => loss(plan, trial, demand))
-    found.push(Advice { part, gains, losses })
+    grown = with_part(copy plan.setup, part)
+    if not is_better(plan, grown) { continue }
+
+    // This is the same search that adding the part would run, so what's reported comes true.
+    trial = rewiring.propose(grown)
+    found.push(Advice {
+      part,
+      gains: gained(plan, trial.plan),
+      losses: demands.filter_map(demand => loss(plan, trial.plan, demand)),
+      changes: if grown.has_notes() { steps.change_count(trial.plan) } else { none },
+      may_take_fewer: trial.may_take_fewer,
+    })
   }
 
   // As in the planner, a fallback only breaks a tie.
@@ -50,8 +67,9 @@ pub fn prospects(plan: Plan) -> List<Prospect> {
   if full_score(with_yes(plan.setup, blanks)) == score(plan) { return found }
 
   for blank in blanks {
-    trial = improved(plan, with_yes(copy plan.setup, [blank])) else continue
-    found += gained(plan, trial).map(demand => Prospect { blank, demand })
+    answered = with_yes(copy plan.setup, [blank])
+    if not is_better(plan, answered) { continue }
+    found += gained(plan, planner.propose(answered).plan).map(demand => Prospect { blank, demand })
   }
 
   found
@@ -73,11 +91,7 @@ fn loss(before: Plan, after: Plan, demand: Demand) -> Demand? {
   Demand { ..demand, format }
 }
 
-// The plan for a changed setup, if it's better. This is the same search that making the change
-// would run, so what's reported comes true.
-fn improved(plan: Plan, changed: Setup) -> Plan? {
-  if full_score(changed) > score(plan) { planner.propose(changed).plan } else { none }
-}
+fn is_better(plan: Plan, changed: Setup) -> Bool { full_score(changed) > score(plan) }
 
 fn full_score(setup: Setup) -> List<Bool> {
   score(planner.propose(setup, with_fallbacks: false).plan)

@@ -2,7 +2,7 @@ import ../rules/bench { at, cables, device, every_skill, split_room, watch }
 import ../rules/formats { only }
 import ../rules/gear { Activity, Cable }
 import ./big_room { big_room }
-import ./rooms { branching_room, random_room, small_room }
+import ./rooms { branching_room, random_room, small_room, with_notes }
 
 fn parts(setup: Setup) -> List<Part> {
   advise(planner.propose(setup).plan).map(advice => advice.part)
@@ -79,6 +79,21 @@ test "it does in the same rooms on every run" {
 test "it does where the sound branches off, and a box must scale only if its gains rely on that" {
   set_time_limit(120s)
   check_advice(branching_room(u32(each(0..100))))
+}
+
+test "notes change no advice, but for the count of changes that adding the part then shows" {
+  set_time_limit(120s)
+  seed = u32(each(0..60))
+  setup = with_notes(small_room(seed), seed)
+  found = advise(rewiring.propose(setup).plan)
+  expect found.map(it => Advice { ..it, changes: none })
+    == advise(planner.propose(small_room(seed)).plan)
+  for advice in found {
+    var grown = copy setup
+    edits.apply(edit grown, :add_part(advice.part))
+    count = steps.change_count(rewiring.propose(grown).plan)
+    expect advice.changes == if setup.has_notes() { some(count) } else { none }
+  }
 }
 
 test "a box needn't scale where that would only spare it a loss" {

@@ -5,7 +5,8 @@ import ../rules/edits
 import ../rules/formats { only }
 import ../rules/gear { Device }
 import ./planner
-import ./rooms { branching_room, random_room }
+import ./rewiring
+import ./rooms { branching_room, random_room, with_notes }
 
 fn is_true(plan: Plan, demand: Demand, obstacle: Obstacle) -> Bool {
   match obstacle {
@@ -277,7 +278,7 @@ test "a device on the way is called out of reach once, and not for each of its p
 }
 
 fn check_room(setup: Setup) {
-  plan = planner.propose(setup).plan
+  plan = rewiring.propose(setup).plan
   for demand in setup.demands() {
     expect find_and_check(plan, demand).is_empty() == plan.meets(demand)
   }
@@ -296,6 +297,12 @@ test "that holds in the same thousand rooms on every run" {
 test "it holds in rooms where the sound has to branch off the picture" {
   set_time_limit(120s)
   check_room(branching_room(u32(each(0..1000))))
+}
+
+test "it holds of a plan that keeps near to today's wiring" {
+  set_time_limit(120s)
+  seed = u32(each(0..400))
+  check_room(with_notes(if seed % 2 == 0 { random_room(seed) } else { branching_room(seed) }, seed))
 }
 
 test "a demand that the search gave up on is met if the final wiring leaves nothing in its way" {

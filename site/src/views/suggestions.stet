@@ -53,6 +53,12 @@ view Suggestion(advice: Advice) {
     for demand in advice.losses key demand {
       <p><b class="loss">"Loses "</b><Mention demand={demand}/></p>
     }
+    if advice.changes is some(count) {
+      <p class="changes">
+        <b>"Takes "</b>"{words.changes(count)} from today’s wiring"
+        if advice.may_take_fewer { ", though fewer may do" }
+      </p>
+    }
   </li>
 }
 

@@ -28,7 +28,20 @@ pub type Edit =
   | answer(Ability, Answer)
   | note_as_planned(Plan)
 
+// Whether no port has two cables in it today, or both ends of one.
+spec fn has_one_plug_per_port(setup: Setup) -> Bool {
+  every a in setup.cables {
+    every b in setup.cables {
+      (a.output_note is none or a.output_note != b.input_note)
+        and (a.id == b.id or a.output_note is none or a.output_note != b.output_note)
+        and (a.id == b.id or a.input_note is none or a.input_note != b.input_note)
+    }
+  }
+}
+
 pub fn apply(edit setup: Setup, change: Edit) {
+  claim has_one_plug_per_port(setup)
+
   match change {
     :replace_all(other) => setup = with_clear_names(other)
     :put_device(device) => {
@@ -58,6 +71,8 @@ pub fn apply(edit setup: Setup, change: Edit) {
 
 // Whether a setup that came from a file or from storage is fit to plan.
 pub fn is_consistent(setup: Setup) -> Bool {
+  claim if result { has_one_plug_per_port(setup) }
+
   var tidied = copy setup
   tidy(edit tidied)
   tidied == setup
@@ -137,6 +152,8 @@ fn fitting_note(setup: Setup, cable: Cable, end: Direction) -> Socket? {
 }
 
 fn tidy(edit setup: Setup) {
+  claim has_one_plug_per_port(setup)
+
   setup.cables = setup.cables.map(cable => without_bad_pins(setup, cable))
   setup.cables = setup.cables.map(cable => without_bad_notes(setup, cable))
   ids = setup.devices.map(device => device.id)

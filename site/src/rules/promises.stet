@@ -1,7 +1,7 @@
 // The brief's rules, proved of every Plan. They're written in terms of what the owner entered, and
 // share nothing with the check but the lookups by id and the two ends of a hop.
 import ./formats { Capabilities, Connector, Format }
-import ./gear { Activity, Demand, Device, Socket }
+import ./gear { Activity, Cable, Demand, Device, Socket }
 import ./plan { Plan }
 import ./routes { Hop, Route }
 import ./setup { Setup }
@@ -420,5 +420,42 @@ pub proof fn every_setting_has_a_purpose(plan: Plan, activity: Int, device: Int)
       and plan.routes.any(
         route => route.demand.activity == activity and route.hops.any(hop => hop.to() == socket)
       )
+  }
+}
+
+// Today's verdicts come from such a plan. All that's proved above holds of it too, with the same
+// devices, and with cables that differ from the owner's only in their pins.
+pub proof fn today_relies_only_on_the_cables_that_are_there(
+  setup: Setup,
+  today: Plan,
+  route: Route,
+  hop: Hop,
+) {
+  require identical(today.setup, setup.as_wired_today())
+  require today.routes.has(route) and route.hops.has(hop)
+  claim today.setup.devices == setup.devices and today.setup.activities == setup.activities
+  claim any cable in setup.cables {
+    cable.id == hop.link.cable
+      and cable.output_note == hop.link.output
+      and cable.input_note == hop.link.input
+      and is_ticked(cable.carries, route.format)
+  }
+
+  a_promised_format_is_ticked_all_the_way(today)
+  a_route_is_plugged_in_from_source_to_target(today)
+  pinned_cables_stay_put(today)
+  prove today.links.has(hop.link)
+  prove hop_is_ticked(today.setup, hop, route.format)
+  if today.setup.cable(hop.link.cable) is some(pinned) { stands_for_a_noted_cable(setup, pinned) }
+}
+
+proof fn stands_for_a_noted_cable(setup: Setup, pinned: Cable) {
+  require setup.as_wired_today().cables.has(pinned)
+  claim pinned.output_pin is not none and pinned.input_pin is not none
+  claim any cable in setup.cables {
+    cable.id == pinned.id
+      and cable.output_note == pinned.output_pin
+      and cable.input_note == pinned.input_pin
+      and cable.carries == pinned.carries
   }
 }

@@ -37,6 +37,8 @@ type Planner {
 }
 
 pub fn propose(setup: Setup, effort: Int = usual_effort, with_fallbacks: Bool = true) -> Proposal {
+  claim identical(result.plan.setup, setup)
+
   network = Network(setup.without_notes())
   var planner = Planner { network, bare: Patch(setup, network), effort }
   for demand in setup.demands() { _ = planner.keep(setup, demand, demand.format) }
@@ -49,6 +51,8 @@ pub fn propose(setup: Setup, effort: Int = usual_effort, with_fallbacks: Bool = 
 
 // What each demand gets with nothing moved, if anything is noted.
 pub fn for_today(setup: Setup) -> Proposal? {
+  claim if result is some(today) { identical(today.plan.setup, setup.as_wired_today()) }
+
   if setup.has_notes() { propose(setup.as_wired_today()) } else { none }
 }
 

@@ -1,5 +1,6 @@
 // Finds the wiring that's nearest to today's, of those that get each demand just what it would get
 // without notes.
+import ../rules/gear { Demand }
 import ../rules/plan { Plan }
 import ../rules/routes { Hop, Route }
 import ../rules/setup { Setup }
@@ -16,8 +17,14 @@ import ./ways { Way }
 const usual_effort = 1_000_000
 
 pub fn propose(setup: Setup, effort: Int = usual_effort) -> Proposal {
-  if not setup.has_notes() { return planner.propose(setup) }
+  // Notes never change what the plan gets any demand.
+  claim every demand: Demand {
+    result.plan.route(demand)?.format
+      == planner.propose(setup.without_notes()).plan.route(demand)?.format
+  }
+
   afresh = planner.propose(setup.without_notes())
+  if not setup.has_notes() { return afresh }
   routes = afresh.plan.routes
   rewirer = Rewirer(setup, routes)
   (ways, is_fewest) = rewirer.nearest(rewirer.ways_of(routes), effort)

@@ -442,7 +442,6 @@ pub proof fn today_relies_only_on_the_cables_that_are_there(
   }
 
   a_promised_format_is_ticked_all_the_way(today)
-  a_route_is_plugged_in_from_source_to_target(today)
   pinned_cables_stay_put(today)
   prove today.links.has(hop.link)
   prove hop_is_ticked(today.setup, hop, route.format)

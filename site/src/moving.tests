@@ -158,7 +158,7 @@ test "removing the player leaves its cable in the television, with nothing to mo
   expect to_move(tab) == nothing
 }
 
-test "the example, as it might be wired today, takes four changes" {
+test "the example, as it might be wired today, takes four changes, which print" {
   var setup = example.living_room()
   notes = [
     (0, at(6, 6), at(8, 1)),
@@ -183,6 +183,8 @@ test "the example, as it might be wired today, takes four changes" {
     "Plug Coaxial lead into Blu-ray player · Coaxial out",
     "Plug Coaxial lead into Old receiver · Coaxial",
   ]
+  tab.set_printing(true)
+  expect tab.is_visible(css(".moving ol")) and not tab.is_visible(done)
 }
 
 test "the page offers to pin the ends that are out of reach, and then relies on them" {

@@ -1,6 +1,7 @@
 // Tests of the page as a whole.
 import test_tabs { css }
 import ./example
+import ./search/rooms { with_notes }
 import ./visit { click, open_example, open_room, score, settle, wiring }
 
 with test_tabs
@@ -48,13 +49,13 @@ test "no long name is cut off in a list or a card, at any width" {
     for edit port in device.ports { port.name += more }
   }
 
-  tab = open_room(setup)
+  tab = open_room(if each(false, true) { with_notes(setup, 1) } else { setup })
   for screen in ["Hookup", "Your gear"] {
     click(tab, screen)
     for width in [390, 800, 1280] {
       tab.resize(width, 800)
       settle()
-      for part in ["html", "td", "h3", ".tiles p", ".activity"] {
+      for part in ["html", "td", "h3", ".tiles p", ".activity", ".moving"] {
         expect tab.count(css(part)) == 0 or not tab.overflows_horizontally(css(part))
       }
     }
@@ -64,4 +65,9 @@ test "no long name is cut off in a list or a card, at any width" {
 test "random clicks and typing don't break the page" {
   set_time_limit(120s)
   open_example().run_random_steps(80)
+}
+
+test "nor do they in a room with notes" {
+  set_time_limit(120s)
+  open_room(with_notes(example.living_room(), 1)).run_random_steps(80)
 }

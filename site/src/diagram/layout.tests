@@ -1,7 +1,8 @@
 import ../example
 import ../rules/shop { Gadget }
 import ../search/planner
-import ../search/rooms { random_room }
+import ../search/rewiring
+import ../search/rooms { random_room, with_notes }
 
 fn Panel.covers(self, x: F64, y: F64) -> Bool {
   F64(@corner.x + 1) < x < F64(@corner.x + box_width - 1)
@@ -43,6 +44,11 @@ fn check_layout(plan: Plan) {
 
 test "everything is in the drawing, and no device hides a cable or another device" (seed: u32) {
   check_layout(planner.propose(random_room(seed)).plan)
+}
+
+test "the same holds for a plan that keeps near to today's wiring" (seed: u32) {
+  set_time_limit(120s)
+  check_layout(rewiring.propose(with_notes(random_room(seed), seed)).plan)
 }
 
 test "the same holds for the example with any gadget added" {

@@ -1,3 +1,4 @@
+import ../rules/bench { at, cables, device, everything, watch }
 import ../rules/edits
 import ../rules/formats { Format }
 import ../rules/steps
@@ -57,4 +58,22 @@ test "a big room with a few ends pulled out has just those put back" {
 
   proposal = propose(setup)
   expect steps.change_count(proposal.plan) == 3 and not proposal.may_take_fewer
+}
+
+test "a cable that's in one of two ARC ports is left there, and only its other end is plugged in" {
+  var setup = Setup {
+    devices: [
+      device(0, :television, inputs: [:hdmi, :hdmi]),
+      device(1, :soundbar, outputs: [:hdmi]),
+    ],
+    cables: cables([:hdmi]),
+    activities: [watch(0, 0, speakers: [1])],
+  }
+
+  for edit one in setup.devices {
+    for edit port in one.ports { port.return_channel = everything() }
+  }
+
+  setup.cables[0].input_note = at(0, each(0, 1))
+  expect steps.change_count(propose(setup).plan) == 1
 }

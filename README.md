@@ -5,7 +5,7 @@ A web page that works out which device plugs into which port, so that every sour
     stet run --watch    # serves the page, and needs Node 22.15 or later
     stet test           # most of the page tests need Chromium
     stet prove
-    slow/plant.py       # tests the tests, in a quarter of an hour
+    slow/plant.py       # tests the tests, in half an hour
     stet release        # writes the site to site/dist
 
 ## Using it
@@ -15,7 +15,8 @@ A first visit shows an example room. Change it, or start over with an empty one.
 1. Under **Your gear**, describe your devices, ports and cables. Each format is yes, no or unknown, and so is whether a receiver, soundbar or box can scale or convert.
 2. Under **Hookup**, add activities, such as a film in 4K on both screens with 5.1 sound, and drag them into order of importance.
 3. Read the wiring and the input settings, or print them. An activity's tab traces its picture and sound through the drawing.
-4. Pin the cables that are buried in the wall, answer any question about a blank, or add a suggested part. The plan follows each change, and each can be undone.
+4. If the room is already wired, note where each cable is in its form, or press **It's wired like this**. The page then says what works today, and **What to move** lists the fewest changes that lead to the plan. Press the button once you've made them.
+5. Pin the cables that are buried in the wall, answer any question about a blank, or add a suggested part. The plan follows each change, and each can be undone.
 
 ## The rules that it keeps
 
@@ -35,15 +36,23 @@ The search only proposes a plan. A small check accepts or refuses it **on every 
 
 It's also proved, in `site/src/rules/edits.stet`, that a cable with one end pinned has just that pin again after the wiring list's pinning and unpinning. That this lasts through saving, a reload and other edits is only tested.
 
-**The proofs stop at the plan.** One that promised nothing could keep them all, so they don't say that a demand is met when it could be. Nor do they say what the page draws. After a change, it shows the last plan, dimmed, until the next is ready, but only if that plan passes the check for the changed setup too.
+These are **proved** about today's wiring:
+
+- After any edit, and in any setup that's accepted from a file or storage, no port is noted for two cables (`rules/edits.stet`).
+- Today's verdicts come from an accepted plan for the same devices and activities. Each cable on its paths is noted in those very ports, and is yes for the format (`rules/promises.stet`).
+- Each demand gets the same format in the plan as it would without notes (`search/rewiring.stet`).
+- Followed in order, each step finds its end where it says, puts no plug in a full port and pulls no end from its pin. Together they leave each of the plan's cables where the plan has it, and every end where the button would note it (`rules/steps.stet`). That the list of steps can always be finished is only tested.
+
+**The proofs stop at the plan and its steps.** A plan that promised nothing could keep them all, so they don't say that a demand is met when it could be, or that the changes are the fewest. Nor do they say what the page draws. After a change, it shows the last plan and today's verdicts, dimmed, until the next are ready, but only if they pass the check for the changed setup too. The last steps are hidden if any cable has changed.
 
 These are **only tested**:
 
 - That the search's plans pass the check and are the best there are, fallbacks included. It's compared with trying every wiring, setting and format of over 800 random rooms of four or five devices, whose plans use every kind of device, plug and format, and conversions. In 200 of them, the sound has to branch off the picture. Rooms of up to eight devices have to get the same formats when their gear is listed in another order, unless the search says that it gave up on a fallback.
+- That the changes are the fewest, or the search says that it gave up, and that today's verdicts are the best that the noted cables allow. Each is compared with trying everything in 300 small rooms with random notes. That a cable which isn't needed stays, and that only a ring takes an extra step.
 - That an unmet demand has a named bottleneck, and that the blanks, noes and taken ports that it names are real, and don't depend on what a lower demand holds. Where it names only what a tick, a cable or a move within reach would mend, mending that has to make the demand work. A no at the source or the target is the exception, since the report stops there. Which path comes closest is tested only by examples.
-- That a suggested part gains and loses what was said, lost fallbacks included, that it names each format and conversion that it's added with, that it must scale only if a gain relies on that, and that in small rooms, a cable is suggested exactly when it helps, and a box whenever it does more than its leads would alone.
+- That a suggested part gains and loses what was said, lost fallbacks included, that it takes the changes that were said, that it names each format and conversion that it's added with, that it must scale only if a gain relies on that, and that in small rooms, a cable is suggested exactly when it helps, and a box whenever it does more than its leads would alone.
 - That in small rooms, the page is given a blank about scaling or converting to ask exactly where a yes would get a demand met.
-- That an edit leaves a setup that can be read back, and frees no pin of another cable or device.
+- That an edit leaves a setup that can be read back, frees no pin of another cable or device, and drops only the notes that no longer fit. That the button does nothing with a plan that's out of date.
 - That names can be told apart, that one tab doesn't undo another's work unasked, and that a plan which a change has made untrue is hidden.
 - That setups which were saved earlier still open, and that the forms show any source, target or ARC mark that a file has.
 - Which conversions a device is asked about, undo, the drawing, and all that the page shows.
@@ -81,20 +90,24 @@ These are **only tested**:
 - ARC brings no picture, so it doesn't by itself make a device be asked about HDMI and component. An answer about a conversion is kept if its port is removed, and shows again with the next such port.
 - If scaling would only spare a suggested box a loss, it's suggested without, and the loss is listed. Once it's added, the page asks whether it can scale.
 - Unpinning in the wiring list frees both ends of any other cable, unless just one is out of reach. That includes one that was pinned at both ends in its form, or before the page remembered buried ends.
+- Pinning an out-of-reach end from "What to move" counts as pinning it in its form. If the offer isn't taken, the steps may unplug or move that end like any other.
+- An end counts as unplugged until it's noted, even if it's pinned. So in a room that's only partly noted, a step may ask for a pinned end to be plugged in.
+- The parts are suggested, and ranked, as without notes. Their gains and losses are against the plan, and only their changes are counted from today.
+- A file that notes two cables in one port, or an end in a port that it doesn't fit, is refused, as with pins.
 - Cables have no lengths. A loose one reaches any device that isn't marked as out of reach.
 - A bottleneck is what blocks the path that comes closest to working, with what the higher demands hold left as it is. So it may name a taken port, and then ask about a device that the plan goes around.
 - The parts that are tried are a cable of each kind, a long cable to a device that's out of reach or between two of them, a splitter, three switches and an audio extractor, each with every format that its plugs allow. A box counts as one part with the leads that it needs, which are listed.
 - Two things of a kind can't have names that differ only in case or spacing. A form refuses such a name, and one in a file gets a number.
 - Tabs share one setup. A form asks before it saves over, or removes, what another tab has changed since it was opened. Undo lasts until a reload or another tab's change.
 - The browser asks before the page is left with changes in a form, or with a setup that it couldn't store.
-- The search has a limit. In a room twice the size of the example and short of cables, it can take many seconds, call a demand undecided, or miss a fallback, or a box or an answer that would help. Finding the blanks to ask about there can take several times as long as the suggestions. Rarely, a smaller room reaches the limit too. A demand's bottleneck says so if the search gave up on it, or on a fallback for it.
+- The search has a limit. In a room twice the size of the example and short of cables, it can take many seconds, call a demand undecided, or miss a fallback, or a box or an answer that would help. Finding the blanks to ask about there can take several times as long as the suggestions. Rarely, a smaller room reaches the limit too. A demand's bottleneck says so if the search gave up on it, or on a fallback for it. Today's wiring isn't used to rescue such a demand, since notes never change what the plan gets. In a room of that size, the search for the fewest changes adds a second or two, and tends to give up if more than a handful are needed.
 
 ## The code
 
 | In `site/src` | |
 |-|-|
-| `rules/` | The gear, the edits, the check and its proofs |
-| `search/` | The planner, the bottlenecks, and the advice on parts and blanks |
+| `rules/` | The gear, the edits, the steps, the check and its proofs |
+| `search/` | The planner, the search for the fewest changes, the bottlenecks, and the advice on parts and blanks |
 | `diagram/` | The drawing's layout, and what it picks out |
 | `room.stet` | The saved setup, undo, and planning in a worker |
 | `views/`, `editors/`, `words.stet` | What the page shows and says |

@@ -11,13 +11,13 @@ search/network.stet, caught by search/planner.tests
 
 The form for a cable always pins the output end
 editors/cable_editor.stet, caught by cables.tests
-- @cable.set_pin(end, chosen)
-+ @cable.set_pin(:output, chosen)
+- @cable.set_pin(end, value)
++ @cable.set_pin(:output, value)
 
 The form for a cable can't free a pin
 editors/cable_editor.stet, caught by cables.tests
-- @cable.set_pin(end, chosen)
-+ if chosen is not none { @cable.set_pin(end, chosen) }
+- @cable.set_pin(end, value)
++ if value is not none { @cable.set_pin(end, value) }
 
 A port is drawn a row away from its cable
 views/drawing.stet, caught by drawing.tests
@@ -115,8 +115,8 @@ search/planner.stet, caught by search/model.tests
 
 A way never takes three new cables
 search/solver.stet, caught by search/model.tests
-- 0..network.device_count()
-+ 0..3
+- if not scout.wanted_more {
++ if not scout.wanted_more or price == 2 {
 
 Cables are never swapped
 search/patch.stet, caught by search/model.tests
@@ -243,3 +243,65 @@ A fallback is shown as working
 views/verdict.stet, caught by activities.tests
 - if proposal.plan.meets(demand) {
 + if proposal.plan.route(demand) is not none {
+
+# Today's wiring
+
+Two cables can be noted in one port
+rules/setup.stet, caught by rules/edits.stet
+- other.id != cable.id and other.is_noted_in(socket)
++ other.id != cable.id and other.input_note == socket
+
+Today relies on a cable with one end noted
+rules/setup.stet, caught by rules/promises.stet
+- cable.output_note is not none and cable.input_note is not none
++ cable.output_note is not none
+
+Today's verdicts outlast a change that makes them untrue
+room.stet, caught by today.tests
+- holds_in(@setup.as_wired_today()) == false
++ holds_in(@setup.as_wired_today()) is none
+
+A step goes to a full port
+rules/steps.stet, caught by rules/steps.stet
+- if not is_full { return step }
++ if not is_full or step.from is none { return step }
+
+A spare cable stays in another's pinned port
+rules/steps.stet, caught by rules/steps.tests
+- other => other.is_pinned_to(socket)
++ other => other.output_pin == socket
+
+The button notes a plan that's out of date
+rules/edits.stet, caught by moving.tests
+- if plan.setup == setup {
++ if plan.setup.devices == setup.devices {
+
+A port with a cable in it today counts as a twin
+search/network.stet, caught by search/model.tests
+- cable.is_noted_in(a.socket) or cable.is_noted_in(b.socket)
++ cable.is_noted_in(a.socket) and cable.is_noted_in(b.socket)
+
+An end that has to leave its port is counted twice
+search/tally.stet, caught by search/rewiring.tests
+- home == :pushed_out or (home is :jack(own) and is_used[own])
++ home is :jack(own) and is_used[own]
+
+The quick count of changes can be too high
+search/tally.stet, caught by search/model.tests
+- at_input, formats) { 1 } else { 2 }
++ at_input, formats) { 2 } else { 3 }
+
+A source's first link is counted twice where its sound leaves by ARC
+search/allowance.stet, caught by search/rewiring.tests
+- network.moves[exit].is_return
++ network.moves[exit].cables.is_empty()
+
+A search that gave up on fewer changes doesn't say so
+search/rewiring.stet, caught by search/model.tests
+- return (best, false)
++ return (best, true)
+
+A part's changes are counted without looking for the fewest
+search/advice.stet, caught by suggestions.tests
+- trial = rewiring.propose(grown)
++ trial = if grown.has_notes() { planner.propose(grown) } else { rewiring.propose(grown) }

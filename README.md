@@ -15,7 +15,7 @@ A first visit shows an example room. Change it, or start over with an empty one.
 1. Under **Your gear**, describe your devices, ports and cables. Each format is yes, no or unknown, and so is whether a receiver, soundbar or box can scale or convert.
 2. Under **Hookup**, add activities, such as a film in 4K on both screens with 5.1 sound, and drag them into order of importance.
 3. Read the wiring and the input settings, or print them. An activity's tab traces its picture and sound through the drawing.
-4. If the room is already wired, note where each cable is in its form, or press **It's wired like this**. The page then says what works today, and **What to move** lists the fewest changes that lead to the plan. Press the button once you've made them.
+4. If the room is already wired, note where each cable is in its form, or press **It's wired like this**. The page then says what works today, and **What to move** lists the fewest changes that lead to the plan. Press **Done** beside each step as you make it, or the button once you've made them all.
 5. Pin the cables that are buried in the wall, answer any question about a blank, or add a suggested part. The plan follows each change, and each can be undone.
 
 ## The rules that it keeps
@@ -77,6 +77,7 @@ These are **only tested**:
 - There's one step for each change, and one more for each ring of ends that trade ports.
 - The plan can't rely on an unpinned end that's in an out-of-reach device. The page offers to pin it there, unless another cable is pinned to that port.
 - "It's wired like this" notes every end where the steps would leave it, and does nothing while the plan is out of date.
+- Each step has a "Done", which notes that one end where the step leaves it, and the page follows as after any other note. The steps needn't be ticked off from the top. A press never changes a pin or what the plan gets a demand, does nothing while the plan is out of date, and is taken back by one undo.
 - With no notes, there are no steps and no verdicts for today. With some, a suggested part says how many changes it would take in all.
 - The page keeps no backups. **Saving to a file is the backup.** After Start over or Open, a reload ends the chance to undo, and a browser that's killed can lose the last minute's changes.
 
@@ -92,6 +93,8 @@ These are **only tested**:
 - Unpinning in the wiring list frees both ends of any other cable, unless just one is out of reach. That includes one that was pinned at both ends in its form, or before the page remembered buried ends.
 - Pinning an out-of-reach end from "What to move" counts as pinning it in its form. If the offer isn't taken, the steps may unplug or move that end like any other.
 - An end counts as unplugged until it's noted, even if it's pinned. So in a room that's only partly noted, a step may ask for a pinned end to be plugged in.
+- A step into a port that still has another cable noted in it can't be ticked off yet, since a port never has two, and a note never pushes another out. It names the step that frees the port, which is always behind the same device.
+- If "Done" unplugs the last end that's noted, the steps go, as in any room with no notes. The page then points to "Plug it in", which has all that's left to do.
 - The parts are suggested, and ranked, as without notes. Their gains and losses are against the plan, and only their changes are counted from today.
 - A file that notes two cables in one port, or an end in a port that it doesn't fit, is refused, as with pins.
 - Cables have no lengths. A loose one reaches any device that isn't marked as out of reach.

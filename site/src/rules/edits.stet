@@ -27,6 +27,7 @@ pub type Edit =
   | pin_far_end(cable: Int, Direction, Socket)
   | answer(Ability, Answer)
   | note_as_planned(Plan)
+  | note_step(Plan, steps.Step)
 
 // Whether no port has two cables in it today, or both ends of one.
 spec fn has_one_plug_per_port(setup: Setup) -> Bool {
@@ -64,6 +65,7 @@ pub fn apply(edit setup: Setup, change: Edit) {
     :answer(ability, answer) => set_answer(edit setup, ability, answer)
     // The plan may be out of date, if only by another tab's change that hasn't been heard of.
     :note_as_planned(plan) => if plan.setup == setup { setup.cables = steps.rewired(plan) }
+    :note_step(plan, step) => if plan.setup == setup { note_step(edit setup, step) }
   }
 
   tidy(edit setup)
@@ -190,6 +192,15 @@ fn pin_far_end(edit setup: Setup, id: Int, end: Direction, socket: Socket) {
   if setup.far_end(cable, end) != socket { return }
   cable.set_pin(end, socket)
   put_cable(edit setup, cable)
+}
+
+// A step that's taken out of turn may find its port still full, and then it has to wait.
+fn note_step(edit setup: Setup, step: steps.Step) {
+  if step.to is some(socket) and not setup.may_note(setup.cables[step.cable], step.end, socket) {
+    return
+  }
+
+  setup.cables[step.cable].set_note(step.end, step.to)
 }
 
 // The button may have been drawn for an older plan, so a pin that's there outranks the link.

@@ -94,6 +94,12 @@ pub fn in_order(plan: Plan) -> List<Step> {
   taken
 }
 
+// The earlier step that has to empty a step's port first, if there's a plug in it today.
+pub fn awaited(listed: [Step], at: Int) -> Int? {
+  socket = try listed[at].to
+  listed[..at].find_where(earlier => earlier.from == socket)
+}
+
 fn next_step(cables: [Cable], goal: [Cable]) -> Step? {
   require cables.size == goal.size
   claim if result is some(step) {

@@ -1,0 +1,82 @@
+// Ticking off the steps one at a time, in any order.
+import random
+import ../search/rewiring
+import ../search/rooms { random_room, with_notes }
+import ./bench { at, den }
+import ./edits
+import ./formats { Format }
+import ./plan { Plan }
+import ./setup { Setup }
+import ./steps
+
+fn pressed(take setup: Setup, plan: Plan, index: Int) -> Setup {
+  var changed = setup
+  edits.apply(edit changed, :note_step(plan, steps.in_order(plan)[index]))
+  changed
+}
+
+fn delivered(plan: Plan) -> List<Format?> {
+  plan.setup.demands().map(demand => plan.route(demand)?.format)
+}
+
+test "in a ring, each step waits for the one before" {
+  var setup = den()
+  setup.activities[1].picture = :uhd_120
+  plan = rewiring.propose(setup).plan
+  expect [0, 1, 2].map(index => steps.awaited(steps.in_order(plan), index)) == [none, 0, 1]
+  expect [0, 1, 2].map(index => pressed(setup, plan, index) == setup) == [false, true, true]
+}
+
+test "a step does nothing once anything has changed since its plan" {
+  var setup = den()
+  setup.cables[1].input_note = none
+  plan = rewiring.propose(setup).plan
+  expect pressed(setup, plan, 0) == den()
+  match each(0..4) {
+    0 => setup.cables.truncate(1)
+    1 => setup.cables.reverse()
+    2 => setup.cables[2].input_pin = at(2, 1)
+    else => setup.activities.truncate(1)
+  }
+
+  expect pressed(setup, plan, 0) == setup
+}
+
+test "a step notes just its own end, unless its port is full, and then it says what to wait for" {
+  set_time_limit(120s)
+  seed = u32(each(0..300))
+  setup = with_notes(random_room(seed), seed)
+  plan = rewiring.propose(setup, effort: 10_000).plan
+  listed = steps.in_order(plan)
+  for index, step in listed {
+    holder = setup.cables.find_where(it => step.to is not none and it.note(step.end) == step.to)
+    expect steps.awaited(listed, index).map(earlier => listed[earlier].cable) == holder
+    var expected = copy setup
+    if holder is none {
+      expect setup.cables[step.cable].note(step.end) == step.from
+      expected.cables[step.cable].set_note(step.end, step.to)
+    }
+
+    expect pressed(setup, plan, index) == expected
+  }
+}
+
+test "in any order, the steps come to an end, never take more changes, and cost no demand" {
+  set_time_limit(120s)
+  seed = u32(each(0..200))
+  var setup = with_notes(random_room(seed), seed), rng = random.new(seed)
+  first = rewiring.propose(setup).plan
+  var plan = copy first, presses_left = 2 * steps.change_count(first)
+  while setup.has_notes() and steps.change_count(plan) > 0 {
+    expect presses_left > 0
+    listed = steps.in_order(plan)
+    ready = List.filled_by(listed.size, it => it).filter(it => steps.awaited(listed, it) is none)
+    setup = pressed(setup, plan, ready[rng.below(ready.size)])
+    next = rewiring.propose(setup).plan
+    expect not setup.has_notes() or steps.change_count(next) <= steps.change_count(plan)
+    expect delivered(next) == delivered(first)
+    expect setup.without_notes() == first.setup.without_notes()
+    plan = next
+    presses_left -= 1
+  }
+}

@@ -1,8 +1,7 @@
 // What to move.
 import json
 import test_tabs { css }
-import ./rules/bench { at, den }
-import ./example
+import ./rules/bench { at, den, wired_example }
 import ./search/rooms { random_room, with_notes }
 import ./visit {
   click, open_example, open_room, outcomes, score, settings, settle, to_move, today, wiring,
@@ -159,21 +158,7 @@ test "removing the player leaves its cable in the television, with nothing to mo
 }
 
 test "the example, as it might be wired today, takes four changes, which print" {
-  var setup = example.living_room()
-  notes = [
-    (0, at(6, 6), at(8, 1)),
-    (2, at(1, 1), at(6, 1)),
-    (1, at(2, 1), at(7, 1)),
-    (3, at(3, 1), at(7, 2)),
-    (4, at(4, 1), at(7, 3)),
-    (5, at(7, 4), at(6, 3)),
-    (7, at(5, 1), at(6, 5)),
-  ]
-  for (cable, output, input) in notes {
-    (setup.cables[cable].output_note, setup.cables[cable].input_note) = (output, input)
-  }
-
-  tab = open_room(setup)
+  tab = open_room(wired_example())
   expect score(tab) == "8 of 10 demands met in the plan, 7 today"
   expect today(tab, "Film night") == ["Only 1080p"] and tab.count(css(".today")) == 1
   expect to_move(tab) == [

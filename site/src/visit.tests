@@ -42,7 +42,15 @@ pub fn wiring(tab: BrowserTab) -> List<Text> {
 }
 
 // The count under "What to move", and then the steps.
-pub fn to_move(tab: BrowserTab) -> List<Text> { tab.texts(css(".moving :is(.count, ol li)")) }
+pub fn to_move(tab: BrowserTab) -> List<Text> { tab.texts(css(".moving :is(.count, ol .step)")) }
+
+// Where the cable list says that each cable is today.
+pub fn plugged_in(tab: BrowserTab) -> List<Text> {
+  click(tab, "Your gear")
+  places = tab.texts(css(".cables tbody td:nth-child(5)"))
+  click(tab, "Hookup")
+  places
+}
 
 // The lines of one activity's card of settings, counting from 1.
 pub fn settings(tab: BrowserTab, number: Int) -> List<Text> {

@@ -1,5 +1,6 @@
 // Gear for tests. Everything here supports every format until a test says otherwise, and its
 // skills are unknown.
+import ../example
 import ./formats { Capabilities, Connector, Format, Skill }
 import ./gear { Activity, Cable, Device, Kind, Port, Socket }
 import ./setup { Setup }
@@ -107,6 +108,25 @@ pub fn den() -> Setup {
   }
 
   setup.devices[2].ports[1].carries.set(:uhd_120, :no)
+  setup
+}
+
+// The example room, as it might be wired today.
+pub fn wired_example() -> Setup {
+  var setup = example.living_room()
+  notes = [
+    (0, at(6, 6), at(8, 1)),
+    (2, at(1, 1), at(6, 1)),
+    (1, at(2, 1), at(7, 1)),
+    (3, at(3, 1), at(7, 2)),
+    (4, at(4, 1), at(7, 3)),
+    (5, at(7, 4), at(6, 3)),
+    (7, at(5, 1), at(6, 5)),
+  ]
+  for (cable, output, input) in notes {
+    (setup.cables[cable].output_note, setup.cables[cable].input_note) = (output, input)
+  }
+
   setup
 }
 

@@ -4,7 +4,7 @@ import ../room
 import ../rules/gear { Cable, Direction }
 import ../rules/plan { Plan }
 import ../rules/setup { Setup }
-import ../rules/steps
+import ../rules/steps { Step }
 import ../words
 import ./parts { Section }
 
@@ -16,7 +16,7 @@ pub view WhatToMove(plan: Plan, may_take_fewer: Bool) {
     class="moving"
     class.outdated={plan.setup.cables != room.setup.cables}
     title="What to move"
-    hint="From today’s wiring to the plan’s, in this order."
+    hint="From today’s wiring to the plan’s. Tick off each step once you’ve made it."
   >
     <div class="panel stack">
       if @listed.is_empty() {
@@ -24,7 +24,9 @@ pub view WhatToMove(plan: Plan, may_take_fewer: Bool) {
       } else {
         <p class="count">{words.changes(steps.change_count(plan))}</p>
         <ol>
-          for index, step in @listed key index { <li>{words.step(plan.setup, step)}</li> }
+          for index, step in @listed key index {
+            <StepRow plan={plan} step={step} awaited={steps.awaited(@listed, index)}/>
+          }
         </ol>
       }
       if may_take_fewer {
@@ -35,6 +37,29 @@ pub view WhatToMove(plan: Plan, may_take_fewer: Bool) {
       }
     </div>
   </Section>
+}
+
+view StepRow(plan: Plan, step: Step, awaited: Int?) {
+  text = words.step(plan.setup, step)
+  reason = awaited.map(index => "That port is taken until step {index + 1} is done.")
+
+  <li>
+    <div class="task">
+      <div>
+        <p class="step">{text}</p>
+        if reason is some(why) { <p class="waiting muted screen-only">{why}</p> }
+      </div>
+      <button
+        class="screen-only"
+        aria-label="Done: {text}"
+        aria-description={reason}
+        aria-disabled={room.is_planning or awaited is not none}
+        on.click={room.change(:note_step(plan, step))}
+      >
+        <Icon name={icons.check}/>"Done"
+      </button>
+    </div>
+  </li>
 }
 
 view FarEnd(setup: Setup, cable: Cable, end: Direction) {

@@ -1,0 +1,153 @@
+// The "Done" button beside each step.
+import json
+import test_tabs { BrowserTab, css }
+import ./rules/bench { at, den, wired_example }
+import ./rules/gear { Activity }
+import ./rules/setup { Setup }
+import ./visit { click, open_room, outcomes, plugged_in, score, settle, to_move, today }
+
+with test_tabs
+
+const nothing: List<Text> = ["There’s nothing to move."]
+const plug_blue = "Plug Blue into Television · HDMI 2"
+const unplug_red = "Unplug Red from Television · HDMI 1"
+const move_blue = "Move Blue from Television · HDMI 2 to Television · HDMI 1"
+
+fn tick(tab: BrowserTab, step: Str) { click(tab, "Done: {step}") }
+
+fn tick_first(tab: BrowserTab) { tick(tab, to_move(tab)[1]) }
+
+fn den_with_blue_loose() -> Setup {
+  var setup = den()
+  setup.cables[1].input_note = none
+  setup
+}
+
+fn den_with_red_in_the_way() -> Setup {
+  var setup = den()
+  setup.activities = [Activity { ..setup.activities[1], picture: :uhd_120 }]
+  setup.cables[0].carries.set(:uhd_120, :no)
+  setup
+}
+
+test "the last step leaves nothing to move, and lasts through a reload" {
+  tab = open_room(den_with_blue_loose())
+  tick(tab, plug_blue)
+  if each(false, true) {
+    tab.reload()
+    settle()
+  }
+
+  expect score(tab) == "2 of 2 demands met in the plan, 2 today" and to_move(tab) == nothing
+  expect plugged_in(tab)[1] == "Console · HDMI out to Television · HDMI 2"
+}
+
+test "unplugging one end leaves the other noted, and can be undone and redone" {
+  tab = open_room(den_with_red_in_the_way())
+  tick(tab, unplug_red)
+  expect plugged_in(tab)[0] == "Player · HDMI out" and today(tab, "Game") == ["Only 4K HDR"]
+  expect to_move(tab) == ["1 change", move_blue]
+  click(tab, "Undo")
+  expect to_move(tab) == ["2 changes", unplug_red, move_blue] and tab.is_disabled("Undo")
+  click(tab, "Redo")
+  expect to_move(tab) == ["1 change", move_blue]
+}
+
+test "a trade of ports is ticked off in three presses, and each undo takes back one" {
+  var setup = den()
+  setup.activities[1].picture = :uhd_120
+  tab = open_room(setup)
+  var saved = List<Text?>()
+  for (changes, count, met) in [("2 changes", 3, 1), ("2 changes", 2, 0), ("1 change", 1, 1)] {
+    expect to_move(tab)[0] == changes and tab.count(css(".moving li")) == count
+    expect score(tab) == "2 of 2 demands met in the plan, {met} today"
+    saved.push(tab.stored(:local, "setup"))
+    tick_first(tab)
+  }
+
+  expect score(tab) == "2 of 2 demands met in the plan, 2 today" and to_move(tab) == nothing
+  for before in reverse saved {
+    click(tab, "Undo")
+    expect tab.stored(:local, "setup") == before
+  }
+}
+
+test "a pinned cable takes another's place, and no pin changes" {
+  var setup = den()
+  setup.cables[2].input_pin = at(2, 1)
+  tab = open_room(setup)
+  expect to_move(tab)[0] == "4 changes"
+  for _ in 0..4 { tick_first(tab) }
+  expect plugged_in(tab)[1..] == ["", "Console · HDMI out to Television · HDMI 2"]
+  click(tab, "Your gear")
+  expect tab.texts(css(".cables tbody td:nth-child(4)")) == ["", "", "Television · HDMI 2"]
+}
+
+test "today's verdicts follow each press in the wired example" {
+  tab = open_room(wired_example())
+  tick(tab, "Unplug Braided HDMI from Blu-ray player · HDMI out")
+  expect to_move(tab)[0] == "3 changes" and score(tab) == "8 of 10 demands met in the plan, 6 today"
+  tick(tab, "Move In-wall HDMI from Old receiver · HDMI out to Blu-ray player · HDMI out")
+  expect to_move(tab)[0] == "2 changes" and score(tab) == "8 of 10 demands met in the plan, 7 today"
+
+  // The projector gets today what it does in the plan, so only the 5.1 has a verdict of its own.
+  expect outcomes(tab, "Film night") == ["Works", "Blocked", "Works"]
+  expect today(tab, "Film night") == ["Blocked"]
+  expect tab.texts(css("li:has(> .today) .wanted")) == ["5.1 on Old receiver"]
+}
+
+test "the last step can be done first, and the rest print without their buttons" {
+  tab = open_room(wired_example())
+  rest = copy to_move(tab)[1..4]
+  tick(tab, "Plug Coaxial lead into Old receiver · Coaxial")
+  expect to_move(tab)[0] == "3 changes" and to_move(tab)[1..] == rest
+  expect score(tab) == "8 of 10 demands met in the plan, 7 today"
+  expect plugged_in(tab)[6] == "Old receiver · Coaxial"
+  expect rest.all(step => tab.is_visible("Done: {step}"))
+  tab.set_printing(true)
+  expect tab.texts(css(".moving li")) == rest and not tab.is_visible(css(".moving button"))
+}
+
+test "a part's changes are counted from where the press left things" {
+  var setup = den()
+  setup.cables.truncate(2)
+  setup.cables[0].input_note = none
+  setup.cables[1].carries.set(:uhd, :no)
+  tab = open_room(setup)
+
+  // A new cable takes four changes to replace Blue, and Red's loose end is the fifth.
+  expect tab.texts(css(".changes")).first() == "Takes 5 changes from today’s wiring"
+  tick(tab, "Plug Red into Television · HDMI 1")
+  expect tab.texts(css(".changes")).first() == "Takes 4 changes from today’s wiring"
+}
+
+test "a step whose port is still taken says so, and waits" {
+  setup = den_with_red_in_the_way()
+  tab = open_room(setup)
+  reason = "That port is taken until step 1 is done."
+  expect tab.texts(css(".moving li:nth-child(2) .waiting")) == [reason]
+  expect tab.attribute("Done: {move_blue}", "aria-description") == reason
+  expect tab.is_disabled("Done: {move_blue}") and not tab.is_disabled("Done: {unplug_red}")
+  tab.focus("Done: {move_blue}")
+  tab.press("enter")
+  settle()
+  expect tab.stored(:local, "setup") == json.encode(setup) and tab.is_disabled("Undo")
+  tick(tab, unplug_red)
+  expect tab.count(css(".waiting")) == 0
+  tick(tab, move_blue)
+  expect to_move(tab) == nothing
+}
+
+test "a press does nothing while the plan is out of date, even if the tab hasn't heard so" {
+  var setup = den_with_blue_loose()
+  tab = open_room(setup)
+  setup.activities[0].name = "Matinee"
+  is_heard = each(true, false)
+  tab.store(:local, "setup", json.encode(setup), is_heard: is_heard)
+  expect tab.is_disabled("Done: {plug_blue}") == is_heard
+  tab.focus("Done: {plug_blue}")
+  tab.press("enter")
+  settle()
+  expect tab.stored(:local, "setup") == json.encode(setup) and tab.is_disabled("Undo")
+  expect to_move(tab) == ["1 change", plug_blue]
+}

@@ -151,3 +151,20 @@ test "a press does nothing while the plan is out of date, even if the tab hasn't
   expect tab.stored(:local, "setup") == json.encode(setup) and tab.is_disabled("Undo")
   expect to_move(tab) == ["1 change", plug_blue]
 }
+
+test "on a phone, the buttons are big enough for a thumb, and the list stays in sight" {
+  tab = open_room(wired_example())
+  tab.resize(390, 800)
+  tab.focus(css(".moving li:last-child button"))
+  settle()
+  boxes = tab.bounding_boxes(css(".moving button"))
+  expect boxes.size == 4 and boxes.all(box => box.width >= 44.0 and box.height >= 44.0)
+  expect not tab.overflows_horizontally(css("html"))
+
+  // The suggested parts, just above, are worked out again after each press.
+  top = tab.bounding_box(css(".moving")).y
+  for _ in 0..3 {
+    tick_first(tab)
+    expect (tab.bounding_box(css(".moving")).y - top).abs() < 1.0
+  }
+}

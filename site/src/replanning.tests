@@ -57,3 +57,15 @@ test "the last plan shows only for as long as it's true of the gear" {
     expect tab.is_visible(part) == is_still_true
   }
 }
+
+test "the last suggestions keep their room until the next are ready, but can't be seen or added" {
+  tab = open_example()
+  height = tab.bounding_box(css(".layers")).height
+  expect tab.is_visible("Add HDMI splitter")
+  tab.click("Pin Coaxial lead")
+  expect tab.texts(css(".layers")) == ["Trying cables, splitters and switches…"]
+  expect not tab.is_visible("Add HDMI splitter")
+    and tab.bounding_box(css(".layers")).height == height
+  settle()
+  expect tab.is_visible("Add HDMI splitter")
+}

@@ -1,3 +1,6 @@
+.layers { display: grid; grid-template-columns: minmax(0, 1fr); align-items: start; }
+.layers > * { grid-area: 1 / 1; }
+.outdated { visibility: hidden; }
 .tiles { --tile-width: 17rem; }
 .suggestion { display: grid; align-content: start; gap: 0.35rem; font-size: 0.85rem; }
 .suggestion:first-child { border-color: var(--primary); }

@@ -9,6 +9,16 @@ import ../words
 import ./parts { Section }
 
 pub view Suggestions(plan: Plan) {
+  // These keep their room, unseen, until the next are ready, so that the steps below don't jump.
+  var last_found: List<Advice> = []
+  live listed = room.suggestions else @last_found
+
+  task remember {
+    restart on room.suggestions
+
+    if room.suggestions is some(found) { @last_found = found }
+  }
+
   if plan.setup.demands().all(demand => plan.meets(demand)) { return }
 
   <Section
@@ -16,15 +26,18 @@ pub view Suggestions(plan: Plan) {
     title="One more part"
     hint="Each was tried in your room. If the one that you buy is rated for less, say so under Your gear."
   >
-    match room.suggestions {
-      none => <p class="panel muted">"Trying cables, splitters and switches…"</p>
-      some(found) if found.is_empty() => <p class="panel muted">
-        "No single cable, splitter, switch or extractor was found to help."
-      </p>
-      some(found) => <ul class="tiles">
-        for advice in found key advice.part { <Suggestion advice={advice}/> }
-      </ul>
-    }
+    <div class="layers">
+      if room.suggestions is none {
+        <p class="panel muted">"Trying cables, splitters and switches…"</p>
+      } else if @listed.is_empty() {
+        <p class="panel muted">"No single cable, splitter, switch or extractor was found to help."</p>
+      }
+      if not @listed.is_empty() {
+        <ul class="tiles" class.outdated={room.suggestions is none}>
+          for advice in @listed key advice.part { <Suggestion advice={advice}/> }
+        </ul>
+      }
+    </div>
   </Section>
 }
 

@@ -168,3 +168,35 @@ test "on a phone, the buttons are big enough for a thumb, and the list stays in 
     expect (tab.bounding_box(css(".moving")).y - top).abs() < 1.0
   }
 }
+
+test "the focus stays in the list, so the keyboard can go on to the next step" {
+  tab = open_room(den_with_red_in_the_way())
+  tab.focus("Done: {unplug_red}")
+  tab.press("enter")
+  settle()
+  expect tab.is_focused("Done: {move_blue}")
+  tab.press("enter")
+  settle()
+  expect to_move(tab) == nothing and tab.is_focused(css(".moving .panel"))
+  tab.press("ctrl+z")
+  settle()
+  expect to_move(tab) == ["1 change", move_blue]
+}
+
+test "a second press, before the next plan is ready, ticks off nothing more" {
+  tab = open_room(den_with_red_in_the_way())
+  tab.double_click("Done: {unplug_red}")
+  settle()
+  expect to_move(tab) == ["1 change", move_blue]
+}
+
+test "unplugging the only end that's noted leaves no steps, and the page says where to go on" {
+  var setup = den_with_red_in_the_way().without_notes()
+  setup.cables[0].input_note = at(2, 0)
+  is_last = each(true, false)
+  if not is_last { setup.cables[0].output_note = at(0, 0) }
+  tab = open_room(setup)
+  tick(tab, unplug_red)
+  expect tab.is_visible("What to move") != is_last
+  expect tab.is_visible("Nothing is plugged in now, so carry on from “Plug it in”.") == is_last
+}

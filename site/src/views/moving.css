@@ -5,4 +5,8 @@ ol { margin: 0; }
 .task button { flex: none; min-height: 2.75rem; }
 .waiting { font-size: 0.85rem; }
 .outdated { visibility: hidden; }
+
+/* A button that's hidden would lose the focus. */
+.task button:focus { visibility: visible; }
+
 .caveat { color: var(--doubt); font-size: 0.85rem; }

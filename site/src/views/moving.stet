@@ -1,5 +1,6 @@
 // What to move, to get from today's wiring to the plan's.
 import icons { Icon }
+import widgets/toasts
 import ../room
 import ../rules/gear { Cable, Direction }
 import ../rules/plan { Plan }
@@ -18,7 +19,7 @@ pub view WhatToMove(plan: Plan, may_take_fewer: Bool) {
     title="What to move"
     hint="From today’s wiring to the plan’s. Tick off each step once you’ve made it."
   >
-    <div class="panel stack">
+    <div class="panel stack" tabindex="-1">
       if @listed.is_empty() {
         <p class="count">"There’s nothing to move."</p>
       } else {
@@ -43,6 +44,13 @@ view StepRow(plan: Plan, step: Step, awaited: Int?) {
   text = words.step(plan.setup, step)
   reason = awaited.map(index => "That port is taken until step {index + 1} is done.")
 
+  fn tick_off() {
+    room.change(:note_step(plan, step))
+    if not room.setup.has_notes() {
+      toasts.show("Nothing is plugged in now, so carry on from “Plug it in”.")
+    }
+  }
+
   <li>
     <div class="task">
       <div>
@@ -54,7 +62,7 @@ view StepRow(plan: Plan, step: Step, awaited: Int?) {
         aria-label="Done: {text}"
         aria-description={reason}
         aria-disabled={room.is_planning or awaited is not none}
-        on.click={room.change(:note_step(plan, step))}
+        on.click={tick_off()}
       >
         <Icon name={icons.check}/>"Done"
       </button>

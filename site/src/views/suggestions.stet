@@ -30,7 +30,9 @@ pub view Suggestions(plan: Plan) {
       if room.suggestions is none {
         <p class="panel muted">"Trying cables, splitters and switches…"</p>
       } else if @listed.is_empty() {
-        <p class="panel muted">"No single cable, splitter, switch or extractor was found to help."</p>
+        <p class="panel muted">
+          "No single cable, splitter, switch or extractor was found to help."
+        </p>
       }
       if not @listed.is_empty() {
         <ul class="tiles" class.outdated={room.suggestions is none}>

@@ -40,8 +40,28 @@ spec fn has_one_plug_per_port(setup: Setup) -> Bool {
   }
 }
 
+spec fn has_followed(before: Setup, step: steps.Step, after: Setup) -> Bool {
+  every at, cable in before.cables {
+    every end: Direction {
+      is_free = not (step.to is some(socket) and not before.may_note(cable, end, socket))
+      is_moved = at == step.cable and end == step.end and is_free
+      after.cables.get(at)?.note(end) == (if is_moved { step.to } else { cable.note(end) })
+    }
+  }
+}
+
 pub fn apply(edit setup: Setup, change: Edit) {
   claim has_one_plug_per_port(setup)
+
+  // "Done" changes nothing but notes, so no pin, and nothing that decides what a demand gets.
+  claim if change is :note_step(_, _) and is_consistent(old setup) {
+    identical(setup.without_notes(), (old setup).without_notes())
+  }
+
+  // It notes its own end, if the plan is up to date and the port is free, and leaves every other.
+  claim if change is :note_step(plan, step) and is_consistent(old setup) {
+    if plan.setup == old setup { has_followed(old setup, step, setup) } else { setup == old setup }
+  }
 
   match change {
     :replace_all(other) => setup = with_clear_names(other)
@@ -73,7 +93,7 @@ pub fn apply(edit setup: Setup, change: Edit) {
 
 // Whether a setup that came from a file or from storage is fit to plan.
 pub fn is_consistent(setup: Setup) -> Bool {
-  claim if result { has_one_plug_per_port(setup) }
+  claim if result { has_one_plug_per_port(setup) and is_tidy(setup) }
 
   var tidied = copy setup
   tidy(edit tidied)
@@ -153,20 +173,31 @@ fn fitting_note(setup: Setup, cable: Cable, end: Direction) -> Socket? {
   if setup.may_note(cable, end, socket) { socket } else { none }
 }
 
+// Whether tidying has nothing to drop.
+spec fn is_tidy(setup: Setup) -> Bool {
+  setup.cables.all(it => without_bad_pins(setup, it) == it and without_bad_notes(setup, it) == it)
+    and with_known_devices(setup.activities, setup.devices) == setup.activities
+}
+
 fn tidy(edit setup: Setup) {
   claim has_one_plug_per_port(setup)
+  claim if is_tidy(old setup) { identical(setup, old setup) }
+  claim if setup == old setup { is_tidy(old setup) }
 
   setup.cables = setup.cables.map(cable => without_bad_pins(setup, cable))
   setup.cables = setup.cables.map(cable => without_bad_notes(setup, cable))
-  ids = setup.devices.map(device => device.id)
-  for edit activity in setup.activities {
+  setup.activities = with_known_devices(setup.activities, setup.devices)
+}
+
+fn with_known_devices(activities: [Activity], devices: [Device]) -> List<Activity> {
+  ids = devices.map(device => device.id)
+  var kept: List<Activity> = copy activities
+  for edit activity in kept {
     activity.screens.retain(id => ids.has(id))
     activity.speakers.retain(id => ids.has(id))
   }
 
-  setup.activities.retain(
-    activity => ids.has(activity.source) and not activity.demands().is_empty()
-  )
+  kept.filter(activity => ids.has(activity.source) and not activity.demands().is_empty())
 }
 
 fn move_activity(edit activities: List<Activity>, id: Int, before: Int?) {
@@ -196,6 +227,10 @@ fn pin_far_end(edit setup: Setup, id: Int, end: Direction, socket: Socket) {
 
 // A step that's taken out of turn may find its port still full, and then it has to wait.
 fn note_step(edit setup: Setup, step: steps.Step) {
+  claim if is_tidy(old setup) { is_tidy(setup) }
+  claim identical(setup.without_notes(), (old setup).without_notes())
+  claim has_followed(old setup, step, setup)
+
   if step.to is some(socket) and not setup.may_note(setup.cables[step.cable], step.end, socket) {
     return
   }

@@ -159,6 +159,10 @@ test "on a phone, the buttons are big enough for a thumb, and the list stays in 
   settle()
   boxes = tab.bounding_boxes(css(".moving button"))
   expect boxes.size == 4 and boxes.all(box => box.width >= 44.0 and box.height >= 44.0)
+  for index in 1..4 {
+    expect boxes[index].y >= boxes[index - 1].y + boxes[index - 1].height + 8.0
+  }
+
   expect not tab.overflows_horizontally(css("html"))
 
   // The suggested parts, just above, are worked out again after each press.

@@ -10,3 +10,7 @@ ol { margin: 0; }
 .task button:focus { visibility: visible; }
 
 .caveat { color: var(--doubt); font-size: 0.85rem; }
+
+@media screen {
+  li { padding-block: 0.4rem; border-top: 1px solid var(--border); }
+}

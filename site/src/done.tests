@@ -155,7 +155,7 @@ test "a press does nothing while the plan is out of date, even if the tab hasn't
 test "on a phone, the buttons are big enough for a thumb, and the list stays in sight" {
   tab = open_room(wired_example())
   tab.resize(390, 800)
-  tab.focus(css(".moving li:last-child button"))
+  tab.focus(css(".moving li:nth-child({each(1, 4)}) button"))
   settle()
   boxes = tab.bounding_boxes(css(".moving button"))
   expect boxes.size == 4 and boxes.all(box => box.width >= 44.0 and box.height >= 44.0)
@@ -168,7 +168,10 @@ test "on a phone, the buttons are big enough for a thumb, and the list stays in 
   // The suggested parts, just above, are worked out again after each press.
   top = tab.bounding_box(css(".moving")).y
   for _ in 0..3 {
-    tick_first(tab)
+    below = tab.bounding_box(css(".wiring")).y
+    tab.click("Done: {to_move(tab)[1]}")
+    expect score(tab) == "Planning…" and (tab.bounding_box(css(".wiring")).y - below).abs() < 1.0
+    settle()
     expect (tab.bounding_box(css(".moving")).y - top).abs() < 1.0
   }
 }

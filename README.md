@@ -15,7 +15,7 @@ A first visit shows an example room. Change it, or start over with an empty one.
 1. Under **Your gear**, describe your devices, ports and cables. Each format is yes, no or unknown, and so is whether a receiver, soundbar or box can scale or convert.
 2. Under **Hookup**, add activities, such as a film in 4K on both screens with 5.1 sound, and drag them into order of importance.
 3. Read the wiring and the input settings, or print them. An activity's tab traces its picture and sound through the drawing.
-4. If the room is already wired, note where each cable is in its form, or press **It's wired like this**. The page then says what works today, and **What to move** lists the fewest changes that lead to the plan. Press **Done** beside each step as you make it, or the button once you've made them all.
+4. If the room is already wired, note where each cable is in its form, or press **It's wired like this**. The page then says what works today, and **What to move** lists the fewest changes that lead to the plan. Press **Done** beside each step as you make it, or **It's wired like this** once you've made them all.
 5. Pin the cables that are buried in the wall, answer any question about a blank, or add a suggested part. The plan follows each change, and each can be undone.
 
 ## The rules that it keeps
@@ -41,7 +41,8 @@ These are **proved** about today's wiring:
 - After any edit, and in any setup that's accepted from a file or storage, no port is noted for two cables (`rules/edits.stet`).
 - Today's verdicts come from an accepted plan for the same devices and activities. Each cable on its paths is noted in those very ports, and is yes for the format (`rules/promises.stet`).
 - Each demand gets the same format in the plan as it would without notes (`search/rewiring.stet`).
-- Followed in order, each step finds its end where it says, puts no plug in a full port and pulls no end from its pin. Together they leave each of the plan's cables where the plan has it, and every end where the button would note it (`rules/steps.stet`). That the list of steps can always be finished is only tested.
+- Followed in order, each step finds its end where it says, puts no plug in a full port and pulls no end from its pin. Together they leave each of the plan's cables where the plan has it, and every end where "It's wired like this" would note it (`rules/steps.stet`). That the list of steps can always be finished is only tested.
+- In a setup that's fit to be read back, "Done" changes nothing but notes, so it changes no pin, and by the rule above, nothing that the plan gets a demand. It notes its step's end where the step leaves it, if a note is allowed in that port, and leaves every other end as it was. With a plan that's out of date, it does nothing (`rules/edits.stet`). That each button is given its own step is only tested.
 
 **The proofs stop at the plan and its steps.** A plan that promised nothing could keep them all, so they don't say that a demand is met when it could be, or that the changes are the fewest. Nor do they say what the page draws. After a change, it shows the last plan and today's verdicts, dimmed, until the next are ready, but only if they pass the check for the changed setup too. The last steps are hidden if any cable has changed.
 
@@ -52,7 +53,8 @@ These are **only tested**:
 - That an unmet demand has a named bottleneck, and that the blanks, noes and taken ports that it names are real, and don't depend on what a lower demand holds. Where it names only what a tick, a cable or a move within reach would mend, mending that has to make the demand work. A no at the source or the target is the exception, since the report stops there. Which path comes closest is tested only by examples.
 - That a suggested part gains and loses what was said, lost fallbacks included, that it takes the changes that were said, that it names each format and conversion that it's added with, that it must scale only if a gain relies on that, and that in small rooms, a cable is suggested exactly when it helps, and a box whenever it does more than its leads would alone.
 - That in small rooms, the page is given a blank about scaling or converting to ask exactly where a yes would get a demand met.
-- That an edit leaves a setup that can be read back, frees no pin of another cable or device, and drops only the notes that no longer fit. That the button does nothing with a plan that's out of date.
+- That an edit leaves a setup that can be read back, frees no pin of another cable or device, and drops only the notes that no longer fit. That "It's wired like this" does nothing with a plan that's out of date.
+- That a step waits only while another cable is in its port, and names the step that frees it. That in 200 random rooms, ticking the steps off in any order comes to an end and never adds a change. That one undo takes back one press.
 - That names can be told apart, that one tab doesn't undo another's work unasked, and that a plan which a change has made untrue is hidden.
 - That setups which were saved earlier still open, and that the forms show any source, target or ARC mark that a file has.
 - Which conversions a device is asked about, undo, the drawing, and all that the page shows.
@@ -94,6 +96,7 @@ These are **only tested**:
 - Pinning an out-of-reach end from "What to move" counts as pinning it in its form. If the offer isn't taken, the steps may unplug or move that end like any other.
 - An end counts as unplugged until it's noted, even if it's pinned. So in a room that's only partly noted, a step may ask for a pinned end to be plugged in.
 - A step into a port that still has another cable noted in it can't be ticked off yet, since a port never has two, and a note never pushes another out. It names the step that frees the port, which is always behind the same device.
+- The steps that are left after "Done" are worked out afresh from the notes, so they're the same after a reload. Now and then they lead to another wiring that takes no more changes. Where the page says that fewer may do, their count can go up as well as down.
 - If "Done" unplugs the last end that's noted, the steps go, as in any room with no notes. The page then points to "Plug it in", which has all that's left to do.
 - The parts are suggested, and ranked, as without notes. Their gains and losses are against the plan, and only their changes are counted from today.
 - A file that notes two cables in one port, or an end in a port that it doesn't fit, is refused, as with pins.

@@ -273,8 +273,8 @@ rules/steps.stet, caught by rules/steps.tests
 
 The button notes a plan that's out of date
 rules/edits.stet, caught by moving.tests
-- if plan.setup == setup {
-+ if plan.setup.devices == setup.devices {
+- if plan.setup == setup { setup.cables
++ if plan.setup.devices == setup.devices { setup.cables
 
 A port with a cable in it today counts as a twin
 search/network.stet, caught by search/model.tests
@@ -305,3 +305,33 @@ A part's changes are counted without looking for the fewest
 search/advice.stet, caught by suggestions.tests
 - trial = rewiring.propose(grown)
 + trial = if grown.has_notes() { planner.propose(grown) } else { rewiring.propose(grown) }
+
+"Done" notes a step of a plan that's out of date
+rules/edits.stet, caught by done.tests
+- if plan.setup == setup { note_step
++ if plan.setup.cables == setup.cables { note_step
+
+"Done" puts an end in a port that's still full
+rules/edits.stet, caught by rules/ticking.tests
+- if step.to is some(socket) and not setup.may_note(
++ if step.from is none and step.to is some(socket) and not setup.may_note(
+
+"Done" pins the end as well
+rules/edits.stet, caught by rules/edits.stet
+-   setup.cables[step.cable].set_note(step.end, step.to)
++   setup.cables[step.cable].set_note(step.end, step.to); setup.cables[step.cable].set_pin(step.end, step.to)
+
+A step that can't be "Done" yet names the wrong one to wait for
+rules/steps.stet, caught by rules/ticking.tests
+- earlier => earlier.from == socket
++ earlier => earlier.from?.device == socket.device
+
+Each "Done" is given the first step
+views/moving.stet, caught by done.tests
+- room.change(:note_step(plan, step))
++ room.change(:note_step(plan, steps.in_order(plan)[0]))
+
+The steps jump after "Done", while the parts are tried again
+views/suggestions.stet, caught by done.tests
+- { @last_found = found }
++ { @last_found = found.filter(_ => false) }

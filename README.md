@@ -34,17 +34,19 @@ The search only proposes a plan. A small check accepts or refuses it **on every 
 - A pinned end is never moved, and no other cable takes its port. Only a cable that's pinned there gets to a device that's out of reach.
 - An activity's input settings serve all of its paths at once, and each of them is on one of those paths.
 
-It's also proved, in `site/src/rules/edits.stet`, that a cable with one end pinned has just that pin again after the wiring list's pinning and unpinning. That this lasts through saving, a reload and other edits is only tested.
+If a cable has one end pinned, and you pin and unpin its other end in the wiring list, it has just its first pin again. The choice of which end to free is **proved**, in `site/src/rules/edits.stet`. That the page remembers the first pin in between, also through a reload and other edits, is only tested.
 
-These are **proved** about today's wiring:
+These are **proved** about today's wiring. They go by your notes, so they know nothing of a cable that you haven't noted:
 
 - After any edit, and in any setup that's accepted from a file or storage, no port is noted for two cables (`rules/edits.stet`).
 - Today's verdicts come from an accepted plan for the same devices and activities. Each cable on its paths is noted in those very ports, and is yes for the format (`rules/promises.stet`).
 - Each demand gets the same format in the plan as it would without notes (`search/rewiring.stet`).
-- Followed in order, each step finds its end where it says, puts no plug in a full port and pulls no end from its pin. Together they leave each of the plan's cables where the plan has it, and every end where "It's wired like this" would note it (`rules/steps.stet`). That the list of steps can always be finished is only tested.
-- In a setup that's fit to be read back, "Done" changes nothing but notes, so it changes no pin, and by the rule above, nothing that the plan gets a demand. It notes its step's end where the step leaves it, if a note is allowed in that port, and leaves every other end as it was. With a plan that's out of date, it does nothing (`rules/edits.stet`). That each button is given its own step is only tested.
+- If you follow one list of steps from top to bottom, each step finds its end where it says, puts no plug in a full port and pulls no end from its pin. At the bottom, each of the plan's cables is where the plan has it (`rules/steps.stet`). Where the other cables end up, and that "It's wired like this" notes the same places, is only tested.
+- A press of "Done" changes no pin, nothing that the plan gets a demand, and no note but its own end's. It notes that end where the step leaves it, if the port can take it, and does nothing while the plan is out of date (`rules/edits.stet`). This is proved for any setup that the page would accept from a file. That your edits always leave such a setup, that a free port is always seen as free, and that each button has the right step are only tested.
 
-**The proofs stop at the plan and its steps.** A plan that promised nothing could keep them all, so they don't say that a demand is met when it could be, or that the changes are the fewest. Nor do they say what the page draws. After a change, it shows the last plan and today's verdicts, dimmed, until the next are ready, but only if they pass the check for the changed setup too. The last steps are hidden if any cable has changed.
+**It isn't proved that ticking off the steps comes to an end.** Each "Done" makes a new list, and where the page says that fewer changes may do, the lists can go round in a circle (see REVIEWS.md).
+
+**The proofs stop at the plan and its steps.** A plan that promised nothing could keep them all, so they don't say that a demand is met when it could be, or that the changes are the fewest. Nor do they say what the page draws, or that it records what you meant: a double press on "Done" or "It can" may press the next such button too (see REVIEWS.md). After a change, the page shows the last plan and today's verdicts, dimmed, until the next are ready, but only if they pass the check for the changed setup too. The last steps are hidden if any cable has changed.
 
 These are **only tested**:
 
@@ -54,7 +56,7 @@ These are **only tested**:
 - That a suggested part gains and loses what was said, lost fallbacks included, that it takes the changes that were said, that it names each format and conversion that it's added with, that it must scale only if a gain relies on that, and that in small rooms, a cable is suggested exactly when it helps, and a box whenever it does more than its leads would alone.
 - That in small rooms, the page is given a blank about scaling or converting to ask exactly where a yes would get a demand met.
 - That an edit leaves a setup that can be read back, frees no pin of another cable or device, and drops only the notes that no longer fit. That "It's wired like this" does nothing with a plan that's out of date.
-- That a step waits only while another cable is in its port, and names the step that frees it. That in 200 random rooms, ticking the steps off in any order comes to an end and never adds a change. That one undo takes back one press.
+- That a step waits only while another cable is in its port, and names the step that frees it. That in 200 random rooms of up to eight devices, ticking the steps off in any order comes to an end and never adds a change. That one undo takes back one press.
 - That names can be told apart, that one tab doesn't undo another's work unasked, and that a plan which a change has made untrue is hidden.
 - That setups which were saved earlier still open, and that the forms show any source, target or ARC mark that a file has.
 - Which conversions a device is asked about, undo, the drawing, and all that the page shows.

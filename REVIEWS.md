@@ -37,3 +37,35 @@ README.md allows each of these, or doesn't speak of it, but each could hurt a us
 4. **Component picture with RCA sound into one device never works**, though that's how component is usually wired. The sound is "Blocked", since the television "has to stay on Component".
 5. **There are no input settings for today.** In `wired_example()`, Film night's 5.1 works today through the receiver's HDMI 1. The only card says Coaxial, which has no cable yet. Someone who stops halfway learns what works tonight, but not how to get it.
 6. **The steps can take a cable out of an out-of-reach device.** Unpin In-wall HDMI in `wired_example()`, and step 2 moves it from the Projector to the Television, with no warning beside it. The offer to pin it comes only below the last step.
+
+## 2027-01-08, a second look, at c454961
+
+The code hasn't changed since the review above, so its three bugs stand. I looked where it didn't, in the released page in Chromium:
+
+- **Forms and ranking:** 144 random edits of ports, checked against a separate model and after a reload; Escape pressed over and over; double presses on the other buttons; dragging activities; and undo by key after each kind of press.
+- **The browser:** printing to PDF, storage that's denied, no workers, Back to a page that another tab had changed, and 20 quick undos and redos during a long search. Files with a byte order mark, CRLF, a huge id, emoji, Hebrew and broken Unicode.
+- **Realistic gear:** 315 rooms of five players, two screens, a receiver with four to seven HDMI inputs, and up to three boxes. Some had notes, or screens and a receiver out of reach. Every bottleneck named something, every suggestion gained something, and the slowest room took 15 seconds.
+
+Outside the browser, I tried 300 more such rooms, half of them with blanks. Shuffling the gear or taking some away never gave a better plan. Pinning cables as proposed changed no verdict. "It's wired like this" always left nothing to move, with today's verdicts the same as the plan's.
+
+I found no false promise, lost work or panic, and one small bug.
+
+### Bug
+
+**4. A double click on "Add" puts two parts in the gear, and the plan relies on both.** It's like bugs 2 and 3, on a third button.
+
+- Input: `den()` with no cables. Double-click or double-tap "Add" on "HDMI cable", with 100, 200 or 300 ms between the presses.
+- Right: one cable is added, and 1 of 2 demands is met. That's the one part, and the one gain, that the suggestion showed.
+- Seen: "New HDMI cable" and "New HDMI cable 2" are both saved, and the page says 2 of 2. The same toast shows twice, and one undo takes back only one cable. In `wired_example()`, whose next suggestions take longer, only one part was added.
+
+### For the owner to decide
+
+These go on from the six above. I saw each in the page.
+
+7. **The steps can take the top activity's only picture away.** Take `den()` without HDMI 2 and with no notes on Blue. Film wants 4K HDR, which the Television can't show. Today Film gets 4K, but the plan has it "Blocked", and the one step moves Red to the Console for Game. The bottleneck says only "Television can't show 4K HDR", and not that Game took the port. README.md puts fallbacks last, but the page says "The top one wins a clash".
+8. **A film on both screens can leave the first one dark, though 1080p on both would work.** With a splitter, a 1080p projector and a 4K television, ask for 4K on both. The projector is "Blocked", and the splitter goes unused. Nothing says that asking for 1080p gets both.
+9. **Pinning a cable just where it's proposed can rewire others,** in a room with no notes. In the example, add the Two-output switch and pin Flat HDMI. Ultra HDMI and New HDMI cable trade places without a word, so a printout no longer matches. Pinning a few cables moved another in 148 of the 300 rooms. `page.tests` expects that none moves, but tries only the plain example.
+10. **Replacing a device drops the demands on it, and the score then looks perfect.** In the example, remove the Television and add a new one. Four activities lose their picture on it, and the score goes from 8 of 10 to "6 of 6 demands met". The toast says only that the device is removed and that it can be undone.
+11. **The search gives up more than "rarely" in a room of 11 devices.** With three boxes and about one format in 14 blank, it gave up on a demand or a fallback in 28 of 75 rooms. With fewer boxes, it did in 1 of 225. The page does say so, and I found no better plan for any of them.
+12. **A yes to a demand's only bottleneck may not get it met.** Take `den()` with no notes and only Red, which is blank for 4K. Press "It can" under Game. Film gets the cable, and Game stays "Blocked". That follows the ranking, but README.md says that mending such a bottleneck "has to make the demand work". It happened in 7 of the 300 rooms.
+13. **The drawing can give many cables one label.** "Amazon Basics HDMI 1" to "Amazon Basics HDMI 12" all show as "Amazon Basics HDM…", and a copy of a cable is named in just that way. The wiring list has the whole names.

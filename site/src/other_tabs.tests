@@ -4,14 +4,9 @@ import test_tabs { BrowserTab, open_tab }
 import ./example
 import ./rules/edits { Edit }
 import ./rules/gear { Activity, Cable, Device }
-import ./rules/setup { Setup }
-import ./visit { click, open_example, outcomes, score, settle }
+import ./visit { click, open_example, outcomes, saved, score, settle }
 
 with test_tabs
-
-fn saved(tab: BrowserTab) -> Setup {
-  json.try_decode<Setup>(tab.stored(:local, "setup") else "") else panic("a setup is saved")
-}
 
 fn change_elsewhere(tab: BrowserTab, changes: [Edit], is_heard: Bool = true) {
   var setup = saved(tab)

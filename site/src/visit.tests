@@ -22,6 +22,10 @@ pub fn click(tab: BrowserTab, label: Str) {
   settle()
 }
 
+pub fn saved(tab: BrowserTab) -> Setup {
+  json.try_decode<Setup>(tab.stored(:local, "setup") else "") else panic("a setup is saved")
+}
+
 pub fn score(tab: BrowserTab) -> Text { tab.texts(css(".score")).join("") }
 
 pub fn outcomes(tab: BrowserTab, activity: Str) -> List<Text> {

@@ -14,8 +14,8 @@ pub fn open_room(setup: Setup) -> BrowserTab {
   tab
 }
 
-// Waits for the workers.
-pub fn settle() { wait(200ms) }
+// Waits for the workers, and until the next press can't be taken for half of a double one.
+pub fn settle() { wait(500ms) }
 
 pub fn click(tab: BrowserTab, label: Str) {
   tab.click(label)

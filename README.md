@@ -46,7 +46,7 @@ These are **proved** about today's wiring. They go by your notes, so they know n
 
 **It isn't proved that ticking off the steps comes to an end.** Each "Done" makes a new list, and where the page says that fewer changes may do, the lists can go round in a circle (see REVIEWS.md).
 
-**The proofs stop at the plan and its steps.** A plan that promised nothing could keep them all, so they don't say that a demand is met when it could be, or that the changes are the fewest. Nor do they say what the page draws, or that it records what you meant: a double press on "Done" or "It can" may press the next such button too (see REVIEWS.md). After a change, the page shows the last plan and today's verdicts, dimmed, until the next are ready, but only if they pass the check for the changed setup too. The last steps are hidden if any cable has changed.
+**The proofs stop at the plan and its steps.** A plan that promised nothing could keep them all, so they don't say that a demand is met when it could be, or that the changes are the fewest. Nor do they say what the page draws, or that it records what you meant. After a change, the page shows the last plan and today's verdicts, dimmed, until the next are ready, but only if they pass the check for the changed setup too. The last steps are hidden if any cable has changed.
 
 These are **only tested**:
 
@@ -57,6 +57,7 @@ These are **only tested**:
 - That in small rooms, the page is given a blank about scaling or converting to ask exactly where a yes would get a demand met.
 - That an edit leaves a setup that can be read back, frees no pin of another cable or device, and drops only the notes that no longer fit. That "It's wired like this" does nothing with a plan that's out of date.
 - That a step waits only while another cable is in its port, and names the step that frees it. That in 200 random rooms of up to eight devices, ticking the steps off in any order comes to an end and never adds a change. That one undo takes back one press.
+- That a double press leaves the setup as one press does, whichever button comes to its spot.
 - That names can be told apart, that one tab doesn't undo another's work unasked, and that a plan which a change has made untrue is hidden.
 - That setups which were saved earlier still open, and that the forms show any source, target or ARC mark that a file has.
 - Which conversions a device is asked about, undo, the drawing, and all that the page shows.
@@ -82,6 +83,7 @@ These are **only tested**:
 - The plan can't rely on an unpinned end that's in an out-of-reach device. The page offers to pin it there, unless another cable is pinned to that port.
 - "It's wired like this" notes every end where the steps would leave it, and does nothing while the plan is out of date.
 - Each step has a "Done", which notes that one end where the step leaves it, and the page follows as after any other note. The steps needn't be ticked off from the top. A press never changes a pin or what the plan gets a demand, does nothing while the plan is out of date, and is taken back by one undo.
+- **For half a second** after a press on "It can", "It can't", "Done", "Add" or "Pin it there" has changed the setup, none of these does anything, by mouse, touch or key. An ignored press shows no message, adds nothing to undo and doesn't lengthen the wait. Undo and redo aren't held back.
 - With no notes, there are no steps and no verdicts for today. With some, a suggested part says how many changes it would take in all.
 - The page keeps no backups. **Saving to a file is the backup.** After Start over or Open, a reload ends the chance to undo, and a browser that's killed can lose the last minute's changes.
 
@@ -100,6 +102,7 @@ These are **only tested**:
 - A step into a port that still has another cable noted in it can't be ticked off yet, since a port never has two, and a note never pushes another out. It names the step that frees the port, which is always behind the same device.
 - The steps that are left after "Done" are worked out afresh from the notes, so they're the same after a reload. Now and then they lead to another wiring that takes no more changes. Where the page says that fewer may do, their count can go up as well as down.
 - If "Done" unplugs the last end that's noted, the steps go, as in any room with no notes. The page then points to "Plug it in", which has all that's left to do.
+- A press can also bring "It's wired like this", or a pin in the wiring list, to its spot. So for that half second, these ignore a click or a tap within 20 pixels of it, and take any other. Each tab has its own half second.
 - The parts are suggested, and ranked, as without notes. Their gains and losses are against the plan, and only their changes are counted from today.
 - A file that notes two cables in one port, or an end in a port that it doesn't fit, is refused, as with pins.
 - Cables have no lengths. A loose one reaches any device that isn't marked as out of reach.

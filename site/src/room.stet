@@ -7,6 +7,7 @@ import extra/undo
 import ./example
 import ./rules/edits { Edit }
 import ./rules/plan { Plan }
+import ./rules/press { Press }
 import ./rules/setup { Setup }
 import ./search/advice { Advice, Prospect, advise, prospects }
 import ./search/planner { Proposal }
@@ -87,14 +88,44 @@ pub fn read_setup(text: Str) -> Setup? {
   if edits.is_consistent(found) { found } else { none }
 }
 
-pub fn change(wanted: Edit) {
+// Returns whether the setup changed.
+pub fn change(wanted: Edit) -> ignorable Bool {
   before = @store.change(saved => {
     previous = copy saved
     edits.apply(edit saved, wanted)
     previous
   })
 
-  if before != @setup { @history.record(before) }
+  if before == @setup { return false }
+  @history.record(before)
+  true
+}
+
+var last_offer_taken: Press? = none
+
+// For "It can", "It can't", "Done", "Add" and "Pin it there". Each goes once it's pressed, and
+// leaves its spot to another button, which a double press would hit too. Returns whether the setup
+// changed.
+pub fn take_offer(wanted: Edit, event: PointerEvent) -> ignorable Bool {
+  press = press_of(event)
+  if @last_offer_taken is some(first) and press.comes_soon_after(first) { return false }
+  if not change(wanted) { return false }
+  @last_offer_taken = press
+  true
+}
+
+// For any other button that may move into an offer's spot.
+pub fn change_unless_repeated(wanted: Edit, event: PointerEvent) {
+  if @last_offer_taken is some(first) and press_of(event).repeats(first) { return }
+  change(wanted)
+}
+
+// The event's own time is used, since a busy page hears of a press late.
+fn press_of(event: PointerEvent) -> Press {
+  Press {
+    ms: event.time_stamp,
+    point: if event.click_count == 0 { none } else { (event.client_x, event.client_y) },
+  }
 }
 
 // A tab that was frozen may not have heard of another's changes.

@@ -43,7 +43,7 @@ pub view WiringList(plan: Plan) {
         class="small"
         aria-disabled={room.is_planning}
         data-tip="Notes the plan as today’s wiring"
-        on.click={room.change(:note_as_planned(plan))}
+        on.click={room.change_unless_repeated(:note_as_planned(plan), event)}
       >
         <Icon name={icons.check}/>"It’s wired like this"
       </button>
@@ -77,7 +77,7 @@ view PinButton(plan: Plan, id: Int) {
     class="pin small"
     aria-label="Pin {cable.name}"
     aria-pressed={is_pinned}
-    on.click={room.change(if is_pinned { :unpin(id) } else { :pin(link) })}
+    on.click={room.change_unless_repeated(if is_pinned { :unpin(id) } else { :pin(link) }, event)}
   >
     <Icon name={icons.pin}/>
     if is_pinned { "Pinned" } else if cable.is_pinned() { "Pin other end" } else { "Pin" }

@@ -44,9 +44,8 @@ view StepRow(plan: Plan, step: Step, awaited: Int?) {
   text = words.step(plan.setup, step)
   reason = awaited.map(index => "That port is taken until step {index + 1} is done.")
 
-  fn tick_off() {
-    room.change(:note_step(plan, step))
-    if not room.setup.has_notes() {
+  fn tick_off(event: PointerEvent) {
+    if room.take_offer(:note_step(plan, step), event) and not room.setup.has_notes() {
       toasts.show("Nothing is plugged in now, so carry on from “Plug it in”.")
     }
   }
@@ -62,7 +61,7 @@ view StepRow(plan: Plan, step: Step, awaited: Int?) {
         aria-label="Done: {text}"
         aria-description={reason}
         aria-disabled={room.is_planning or awaited is not none}
-        on.click={tick_off()}
+        on.click={tick_off(event)}
       >
         <Icon name={icons.check}/>"Done"
       </button>
@@ -81,7 +80,7 @@ view FarEnd(setup: Setup, cable: Cable, end: Direction) {
     <button
       class="small screen-only"
       aria-label="Pin {cable.name} to {place}"
-      on.click={room.change(:pin_far_end(cable.id, end, socket))}
+      on.click={room.take_offer(:pin_far_end(cable.id, end, socket), event)}
     >
       <Icon name={icons.pin}/>"Pin it there"
     </button>

@@ -46,15 +46,15 @@ pub view Suggestions(plan: Plan) {
 view Suggestion(advice: Advice) {
   live name = words.part(room.setup, advice.part)
 
-  fn add() {
-    toasts.show("{@name} is now in your gear.", kind: :success)
-    room.change(:add_part(advice.part))
+  fn add(event: PointerEvent) {
+    notice = "{@name} is now in your gear."
+    if room.take_offer(:add_part(advice.part), event) { toasts.show(notice, kind: :success) }
   }
 
   <li class="suggestion panel">
     <header>
       <h3>{@name}</h3>
-      <button class="small" aria-label="Add {@name}" on.click={add()}>
+      <button class="small" aria-label="Add {@name}" on.click={add(event)}>
         <Icon name={icons.plus}/>"Add"
       </button>
     </header>

@@ -90,7 +90,7 @@ view Question(plan: Plan, blank: Ability) {
       <button
         class="small"
         aria-label={words.ability(plan.setup, blank, is_able)}
-        on.click={room.change(:answer(blank, if is_able { :yes } else { :no }))}
+        on.click={room.take_offer(:answer(blank, if is_able { :yes } else { :no }), event)}
       >
         if is_able { "It can" } else { "It can’t" }
       </button>

@@ -1,5 +1,8 @@
 // Ticking off the steps one at a time, in any order.
+import json
 import random
+import ../search/big_room { big_room }
+import ../search/planner
 import ../search/rewiring
 import ../search/rooms { random_room, with_notes }
 import ./bench { at, den }
@@ -79,4 +82,27 @@ test "in any order, the steps come to an end, never take more changes, and cost 
     plan = next
     presses_left -= 1
   }
+}
+
+fn reloaded(setup: Setup) -> Setup {
+  found = json.try_decode<Setup>(json.encode(setup)) else panic("a setup reads back")
+  expect edits.is_consistent(found)
+  found
+}
+
+fn met_count(plan: Plan) -> Int { plan.setup.demands().count(demand => plan.meets(demand)) }
+
+test "in big rooms where fewer changes may do, doing step 1 always leaves fewer steps" {
+  set_time_limit(300s)
+  proposal = rewiring.propose(with_notes(big_room(10), each(7, 4, 8, 9)))
+  expect proposal.may_take_fewer
+  var plan = copy proposal.plan
+  while steps.change_count(plan) > 0 {
+    next = rewiring.propose(reloaded(pressed(plan.setup, plan, 0))).plan
+    expect steps.in_order(next).size < steps.in_order(plan).size
+    expect met_count(next) == 19
+    plan = next
+  }
+
+  expect planner.for_today(plan.setup).map(today => met_count(today.plan)) == 19
 }

@@ -106,3 +106,26 @@ test "in big rooms where fewer changes may do, doing step 1 always leaves fewer 
 
   expect planner.for_today(plan.setup).map(today => met_count(today.plan)) == 19
 }
+
+// With little effort, the search gives up in a small room as it does in a big one.
+test "whichever step is done, fewer are left after a reload, however soon the search gives up" {
+  set_time_limit(120s)
+  (seed, effort) = (u32(each(0..150)), each(1, 2000, 1_000_000))
+  first = rewiring.propose(with_notes(random_room(seed), seed), effort: effort).plan
+  var plan = copy first, rng = random.new(seed)
+  while plan.setup.has_notes() and steps.change_count(plan) > 0 {
+    listed = steps.in_order(plan)
+    var outcomes = List<Plan>()
+    for index in 0..listed.size {
+      if steps.awaited(listed, index) is not none { continue }
+      setup = reloaded(pressed(plan.setup, plan, index))
+      next = rewiring.propose(setup, effort: effort).plan
+      expect not setup.has_notes() or steps.in_order(next).size < listed.size
+      expect next.setup == setup and delivered(next) == delivered(first)
+      expect setup.without_notes() == first.setup.without_notes()
+      outcomes.push(next)
+    }
+
+    plan = outcomes[rng.below(outcomes.size)]
+  }
+}

@@ -44,7 +44,7 @@ These are **proved** about today's wiring. They go by your notes, so they know n
 - If you follow one list of steps from top to bottom, each step finds its end where it says, puts no plug in a full port and pulls no end from its pin. At the bottom, each of the plan's cables is where the plan has it (`rules/steps.stet`). Where the other cables end up, and that "It's wired like this" notes the same places, is only tested.
 - A press of "Done" changes no pin, nothing that the plan gets a demand, and no note but its own end's. It notes that end where the step leaves it, if the port can take it, and does nothing while the plan is out of date (`rules/edits.stet`). This is proved for any setup that the page would accept from a file. That your edits always leave such a setup, that a free port is always seen as free, and that each button has the right step are only tested.
 
-**It isn't proved that ticking off the steps comes to an end.** Each "Done" makes a new list, and where the page says that fewer changes may do, the lists can go round in a circle (see REVIEWS.md).
+**It's only tested that ticking off the steps comes to an end.** What's proved is that a plan which is under way never gives way to one with more steps (`search/rewiring.stet`). That "Done" saves that plan, that it's found again, and that it's then a step shorter are tested.
 
 **The proofs stop at the plan and its steps.** A plan that promised nothing could keep them all, so they don't say that a demand is met when it could be, or that the changes are the fewest. Nor do they say what the page draws, or that it records what you meant. After a change, the page shows the last plan and today's verdicts, dimmed, until the next are ready, but only if they pass the check for the changed setup too. The last steps are hidden if any cable has changed.
 
@@ -56,7 +56,7 @@ These are **only tested**:
 - That a suggested part gains and loses what was said, lost fallbacks included, that it takes the changes that were said, that it names each format and conversion that it's added with, that it must scale only if a gain relies on that, and that in small rooms, a cable is suggested exactly when it helps, and a box whenever it does more than its leads would alone.
 - That in small rooms, the page is given a blank about scaling or converting to ask exactly where a yes would get a demand met.
 - That an edit leaves a setup that can be read back, frees no pin of another cable or device, and drops only the notes that no longer fit. That "It's wired like this" does nothing with a plan that's out of date.
-- That a step waits only while another cable is in its port, and names the step that frees it. That in 200 random rooms of up to eight devices, ticking the steps off in any order comes to an end and never adds a change. That one undo takes back one press.
+- That a step waits only while another cable is in its port, and names the step that frees it. That in 200 random rooms of up to eight devices, ticking the steps off in any order never adds a change. That each "Done" leaves fewer steps, through a reload and however soon the search gives up, in 150 such rooms and four big ones. That one undo takes back one press.
 - That a double press leaves the setup as one press does, whichever button comes to its spot.
 - That names can be told apart, that one tab doesn't undo another's work unasked, and that a plan which a change has made untrue is hidden.
 - That setups which were saved earlier still open, and that the forms show any source, target or ARC mark that a file has.
@@ -83,6 +83,7 @@ These are **only tested**:
 - The plan can't rely on an unpinned end that's in an out-of-reach device. The page offers to pin it there, unless another cable is pinned to that port.
 - "It's wired like this" notes every end where the steps would leave it, and does nothing while the plan is out of date.
 - Each step has a "Done", which notes that one end where the step leaves it, and the page follows as after any other note. The steps needn't be ticked off from the top. A press never changes a pin or what the plan gets a demand, does nothing while the plan is out of date, and is taken back by one undo.
+- Each "Done" leaves fewer steps than before, in any order and through a reload, also where the page says that fewer changes may do. That comes before the fewest changes.
 - **For half a second** after a press on "It can", "It can't", "Done", "Add" or "Pin it there" has changed the setup, none of these does anything, by mouse, touch or key. An ignored press shows no message, adds nothing to undo and doesn't lengthen the wait. Undo and redo aren't held back.
 - With no notes, there are no steps and no verdicts for today. With some, a suggested part says how many changes it would take in all.
 - The page keeps no backups. **Saving to a file is the backup.** After Start over or Open, a reload ends the chance to undo, and a browser that's killed can lose the last minute's changes.
@@ -100,7 +101,7 @@ These are **only tested**:
 - Pinning an out-of-reach end from "What to move" counts as pinning it in its form. If the offer isn't taken, the steps may unplug or move that end like any other.
 - An end counts as unplugged until it's noted, even if it's pinned. So in a room that's only partly noted, a step may ask for a pinned end to be plugged in.
 - A step into a port that still has another cable noted in it can't be ticked off yet, since a port never has two, and a note never pushes another out. It names the step that frees the port, which is always behind the same device.
-- The steps that are left after "Done" are worked out afresh from the notes, so they're the same after a reload. Now and then they lead to another wiring that takes no more changes. Where the page says that fewer may do, their count can go up as well as down.
+- "Done" saves the wiring that the steps lead to with the setup, and so in its file. The steps then turn to another wiring only if that takes fewer changes and no more steps. If it takes fewer changes but more steps, the page says that fewer changes may do. After any other change to the setup, the steps are worked out afresh.
 - If "Done" unplugs the last end that's noted, the steps go, as in any room with no notes. The page then points to "Plug it in", which has all that's left to do.
 - A press can also bring "It's wired like this", or a pin in the wiring list, to its spot. So for that half second, these ignore a click or a tap within 20 pixels of it, and take any other. Each tab has its own half second.
 - The parts are suggested, and ranked, as without notes. Their gains and losses are against the plan, and only their changes are counted from today.

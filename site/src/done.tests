@@ -4,6 +4,8 @@ import test_tabs { BrowserTab, css }
 import ./rules/bench { at, den, wired_example }
 import ./rules/gear { Activity }
 import ./rules/setup { Setup }
+import ./search/big_room { big_room }
+import ./search/rooms { with_notes }
 import ./visit { click, open_room, outcomes, plugged_in, score, settle, to_move, today }
 
 with test_tabs
@@ -206,4 +208,21 @@ test "unplugging the only end that's noted leaves no steps, and the page says wh
   tick(tab, unplug_red)
   expect tab.is_visible("What to move") != is_last
   expect tab.is_visible("Nothing is plugged in now, so carry on from “Plug it in”.") == is_last
+}
+
+test "where fewer changes may do, the steps that are left outlast a reload, an undo and a redo" {
+  set_time_limit(300s)
+  tab = open_room(with_notes(big_room(10), 7))
+  before = to_move(tab)
+  expect before[0] == "12 changes"
+  expect tab.is_visible("There were too many wirings to try, so fewer changes may do.")
+  tick_first(tab)
+  after = to_move(tab)
+  expect after.size < before.size
+  click(tab, "Undo")
+  expect to_move(tab) == before
+  click(tab, "Redo")
+  tab.reload()
+  settle()
+  expect to_move(tab) == after and score(tab).starts_with("19 of 20")
 }

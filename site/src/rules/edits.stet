@@ -4,7 +4,7 @@ import ./formats { Answer, Format }
 import ./gear { Activity, Cable, Device, Direction, Port, Socket }
 import ./names { told_apart }
 import ./plan { Plan }
-import ./setup { Ability, Carrier, Setup }
+import ./setup { Ability, Carrier, Goal, Setup }
 import ./shop { Part }
 import ./steps
 import ./wiring { Link }
@@ -63,6 +63,7 @@ pub fn apply(edit setup: Setup, change: Edit) {
     if plan.setup == old setup { has_followed(old setup, step, setup) } else { setup == old setup }
   }
 
+  previous = copy setup
   match change {
     :replace_all(other) => setup = with_clear_names(other)
     :put_device(device) => {
@@ -85,10 +86,13 @@ pub fn apply(edit setup: Setup, change: Edit) {
     :answer(ability, answer) => set_answer(edit setup, ability, answer)
     // The plan may be out of date, if only by another tab's change that hasn't been heard of.
     :note_as_planned(plan) => if plan.setup == setup { setup.cables = steps.rewired(plan) }
-    :note_step(plan, step) => if plan.setup == setup { note_step(edit setup, step) }
+    :note_step(plan, step) => if plan.setup == setup { note_step(edit setup, plan, step) }
   }
 
   tidy(edit setup)
+
+  // After any other change, the steps are worked out afresh. A file brings its own goal.
+  if change is not (:note_step(_, _) | :replace_all(_)) and setup != previous { setup.goal = none }
 }
 
 // Whether a setup that came from a file or from storage is fit to plan.
@@ -226,7 +230,7 @@ fn pin_far_end(edit setup: Setup, id: Int, end: Direction, socket: Socket) {
 }
 
 // A step that's taken out of turn may find its port still full, and then it has to wait.
-fn note_step(edit setup: Setup, step: steps.Step) {
+fn note_step(edit setup: Setup, plan: Plan, step: steps.Step) {
   claim if is_tidy(old setup) { is_tidy(setup) }
   claim identical(setup.without_notes(), (old setup).without_notes())
   claim has_followed(old setup, step, setup)
@@ -236,6 +240,11 @@ fn note_step(edit setup: Setup, step: steps.Step) {
   }
 
   setup.cables[step.cable].set_note(step.end, step.to)
+  setup.goal = if setup.has_notes() {
+    Goal { links: plan.links, routes: plan.routes }
+  } else {
+    none
+  }
 }
 
 // The button may have been drawn for an older plan, so a pin that's there outranks the link.

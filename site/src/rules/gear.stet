@@ -195,7 +195,7 @@ pub data Activity is Json {
 }
 
 // One thing that an activity asks for: a format, from its source, at one device.
-pub data Demand { activity: Int, source: Int, target: Int, format: Format }
+pub data Demand is Json { activity: Int, source: Int, target: Int, format: Format }
 
 pub fn Activity.demands(self) -> List<Demand> {
   @screens.map(screen => @demand(screen, @picture))

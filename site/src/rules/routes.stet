@@ -1,11 +1,12 @@
 // The way that a signal takes from a source to a screen or a speaker.
+import json { Json }
 import ./formats { Format }
 import ./gear { Demand, Socket }
 import ./setup { Carrier, Setup }
 import ./wiring { Link }
 
 // A signal's trip along one cable. On a return channel it goes from the input to the output.
-pub data Hop { link: Link, is_return: Bool = false }
+pub data Hop is Json { link: Link, is_return: Bool = false }
 
 pub fn Hop.from(self) -> Socket {
   if @is_return { @link.input } else { @link.output }
@@ -20,7 +21,7 @@ pub fn port_carrier(socket: Socket, is_return: Bool) -> Carrier {
 }
 
 // `format` is the one that's delivered, which is humbler than the demand's in a fallback.
-pub data Route { demand: Demand, format: Format, hops: List<Hop> }
+pub data Route is Json { demand: Demand, format: Format, hops: List<Hop> }
 
 pub fn Route.is_as_wanted(self) -> Bool { @format == @demand.format }
 

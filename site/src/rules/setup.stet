@@ -3,9 +3,20 @@ import json { Json }
 import ./formats { Answer, Connector, Format, Skill }
 import ./gear { Activity, Cable, Demand, Device, Direction, Port, Socket }
 import ./names { numbered }
+import ./routes { Route }
+import ./wiring { Link }
 
-// The activities are in order of importance.
-pub data Setup is Json { devices: List<Device>, cables: List<Cable>, activities: List<Activity> }
+pub data Setup is Json {
+  devices: List<Device>,
+  cables: List<Cable>,
+  // These are in order of importance.
+  activities: List<Activity>,
+  // Where the steps were leading, if the last change was to tick one off.
+  goal: Goal? = none,
+}
+
+// A plan as it's saved. It may come from a file, so it has to pass the check again.
+pub data Goal is Json { links: List<Link>, routes: List<Route> }
 
 pub fn Setup.empty() -> Setup { Setup { devices: [], cables: [], activities: [] } }
 
@@ -145,7 +156,7 @@ pub fn Setup.has_notes(self) -> Bool {
 }
 
 pub fn Setup.without_notes(self) -> Setup {
-  Setup { ..self, cables: @cables.map(cable => cable.without_notes()) }
+  Setup { ..self, cables: @cables.map(cable => cable.without_notes()), goal: none }
 }
 
 // The room with nothing moved. It has only the cables with both ends noted, each pinned there.

@@ -6,7 +6,7 @@ import ./formats
 import ./edits
 
 // A player's outputs are joined to a box's inputs in order, and pinned to go to `pins`.
-fn trading(pins: [Int]) -> Plan {
+pub fn trading(pins: [Int]) -> Plan {
   plugs = pins.map(_ => formats.Connector.hdmi)
   var setup = Setup {
     devices: [device(0, :console, outputs: plugs), device(1, :box, inputs: plugs)],

@@ -1,8 +1,9 @@
 // Which cable joins which ports.
+import json { Json }
 import ./gear { Cable, Socket }
 import ./setup { Setup }
 
-pub data Link { key cable: Int, output: Socket, input: Socket }
+pub data Link is Json { key cable: Int, output: Socket, input: Socket }
 
 pub fn Link.touches(self, socket: Socket) -> Bool { @output == socket or @input == socket }
 

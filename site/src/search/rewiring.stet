@@ -1,9 +1,11 @@
 // Finds the wiring that's nearest to today's, of those that get each demand just what it would get
 // without notes.
+import ../rules/formats { Format }
 import ../rules/gear { Demand }
 import ../rules/plan { Plan }
 import ../rules/routes { Hop, Route }
 import ../rules/setup { Setup }
+import ../rules/steps
 import ../rules/wiring { Link }
 import ./allowance { Allowance }
 import ./network { Network, Wish, wish_for }
@@ -23,12 +25,45 @@ pub fn propose(setup: Setup, effort: Int = usual_effort) -> Proposal {
       == planner.propose(setup.without_notes()).plan.route(demand)?.format
   }
 
+  // A plan that's under way never gives way to one with more steps.
+  claim if plan_under_way(setup, planner.propose(setup.without_notes()).plan.routes)
+      is some(begun) {
+    steps.in_order(result.plan).size <= steps.in_order(begun).size
+  }
+
   afresh = planner.propose(setup.without_notes())
-  if not setup.has_notes() { return afresh }
+  if setup == afresh.plan.setup { return afresh }
   routes = afresh.plan.routes
   rewirer = Rewirer(setup, routes)
-  (ways, is_fewest) = rewirer.nearest(rewirer.ways_of(routes), effort)
-  Proposal { ..afresh, plan: rewirer.plan(setup, routes, ways), may_take_fewer: not is_fewest }
+  under_way = plan_under_way(setup, routes)
+  (ways, is_fewest) = rewirer.nearest(rewirer.ways_of(under_way?.routes else routes), effort)
+  nearest = rewirer.plan(setup, routes, ways)
+  plan = if under_way is some(begun) and not is_shortcut(nearest, begun) { begun } else { nearest }
+  is_nearest = steps.change_count(plan) == steps.change_count(nearest)
+  Proposal { ..afresh, plan, may_take_fewer: not (is_fewest and is_nearest) }
+}
+
+spec fn gets_the_same(plan: Plan, routes: [Route]) -> Bool {
+  every demand: Demand {
+    plan.route(demand)?.format == routes.first_where(route => route.demand == demand)?.format
+  }
+}
+
+// The plan whose steps are being ticked off, if it makes the same promises as `routes`.
+fn plan_under_way(setup: Setup, routes: [Route]) -> Plan? {
+  claim if result is some(plan) { gets_the_same(plan, routes) }
+
+  goal = try setup.goal
+  if goal.routes.map(promise) != routes.map(promise) { return none }
+  Plan.checked(setup, goal.links, goal.routes)
+}
+
+fn promise(route: Route) -> (Demand, Format) { (route.demand, route.format) }
+
+// Fewer changes can take more steps, since each ring takes one of its own.
+fn is_shortcut(other: Plan, begun: Plan) -> Bool {
+  steps.change_count(other) < steps.change_count(begun)
+    and steps.in_order(other).size <= steps.in_order(begun).size
 }
 
 // There's a wish for each route of the plan without notes.
@@ -87,6 +122,8 @@ fn Rewirer.wired(self, ways: [Way]) -> Patch {
 
 // The same promises as `routes`, kept along these ways with the cables that take fewest changes.
 fn Rewirer.plan(self, setup: Setup, routes: [Route], ways: [Way]) -> Plan {
+  claim gets_the_same(result, routes)
+
   needs = @wired(ways).needs()
   var links = List<Link>()
   for index, cable in @tally.choose(@network, needs).cables {

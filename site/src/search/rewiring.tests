@@ -1,7 +1,7 @@
 import ../rules/bench { at, cables, device, everything, watch }
 import ../rules/edits
 import ../rules/formats { Format }
-import ../rules/steps
+import ../rules/steps { trading }
 import ./big_room { big_room }
 import ./rooms { random_room, shuffled, with_notes }
 import ../rules/gear
@@ -76,4 +76,13 @@ test "a cable that's in one of two ARC ports is left there, and only its other e
 
   setup.cables[0].input_note = at(0, each(0, 1))
   expect steps.change_count(propose(setup).plan) == 1
+}
+
+test "a wiring with fewer changes is a shortcut only if it has no more steps" {
+  // Two rings take four changes and six steps, and one ring of five takes five and six.
+  (two_rings, one_ring) = (trading([1, 0, 3, 2]), trading([1, 2, 3, 4, 0]))
+  var opened = copy one_ring.setup
+  opened.cables[0].input_note = none
+  expect is_shortcut(two_rings, one_ring) and not is_shortcut(one_ring, one_ring)
+  expect not is_shortcut(two_rings, planner.propose(opened).plan)
 }

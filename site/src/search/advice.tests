@@ -1,5 +1,5 @@
 import ../rules/bench { at, cables, device, every_skill, split_room, watch }
-import ../rules/formats { only }
+import ../rules/formats { Capabilities, Format, only }
 import ../rules/gear { Activity, Cable }
 import ./big_room { big_room }
 import ./rooms { branching_room, random_room, small_room, with_notes }
@@ -162,22 +162,72 @@ test "no new cable, wherever it's run, does more than the best one that's sugges
   }
 }
 
-// Tries a yes to every blank skill, even one that the device's form doesn't list.
-fn check_prospects(setup: Setup) {
-  before = planner.propose(setup).plan
-  var expected = List<Prospect>()
+// The setup with a yes to each blank in turn, even one that no form lists.
+fn with_each_yes(setup: Setup) -> List<(Ability, Setup)> {
+  var found = List<(Ability, Setup)>()
   for at, one in setup.devices {
     for skill in every_skill().filter(it => one.skill_answer(it) == :unknown) {
       var answered = copy setup
       answered.devices[at].skills[skill] = true
-      after = planner.propose(answered).plan
-      for demand in setup.demands().filter(it => after.meets(it) and not before.meets(it)) {
-        expected.push(Prospect { blank: :skill(one.id, skill), demand })
+      found.push((:skill(one.id, skill), answered))
+    }
+
+    for format in blanks_in(one.sends) {
+      var answered = copy setup
+      answered.devices[at].sends.stated[format] = true
+      found.push((:support(:sender(one.id), format), answered))
+    }
+
+    for format in blanks_in(one.plays) {
+      var answered = copy setup
+      answered.devices[at].plays.stated[format] = true
+      found.push((:support(:destination(one.id), format), answered))
+    }
+
+    for index, port in one.ports {
+      for format in blanks_in(port.carries) {
+        var answered = copy setup
+        answered.devices[at].ports[index].carries.stated[format] = true
+        found.push((:support(:port(one.socket(port)), format), answered))
+      }
+
+      channel = port.return_channel else continue
+      for format in blanks_in(channel) {
+        var answered = copy setup, ticked = copy channel
+        ticked.stated[format] = true
+        answered.devices[at].ports[index].return_channel = ticked
+        found.push((:support(:return_channel(one.socket(port)), format), answered))
       }
     }
   }
 
-  expect prospects(before) == expected
+  for at, cable in setup.cables {
+    for format in blanks_in(cable.carries) {
+      var answered = copy setup
+      answered.cables[at].carries.stated[format] = true
+      found.push((:support(:cable(cable.id), format), answered))
+    }
+  }
+
+  found
+}
+
+fn blanks_in(capabilities: Capabilities) -> List<Format> {
+  Format.all.filter(format => not capabilities.stated.has(format))
+}
+
+fn check_prospects(setup: Setup) {
+  before = planner.propose(setup).plan
+  var expected = List<Prospect>()
+  for (blank, answered) in with_each_yes(setup) {
+    after = planner.propose(answered).plan
+    for demand in setup.demands().filter(it => after.meets(it) and not before.meets(it)) {
+      expected.push(Prospect { blank, demand })
+    }
+  }
+
+  found = prospects(before)
+  expect found.size == expected.size and expected.all(prospect => found.has(prospect))
 }
 
 fn unanswered(take setup: Setup) -> Setup {
@@ -186,11 +236,48 @@ fn unanswered(take setup: Setup) -> Setup {
   blank
 }
 
-test "a skill is asked about exactly where a yes to it alone would get a demand met" {
+test "a blank is asked about exactly where a yes to it alone would get a demand met" {
   set_time_limit(120s)
   seed = u32(each(0..100))
   setup = if each(true, false) { small_room(seed) } else { branching_room(seed) }
   check_prospects(if each(true, false) { setup } else { unanswered(setup) })
+}
+
+// The room with a blank in place of each no.
+fn unsure(take setup: Setup) -> Setup {
+  var blank = setup
+  for edit cable in blank.cables { cable.carries.stated.retain((_, is_yes) => is_yes) }
+  for edit one in blank.devices {
+    one.sends.stated.retain((_, is_yes) => is_yes)
+    one.plays.stated.retain((_, is_yes) => is_yes)
+    for edit port in one.ports {
+      port.carries.stated.retain((_, is_yes) => is_yes)
+      if edit port.return_channel is some(channel) { channel.stated.retain((_, is_yes) => is_yes) }
+    }
+  }
+
+  blank
+}
+
+test "it is where every flaw is a blank, and those rooms ask about every kind of thing" {
+  set_time_limit(300s)
+  var kinds = Set<Int>()
+  for seed in 0..300 {
+    setup = unsure(small_room(u32(seed)))
+    check_prospects(setup)
+    for prospect in prospects(planner.propose(setup).plan) {
+      kinds.add(match prospect.blank {
+        :skill(_, _) => 0
+        :support(:sender(_), _) => 1
+        :support(:destination(_), _) => 2
+        :support(:port(_), _) => 3
+        :support(:return_channel(_), _) => 4
+        :support(:cable(_), _) => 5
+      })
+    }
+  }
+
+  expect kinds.size == 6
 }
 
 test "two players can share an optical input through a switch" {
@@ -221,7 +308,7 @@ test "a wiring can be replayed though the search filled twin ports in another or
     ],
   }
 
-  for format in [formats.Format.uhd_hdr, :surround] { setup.devices[0].sends.set(format, :no) }
+  for format in [Format.uhd_hdr, :surround] { setup.devices[0].sends.set(format, :no) }
   setup.devices[1].ports[0].return_channel = only([:surround, :lossless, :atmos])
   setup.devices[1].ports[1].carries.set(:atmos, :no)
   setup.devices[2].ports[0].carries.set(:hd, :no)

@@ -54,7 +54,7 @@ These are **only tested**:
 - That the changes are the fewest, or the search says that it gave up, and that today's verdicts are the best that the noted cables allow. Each is compared with trying everything in 300 small rooms with random notes. That a cable which isn't needed stays, and that only a ring takes an extra step.
 - That an unmet demand has a named bottleneck, and that the blanks, noes and taken ports that it names are real, and don't depend on what a lower demand holds. Where it names only what a tick, a cable or a move within reach would mend, mending that has to make the demand work. A no at the source or the target is the exception, since the report stops there. Which path comes closest is tested only by examples.
 - That a suggested part gains and loses what was said, lost fallbacks included, that it takes the changes that were said, that it names each format and conversion that it's added with, that it must scale only if a gain relies on that, and that in small rooms, a cable is suggested exactly when it helps, and a box whenever it does more than its leads would alone.
-- That in small rooms, the page is given a blank about scaling or converting to ask exactly where a yes would get a demand met.
+- That in small rooms, the page is given a blank to ask about exactly where a yes would get a demand met, and that asking changes nothing.
 - That an edit leaves a setup that can be read back, frees no pin of another cable or device, and drops only the notes that no longer fit. That "It's wired like this" does nothing with a plan that's out of date.
 - That a step waits only while another cable is in its port, and names the step that frees it. That in 200 random rooms of up to eight devices, ticking the steps off in any order never adds a change. That each "Done" leaves fewer steps, through a reload and however soon the search gives up, in 150 such rooms and four big ones. That one undo takes back one press.
 - That a double press leaves the setup as one press does, whichever button comes to its spot.
@@ -71,7 +71,7 @@ These are **only tested**:
 - Each receiver, soundbar and box has a yes, no or unknown for scaling the picture down or dropping it, and for each conversion that its ports make possible, such as component to HDMI. They start unknown, also in older setups and files.
 - Sound that leaves its source in the same HDMI cable as the activity's picture, fallback or not, is inside that picture. It comes free when it leaves by ARC or another kind of plug, leaves a screen, or is sent by a device that scales down a cable that isn't on the picture's path. Until then, every port and cable that it crosses, and every device that passes it on, must be yes for the picture too.
 - A signal enters a receiver, soundbar or box by one kind of plug and leaves by another only on a yes to that conversion. ARC counts as HDMI. Playing a sound needs no conversion, and screens aren't asked.
-- Where a yes to one such blank would alone get a demand met, the page asks it under that demand, even if the plan now wires around that device.
+- Where a yes to one blank would alone get a demand met, the page asks it under that demand, once, even if the plan now wires around it. That goes for scaling and converting, and for a format on a device, a port, an ARC mark or a cable. The plan doesn't wait for these questions, and the parts are suggested regardless.
 - A suggested box says that it must scale only where what it gains relies on that. It's added with a yes to just what its suggestion stated.
 - A bottleneck never blames a port, cable or input setting that's held only for a lower demand. Pins still count.
 - After "Pin other end" in the wiring list, unpinning there keeps the end that was pinned before.
@@ -107,12 +107,12 @@ These are **only tested**:
 - The parts are suggested, and ranked, as without notes. Their gains and losses are against the plan, and only their changes are counted from today.
 - A file that notes two cables in one port, or an end in a port that it doesn't fit, is refused, as with pins.
 - Cables have no lengths. A loose one reaches any device that isn't marked as out of reach.
-- A bottleneck is what blocks the path that comes closest to working, with what the higher demands hold left as it is. So it may name a taken port, and then ask about a device that the plan goes around.
+- A bottleneck is what blocks the path that comes closest to working, with what the higher demands hold left as it is. So it may name a taken port, and then ask about a device, a port or a cable that the plan goes around.
 - The parts that are tried are a cable of each kind, a long cable to a device that's out of reach or between two of them, a splitter, three switches and an audio extractor, each with every format that its plugs allow. A box counts as one part with the leads that it needs, which are listed.
 - Two things of a kind can't have names that differ only in case or spacing. A form refuses such a name, and one in a file gets a number.
 - Tabs share one setup. A form asks before it saves over, or removes, what another tab has changed since it was opened. Undo lasts until a reload or another tab's change.
 - The browser asks before the page is left with changes in a form, or with a setup that it couldn't store.
-- The search has a limit. In a room twice the size of the example and short of cables, it can take many seconds, call a demand undecided, or miss a fallback, or a box or an answer that would help. Finding the blanks to ask about there can take several times as long as the suggestions. Rarely, a smaller room reaches the limit too. A demand's bottleneck says so if the search gave up on it, or on a fallback for it. Today's wiring isn't used to rescue such a demand, since notes never change what the plan gets. In a room of that size, the search for the fewest changes adds a second or two, and tends to give up if more than a handful are needed.
+- The search has a limit. In a room twice the size of the example and short of cables, it can take many seconds, call a demand undecided, or miss a fallback, or a box or an answer that would help. Finding the blanks to ask about there takes a search for each, which can come to a minute or more if there are dozens. Rarely, a smaller room reaches the limit too. A demand's bottleneck says so if the search gave up on it, or on a fallback for it. Today's wiring isn't used to rescue such a demand, since notes never change what the plan gets. In a room of that size, the search for the fewest changes adds a second or two, and tends to give up if more than a handful are needed.
 
 ## The code
 

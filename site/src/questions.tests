@@ -1,9 +1,9 @@
 // The page asks about a blank format wherever a yes would get a demand met.
-import test_tabs { BrowserTab, css }
+import test_tabs { BrowserTab, css, wait }
 import ./rules/bench { cables, den, device, watch }
 import ./rules/gear { Activity, Device }
 import ./rules/setup { Setup }
-import ./visit { click, open_example, open_room, outcomes, saved, score, wiring }
+import ./visit { click, open_example, open_room, outcomes, saved, score, settle, wiring }
 
 with test_tabs
 
@@ -45,7 +45,12 @@ test "a cable that's blank for a format is asked about until it's answered" {
   expect score(tab) == "2 of 2 demands met"
   expect wiring(tab).has("Red: Console · HDMI out > Television · HDMI 1")
 
-  for label in ["Undo", "Red can’t carry 4K 120Hz"] { click(tab, label) }
+  // Each job in a worker takes 10 ms, and the plan doesn't wait for the questions.
+  tab.click("Undo")
+  wait(15ms)
+  expect score(tab) == "1 of 2 demands met" and asked(tab).is_empty()
+  settle()
+  click(tab, "Red can’t carry 4K 120Hz")
   expect asked(tab).is_empty() and tab.is_visible("Add HDMI cable")
 }
 

@@ -9,7 +9,7 @@ import ./rules/edits { Edit }
 import ./rules/plan { Plan }
 import ./rules/press { Press }
 import ./rules/setup { Setup }
-import ./search/advice { Advice, Prospect, advise, prospects }
+import ./search/advice { Advice, Prospect, Topic, advise, prospects }
 import ./search/planner { Proposal }
 import ./search/rewiring
 
@@ -61,7 +61,7 @@ task keep_planning {
   @proposal = found
   @today_for_proposal = unmoved
   @advice_for_proposal = none
-  find_prospects(found.plan)
+  find_prospects(found)
   @advice_for_proposal = await worker.run(() => advise(found.plan)) else advise(found.plan)
 }
 
@@ -69,12 +69,16 @@ fn proposals(current: Setup) -> (Proposal, Proposal?) {
   (rewiring.propose(current), planner.for_today(current))
 }
 
-// This runs beside the advice, since in a big room either can take a while.
-action find_prospects(plan: Plan) {
+// This runs beside the advice, since in a big room either can take a while. The skills are far
+// fewer than the formats, so their questions don't wait for the rest.
+action find_prospects(found: Proposal) {
   restart if running
 
   @prospects_for_proposal = []
-  @prospects_for_proposal = await worker.run(() => prospects(plan)) else prospects(plan)
+  for topic in Topic.all {
+    more = await worker.run(() => prospects(found, topic)) else prospects(found, topic)
+    @prospects_for_proposal += more
+  }
 }
 
 task guard_unstored {

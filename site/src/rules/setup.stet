@@ -64,6 +64,12 @@ pub type Carrier =
   | return_channel(Socket)
   | cable(Int)
 
+pub fn Setup.carriers(self) -> List<Carrier> {
+  @devices.flat_map(device => [Carrier.sender(device.id), :destination(device.id)])
+    + @sockets().flat_map(socket => [Carrier.port(socket), :return_channel(socket)])
+    + @cables.map(cable => Carrier.cable(cable.id))
+}
+
 pub fn Setup.answer(self, carrier: Carrier, format: Format) -> Answer {
   found = match carrier {
     :sender(id) => @device(id)?.send_answer(format)

@@ -1,12 +1,12 @@
 // Finds the single parts and answers that would help, by planning the room again with each one.
 import ../rules/edits
-import ../rules/formats { Connector }
+import ../rules/formats { Connector, Format }
 import ../rules/gear { Demand, Port, Socket }
 import ../rules/plan { Plan }
 import ../rules/setup { Ability, Setup }
 import ../rules/shop { Gadget, Part, with_part }
 import ../rules/steps
-import ./planner
+import ./planner { Proposal }
 import ./rewiring
 
 // Choosing the gadgets' leads takes dozens of trials, so each gets a short search. That's enough in
@@ -52,19 +52,36 @@ pub fn advise(plan: Plan) -> List<Advice> {
   })
 }
 
-// A blank skill, and a demand that a yes to it would alone get met.
+// A blank, and a demand that a yes to it would alone get met.
 pub data Prospect { blank: Ability, demand: Demand }
 
-// A bottleneck leaves the wiring as it is, so it can't see a device that the plan goes around.
-pub fn prospects(plan: Plan) -> List<Prospect> {
+// What a blank can be about.
+pub type Topic = skills | formats
+
+// A format that nothing asks for could only give a fallback.
+fn Topic.abilities(self, setup: Setup) -> List<Ability> {
+  match self {
+    :skills => setup.devices.flat_map(
+      device => device.possible_skills().map(skill => Ability.skill(device.id, skill))
+    )
+    :formats => Format.all
+      .filter(format => setup.demands().any(demand => demand.format == format))
+      .flat_map(format => setup.carriers().map(carrier => Ability.support(carrier, format)))
+  }
+}
+
+// A bottleneck leaves the wiring as it is, so it can't see a blank that the plan goes around.
+pub fn prospects(proposal: Proposal, topic: Topic) -> List<Prospect> {
+  plan = proposal.plan
   var found = List<Prospect>()
-  blanks = plan.setup.devices
-    .flat_map(device => device.possible_skills().map(skill => Ability.skill(device.id, skill)))
-    .filter(skill => plan.setup.answer_on(skill) == :unknown)
+  blanks = topic.abilities(plan.setup).filter(it => plan.setup.answer_on(it) == :unknown)
   if blanks.is_empty() or score(plan).all(is_met => is_met) { return found }
 
-  // If they do nothing together, none does anything alone.
-  if full_score(with_yes(plan.setup, blanks)) == score(plan) { return found }
+  // If they do nothing together, none does anything alone. But so many yeses can be what makes the
+  // search give up.
+  together = planner.propose(with_yes(plan.setup, blanks), with_fallbacks: false)
+  is_decided = together.undecided.all(demand => proposal.undecided.has(demand))
+  if is_decided and score(together.plan) == score(plan) { return found }
 
   for blank in blanks {
     answered = with_yes(copy plan.setup, [blank])

@@ -216,6 +216,11 @@ fn blanks_in(capabilities: Capabilities) -> List<Format> {
   Format.all.filter(format => not capabilities.stated.has(format))
 }
 
+fn all_prospects(setup: Setup) -> List<Prospect> {
+  proposal = planner.propose(setup)
+  Topic.all.flat_map(topic => prospects(proposal, topic))
+}
+
 fn check_prospects(setup: Setup) {
   before = planner.propose(setup).plan
   var expected = List<Prospect>()
@@ -226,7 +231,7 @@ fn check_prospects(setup: Setup) {
     }
   }
 
-  found = prospects(before)
+  found = all_prospects(setup)
   expect found.size == expected.size and expected.all(prospect => found.has(prospect))
 }
 
@@ -265,7 +270,7 @@ test "it is where every flaw is a blank, and those rooms ask about every kind of
   for seed in 0..300 {
     setup = unsure(small_room(u32(seed)))
     check_prospects(setup)
-    for prospect in prospects(planner.propose(setup).plan) {
+    for prospect in all_prospects(setup) {
       kinds.add(match prospect.blank {
         :skill(_, _) => 0
         :support(:sender(_), _) => 1

@@ -98,6 +98,20 @@ test "removing a player says which activities go with it, and can be undone" {
   expect score(tab) == "8 of 10 demands met"
 }
 
+test "removing a screen or a receiver says which activities lose demands, and can be undone" {
+  four = "4 demands from Film night, Gaming, Series and Live sport"
+  (name, lost) = each(
+    ("Television", four),
+    ("Projector", "1 demand from Film night"),
+    ("Old receiver", "1 activity that needed it, and {four}"),
+  )
+  tab = open_example()
+  click_each(tab, ["Your gear", "Edit {name}", "Remove"])
+  expect tab.is_visible("The device is removed, with {lost}. You can undo that.")
+  click(tab, "Undo")
+  expect score(tab) == "8 of 10 demands met"
+}
+
 test "two ports can't share a name" {
   tab = open_example()
   click_each(tab, ["Your gear", "Edit Television"])

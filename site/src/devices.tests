@@ -1,6 +1,9 @@
-import test_tabs { BrowserTab, css }
+import test_tabs { BrowserTab, css, wait }
 import ./rules/setup { Setup }
-import ./visit { bottlenecks, click, open_example, open_room, outcomes, score, settings, wiring }
+import ./search/rooms { small_room }
+import ./visit {
+  bottlenecks, click, open_example, open_room, outcomes, saved, score, settings, wiring,
+}
 
 with test_tabs
 
@@ -110,6 +113,30 @@ test "removing a screen or a receiver says which activities lose demands, and ca
   expect tab.is_visible("The device is removed, with {lost}. You can undo that.")
   click(tab, "Undo")
   expect score(tab) == "8 of 10 demands met"
+}
+
+// These rooms have screens that are also speakers or sources, and ids that are out of order.
+test "whichever device is removed, the message accounts for every demand that goes" {
+  set_time_limit(120s)
+  before = small_room(u32(each(0..3)))
+  tab = open_room(before)
+  click(tab, "Your gear")
+  for at in 1..=before.devices.size {
+    click_each(tab, [css(".gear:nth-child({at}) header button"), "Remove"])
+    after = saved(tab)
+    notice = tab.texts(css(".toast")).join("")
+    gone = before.activities.count(activity => after.activity(activity.id) is none)
+    lost = before.demands().filter(
+      demand => after.activity(demand.activity) is not none and not after.demands().has(demand)
+    )
+    expect notice.contains(if gone > 0 { " {gone} activit" } else { "activit" }) == (gone > 0)
+    expect notice.contains(" {lost.size} demand") == not lost.is_empty()
+    named = before.activities.filter(activity => notice.contains(activity.name))
+    expect named == before.activities.filter(it => lost.any(demand => demand.activity == it.id))
+    expect named == named.sorted_by(activity => notice.find_bytes(activity.name) else 0)
+    tab.press("ctrl+z")
+    wait(6s)
+  }
 }
 
 test "two ports can't share a name" {

@@ -57,6 +57,7 @@ These are **only tested**:
 - That in small rooms, the page is given a blank to ask about exactly where a yes would get a demand met, and that asking changes nothing.
 - That an edit leaves a setup that can be read back, frees no pin of another cable or device, and drops only the notes that no longer fit. That "It's wired like this" does nothing with a plan that's out of date.
 - That a step waits only while another cable is in its port, and names the step that frees it. That in 200 random rooms of up to eight devices, ticking the steps off in any order never adds a change. That each "Done" leaves fewer steps, through a reload and however soon the search gives up, in 150 such rooms and four big ones. That one undo takes back one press.
+- That the message about a removed device accounts for every demand that goes with it.
 - That a double press leaves the setup as one press does, whichever button comes to its spot.
 - That names can be told apart, that one tab doesn't undo another's work unasked, and that a plan which a change has made untrue is hidden.
 - That setups which were saved earlier still open, and that the forms show any source, target or ARC mark that a file has.
@@ -86,6 +87,7 @@ These are **only tested**:
 - Each "Done" leaves fewer steps than before, in any order and through a reload, also where the page says that fewer changes may do. That comes before the fewest changes.
 - **For half a second** after a press on "It can", "It can't", "Done", "Add" or "Pin it there" has changed the setup, none of these does anything, by mouse, touch or key. An ignored press shows no message, adds nothing to undo and doesn't lengthen the wait. Undo and redo aren't held back.
 - With no notes, there are no steps and no verdicts for today. With some, a suggested part says how many changes it would take in all.
+- When a device is removed, the message counts the activities that go altogether. It also counts the demands that go from activities that stay, and names those in their order.
 - The page keeps no backups. **Saving to a file is the backup.** After Start over or Open, a reload ends the chance to undo, and a browser that's killed can lose the last minute's changes.
 
 **What was decided:**

@@ -104,6 +104,30 @@ pub fn prospect(setup: Setup, blank: Ability) -> Text {
   "It’s unknown whether {ability(setup, blank, true)}. If so, this would work."
 }
 
+// The activities that went with a device, and the demands that went from those that stay, if any.
+pub fn losses(before: Setup, after: Setup) -> Text? {
+  var gone = 0, dropped = 0, names = List<Text>(), said = List<Text>()
+  for was in before.activities {
+    now = after.activity(was.id) else {
+      gone += 1
+      continue
+    }
+
+    count = was.demands().count(wanted => not now.demands().has(wanted))
+    dropped += count
+    if count > 0 { names.push(now.name) }
+  }
+
+  if gone > 0 { said.push("{gone.with_noun("activity", "activities")} that needed it") }
+  if dropped > 0 { said.push("{dropped.with_noun("demand", "demands")} from {listed(names)}") }
+  if said.is_empty() { none } else { said.join(", and ") }
+}
+
+fn listed(names: [Text]) -> Text {
+  last = names.size - 1
+  if last == 0 { names[0] } else { "{names[..last].join(", ")} and {names[last]}" }
+}
+
 pub fn changes(count: Int) -> Text { count.with_noun("change", "changes") }
 
 pub fn step(setup: Setup, taken: Step) -> Text {

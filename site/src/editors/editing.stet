@@ -7,6 +7,7 @@ import ../rules/edits { Edit }
 import ../rules/gear { Activity, Cable, Device }
 import ../rules/names
 import ../rules/setup { Setup }
+import ../words
 
 pub type Subject = activity(Activity) | cable(Cable) | device(Device)
 
@@ -98,16 +99,11 @@ fn Subject.name_if_changed(self, setup: Setup) -> Text? {
 
 fn remove(noun: Str, removing: Edit) {
   if not await may_overwrite() { return }
-  activity_count = room.setup.activities.size
+  before = copy room.setup
   room.change(removing)
   @subject = none
-  lost = if removing is :remove_device(_) { activity_count - room.setup.activities.size } else { 0 }
-  also = if lost > 0 {
-    ", with {lost.with_noun("activity", "activities")} that needed it"
-  } else {
-    ""
-  }
-
+  losses = if removing is :remove_device(_) { words.losses(before, room.setup) } else { none }
+  also = losses.map(lost => ", with {lost}") else ""
   toasts.show("The {noun} is removed{also}. You can undo that.")
 }
 

@@ -1,5 +1,8 @@
 import test_tabs { css, open_tab }
-import ./rules/bench { one_arc_port }
+import ./rules/bench { cables, device, one_arc_port, watch }
+import ./rules/formats { Medium, only }
+import ./rules/gear { Activity, Device }
+import ./rules/setup { Setup }
 import ./search/big_room { big_room }
 import ./search/rooms { random_room, shuffled }
 import ./visit { bottlenecks, click, open_example, open_room, outcomes, score, settle }
@@ -42,6 +45,29 @@ test "a port that would need two cables is named, and ringed in the drawing" {
   expect bottlenecks(tab)
     == ["Television’s In 1 can’t take both a cable from Streaming box and one to Soundbar."]
   expect tab.texts(css(".jack.blamed")) == ["In 1"]
+}
+
+test "a picture's bottleneck doesn't go backward through ARC" {
+  var setup = Setup {
+    devices: [
+      Device { ..device(0, :disc_player, outputs: [:component]), name: "Player" },
+      Device { ..device(1, :television, [:component, :hdmi]), sends: only(Medium.sound.formats()) },
+      device(2, :receiver, inputs: [:hdmi], outputs: [:hdmi, :hdmi]),
+      device(3, :projector, inputs: [:hdmi]),
+    ],
+    cables: cables([:component, :hdmi, :hdmi]),
+    activities: [Activity { ..watch(0, 0, screens: [3]), name: "Film", picture: :hd }],
+  }
+
+  if each(true, false) {
+    for id in [1, 2] {
+      setup.devices[id].ports[1].return_channel = only([:stereo, :surround])
+    }
+  }
+
+  tab = open_room(setup)
+  expect outcomes(tab, "Film") == ["Blocked"]
+  expect bottlenecks(tab) == ["No ports that could carry 1080p lead from Player to Projector."]
 }
 
 test "a demand that the search gave up on isn't called blocked" {

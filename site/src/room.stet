@@ -6,7 +6,6 @@ import worker
 import extra/undo
 import ./example
 import ./rules/edits { Edit }
-import ./rules/plan { Plan }
 import ./rules/press { Press }
 import ./rules/setup { Setup }
 import ./search/advice { Advice, Prospect, Topic, advise, prospects }

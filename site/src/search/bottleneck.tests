@@ -314,3 +314,18 @@ test "a demand that the search gave up on is met if the final wiring leaves noth
   expect planner.propose(setup).undecided.is_empty()
   check_room(setup)
 }
+
+test "ARC marks make no difference to a picture's bottleneck" {
+  set_time_limit(120s)
+  seed = u32(each(0..2000))
+  var marked = if seed % 2 == 0 { random_room(seed) } else { branching_room(seed) }
+  for edit activity in marked.activities { activity.speakers.clear() }
+  plan = planner.propose(marked).plan
+  var plain = copy marked
+  for edit one in plain.devices {
+    for edit port in one.ports { port.return_channel = none }
+  }
+
+  same = Plan.checked(plain, plan.links, plan.routes) else panic("no picture needs ARC")
+  for demand in marked.demands() { expect find(plan, demand) == find(same, demand) }
+}

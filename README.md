@@ -52,7 +52,7 @@ These are **only tested**:
 
 - That the search's plans pass the check and are the best there are, fallbacks included. It's compared with trying every wiring, setting and format of over 800 random rooms of four or five devices, whose plans use every kind of device, plug and format, and conversions. In 200 of them, the sound has to branch off the picture. Rooms of up to eight devices have to get the same formats when their gear is listed in another order, unless the search says that it gave up on a fallback.
 - That the changes are the fewest, or the search says that it gave up, and that today's verdicts are the best that the noted cables allow. Each is compared with trying everything in 300 small rooms with random notes. That a cable which isn't needed stays, and that only a ring takes an extra step.
-- That an unmet demand has a named bottleneck, and that the blanks, noes and taken ports that it names are real, and don't depend on what a lower demand holds. Where it names only what a tick, a cable or a move within reach would mend, mending that has to make the demand work. A no at the source or the target is the exception, since the report stops there. Which path comes closest is tested only by examples.
+- That an unmet demand has a named bottleneck, and that the blanks, noes and taken ports that it names are real, and don't depend on what a lower demand holds. Where it names only what a tick, a cable or a move within reach would mend, mending that has to make the demand work. A no at the source or the target is the exception, since the report stops there. ARC marks make no difference to a picture's. Which path comes closest is tested only by examples.
 - That a suggested part gains and loses what was said, lost fallbacks included, that it takes the changes that were said, that it names each format and conversion that it's added with, that it must scale only if a gain relies on that, and that in small rooms, a cable is suggested exactly when it helps, and a box whenever it does more than its leads would alone.
 - That in small rooms, the page is given a blank to ask about exactly where a yes would get a demand met, and that asking changes nothing.
 - That an edit leaves a setup that can be read back, frees no pin of another cable or device, and drops only the notes that no longer fit. That "It's wired like this" does nothing with a plan that's out of date.
@@ -75,6 +75,7 @@ These are **only tested**:
 - Where a yes to one blank would alone get a demand met, the page asks it under that demand, once, even if the plan now wires around it. That goes for scaling and converting, and for a format on a device, a port, an ARC mark or a cable. The plan doesn't wait for these questions, and the parts are suggested regardless.
 - A suggested box says that it must scale only where what it gains relies on that. It's added with a yes to just what its suggestion stated.
 - A bottleneck never blames a port, cable or input setting that's held only for a lower demand. Pins still count.
+- A picture's bottleneck never goes backward through ARC.
 - After "Pin other end" in the wiring list, unpinning there keeps the end that was pinned before.
 - Each end of a cable can be noted in the port that it's in today, if it fits and no other cable is there. A note isn't a pin, and neither sets the other. An edit drops only the notes that no longer fit, and a copy of a cable has none.
 - What a demand gets today is worked out by the usual rules from just the cables with both ends noted, whatever is pinned or out of reach.

@@ -148,7 +148,7 @@ fn Survey.extensions(self, trail: Trail) -> List<Trail> {
   for from in here.ports.filter(port => could_carry(port.connector, @demand.format)) {
     for there in @setup.devices {
       if there.id == here.id or trail.behind.has(there.id) { continue }
-      for to in there.ports.filter(port => could_join(from, port)) {
+      for to in there.ports.filter(port => could_join(from, port, @demand.format)) {
         for leaving in @departures(trail, here.socket(from), there.socket(to)) {
           found.push(@extended(leaving, here.socket(from), there.socket(to), from))
         }
@@ -173,11 +173,11 @@ fn Survey.departures(self, trail: Trail, from: Socket, to: Socket) -> List<Trail
   [freed, trail]
 }
 
-fn could_join(from: Port, to: Port) -> Bool {
+fn could_join(from: Port, to: Port, format: Format) -> Bool {
   has_return_channel = from.return_channel is not none and to.return_channel is not none
   from.connector == to.connector
     and from.direction != to.direction
-    and (from.direction == :output or has_return_channel)
+    and (from.direction == :output or (has_return_channel and format.medium == :sound))
 }
 
 // Adds a hop to a trail. `exit` is the port at `from`.

@@ -118,8 +118,14 @@ pub fn losses(before: Setup, after: Setup) -> Text? {
     if count > 0 { names.push(now.name) }
   }
 
-  if gone > 0 { said.push("{gone.with_noun("activity", "activities")} that needed it") }
-  if dropped > 0 { said.push("{dropped.with_noun("demand", "demands")} from {listed(names)}") }
+  if gone > 0 {
+    said.push("{gone.with_noun("activity", "activities")} that needed it")
+  }
+
+  if dropped > 0 {
+    said.push("{dropped.with_noun("demand", "demands")} from {listed(names)}")
+  }
+
   if said.is_empty() { none } else { said.join(", and ") }
 }
 

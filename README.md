@@ -52,7 +52,7 @@ These are **only tested**:
 
 - That the search's plans pass the check and are the best there are, fallbacks included. It's compared with trying every wiring, setting and format of over 800 random rooms of four or five devices, whose plans use every kind of device, plug and format, and conversions. In 200 of them, the sound has to branch off the picture. Rooms of up to eight devices have to get the same formats when their gear is listed in another order, unless the search says that it gave up on a fallback.
 - That the changes are the fewest, or the search says that it gave up, and that today's verdicts are the best that the noted cables allow. Each is compared with trying everything in 300 small rooms with random notes. That a cable which isn't needed stays, and that only a ring takes an extra step.
-- That an unmet demand has a named bottleneck, and that the blanks, noes and taken ports that it names are real, and don't depend on what a lower demand holds. Where it names only what a tick, a cable or a move within reach would mend, mending that has to make the demand work. A no at the source or the target is the exception, since the report stops there. ARC marks make no difference to a picture's. Which path comes closest is tested only by examples.
+- That an unmet demand has a named bottleneck, and that the blanks, noes and taken ports that it names are real, and don't depend on what a lower demand holds. Where it names only what a tick, a cable or a move within reach would mend, mending that has to let the demand work beside those that work already, though the plan may give what's mended to a higher one. A no at the source or the target is the exception, since the report stops there. ARC marks make no difference to a picture's. Which path comes closest is tested only by examples.
 - That a suggested part gains and loses what was said, lost fallbacks included, that it takes the changes that were said, that it names each format and conversion that it's added with, that it must scale only if a gain relies on that, and that in small rooms, a cable is suggested exactly when it helps, and a box whenever it does more than its leads would alone.
 - That in small rooms, the page is given a blank to ask about exactly where a yes would get a demand met, and that asking changes nothing.
 - That an edit leaves a setup that can be read back, frees no pin of another cable or device, and drops only the notes that no longer fit. That "It's wired like this" does nothing with a plan that's out of date.
@@ -115,13 +115,13 @@ These are **only tested**:
 - Two things of a kind can't have names that differ only in case or spacing. A form refuses such a name, and one in a file gets a number.
 - Tabs share one setup. A form asks before it saves over, or removes, what another tab has changed since it was opened. Undo lasts until a reload or another tab's change.
 - The browser asks before the page is left with changes in a form, or with a setup that it couldn't store.
-- The search has a limit. In a room twice the size of the example and short of cables, it can take many seconds, call a demand undecided, or miss a fallback, or a box or an answer that would help. Finding the blanks to ask about there takes a search for each, which can come to a minute or more if there are dozens. Rarely, a smaller room reaches the limit too. A demand's bottleneck says so if the search gave up on it, or on a fallback for it. Today's wiring isn't used to rescue such a demand, since notes never change what the plan gets. In a room of that size, the search for the fewest changes adds a second or two, and tends to give up if more than a handful are needed.
+- The search has a limit. In a room twice the size of the example and short of cables, it can take many seconds, call a demand undecided, or miss a fallback, or a box or an answer that would help. Finding the blanks to ask about there takes a search for each, which can come to a minute or more if there are dozens. A room of 11 devices with three boxes and some blanks often reaches the limit too, and a smaller one rarely does. A demand's bottleneck says so if the search gave up on it, or on a fallback for it. Today's wiring isn't used to rescue such a demand, since notes never change what the plan gets. In a room of that size, the search for the fewest changes adds a second or two, and tends to give up if more than a handful are needed.
 
 ## The code
 
 | In `site/src` | |
 |-|-|
-| `rules/` | The gear, the edits, the steps, the check and its proofs |
+| `rules/` | The gear, the edits, the steps, double presses, the check and its proofs |
 | `search/` | The planner, the search for the fewest changes, the bottlenecks, and the advice on parts and blanks |
 | `diagram/` | The drawing's layout, and what it picks out |
 | `room.stet` | The saved setup, undo, and planning in a worker |

@@ -69,3 +69,7 @@ These go on from the six above. I saw each in the page.
 11. **The search gives up more than "rarely" in a room of 11 devices.** With three boxes and about one format in 14 blank, it gave up on a demand or a fallback in 28 of 75 rooms. With fewer boxes, it did in 1 of 225. The page does say so, and I found no better plan for any of them.
 12. **A yes to a demand's only bottleneck may not get it met.** Take `den()` with no notes and only Red, which is blank for 4K. Press "It can" under Game. Film gets the cable, and Game stays "Blocked". That follows the ranking, but README.md says that mending such a bottleneck "has to make the demand work". It happened in 7 of the 300 rooms.
 13. **The drawing can give many cables one label.** "Amazon Basics HDMI 1" to "Amazon Basics HDMI 12" all show as "Amazon Basics HDM…", and a copy of a cable is named in just that way. The wiring list has the whole names.
+
+## Mended since
+
+Bugs 1 to 4 are mended, and so are gaps 1 and 10. README.md no longer says too much about gaps 11 and 12. The other gaps are still for the owner to decide.

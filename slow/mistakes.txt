@@ -190,6 +190,11 @@ search/bottleneck.stet, caught by search/bottleneck.tests
 - cable.connector == connector
 + cable.connector == connector and (cable.input_pin is none or trail.behind.size < 2)
 
+A sound's bottleneck never goes backward through ARC
+search/bottleneck.stet, caught by search/bottleneck.tests
+- has_return_channel and format.medium == :sound
++ has_return_channel and format == :stereo
+
 # The advice
 
 No RCA cable is ever suggested
@@ -217,10 +222,15 @@ rules/shop.stet, caught by words.tests
 - if must_scale {
 + if must_scale or gadget == :switch {
 
-A skill that's marked no is asked about again
+Something that's marked no is asked about again
 search/advice.stet, caught by search/advice.tests
-- answer_on(skill) == :unknown
-+ answer_on(skill) != :yes
+- answer_on(it) == :unknown
++ answer_on(it) != :yes
+
+A blank on an ARC mark is never asked about
+rules/setup.stet, caught by search/advice.tests
+- [Carrier.port(socket), :return_channel(socket)]
++ [Carrier.port(socket)]
 
 # Files and the page
 
@@ -243,6 +253,21 @@ A fallback is shown as working
 views/verdict.stet, caught by activities.tests
 - if proposal.plan.meets(demand) {
 + if proposal.plan.route(demand) is not none {
+
+An ignored press lengthens the wait
+room.stet, caught by presses.tests
+- press.comes_soon_after(first) { return false }
++ press.comes_soon_after(first) { @last_offer_taken = press; return false }
+
+The wiring list ignores any click for half a second
+rules/press.stet, caught by presses.tests
+- <= spot_radius
++ <= spot_radius * 100.0
+
+A removal counts one demand for each activity
+words.stet, caught by devices.tests
+- dropped += count
++ dropped += min(count, 1)
 
 # Today's wiring
 
@@ -328,10 +353,25 @@ rules/steps.stet, caught by rules/ticking.tests
 
 Each "Done" is given the first step
 views/moving.stet, caught by done.tests
-- room.change(:note_step(plan, step))
-+ room.change(:note_step(plan, steps.in_order(plan)[0]))
+- :note_step(plan, step)
++ :note_step(plan, steps.in_order(plan)[0])
 
 The steps jump after "Done", while the parts are tried again
 views/suggestions.stet, caught by done.tests
 - { @last_found = found }
 + { @last_found = found.filter(_ => false) }
+
+"Done" forgets where the steps were leading
+rules/edits.stet, caught by rules/ticking.tests
+- change is not (:note_step(_, _) | :replace_all(_))
++ change is not :replace_all(_)
+
+A plan that's under way is kept though another is shorter
+search/rewiring.stet, caught by rules/ticking.tests
+- and not is_shortcut(nearest, begun)
++ and not is_shortcut(begun, begun)
+
+A file's saved plan is followed though it gets less
+search/rewiring.stet, caught by rules/ticking.tests
+- goal.routes.map(promise) != routes.map(promise)
++ goal.routes.map(promise).size > routes.size

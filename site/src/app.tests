@@ -70,6 +70,25 @@ test "a picture's bottleneck doesn't go backward through ARC" {
   expect bottlenecks(tab) == ["No ports that could carry 1080p lead from Player to Projector."]
 }
 
+test "a screen that would have to pass on a picture is the whole bottleneck, and nothing helps" {
+  var setup = Setup {
+    devices: [
+      Device { ..device(0, :disc_player, outputs: [:component]), name: "Player" },
+      device(1, :television, inputs: [:component], outputs: [:hdmi]),
+      device(2, :projector, inputs: [:hdmi]),
+    ],
+    cables: cables([:component, :hdmi]),
+    activities: [Activity { ..watch(0, 0, screens: [2]), name: "Film", picture: :hd }],
+  }
+
+  setup.devices[1].sends = only(Medium.sound.formats())
+  tab = open_room(setup)
+  expect outcomes(tab, "Film") == ["Blocked"]
+  expect bottlenecks(tab) == ["Television can’t send out 1080p."]
+  expect tab.count(css(".question")) == 0 and tab.count(css(".suggestion")) == 0
+  expect tab.is_visible("No single cable, splitter, switch or extractor was found to help.")
+}
+
 test "a demand that the search gave up on isn't called blocked" {
   set_time_limit(300s)
   tab = open_room(big_room(6))

@@ -1,5 +1,8 @@
 import test_tabs { BrowserTab, css, role }
-import ./visit { bottlenecks, click, open_example, outcomes, score, settle, wiring }
+import ./rules/bench { den }
+import ./visit {
+  bottlenecks, click, open_example, open_room, outcomes, score, settle, to_move, wiring,
+}
 
 with test_tabs
 
@@ -96,4 +99,17 @@ test "unpinning in the wiring list keeps the end that was pinned in the form, ev
   for label in ["Pin Flat HDMI", "Pin Ultra HDMI", "Your gear"] { click(tab, label) }
   expect row(tab, "Flat HDMI")[2] == "Television · HDMI 3"
   expect row(tab, "Ultra HDMI")[2] == ""
+}
+
+test "a spare takes the place of a removed cable, and removing a cable or an activity says so" {
+  tab = open_room(den())
+  for label in ["Your gear", "Edit Red", "Remove", "Hookup"] { click(tab, label) }
+  expect tab.is_visible("The HDMI cable is removed. You can undo that.")
+  expect score(tab) == "2 of 2 demands met in the plan, 1 today"
+  expect to_move(tab)
+    == ["2 changes", "Plug Green into Player · HDMI out", "Plug Green into Television · HDMI 1"]
+
+  for label in ["Undo", "Edit Game", "Remove"] { click(tab, label) }
+  expect tab.is_visible("The activity is removed. You can undo that.")
+  expect score(tab) == "1 of 1 demand met in the plan, 1 today"
 }

@@ -1,8 +1,9 @@
 import test_tabs { BrowserTab, css, wait }
+import ./rules/bench { den }
 import ./rules/setup { Setup }
 import ./search/rooms { small_room }
 import ./visit {
-  bottlenecks, click, open_example, open_room, outcomes, saved, score, settings, wiring,
+  bottlenecks, click, open_example, open_room, outcomes, saved, score, settings, to_move, wiring,
 }
 
 with test_tabs
@@ -113,6 +114,18 @@ test "removing a screen or a receiver says which activities lose demands, and ca
   expect tab.is_visible("The device is removed, with {lost}. You can undo that.")
   click(tab, "Undo")
   expect score(tab) == "8 of 10 demands met"
+}
+
+test "removing the only screen takes every activity with it, and leaves nothing to move" {
+  tab = open_room(den())
+  click_each(tab, ["Your gear", "Edit Television", "Remove"])
+  expect tab.is_visible(
+    "The device is removed, with 2 activities that needed it. You can undo that."
+  )
+  click(tab, "Hookup")
+  expect score(tab) == "" and to_move(tab) == ["There’s nothing to move."]
+  click(tab, "Undo")
+  expect score(tab) == "2 of 2 demands met in the plan, 2 today" and tab.is_disabled("Undo")
 }
 
 // These rooms have screens that are also speakers or sources, and ids that are out of order.

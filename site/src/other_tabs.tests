@@ -1,10 +1,11 @@
 // One tab mustn't undo another's work without asking.
 import json
-import test_tabs { BrowserTab, open_tab }
+import test_tabs { BrowserTab, css, open_tab, role }
 import ./example
+import ./rules/bench { den }
 import ./rules/edits { Edit }
 import ./rules/gear { Activity, Cable, Device }
-import ./visit { click, open_example, outcomes, saved, score, settle }
+import ./visit { click, open_example, open_room, outcomes, saved, score, settle }
 
 with test_tabs
 
@@ -41,6 +42,26 @@ test "a form doesn't drop its activity because another tab removed its only scre
   change_elsewhere(tab, [:remove_device(8)])
   click(tab, "Save")
   expect tab.is_visible("Tick at least one screen or speaker.")
+}
+
+test "a form whose source another tab removed stays open until it's given a new one" {
+  set_time_limit(120s)
+  tab = open_room(den())
+  click(tab, "Add activity")
+  tab.type("Name", "Music")
+  tab.type(role(:field, "Source"), "Player")
+  tab.type(role(:field, "Sound"), "Stereo")
+  tab.click("Sound on Television")
+  other = open_tab("/")
+  settle()
+  for label in ["Your gear", "Edit Player", "Remove"] { click(other, label) }
+
+  click(tab, "Save")
+  expect tab.is_visible("That source has been removed.") and tab.value("Name") == "Music"
+  tab.type(role(:field, "Source"), "Console")
+  click(tab, "Save")
+  expect tab.texts(css(".activity h3")) == ["Game", "Music"]
+  expect score(tab) == "2 of 2 demands met in the plan, 2 today"
 }
 
 test "Undo in a tab that was frozen doesn't erase what another did meanwhile" {

@@ -1,6 +1,7 @@
 // The page asks about a blank format wherever a yes would get a demand met.
 import test_tabs { BrowserTab, css, wait }
-import ./rules/bench { cables, den, device, watch }
+import ./rules/bench { cables, den, device, split_room, watch }
+import ./rules/formats { Format, only }
 import ./rules/gear { Activity, Device }
 import ./rules/setup { Setup }
 import ./visit { click, open_example, open_room, outcomes, saved, score, settle, wiring }
@@ -56,4 +57,20 @@ test "a cable that's blank for a format is asked about until it's answered" {
 
 test "a blank that the bottleneck names is asked only once" {
   expect asked(open_example()) == ["It’s unknown whether Television can send out 5.1."]
+}
+
+test "scaling is asked about before a format, and a yes to either one is enough" {
+  var setup = split_room()
+  setup.activities[0].name = "Game"
+  for id in [1, 2] { setup.devices[id].ports[0].name = "HDMI 1" }
+  setup.devices[2].ports[0].carries = only(Format.all, blank: [:uhd])
+  blanks: List<Text> = [
+    "Splitter can scale the picture down or drop it",
+    "Receiver’s HDMI 1 can carry 4K",
+  ]
+  tab = open_room(setup)
+  expect outcomes(tab, "Game") == ["Works", "Blocked"]
+  expect asked(tab) == blanks.map(blank => "It’s unknown whether {blank}. If so, this would work.")
+  click(tab, each(blanks))
+  expect score(tab) == "2 of 2 demands met"
 }

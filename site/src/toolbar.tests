@@ -2,7 +2,9 @@ import json
 import test_tabs { css, open_tab }
 import ./example
 import ./rules/setup { Setup }
-import ./visit { bottlenecks, click, open_example, open_room, outcomes, score, settle, wiring }
+import ./visit {
+  bottlenecks, click, open_example, open_room, outcomes, saved, score, settle, wiring,
+}
 
 with test_tabs
 
@@ -26,6 +28,21 @@ test "undo and redo step through changes, by button and by key" {
   expect score(tab) == "8 of 10 demands met" and tab.is_disabled("Undo")
   click(tab, "Redo")
   expect score(tab) == "9 of 10 demands met"
+}
+
+test "starting over gives an empty room or the example, says so, and can be undone" {
+  tab = open_example()
+  for label in ["Start over", "With an empty room"] { click(tab, label) }
+  expect tab.is_visible("The room is empty. Undo brings back what you had.")
+  expect tab.is_visible("An empty room") and score(tab) == "" and tab.count(css(".welcome")) == 0
+  click(tab, "Your gear")
+  expect tab.is_visible("You have no cables yet.")
+
+  for label in ["Hookup", "Start over", "With the example"] { click(tab, label) }
+  expect tab.is_visible("This is the example. Undo brings back what you had.")
+  expect tab.is_visible(css(".welcome")) and score(tab) == "8 of 10 demands met"
+  click(tab, "Undo")
+  expect tab.is_visible("An empty room") and saved(tab) == Setup.empty()
 }
 
 test "a change in another tab is planned here too, and can't be undone from here" {

@@ -227,6 +227,21 @@ search/advice.stet, caught by search/advice.tests
 - answer_on(it) == :unknown
 + answer_on(it) != :yes
 
+Formats are asked about before skills
+search/advice.stet, caught by search/advice.tests
+- pub type Topic = skills | formats
++ pub type Topic = formats | skills
+
+The best format is asked about first
+search/advice.stet, caught by search/advice.tests
+- :formats => Format.all
++ :formats => Format.all.reversed()
+
+The last port is asked about first
+rules/setup.stet, caught by search/advice.tests
+- + @sockets().flat_map(
++ + @sockets().reversed().flat_map(
+
 A blank on an ARC mark is never asked about
 rules/setup.stet, caught by search/advice.tests
 - [Carrier.port(socket), :return_channel(socket)]

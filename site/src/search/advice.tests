@@ -216,6 +216,17 @@ fn blanks_in(capabilities: Capabilities) -> List<Format> {
   Format.all.filter(format => not capabilities.stated.has(format))
 }
 
+// Skills come first, and then the formats from the humblest. Within a format, devices come before
+// ports, and ports before cables. Ties keep the order of the gear, and then that of the demands.
+fn turn_of(blank: Ability) -> (Int, Int) {
+  match blank {
+    :skill(_, _) => (-1, 0)
+    :support(:sender(_) | :destination(_), format) => (Int(format), 0)
+    :support(:port(_) | :return_channel(_), format) => (Int(format), 1)
+    :support(:cable(_), format) => (Int(format), 2)
+  }
+}
+
 fn all_prospects(setup: Setup) -> List<Prospect> {
   proposal = planner.propose(setup)
   Topic.all.flat_map(topic => prospects(proposal, topic))
@@ -231,8 +242,7 @@ fn check_prospects(setup: Setup) {
     }
   }
 
-  found = all_prospects(setup)
-  expect found.size == expected.size and expected.all(prospect => found.has(prospect))
+  expect all_prospects(setup) == expected.sorted_by(prospect => turn_of(prospect.blank))
 }
 
 fn unanswered(take setup: Setup) -> Setup {

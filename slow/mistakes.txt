@@ -270,12 +270,12 @@ views/verdict.stet, caught by activities.tests
 + if proposal.plan.route(demand) is not none {
 
 An ignored press lengthens the wait
-room.stet, caught by presses.tests
+double_press.stet, caught by double_press.tests
 - press.comes_soon_after(first) { return false }
-+ press.comes_soon_after(first) { @last_offer_taken = press; return false }
++ press.comes_soon_after(first) { @first_half = press; return false }
 
 The wiring list ignores any click for half a second
-rules/press.stet, caught by presses.tests
+double_press.stet, caught by double_press.tests
 - <= spot_radius
 + <= spot_radius * 100.0
 

@@ -6,7 +6,6 @@ import worker
 import extra/undo
 import ./example
 import ./rules/edits { Edit }
-import ./rules/press { Press }
 import ./rules/setup { Setup }
 import ./search/advice { Advice, Prospect, Topic, advise, prospects }
 import ./search/planner { Proposal }
@@ -91,7 +90,8 @@ pub fn read_setup(text: Str) -> Setup? {
   if edits.is_consistent(found) { found } else { none }
 }
 
-// Returns whether the setup changed.
+// Returns whether the setup changed. A button that vanishes or shifts as the plan changes calls
+// double_press.stet instead.
 pub fn change(wanted: Edit) -> ignorable Bool {
   before = @store.change(saved => {
     previous = copy saved
@@ -102,33 +102,6 @@ pub fn change(wanted: Edit) -> ignorable Bool {
   if before == @setup { return false }
   @history.record(before)
   true
-}
-
-var last_offer_taken: Press? = none
-
-// For "It can", "It can't", "Done", "Add" and "Pin it there". Each goes once it's pressed, and
-// leaves its spot to another button, which a double press would hit too. Returns whether the setup
-// changed.
-pub fn take_offer(wanted: Edit, event: PointerEvent) -> ignorable Bool {
-  press = press_of(event)
-  if @last_offer_taken is some(first) and press.comes_soon_after(first) { return false }
-  if not change(wanted) { return false }
-  @last_offer_taken = press
-  true
-}
-
-// For any other button that may move into an offer's spot.
-pub fn change_unless_repeated(wanted: Edit, event: PointerEvent) {
-  if @last_offer_taken is some(first) and press_of(event).repeats(first) { return }
-  change(wanted)
-}
-
-// The event's own time is used, since a busy page hears of a press late.
-fn press_of(event: PointerEvent) -> Press {
-  Press {
-    ms: event.time_stamp,
-    point: if event.click_count == 0 { none } else { (event.client_x, event.client_y) },
-  }
 }
 
 // A tab that was frozen may not have heard of another's changes.

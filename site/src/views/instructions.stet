@@ -2,7 +2,9 @@
 import fields
 import icons { Icon }
 import extra/data_table
+import ../double_press
 import ../room
+import ../rules/edits { Edit }
 import ../rules/formats { Format }
 import ../rules/gear { Activity, Socket }
 import ../rules/plan { Plan }
@@ -43,7 +45,7 @@ pub view WiringList(plan: Plan) {
         class="small"
         aria-disabled={room.is_planning}
         data-tip="Notes the plan as today’s wiring"
-        on.click={room.change_unless_repeated(:note_as_planned(plan), event)}
+        on.click={double_press.change_from_shifting_button(:note_as_planned(plan), event)}
       >
         <Icon name={icons.check}/>"It’s wired like this"
       </button>
@@ -72,12 +74,13 @@ view PinButton(plan: Plan, id: Int) {
   link = plan.links.first_where(it => it.cable == id) else return
   cable = plan.setup.cable(id) else return
   is_pinned = wiring.pinned_link(cable) is not none
+  toggle: Edit = if is_pinned { :unpin(id) } else { :pin(link) }
 
   <button
     class="pin small"
     aria-label="Pin {cable.name}"
     aria-pressed={is_pinned}
-    on.click={room.change_unless_repeated(if is_pinned { :unpin(id) } else { :pin(link) }, event)}
+    on.click={double_press.change_from_shifting_button(toggle, event)}
   >
     <Icon name={icons.pin}/>
     if is_pinned { "Pinned" } else if cable.is_pinned() { "Pin other end" } else { "Pin" }

@@ -1,7 +1,9 @@
 // What to move, to get from today's wiring to the plan's.
 import icons { Icon }
 import widgets/toasts
+import ../double_press
 import ../room
+import ../rules/edits { Edit }
 import ../rules/gear { Cable, Direction }
 import ../rules/plan { Plan }
 import ../rules/setup { Setup }
@@ -45,7 +47,8 @@ view StepRow(plan: Plan, step: Step, awaited: Int?) {
   reason = awaited.map(index => "That port is taken until step {index + 1} is done.")
 
   fn tick_off(event: PointerEvent) {
-    if room.take_offer(:note_step(plan, step), event) and not room.setup.has_notes() {
+    is_noted = double_press.change_from_vanishing_button(:note_step(plan, step), event)
+    if is_noted and not room.setup.has_notes() {
       toasts.show("Nothing is plugged in now, so carry on from “Plug it in”.")
     }
   }
@@ -72,6 +75,7 @@ view StepRow(plan: Plan, step: Step, awaited: Int?) {
 view FarEnd(setup: Setup, cable: Cable, end: Direction) {
   socket = setup.far_end(cable, end) else return
   place = words.place(setup, socket)
+  pin_there = Edit.pin_far_end(cable.id, end, socket)
 
   <div class="far row">
     <p class="caveat">
@@ -80,7 +84,7 @@ view FarEnd(setup: Setup, cable: Cable, end: Direction) {
     <button
       class="small screen-only"
       aria-label="Pin {cable.name} to {place}"
-      on.click={room.take_offer(:pin_far_end(cable.id, end, socket), event)}
+      on.click={double_press.change_from_vanishing_button(pin_there, event)}
     >
       <Icon name={icons.pin}/>"Pin it there"
     </button>

@@ -1,6 +1,7 @@
 // The single parts that would help, each with what it gains and what it costs.
 import icons { Icon }
 import widgets/toasts
+import ../double_press
 import ../room
 import ../rules/gear { Demand }
 import ../rules/plan { Plan }
@@ -48,7 +49,8 @@ view Suggestion(advice: Advice) {
 
   fn add(event: PointerEvent) {
     notice = "{@name} is now in your gear."
-    if room.take_offer(:add_part(advice.part), event) { toasts.show(notice, kind: :success) }
+    is_added = double_press.change_from_vanishing_button(:add_part(advice.part), event)
+    if is_added { toasts.show(notice, kind: :success) }
   }
 
   <li class="suggestion panel">

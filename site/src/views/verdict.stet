@@ -1,7 +1,8 @@
 // Whether one demand is met, and if it isn't, what's in the way.
 import icons { Icon }
+import ../double_press
 import ../room
-import ../rules/formats { Format }
+import ../rules/formats { Answer, Format }
 import ../rules/gear { Demand }
 import ../rules/plan { Plan }
 import ../rules/setup { Ability }
@@ -87,10 +88,11 @@ view Question(plan: Plan, blank: Ability) {
   <div class="question screen-only">
     <span class="muted">"Check its manual:"</span>
     for is_able in [true, false] {
+      answer: Answer = if is_able { :yes } else { :no }
       <button
         class="small"
         aria-label={words.ability(plan.setup, blank, is_able)}
-        on.click={room.take_offer(:answer(blank, if is_able { :yes } else { :no }), event)}
+        on.click={double_press.change_from_vanishing_button(:answer(blank, answer), event)}
       >
         if is_able { "It can" } else { "It can’t" }
       </button>

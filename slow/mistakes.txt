@@ -297,9 +297,9 @@ rules/setup.stet, caught by rules/promises.stet
 + cable.output_note is not none
 
 Today's verdicts outlast a change that makes them untrue
-room.stet, caught by today.tests
-- holds_in(@setup.as_wired_today()) == false
-+ holds_in(@setup.as_wired_today()) is none
+planning.stet, caught by today.tests
+- holds_in(room.setup.as_wired_today()) == false
++ holds_in(room.setup.as_wired_today()) is none
 
 A step goes to a full port
 rules/steps.stet, caught by rules/steps.stet

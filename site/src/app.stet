@@ -9,6 +9,7 @@ import ./editors/cable_editor { CableEditor }
 import ./editors/device_editor { DeviceEditor }
 import ./editors/editing
 import ./example
+import ./planning
 import ./room
 import ./views/activities { Activities }
 import ./views/cables { Cables }
@@ -71,14 +72,14 @@ view Page() {
 
 view Score() {
   <div class="score" role="status">
-    if not room.is_planning and room.proposal is some(proposal) {
+    if not planning.is_planning and planning.proposal is some(proposal) {
       results = room.setup.demands().map(demand => proposal.plan.meets(demand))
       if not results.is_empty() {
         <span class="lamps" aria-hidden="true">
           for index, is_met in results key index { <i class.lit={is_met}></i> }
         </span>
         "{results.count(is_met => is_met)} of {results.size.with_noun("demand", "demands")} met"
-        if room.today is some(today) {
+        if planning.today is some(today) {
           met = room.setup.demands().count(demand => today.plan.meets(demand))
           " in the plan, {met} today"
         }
@@ -99,10 +100,10 @@ view EmptyRoom() {
 }
 
 view Hookup() {
-  <div class="hookup" class.stale={room.is_planning}>
+  <div class="hookup" class.stale={planning.is_planning}>
     <Activities/>
-    <div class="sections" class.outdated={room.is_outdated}>
-      if room.proposal is some(proposal) {
+    <div class="sections" class.outdated={planning.is_outdated}>
+      if planning.proposal is some(proposal) {
         <Drawing plan={proposal.plan}/>
         <Suggestions plan={proposal.plan}/>
         if proposal.plan.setup.has_notes() {

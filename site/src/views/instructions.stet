@@ -3,7 +3,7 @@ import fields
 import icons { Icon }
 import extra/data_table
 import ../double_press
-import ../room
+import ../planning
 import ../rules/edits { Edit }
 import ../rules/formats { Format }
 import ../rules/gear { Activity, Socket }
@@ -43,7 +43,7 @@ pub view WiringList(plan: Plan) {
     view tools() {
       <button
         class="small"
-        aria-disabled={room.is_planning}
+        aria-disabled={planning.is_planning}
         data-tip="Notes the plan as today’s wiring"
         on.click={double_press.change_from_shifting_button(:note_as_planned(plan), event)}
       >

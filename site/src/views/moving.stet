@@ -2,6 +2,7 @@
 import icons { Icon }
 import widgets/toasts
 import ../double_press
+import ../planning
 import ../room
 import ../rules/edits { Edit }
 import ../rules/gear { Cable, Direction }
@@ -63,7 +64,7 @@ view StepRow(plan: Plan, step: Step, awaited: Int?) {
         class="screen-only"
         aria-label="Done: {text}"
         aria-description={reason}
-        aria-disabled={room.is_planning or awaited is not none}
+        aria-disabled={planning.is_planning or awaited is not none}
         on.click={tick_off(event)}
       >
         <Icon name={icons.check}/>"Done"

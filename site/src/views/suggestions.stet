@@ -2,6 +2,7 @@
 import icons { Icon }
 import widgets/toasts
 import ../double_press
+import ../planning
 import ../room
 import ../rules/gear { Demand }
 import ../rules/plan { Plan }
@@ -12,12 +13,12 @@ import ./parts { Section }
 pub view Suggestions(plan: Plan) {
   // These keep their room, unseen, until the next are ready, so that the steps below don't jump.
   var last_found: List<Advice> = []
-  live listed = room.suggestions else @last_found
+  live listed = planning.suggestions else @last_found
 
   task remember {
-    restart on room.suggestions
+    restart on planning.suggestions
 
-    if room.suggestions is some(found) { @last_found = found }
+    if planning.suggestions is some(found) { @last_found = found }
   }
 
   if plan.setup.demands().all(demand => plan.meets(demand)) { return }
@@ -28,7 +29,7 @@ pub view Suggestions(plan: Plan) {
     hint="Each was tried in your room. If the one that you buy is rated for less, say so under Your gear."
   >
     <div class="layers">
-      if room.suggestions is none {
+      if planning.suggestions is none {
         <p class="panel muted">"Trying cables, splitters and switches…"</p>
       } else if @listed.is_empty() {
         <p class="panel muted">
@@ -36,7 +37,7 @@ pub view Suggestions(plan: Plan) {
         </p>
       }
       if not @listed.is_empty() {
-        <ul class="tiles" class.outdated={room.suggestions is none}>
+        <ul class="tiles" class.outdated={planning.suggestions is none}>
           for advice in @listed key advice.part { <Suggestion advice={advice}/> }
         </ul>
       }

@@ -1,6 +1,7 @@
 // Whether one demand is met, and if it isn't, what's in the way.
 import icons { Icon }
 import ../double_press
+import ../planning
 import ../room
 import ../rules/formats { Answer, Format }
 import ../rules/gear { Demand }
@@ -18,8 +19,8 @@ pub view Verdict(demand: Demand) {
       <Icon name={if medium == :picture { icons.monitor } else { icons.volume_2 }}/>
     </span>
     <span class="wanted">{words.demand(room.setup, demand)}</span>
-    if not room.is_outdated
-        and room.proposal is some(proposal)
+    if not planning.is_outdated
+        and planning.proposal is some(proposal)
         and proposal.plan.setup.demands().has(demand) {
       <Outcome proposal={proposal} demand={demand}/>
     } else {
@@ -49,7 +50,7 @@ view Outcome(proposal: Proposal, demand: Demand) {
   grade = grade_of(proposal, demand)
 
   <span class="outcome"><Mark grade={grade}/></span>
-  if room.today is some(today) and grade_of(today, demand) != grade {
+  if planning.today is some(today) and grade_of(today, demand) != grade {
     <span class="today">
       <span class="muted">"Today: "</span><Mark grade={grade_of(today, demand)}/>
     </span>
@@ -66,7 +67,7 @@ view Outcome(proposal: Proposal, demand: Demand) {
         <Question plan={proposal.plan} blank={blank}/>
       }
     }
-    for prospect in room.open_prospects key prospect {
+    for prospect in planning.open_prospects key prospect {
       if prospect.demand != demand or obstacles.has(:unknown(prospect.blank)) { continue }
       <p>{words.prospect(proposal.plan.setup, prospect.blank)}</p>
       <Question plan={proposal.plan} blank={prospect.blank}/>

@@ -338,8 +338,8 @@ search/allowance.stet, caught by search/rewiring.tests
 
 A search that gave up on fewer changes doesn't say so
 search/rewiring.stet, caught by search/model.tests
-- return (best, false)
-+ return (best, true)
+- return (best, true)
++ return (best, false)
 
 A part's changes are counted without looking for the fewest
 search/advice.stet, caught by suggestions.tests
@@ -377,16 +377,16 @@ views/suggestions.stet, caught by done.tests
 + { @last_found = found.filter(_ => false) }
 
 "Done" forgets where the steps were leading
-rules/edits.stet, caught by rules/ticking.tests
-- change is not (:note_step(_, _) | :replace_all(_))
-+ change is not :replace_all(_)
+rules/goal.stet, caught by rules/ticking.tests
+- :note_step(plan, _) if after.has_notes()
++ :note_step(plan, _) if not after.has_notes()
 
 A plan that's under way is kept though another is shorter
-search/rewiring.stet, caught by rules/ticking.tests
-- and not is_shortcut(nearest, begun)
-+ and not is_shortcut(begun, begun)
+search/rewiring.stet, caught by rules/goal.tests
+- and not is_shortcut(nearest, kept)
++ and not is_shortcut(kept, kept)
 
 A file's saved plan is followed though it gets less
-search/rewiring.stet, caught by rules/ticking.tests
-- goal.routes.map(promise) != routes.map(promise)
-+ goal.routes.map(promise).size > routes.size
+rules/goal.stet, caught by rules/goal.tests
+- goal.routes.map(it => it.promise()) != routes.map(it => it.promise())
++ goal.routes.size > routes.size

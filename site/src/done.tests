@@ -200,7 +200,7 @@ test "a second press, before the next plan is ready, ticks off nothing more" {
 }
 
 test "unplugging the only end that's noted leaves no steps, and the page says where to go on" {
-  var setup = den_with_red_in_the_way().without_notes()
+  var setup = den_with_red_in_the_way().without_notes_or_goal()
   setup.cables[0].input_note = at(2, 0)
   is_last = each(true, false)
   if not is_last { setup.cables[0].output_note = at(0, 0) }

@@ -52,7 +52,7 @@ const double_presses: List<(Means, Duration)> = [(:mouse, 100ms), (:finger, 200m
 const player_can = "Player’s HDMI out can carry 4K"
 
 fn den_with_blanks() -> Setup {
-  var setup = den().without_notes()
+  var setup = den().without_notes_or_goal()
   setup.activities.truncate(1)
   for socket in [at(0, 0), at(2, 0), at(2, 1)] {
     setup.devices[socket.device].ports[socket.port].carries.set(:uhd, :unknown)
@@ -138,7 +138,7 @@ fn offers(tab: BrowserTab) -> List<Text> {
 
 // In some of these, one press takes a whole section away, and brings the wiring list to the spot.
 fn rooms_with_offers() -> List<Setup> {
-  var last_note = den().without_notes()
+  var last_note = den().without_notes_or_goal()
   last_note.cables[2].input_note = at(2, 0)
   last_note.cables[2].carries.set(:uhd, :no)
   [den_with_blanks(), den_with_no_cables(), den_out_of_reach(), den_with_one_cable(), last_note]

@@ -34,7 +34,7 @@ test "a splitter that's blank for 4K is asked about, as well as one being sugges
 }
 
 test "a cable that's blank for a format is asked about until it's answered" {
-  var setup = den().without_notes()
+  var setup = den().without_notes_or_goal()
   setup.cables.truncate(2)
   setup.activities[1].picture = :uhd_120
   setup.cables[0].carries.set(:uhd_120, :unknown)

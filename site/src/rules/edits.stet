@@ -2,9 +2,10 @@
 // or activity refers to something that has gone.
 import ./formats { Answer, Format }
 import ./gear { Activity, Cable, Device, Direction, Port, Socket }
+import ./goal { goal_after }
 import ./names { told_apart }
 import ./plan { Plan }
-import ./setup { Ability, Carrier, Goal, Setup }
+import ./setup { Ability, Carrier, Setup }
 import ./shop { Part }
 import ./steps
 import ./wiring { Link }
@@ -53,9 +54,9 @@ spec fn has_followed(before: Setup, step: steps.Step, after: Setup) -> Bool {
 pub fn apply(edit setup: Setup, change: Edit) {
   claim has_one_plug_per_port(setup)
 
-  // "Done" changes nothing but notes, so no pin, and nothing that decides what a demand gets.
+  // "Done" changes only notes and the goal, so no pin, and nothing that decides what a demand gets.
   claim if change is :note_step(_, _) and is_consistent(old setup) {
-    identical(setup.without_notes(), (old setup).without_notes())
+    identical(setup.without_notes_or_goal(), (old setup).without_notes_or_goal())
   }
 
   // It notes its own end, if the plan is up to date and the port is free, and leaves every other.
@@ -86,13 +87,11 @@ pub fn apply(edit setup: Setup, change: Edit) {
     :answer(ability, answer) => set_answer(edit setup, ability, answer)
     // The plan may be out of date, if only by another tab's change that hasn't been heard of.
     :note_as_planned(plan) => if plan.setup == setup { setup.cables = steps.rewired(plan) }
-    :note_step(plan, step) => if plan.setup == setup { note_step(edit setup, plan, step) }
+    :note_step(plan, step) => if plan.setup == setup { note_step(edit setup, step) }
   }
 
   tidy(edit setup)
-
-  // After any other change, the steps are worked out afresh. A file brings its own goal.
-  if change is not (:note_step(_, _) | :replace_all(_)) and setup != previous { setup.goal = none }
+  setup.goal = goal_after(change, previous, setup)
 }
 
 // Whether a setup that came from a file or from storage is fit to plan.
@@ -230,9 +229,9 @@ fn pin_far_end(edit setup: Setup, id: Int, end: Direction, socket: Socket) {
 }
 
 // A step that's taken out of turn may find its port still full, and then it has to wait.
-fn note_step(edit setup: Setup, plan: Plan, step: steps.Step) {
+fn note_step(edit setup: Setup, step: steps.Step) {
   claim if is_tidy(old setup) { is_tidy(setup) }
-  claim identical(setup.without_notes(), (old setup).without_notes())
+  claim identical(setup.without_notes_or_goal(), (old setup).without_notes_or_goal())
   claim has_followed(old setup, step, setup)
 
   if step.to is some(socket) and not setup.may_note(setup.cables[step.cable], step.end, socket) {
@@ -240,11 +239,6 @@ fn note_step(edit setup: Setup, plan: Plan, step: steps.Step) {
   }
 
   setup.cables[step.cable].set_note(step.end, step.to)
-  setup.goal = if setup.has_notes() {
-    Goal { links: plan.links, routes: plan.routes }
-  } else {
-    none
-  }
 }
 
 // The button may have been drawn for an older plan, so a pin that's there outranks the link.

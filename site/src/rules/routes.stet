@@ -23,6 +23,9 @@ pub fn port_carrier(socket: Socket, is_return: Bool) -> Carrier {
 // `format` is the one that's delivered, which is humbler than the demand's in a fallback.
 pub data Route is Json { demand: Demand, format: Format, hops: List<Hop> }
 
+// What a demand gets, whichever way that goes.
+pub fn Route.promise(self) -> (Demand, Format) { (@demand, @format) }
+
 pub fn Route.is_as_wanted(self) -> Bool { @format == @demand.format }
 
 // Whether the route is for one of a setup's demands, and brings its format or a humbler one.

@@ -2,21 +2,17 @@
 import json { Json }
 import ./formats { Answer, Connector, Format, Skill }
 import ./gear { Activity, Cable, Demand, Device, Direction, Port, Socket }
+import ./goal { Goal }
 import ./names { numbered }
-import ./routes { Route }
-import ./wiring { Link }
 
 pub data Setup is Json {
   devices: List<Device>,
   cables: List<Cable>,
   // These are in order of importance.
   activities: List<Activity>,
-  // Where the steps were leading, if the last change was to tick one off.
+  // The plan whose steps are being ticked off, if any.
   goal: Goal? = none,
 }
-
-// A plan as it's saved. It may come from a file, so it has to pass the check again.
-pub data Goal is Json { links: List<Link>, routes: List<Route> }
 
 pub fn Setup.empty() -> Setup { Setup { devices: [], cables: [], activities: [] } }
 
@@ -161,7 +157,7 @@ pub fn Setup.has_notes(self) -> Bool {
   @cables.any(cable => cable.output_note is not none or cable.input_note is not none)
 }
 
-pub fn Setup.without_notes(self) -> Setup {
+pub fn Setup.without_notes_or_goal(self) -> Setup {
   Setup { ..self, cables: @cables.map(cable => cable.without_notes()), goal: none }
 }
 

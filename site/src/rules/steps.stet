@@ -77,9 +77,9 @@ pub fn in_order(plan: Plan) -> List<Step> {
       and rewired(plan)[at].input_note == place_after(today, result, at, :input)
   }
 
-  goal = rewired(plan)
+  finished = rewired(plan)
   var cables = copy plan.setup.cables, taken = List<Step>()
-  while next_step(cables, goal) is some(step) {
+  while next_step(cables, finished) is some(step) {
     invariant cables.size == today.size
     invariant every at in 0..today.size {
       every end: Direction { cables[at].note(end) == place_after(today, taken, at, end) }
@@ -100,24 +100,24 @@ pub fn awaited(listed: [Step], at: Int) -> Int? {
   listed[..at].find_where(earlier => earlier.from == socket)
 }
 
-fn next_step(cables: [Cable], goal: [Cable]) -> Step? {
-  require cables.size == goal.size
+fn next_step(cables: [Cable], finished: [Cable]) -> Step? {
+  require cables.size == finished.size
   claim if result is some(step) {
     0 <= step.cable < cables.size
       and step.from == cables[step.cable].note(step.end)
-      and step.from != goal[step.cable].note(step.end)
+      and step.from != finished[step.cable].note(step.end)
       and not (step.to is some(socket) and cables.any(other => other.is_noted_in(socket)))
   } else {
     every at in 0..cables.size {
-      cables[at].output_note == goal[at].output_note
-        and cables[at].input_note == goal[at].input_note
+      cables[at].output_note == finished[at].output_note
+        and cables[at].input_note == finished[at].input_note
     }
   }
 
   var waiting: Step? = none
   for at, cable in cables {
     for end in both_ends {
-      step = Step { cable: at, end, from: cable.note(end), to: goal[at].note(end) }
+      step = Step { cable: at, end, from: cable.note(end), to: finished[at].note(end) }
       if step.from == step.to { continue }
       is_full = step.to is some(socket) and cables.any(other => other.is_noted_in(socket))
       if not is_full { return step }

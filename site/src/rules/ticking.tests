@@ -8,11 +8,12 @@ import ../search/rooms { random_room, with_notes }
 import ./bench { at, den }
 import ./edits
 import ./formats { Format }
+import ./goal { Goal }
 import ./plan { Plan }
-import ./setup { Goal, Setup }
+import ./setup { Setup }
 import ./steps
 
-fn pressed(take setup: Setup, plan: Plan, index: Int) -> Setup {
+pub fn pressed(take setup: Setup, plan: Plan, index: Int) -> Setup {
   var changed = setup
   edits.apply(edit changed, :note_step(plan, steps.in_order(plan)[index]))
   changed
@@ -81,13 +82,13 @@ test "in any order, the steps come to an end, never take more changes, and cost 
     next = rewiring.propose(setup).plan
     expect not setup.has_notes() or steps.change_count(next) <= steps.change_count(plan)
     expect delivered(next) == delivered(first)
-    expect setup.without_notes() == first.setup.without_notes()
+    expect setup.without_notes_or_goal() == first.setup.without_notes_or_goal()
     plan = next
     presses_left -= 1
   }
 }
 
-fn reloaded(setup: Setup) -> Setup {
+pub fn reloaded(setup: Setup) -> Setup {
   found = json.try_decode<Setup>(json.encode(setup)) else panic("a setup reads back")
   expect edits.is_consistent(found)
   found
@@ -125,68 +126,10 @@ test "whichever step is done, fewer are left after a reload, however soon the se
       next = rewiring.propose(setup, effort: effort).plan
       expect not setup.has_notes() or steps.in_order(next).size < listed.size
       expect next.setup == setup and delivered(next) == delivered(first)
-      expect setup.without_notes() == first.setup.without_notes()
+      expect setup.without_notes_or_goal() == first.setup.without_notes_or_goal()
       outcomes.push(next)
     }
 
     plan = outcomes[rng.below(outcomes.size)]
   }
-}
-
-test "after a step, the changes are still as few as a fresh search finds, or the page says so" {
-  set_time_limit(120s)
-  seed = u32(each(0..150))
-
-  // A hurried search leaves a goal that can be bettered.
-  plan = rewiring.propose(with_notes(random_room(seed), seed), effort: 1).plan
-  if steps.change_count(plan) == 0 { return }
-  setup = pressed(plan.setup, plan, 0)
-  (kept, fresh) = (rewiring.propose(setup), rewiring.propose(Setup { ..setup, goal: none }))
-  expect steps.change_count(kept.plan) <= steps.change_count(fresh.plan)
-    or (kept.may_take_fewer and steps.in_order(kept.plan).size < steps.in_order(fresh.plan).size)
-}
-
-fn den_under_way() -> Setup {
-  var setup = den()
-  setup.activities[1].picture = :uhd_120
-  pressed(setup, rewiring.propose(setup).plan, 0)
-}
-
-test "the goal lasts through a file and an edit that changes nothing, but no other" {
-  start = den_under_way()
-  changes: List<(edits.Edit, Bool)> = [
-    (:replace_all(reloaded(start)), true),
-    (:put_cable(start.cables[0]), true),
-    (:unpin(0), true),
-    (:remove_cable(0), false),
-    (:remove_device(0), false),
-    (:answer(:support(:cable(1), :uhd), :no), false),
-    (:note_as_planned(rewiring.propose(start).plan), false),
-  ]
-  (change, is_kept) = each(changes)
-  var setup = copy start
-  edits.apply(edit setup, change)
-  expect start.goal is not none and setup.goal == if is_kept { start.goal } else { none }
-}
-
-test "a file's goal is ignored if it breaks a rule, or gets a demand anything else" {
-  var setup = den_under_way()
-  var goal = copy (setup.goal else panic("a step was done"))
-  match each(0..5) {
-    0 => goal.routes.truncate(1)
-    1 => goal.routes[0].format = :hd
-    2 => goal.links[0].cable = 9
-    3 => goal.routes[0].hops.clear()
-    else => setup.cables[0].carries.set(:uhd_120, :unknown)
-  }
-
-  expected = rewiring.propose(Setup { ..setup, goal: none }).plan
-  plan = rewiring.propose(reloaded(Setup { ..setup, goal })).plan
-  expect plan.links == expected.links and plan.routes == expected.routes
-}
-
-// The page would otherwise wait for ever for the plan of its own setup.
-test "a file with a goal and no notes gets its plan" {
-  setup = Setup { ..den_under_way().without_notes(), goal: den_under_way().goal }
-  expect rewiring.propose(setup).plan.setup == setup
 }

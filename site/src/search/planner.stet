@@ -15,7 +15,7 @@ const usual_effort = 3_000_000
 
 // `undecided` has the demands that the search gave up on, which may yet be possible.
 // `unsettled` has those for which it gave up on a fallback. With `may_take_fewer`, it gave up on
-// finding a wiring that's nearer to today's.
+// finding a wiring that's nearer to today's, or passed one over to keep to the goal.
 pub data Proposal {
   plan: Plan,
   undecided: List<Demand>,
@@ -39,7 +39,7 @@ type Planner {
 pub fn propose(setup: Setup, effort: Int = usual_effort, with_fallbacks: Bool = true) -> Proposal {
   claim identical(result.plan.setup, setup)
 
-  network = Network(setup.without_notes())
+  network = Network(setup.without_notes_or_goal())
   var planner = Planner { network, bare: Patch(setup, network), effort }
   for demand in setup.demands() { _ = planner.keep(setup, demand, demand.format) }
 

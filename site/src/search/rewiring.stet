@@ -1,8 +1,8 @@
 // Finds the wiring that's nearest to today's, of those that get each demand just what it would get
 // without notes.
-import ../rules/formats { Format }
 import ../rules/gear { Demand }
-import ../rules/plan { Plan }
+import ../rules/goal { goal_plan }
+import ../rules/plan { Plan, gets_the_same }
 import ../rules/routes { Hop, Route }
 import ../rules/setup { Setup }
 import ../rules/steps
@@ -22,48 +22,31 @@ pub fn propose(setup: Setup, effort: Int = usual_effort) -> Proposal {
   // Notes never change what the plan gets any demand.
   claim every demand: Demand {
     result.plan.route(demand)?.format
-      == planner.propose(setup.without_notes()).plan.route(demand)?.format
+      == planner.propose(setup.without_notes_or_goal()).plan.route(demand)?.format
   }
 
-  // A plan that's under way never gives way to one with more steps.
-  claim if plan_under_way(setup, planner.propose(setup.without_notes()).plan.routes)
-      is some(begun) {
-    steps.in_order(result.plan).size <= steps.in_order(begun).size
+  // The goal never gives way to a plan with more steps.
+  claim if goal_plan(setup, planner.propose(setup.without_notes_or_goal()).plan.routes)
+      is some(goal) {
+    steps.in_order(result.plan).size <= steps.in_order(goal).size
   }
 
-  afresh = planner.propose(setup.without_notes())
-  if setup == afresh.plan.setup { return afresh }
+  afresh = planner.propose(setup.without_notes_or_goal())
+  if not setup.has_notes() and setup.goal is none { return afresh }
   routes = afresh.plan.routes
   rewirer = Rewirer(setup, routes)
-  under_way = plan_under_way(setup, routes)
-  (ways, is_fewest) = rewirer.nearest(rewirer.ways_of(under_way?.routes else routes), effort)
+  goal = goal_plan(setup, routes)
+  (ways, gave_up) = rewirer.nearest(rewirer.ways_of(goal?.routes else routes), effort)
   nearest = rewirer.plan(setup, routes, ways)
-  plan = if under_way is some(begun) and not is_shortcut(nearest, begun) { begun } else { nearest }
-  is_nearest = steps.change_count(plan) == steps.change_count(nearest)
-  Proposal { ..afresh, plan, may_take_fewer: not (is_fewest and is_nearest) }
+  plan = if goal is some(kept) and not is_shortcut(nearest, kept) { kept } else { nearest }
+  passed_over_fewer = steps.change_count(plan) != steps.change_count(nearest)
+  Proposal { ..afresh, plan, may_take_fewer: gave_up or passed_over_fewer }
 }
-
-spec fn gets_the_same(plan: Plan, routes: [Route]) -> Bool {
-  every demand: Demand {
-    plan.route(demand)?.format == routes.first_where(route => route.demand == demand)?.format
-  }
-}
-
-// The plan whose steps are being ticked off, if it makes the same promises as `routes`.
-fn plan_under_way(setup: Setup, routes: [Route]) -> Plan? {
-  claim if result is some(plan) { gets_the_same(plan, routes) }
-
-  goal = try setup.goal
-  if goal.routes.map(promise) != routes.map(promise) { return none }
-  Plan.checked(setup, goal.links, goal.routes)
-}
-
-fn promise(route: Route) -> (Demand, Format) { (route.demand, route.format) }
 
 // Fewer changes can take more steps, since each ring takes one of its own.
-fn is_shortcut(other: Plan, begun: Plan) -> Bool {
-  steps.change_count(other) < steps.change_count(begun)
-    and steps.in_order(other).size <= steps.in_order(begun).size
+fn is_shortcut(other: Plan, goal: Plan) -> Bool {
+  steps.change_count(other) < steps.change_count(goal)
+    and steps.in_order(other).size <= steps.in_order(goal).size
 }
 
 // There's a wish for each route of the plan without notes.
@@ -79,14 +62,14 @@ fn Rewirer.ways_of(self, routes: [Route]) -> List<Way> {
   routes.map(route => route.hops.map(hop => @network.move_for(hop)))
 }
 
-// Improves on a way for each wish, and says whether the result is sure to take the fewest changes.
+// Improves on a way for each wish, and says whether it gave up, so that fewer changes may do.
 fn Rewirer.nearest(self, take known: List<Way>, effort: Int) -> (List<Way>, Bool) {
   var best = known, allowance = Allowance(@tally, @network, @wishes)
 
   // Most rooms take few changes, and a low limit makes for a short search.
   while allowance.limit < @changes(best) {
     match @solve(allowance, effort) {
-      :found(ways) => return (ways, true)
+      :found(ways) => return (ways, false)
       :impossible => allowance.limit += 1
       :gave_up => break
     }
@@ -99,11 +82,11 @@ fn Rewirer.nearest(self, take known: List<Way>, effort: Int) -> (List<Way>, Bool
     match @solve(allowance, effort) {
       :found(ways) => best = ways
       :impossible => break
-      :gave_up => return (best, false)
+      :gave_up => return (best, true)
     }
   }
 
-  (best, true)
+  (best, false)
 }
 
 fn Rewirer.solve(self, allowance: Allowance, effort: Int) -> solver.Outcome {

@@ -209,7 +209,7 @@ pub fn Patch.needs(self) -> List<Need> {
   @plugged.filter_map(link => link.map(it => Need { move: it.move, formats: it.needs }))
 }
 
-pub fn Patch.link_at(self, setup: Setup, network: Network, output: Int) -> Link? {
+fn Patch.link_at(self, setup: Setup, network: Network, output: Int) -> Link? {
   Link {
     cable: setup.cables[try @plugged[output]?.cable].id,
     output: network.jacks[output].socket,

@@ -3,8 +3,8 @@
 import ../rules/formats { Format }
 import ../rules/gear { Demand }
 import ../rules/plan { Plan }
-import ../rules/routes { Hop, Route }
 import ../rules/setup { Setup }
+import ./assembly
 import ./network { Network, Wish, wish_for }
 import ./patch { Patch }
 import ./solver
@@ -59,7 +59,7 @@ pub fn for_today(setup: Setup) -> Proposal? {
 // Tries to add to the wiring so far.
 fn Planner.add(edit self, setup: Setup, demand: Demand, format: Format) -> Bool {
   wish = wish_for(setup, demand, format) else return false
-  :found(added) = solver.solve(@network, @wired(), [wish], @effort) else return false
+  :found(added) = solver.solve(@network, @patch(), [wish], @effort) else return false
   @ways.extend(added)
   @kept.push(Kept { demand, format, wish })
   true
@@ -69,7 +69,7 @@ fn Planner.add(edit self, setup: Setup, demand: Demand, format: Format) -> Bool 
 fn Planner.keep(edit self, setup: Setup, demand: Demand, format: Format) -> Bool {
   if @add(setup, demand, format) { return true }
   wish = wish_for(setup, demand, format) else return false
-  match solver.solve(@network, @bare, @kept.map(kept => kept.wish) + [wish], @effort) {
+  match solver.solve(@network, @bare, @wishes() + [wish], @effort) {
     :found(ways) => @ways = ways
     :impossible => return false
     :gave_up => {
@@ -120,25 +120,11 @@ fn Planner.settle(edit self, setup: Setup, demand: Demand) {
   }
 }
 
-fn Planner.wired(self) -> Patch {
-  var patch = @bare
-  for index, kept in @kept { solver.follow(@network, edit patch, kept.wish, @ways[index]) }
-  patch
-}
+fn Planner.wishes(self) -> List<Wish> { @kept.map(kept => kept.wish) }
+
+fn Planner.patch(self) -> Patch { assembly.wired(@network, @bare, @wishes(), @ways) }
 
 fn Planner.plan(self, setup: Setup) -> Plan {
-  patch = @wired()
-  var routes = List<Route>()
-  for index, kept in @kept {
-    hops = @ways[index].map(move => @hop(setup, patch, move))
-    routes.push(Route { demand: kept.demand, format: kept.format, hops })
-  }
-
-  Plan.checked(setup, patch.links(setup, @network), routes) else panic("the search broke a rule")
-}
-
-fn Planner.hop(self, setup: Setup, patch: Patch, index: Int) -> Hop {
-  move = @network.moves[index]
-  link = patch.link_at(setup, @network, move.output) else panic("every move was followed")
-  Hop { link, is_return: move.is_return }
+  promises = @kept.map(kept => (kept.demand, kept.format))
+  assembly.checked_plan(setup, @network, @patch().links(setup, @network), promises, @ways)
 }

@@ -3,16 +3,17 @@
 import ../rules/gear { Demand }
 import ../rules/goal { goal_plan }
 import ../rules/plan { Plan, gets_the_same }
-import ../rules/routes { Hop, Route }
+import ../rules/routes { Route }
 import ../rules/setup { Setup }
 import ../rules/steps
 import ../rules/wiring { Link }
 import ./allowance { Allowance }
+import ./assembly
 import ./network { Network, Wish, wish_for }
 import ./patch { Patch }
 import ./planner { Proposal }
 import ./solver
-import ./tally { Tally }
+import ./tally { Need, Tally }
 import ./ways { Way }
 
 // How many moves to try for one limit on the changes before giving up on it.
@@ -93,21 +94,15 @@ fn Rewirer.solve(self, allowance: Allowance, effort: Int) -> solver.Outcome {
   solver.solve(@network, @bare.limited(@network, allowance), @wishes, effort)
 }
 
-fn Rewirer.changes(self, ways: [Way]) -> Int {
-  @tally.choose(@network, @wired(ways).needs()).changes
+fn Rewirer.needs(self, ways: [Way]) -> List<Need> {
+  assembly.wired(@network, @bare, @wishes, ways).needs()
 }
 
-fn Rewirer.wired(self, ways: [Way]) -> Patch {
-  var patch = @bare
-  for index, way in ways { solver.follow(@network, edit patch, @wishes[index], way) }
-  patch
-}
+fn Rewirer.changes(self, ways: [Way]) -> Int { @tally.choose(@network, @needs(ways)).changes }
 
-// The same promises as `routes`, kept along these ways with the cables that take fewest changes.
-fn Rewirer.plan(self, setup: Setup, routes: [Route], ways: [Way]) -> Plan {
-  claim gets_the_same(result, routes)
-
-  needs = @wired(ways).needs()
+// The links that these ways need, with the cables that take the fewest changes.
+fn Rewirer.links(self, setup: Setup, ways: [Way]) -> List<Link> {
+  needs = @needs(ways)
   var links = List<Link>()
   for index, cable in @tally.choose(@network, needs).cables {
     move = @network.moves[needs[index].move]
@@ -115,17 +110,13 @@ fn Rewirer.plan(self, setup: Setup, routes: [Route], ways: [Way]) -> Plan {
     links.push(Link { cable: setup.cables[cable].id, output, input })
   }
 
-  rerouted = List.filled_by(routes.size, index => Route {
-    ..routes[index],
-    hops: ways[index].map(move => @hop(links, move)),
-  })
-
-  Plan.checked(setup, links, rerouted) else panic("the search broke a rule")
+  links
 }
 
-fn Rewirer.hop(self, links: [Link], index: Int) -> Hop {
-  move = @network.moves[index]
-  output = @network.jacks[move.output].socket
-  link = links.first_where(it => it.output == output) else panic("every move was followed")
-  Hop { link, is_return: move.is_return }
+// The same promises as `routes`, kept along these ways.
+fn Rewirer.plan(self, setup: Setup, routes: [Route], ways: [Way]) -> Plan {
+  claim gets_the_same(result, routes)
+
+  promises = routes.map(route => route.promise())
+  assembly.checked_plan(setup, @network, @links(setup, ways), promises, ways)
 }

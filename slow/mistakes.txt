@@ -129,7 +129,7 @@ search/network.stet, caught by search/model.tests
 + name: b.port.name, return_channel: b.port.return_channel }
 
 A finished wiring skips twins as it's replayed
-search/patch.stet, caught by search/advice.tests
+search/patch.stet, caught by search/suggestions.tests
 - is_open = @peers[move.output] is none
 + is_open = not @skips_a_twin(network, move) and @peers[move.output] is none
 
@@ -195,55 +195,57 @@ search/bottleneck.stet, caught by search/bottleneck.tests
 - has_return_channel and format.medium == :sound
 + has_return_channel and format == :stereo
 
-# The advice
+# The suggestions
 
 No RCA cable is ever suggested
-search/advice.stet, caught by search/advice.tests
+search/suggestions.stet, caught by search/suggestions.tests
 - Connector.all.map(connector => Part.cable(connector))
 + Connector.all.filter(it => it != :rca).map(connector => Part.cable(connector))
 
 No long cable is tried for an output
-search/advice.stet, caught by search/advice.tests
+search/suggestions.stet, caught by search/suggestions.tests
 - for port in device.ports {
 + for port in device.ports.filter(it => it.direction == :input) {
 
 No optical switch is ever suggested
-search/advice.stet, caught by search/advice.tests
-- if best <= score(plan) {
-+ if best <= score(plan) or gadget == :optical_switch {
+search/suggestions.stet, caught by search/suggestions.tests
+- if scaled <= now {
++ if scaled <= now or gadget == :optical_switch {
 
 Every box is said to need scaling
-search/advice.stet, caught by search/advice.tests
-- must_scale = misses_a_gain(plan, best, plain_best)
-+ must_scale = plain_best <= best
+search/suggestions.stet, caught by search/suggestions.tests
+- must_scale = gains_only_by_scaling(now, scaled, plain)
++ must_scale = plain <= scaled
 
 Every box is added with a yes to scaling
 rules/shop.stet, caught by words.tests
 - if must_scale {
 + if must_scale or gadget == :switch {
 
+# The questions
+
 Something that's marked no is asked about again
-search/advice.stet, caught by search/advice.tests
+search/questions.stet, caught by search/questions.tests
 - answer_on(it) == :unknown
 + answer_on(it) != :yes
 
 Formats are asked about before skills
-search/advice.stet, caught by search/advice.tests
+search/questions.stet, caught by search/questions.tests
 - pub type Topic = skills | formats
 + pub type Topic = formats | skills
 
 The best format is asked about first
-search/advice.stet, caught by search/advice.tests
+search/questions.stet, caught by search/questions.tests
 - :formats => Format.all
 + :formats => Format.all.reversed()
 
 The last port is asked about first
-rules/setup.stet, caught by search/advice.tests
+rules/setup.stet, caught by search/questions.tests
 - + @sockets().flat_map(
 + + @sockets().reversed().flat_map(
 
 A blank on an ARC mark is never asked about
-rules/setup.stet, caught by search/advice.tests
+rules/setup.stet, caught by search/questions.tests
 - [Carrier.port(socket), :return_channel(socket)]
 + [Carrier.port(socket)]
 
@@ -342,9 +344,9 @@ search/rewiring.stet, caught by search/model.tests
 + return (best, false)
 
 A part's changes are counted without looking for the fewest
-search/advice.stet, caught by suggestions.tests
+search/suggestions.stet, caught by suggestions.tests
 - trial = rewiring.propose(grown)
-+ trial = if grown.has_notes() { planner.propose(grown) } else { rewiring.propose(grown) }
++ trial = rewiring.propose(grown, effort: 0)
 
 "Done" notes a step of a plan that's out of date
 rules/edits.stet, caught by done.tests

@@ -2,9 +2,10 @@
 import worker
 import ./room
 import ./rules/setup { Setup }
-import ./search/advice { Advice, Prospect, Topic, advise, prospects }
 import ./search/planner { Proposal }
+import ./search/questions { Question, Topic, ask }
 import ./search/rewiring
+import ./search/suggestions { Suggestion, suggest }
 
 // The latest plan. For a moment after a change, it's still that of the setup before.
 pub var proposal: Proposal? = none
@@ -23,38 +24,38 @@ pub live today = if @is_planning
   @today_for_proposal
 }
 
-var advice_for_proposal: List<Advice>? = none
-pub live suggestions = if @is_planning { none } else { @advice_for_proposal }
+var suggestions_for_proposal: List<Suggestion>? = none
+pub live suggestions = if @is_planning { none } else { @suggestions_for_proposal }
 
-var prospects_for_proposal: List<Prospect> = []
-pub live open_prospects = if @is_planning { [] } else { @prospects_for_proposal }
+var questions_for_proposal: List<Question> = []
+pub live questions = if @is_planning { [] } else { @questions_for_proposal }
 
 // The searches run in a worker, or here if the browser can't start one.
 task keep_planning {
   restart on room.setup
 
-  find_prospects.stop()
+  find_questions.stop()
   current = room.setup
   (found, unmoved) = await worker.run(() => proposals(current)) else proposals(current)
   @proposal = found
   @today_for_proposal = unmoved
-  @advice_for_proposal = none
-  find_prospects(found)
-  @advice_for_proposal = await worker.run(() => advise(found.plan)) else advise(found.plan)
+  @suggestions_for_proposal = none
+  find_questions(found)
+  @suggestions_for_proposal = await worker.run(() => suggest(found.plan)) else suggest(found.plan)
 }
 
 fn proposals(current: Setup) -> (Proposal, Proposal?) {
   (rewiring.propose(current), planner.for_today(current))
 }
 
-// This runs beside the advice, since in a big room either can take a while. The skills are far
+// This runs beside the suggestions, since in a big room either can take a while. The skills are far
 // fewer than the formats, so their questions don't wait for the rest.
-action find_prospects(found: Proposal) {
+action find_questions(found: Proposal) {
   restart if running
 
-  @prospects_for_proposal = []
+  @questions_for_proposal = []
   for topic in Topic.all {
-    more = await worker.run(() => prospects(found, topic)) else prospects(found, topic)
-    @prospects_for_proposal += more
+    more = await worker.run(() => ask(found, topic)) else ask(found, topic)
+    @questions_for_proposal += more
   }
 }

@@ -100,7 +100,7 @@ pub fn obstacle(setup: Setup, found: Obstacle, wanted: Demand) -> Text {
   }
 }
 
-pub fn prospect(setup: Setup, blank: Ability) -> Text {
+pub fn question(setup: Setup, blank: Ability) -> Text {
   "It’s unknown whether {ability(setup, blank, true)}. If so, this would work."
 }
 

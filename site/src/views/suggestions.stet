@@ -6,13 +6,13 @@ import ../planning
 import ../room
 import ../rules/gear { Demand }
 import ../rules/plan { Plan }
-import ../search/advice { Advice }
+import ../search/suggestions { Suggestion }
 import ../words
 import ./parts { Section }
 
 pub view Suggestions(plan: Plan) {
   // These keep their room, unseen, until the next are ready, so that the steps below don't jump.
-  var last_found: List<Advice> = []
+  var last_found: List<Suggestion> = []
   live listed = planning.suggestions else @last_found
 
   task remember {
@@ -38,19 +38,19 @@ pub view Suggestions(plan: Plan) {
       }
       if not @listed.is_empty() {
         <ul class="tiles" class.outdated={planning.suggestions is none}>
-          for advice in @listed key advice.part { <Suggestion advice={advice}/> }
+          for suggestion in @listed key suggestion.part { <SuggestionCard suggestion={suggestion}/> }
         </ul>
       }
     </div>
   </Section>
 }
 
-view Suggestion(advice: Advice) {
-  live name = words.part(room.setup, advice.part)
+view SuggestionCard(suggestion: Suggestion) {
+  live name = words.part(room.setup, suggestion.part)
 
   fn add(event: PointerEvent) {
     notice = "{@name} is now in your gear."
-    is_added = double_press.change_from_vanishing_button(:add_part(advice.part), event)
+    is_added = double_press.change_from_vanishing_button(:add_part(suggestion.part), event)
     if is_added { toasts.show(notice, kind: :success) }
   }
 
@@ -61,20 +61,20 @@ view Suggestion(advice: Advice) {
         <Icon name={icons.plus}/>"Add"
       </button>
     </header>
-    <p class="muted">{words.part_detail(advice.part)}</p>
-    if advice.part is :gadget(_, _, true) {
+    <p class="muted">{words.part_detail(suggestion.part)}</p>
+    if suggestion.part is :gadget(_, _, true) {
       <p class="doubt">"It must be able to scale the picture down or drop it, and not all can."</p>
     }
-    for demand in advice.gains key demand {
+    for demand in suggestion.gains key demand {
       <p><b class="gain">"Gains "</b><Mention demand={demand}/></p>
     }
-    for demand in advice.losses key demand {
+    for demand in suggestion.losses key demand {
       <p><b class="loss">"Loses "</b><Mention demand={demand}/></p>
     }
-    if advice.changes is some(count) {
+    if suggestion.changes is some(count) {
       <p class="changes">
         <b>"Takes "</b>"{words.changes(count)} from today’s wiring"
-        if advice.may_take_fewer { ", though fewer may do" }
+        if suggestion.may_take_fewer { ", though fewer may do" }
       </p>
     }
   </li>

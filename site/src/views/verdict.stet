@@ -64,13 +64,13 @@ view Outcome(proposal: Proposal, demand: Demand) {
     for index, obstacle in obstacles key index {
       <p>{words.obstacle(proposal.plan.setup, obstacle, demand)}</p>
       if obstacle is :unknown(blank) {
-        <Question plan={proposal.plan} blank={blank}/>
+        <AnswerButtons plan={proposal.plan} blank={blank}/>
       }
     }
-    for prospect in planning.open_prospects key prospect {
-      if prospect.demand != demand or obstacles.has(:unknown(prospect.blank)) { continue }
-      <p>{words.prospect(proposal.plan.setup, prospect.blank)}</p>
-      <Question plan={proposal.plan} blank={prospect.blank}/>
+    for question in planning.questions key question {
+      if question.demand != demand or obstacles.has(:unknown(question.blank)) { continue }
+      <p>{words.question(proposal.plan.setup, question.blank)}</p>
+      <AnswerButtons plan={proposal.plan} blank={question.blank}/>
     }
     if proposal.undecided.has(demand) {
       <p>
@@ -85,7 +85,7 @@ view Outcome(proposal: Proposal, demand: Demand) {
 }
 
 // Fills in a blank on the spot.
-view Question(plan: Plan, blank: Ability) {
+view AnswerButtons(plan: Plan, blank: Ability) {
   <div class="question screen-only">
     <span class="muted">"Check its manual:"</span>
     for is_able in [true, false] {

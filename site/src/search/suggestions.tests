@@ -1,11 +1,13 @@
-import ../rules/bench { at, cables, device, every_skill, split_room, watch }
-import ../rules/formats { Capabilities, Format, only }
+import ../rules/bench { at, cables, device, split_room, watch }
+import ../rules/edits
+import ../rules/formats { Format, only }
 import ../rules/gear { Activity, Cable }
 import ./big_room { big_room }
+import ./planner
 import ./rooms { branching_room, random_room, small_room, with_notes }
 
 fn parts(setup: Setup) -> List<Part> {
-  advise(planner.propose(setup).plan).map(advice => advice.part)
+  suggest(planner.propose(setup).plan).map(suggestion => suggestion.part)
 }
 
 fn direct() -> Setup {
@@ -44,55 +46,55 @@ test "a big room that's short of cables is told to buy one" {
   expect parts(big_room(each(0, 6))) == [:cable(:hdmi)]
 }
 
-fn check_advice(setup: Setup) {
+fn check_suggestions(setup: Setup) {
   before = planner.propose(setup).plan
-  for advice in advise(before) {
-    after = planner.propose(with_part(before.setup, advice.part)).plan
-    expect not advice.gains.is_empty()
-    if advice.part is :gadget(gadget, leads, true) {
+  for suggestion in suggest(before) {
+    after = planner.propose(with_part(before.setup, suggestion.part)).plan
+    expect not suggestion.gains.is_empty()
+    if suggestion.part is :gadget(gadget, leads, true) {
       plain = planner.propose(with_part(before.setup, :gadget(gadget, leads, false))).plan
-      expect not advice.gains.all(demand => plain.meets(demand))
+      expect not suggestion.gains.all(demand => plain.meets(demand))
     }
 
     for demand in before.setup.demands() {
-      is_kept = before.meets(demand) and not advice.losses.has(demand)
-      expect after.meets(demand) == (is_kept or advice.gains.has(demand))
+      is_kept = before.meets(demand) and not suggestion.losses.has(demand)
+      expect after.meets(demand) == (is_kept or suggestion.gains.has(demand))
 
       // Whatever plays now, even as a fallback, plays at least as well unless it's listed as lost.
       had = before.route(demand)?.format else continue
       is_as_good = after.route(demand) is some(route) and Int(route.format) >= Int(had)
-      expect advice.losses.has(Demand { ..demand, format: had }) == not is_as_good
+      expect suggestion.losses.has(Demand { ..demand, format: had }) == not is_as_good
     }
   }
 }
 
 test "adding a suggested part gains and loses just what was said" (seed: u32) {
   set_time_limit(120s)
-  check_advice(random_room(seed))
+  check_suggestions(random_room(seed))
 }
 
 test "it does in the same rooms on every run" {
   set_time_limit(120s)
-  check_advice(small_room(u32(each(0..150))))
+  check_suggestions(small_room(u32(each(0..150))))
 }
 
 test "it does where the sound branches off, and a box must scale only if its gains rely on that" {
   set_time_limit(120s)
-  check_advice(branching_room(u32(each(0..100))))
+  check_suggestions(branching_room(u32(each(0..100))))
 }
 
-test "notes change no advice, but for the count of changes that adding the part then shows" {
+test "notes change no suggestion, but for the count of changes that adding the part then shows" {
   set_time_limit(120s)
   seed = u32(each(0..60))
   setup = with_notes(small_room(seed), seed)
-  found = advise(rewiring.propose(setup).plan)
-  expect found.map(it => Advice { ..it, changes: none })
-    == advise(planner.propose(small_room(seed)).plan)
-  for advice in found {
+  found = suggest(rewiring.propose(setup).plan)
+  expect found.map(it => Suggestion { ..it, changes: none })
+    == suggest(planner.propose(small_room(seed)).plan)
+  for suggestion in found {
     var grown = copy setup
-    edits.apply(edit grown, :add_part(advice.part))
+    edits.apply(edit grown, :add_part(suggestion.part))
     count = steps.change_count(rewiring.propose(grown).plan)
-    expect advice.changes == if setup.has_notes() { some(count) } else { none }
+    expect suggestion.changes == if setup.has_notes() { some(count) } else { none }
   }
 }
 
@@ -101,13 +103,13 @@ test "a box needn't scale where that would only spare it a loss" {
   setup.devices.truncate(3)
   setup.activities.insert(0, watch(1, 0, speakers: [2]))
   demands = setup.demands()
-  splitter = Advice {
+  splitter = Suggestion {
     part: :gadget(:splitter, [], false),
     gains: [demands[1]],
     losses: [demands[2]],
   }
 
-  expect advise(planner.propose(setup).plan).has(splitter)
+  expect suggest(planner.propose(setup).plan).has(splitter)
 }
 
 // Which demands are met once these parts are bought.
@@ -162,139 +164,6 @@ test "no new cable, wherever it's run, does more than the best one that's sugges
   }
 }
 
-// The setup with a yes to each blank in turn, even one that no form lists.
-fn with_each_yes(setup: Setup) -> List<(Ability, Setup)> {
-  var found = List<(Ability, Setup)>()
-  for at, one in setup.devices {
-    for skill in every_skill().filter(it => one.skill_answer(it) == :unknown) {
-      var answered = copy setup
-      answered.devices[at].skills[skill] = true
-      found.push((:skill(one.id, skill), answered))
-    }
-
-    for format in blanks_in(one.sends) {
-      var answered = copy setup
-      answered.devices[at].sends.stated[format] = true
-      found.push((:support(:sender(one.id), format), answered))
-    }
-
-    for format in blanks_in(one.plays) {
-      var answered = copy setup
-      answered.devices[at].plays.stated[format] = true
-      found.push((:support(:destination(one.id), format), answered))
-    }
-
-    for index, port in one.ports {
-      for format in blanks_in(port.carries) {
-        var answered = copy setup
-        answered.devices[at].ports[index].carries.stated[format] = true
-        found.push((:support(:port(one.socket(port)), format), answered))
-      }
-
-      channel = port.return_channel else continue
-      for format in blanks_in(channel) {
-        var answered = copy setup, ticked = copy channel
-        ticked.stated[format] = true
-        answered.devices[at].ports[index].return_channel = ticked
-        found.push((:support(:return_channel(one.socket(port)), format), answered))
-      }
-    }
-  }
-
-  for at, cable in setup.cables {
-    for format in blanks_in(cable.carries) {
-      var answered = copy setup
-      answered.cables[at].carries.stated[format] = true
-      found.push((:support(:cable(cable.id), format), answered))
-    }
-  }
-
-  found
-}
-
-fn blanks_in(capabilities: Capabilities) -> List<Format> {
-  Format.all.filter(format => not capabilities.stated.has(format))
-}
-
-// Skills come first, and then the formats from the humblest. Within a format, devices come before
-// ports, and ports before cables. Ties keep the order of the gear, and then that of the demands.
-fn turn_of(blank: Ability) -> (Int, Int) {
-  match blank {
-    :skill(_, _) => (-1, 0)
-    :support(:sender(_) | :destination(_), format) => (Int(format), 0)
-    :support(:port(_) | :return_channel(_), format) => (Int(format), 1)
-    :support(:cable(_), format) => (Int(format), 2)
-  }
-}
-
-fn all_prospects(setup: Setup) -> List<Prospect> {
-  proposal = planner.propose(setup)
-  Topic.all.flat_map(topic => prospects(proposal, topic))
-}
-
-fn check_prospects(setup: Setup) {
-  before = planner.propose(setup).plan
-  var expected = List<Prospect>()
-  for (blank, answered) in with_each_yes(setup) {
-    after = planner.propose(answered).plan
-    for demand in setup.demands().filter(it => after.meets(it) and not before.meets(it)) {
-      expected.push(Prospect { blank, demand })
-    }
-  }
-
-  expect all_prospects(setup) == expected.sorted_by(prospect => turn_of(prospect.blank))
-}
-
-fn unanswered(take setup: Setup) -> Setup {
-  var blank = setup
-  for edit one in blank.devices { one.skills.clear() }
-  blank
-}
-
-test "a blank is asked about exactly where a yes to it alone would get a demand met" {
-  set_time_limit(120s)
-  seed = u32(each(0..100))
-  setup = if each(true, false) { small_room(seed) } else { branching_room(seed) }
-  check_prospects(if each(true, false) { setup } else { unanswered(setup) })
-}
-
-// The room with a blank in place of each no.
-fn unsure(take setup: Setup) -> Setup {
-  var blank = setup
-  for edit cable in blank.cables { cable.carries.stated.retain((_, is_yes) => is_yes) }
-  for edit one in blank.devices {
-    one.sends.stated.retain((_, is_yes) => is_yes)
-    one.plays.stated.retain((_, is_yes) => is_yes)
-    for edit port in one.ports {
-      port.carries.stated.retain((_, is_yes) => is_yes)
-      if edit port.return_channel is some(channel) { channel.stated.retain((_, is_yes) => is_yes) }
-    }
-  }
-
-  blank
-}
-
-test "it is where every flaw is a blank, and those rooms ask about every kind of thing" {
-  set_time_limit(300s)
-  var kinds = Set<Int>()
-  for seed in 0..300 {
-    setup = unsure(small_room(u32(seed)))
-    check_prospects(setup)
-    for prospect in all_prospects(setup) {
-      kinds.add(match prospect.blank {
-        :skill(_, _) => 0
-        :support(:sender(_), _) => 1
-        :support(:destination(_), _) => 2
-        :support(:port(_), _) => 3
-        :support(:return_channel(_), _) => 4
-        :support(:cable(_), _) => 5
-      })
-    }
-  }
-
-  expect kinds.size == 6
-}
-
 test "two players can share an optical input through a switch" {
   expect parts(Setup {
     devices: [
@@ -331,5 +200,5 @@ test "a wiring can be replayed though the search filled twin ports in another or
   setup.devices[3].ports[1].carries.set(:uhd_hdr, :no)
   setup.cables[0].carries.set(:hd, :no)
   setup.cables[2].carries.set(:atmos, :no)
-  check_advice(setup)
+  check_suggestions(setup)
 }

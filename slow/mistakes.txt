@@ -252,12 +252,12 @@ rules/setup.stet, caught by search/questions.tests
 # Files and the page
 
 A file may repeat a port's id
-rules/edits.stet, caught by rules/edits.tests
+rules/file_check.stet, caught by rules/file_check.tests
 - device.ports.map(port => port.id)
 + [device.id]
 
 A file may have a picture for a sound
-rules/edits.stet, caught by rules/edits.tests
+rules/file_check.stet, caught by rules/file_check.tests
 - activity.sound.medium == :sound
 + activity.picture.medium != :sound
 
@@ -289,7 +289,7 @@ words.stet, caught by devices.tests
 # Today's wiring
 
 Two cables can be noted in one port
-rules/setup.stet, caught by rules/edits.stet
+rules/setup.stet, caught by rules/tidying.stet
 - other.id != cable.id and other.is_noted_in(socket)
 + other.id != cable.id and other.input_note == socket
 

@@ -5,6 +5,7 @@ import storage
 import extra/undo
 import ./example
 import ./rules/edits { Edit }
+import ./rules/file_check { is_consistent }
 import ./rules/setup { Setup }
 
 var history = undo.History<Setup>.new(max_steps: 200)
@@ -30,7 +31,7 @@ task guard_unstored {
 
 pub fn read_setup(text: Str) -> Setup? {
   found = try json.try_decode<Setup>(text)
-  if edits.is_consistent(found) { found } else { none }
+  if is_consistent(found) { found } else { none }
 }
 
 // Returns whether the setup changed. A button that vanishes or shifts as the plan changes calls

@@ -1,8 +1,8 @@
 // The form for an activity: its source, and what it wants on which screens and speakers.
 import ../room
-import ../rules/edits { unsaved }
 import ../rules/formats { Format, Medium }
 import ../rules/gear { Activity, could_play }
+import ../rules/setup { unsaved }
 import ./editing { Editor, name_problem }
 
 pub live sources = room.setup.devices.filter(device => device.kind.role.could_be_source())

@@ -1,8 +1,8 @@
 // The form for a cable: what it carries, where its ends are today, and where they're pinned.
 import ../room
-import ../rules/edits { unsaved }
 import ../rules/formats { Connector }
 import ../rules/gear { Cable, Direction, Socket }
+import ../rules/setup { unsaved }
 import ../views/chips { ChipButtons, ChipKey }
 import ../words
 import ./editing { Editor, name_problem }

@@ -2,11 +2,10 @@
 import icons { Icon }
 import widgets/menus
 import ../room
-import ../rules/edits { unsaved }
 import ../rules/formats { Capabilities, Connector, Medium }
 import ../rules/gear { Device, Direction, Kind, Port, Role }
 import ../rules/names { numbered }
-import ../rules/setup { first_unused }
+import ../rules/setup { first_unused, unsaved }
 import ../views/chips { ChipButtons, ChipKey, SkillButtons }
 import ../views/parts { IconButton }
 import ../words

@@ -1,17 +1,14 @@
-// The changes that can be made to a setup. Each one leaves it consistent, so that no pin, note
-// or activity refers to something that has gone.
+// The changes that can be made to a setup. Each ends with a tidying, which leaves it consistent.
+import ./file_check { is_consistent, with_clear_names }
 import ./formats { Answer, Format }
 import ./gear { Activity, Cable, Device, Direction, Port, Socket }
 import ./goal { goal_after }
-import ./names { told_apart }
 import ./plan { Plan }
-import ./setup { Ability, Carrier, Setup }
+import ./setup { Ability, Carrier, Setup, unsaved }
 import ./shop { Part }
 import ./steps
+import ./tidying { has_one_plug_per_port, is_tidy, tidy, without_bad_notes, without_bad_pins }
 import ./wiring { Link }
-
-// The id of something that hasn't been added yet. It gets a real one when it is.
-pub const unsaved = -1
 
 pub type Edit =
   | replace_all(Setup)
@@ -29,27 +26,6 @@ pub type Edit =
   | answer(Ability, Answer)
   | note_as_planned(Plan)
   | note_step(Plan, steps.Step)
-
-// Whether no port has two cables in it today, or both ends of one.
-spec fn has_one_plug_per_port(setup: Setup) -> Bool {
-  every a in setup.cables {
-    every b in setup.cables {
-      (a.output_note is none or a.output_note != b.input_note)
-        and (a.id == b.id or a.output_note is none or a.output_note != b.output_note)
-        and (a.id == b.id or a.input_note is none or a.input_note != b.input_note)
-    }
-  }
-}
-
-spec fn has_followed(before: Setup, step: steps.Step, after: Setup) -> Bool {
-  every at, cable in before.cables {
-    every end: Direction {
-      is_free = not (step.to is some(socket) and not before.may_note(cable, end, socket))
-      is_moved = at == step.cable and end == step.end and is_free
-      after.cables.get(at)?.note(end) == (if is_moved { step.to } else { cable.note(end) })
-    }
-  }
-}
 
 pub fn apply(edit setup: Setup, change: Edit) {
   claim has_one_plug_per_port(setup)
@@ -94,45 +70,6 @@ pub fn apply(edit setup: Setup, change: Edit) {
   setup.goal = goal_after(change, previous, setup)
 }
 
-// Whether a setup that came from a file or from storage is fit to plan.
-pub fn is_consistent(setup: Setup) -> Bool {
-  claim if result { has_one_plug_per_port(setup) and is_tidy(setup) }
-
-  var tidied = copy setup
-  tidy(edit tidied)
-  tidied == setup
-    and are_distinct(setup.devices.map(device => device.id))
-    and are_distinct(setup.cables.map(cable => cable.id))
-    and are_distinct(setup.activities.map(activity => activity.id))
-    and setup.devices.all(device => are_distinct(device.ports.map(port => port.id)))
-    and setup.activities.all(is_sensible)
-}
-
-fn is_sensible(activity: Activity) -> Bool {
-  activity.picture.medium == :picture
-    and activity.sound.medium == :sound
-    and are_distinct(activity.screens)
-    and are_distinct(activity.speakers)
-}
-
-fn are_distinct(ids: [Int]) -> Bool { Set.of(ids).size == ids.size and not ids.has(unsaved) }
-
-// A file's names haven't been through the forms.
-fn with_clear_names(take given: Setup) -> Setup {
-  var setup = given
-  for at, name in told_apart(setup.devices.map(it => it.name)) { setup.devices[at].name = name }
-  for at, name in told_apart(setup.cables.map(it => it.name)) { setup.cables[at].name = name }
-  for at, name in told_apart(setup.activities.map(it => it.name)) {
-    setup.activities[at].name = name
-  }
-
-  for edit device in setup.devices {
-    for at, name in told_apart(device.ports.map(it => it.name)) { device.ports[at].name = name }
-  }
-
-  setup
-}
-
 fn real_id(setup: Setup, id: Int) -> Int {
   if id == unsaved { setup.fresh_id() } else { id }
 }
@@ -151,58 +88,6 @@ fn put_cable(edit setup: Setup, cable: Cable) {
   put(edit setup.cables, fitted, other => other.id == cable.id)
 }
 
-fn without_bad_pins(setup: Setup, cable: Cable) -> Cable {
-  var fitted = cable
-  for end in Direction.all {
-    if cable.pin(end) is some(socket) and not setup.may_plug(cable, end, socket) {
-      fitted.set_pin(end, none)
-    }
-  }
-
-  if wiring.pinned_link(fitted) is none { fitted.buried_end = none }
-  fitted
-}
-
-fn without_bad_notes(setup: Setup, cable: Cable) -> Cable {
-  Cable {
-    ..cable,
-    output_note: fitting_note(setup, cable, :output),
-    input_note: fitting_note(setup, cable, :input),
-  }
-}
-
-fn fitting_note(setup: Setup, cable: Cable, end: Direction) -> Socket? {
-  socket = try cable.note(end)
-  if setup.may_note(cable, end, socket) { socket } else { none }
-}
-
-// Whether tidying has nothing to drop.
-spec fn is_tidy(setup: Setup) -> Bool {
-  setup.cables.all(it => without_bad_pins(setup, it) == it and without_bad_notes(setup, it) == it)
-    and with_known_devices(setup.activities, setup.devices) == setup.activities
-}
-
-fn tidy(edit setup: Setup) {
-  claim has_one_plug_per_port(setup)
-  claim if is_tidy(old setup) { identical(setup, old setup) }
-  claim if setup == old setup { is_tidy(old setup) }
-
-  setup.cables = setup.cables.map(cable => without_bad_pins(setup, cable))
-  setup.cables = setup.cables.map(cable => without_bad_notes(setup, cable))
-  setup.activities = with_known_devices(setup.activities, setup.devices)
-}
-
-fn with_known_devices(activities: [Activity], devices: [Device]) -> List<Activity> {
-  ids = devices.map(device => device.id)
-  var kept: List<Activity> = copy activities
-  for edit activity in kept {
-    activity.screens.retain(id => ids.has(id))
-    activity.speakers.retain(id => ids.has(id))
-  }
-
-  kept.filter(activity => ids.has(activity.source) and not activity.demands().is_empty())
-}
-
 fn move_activity(edit activities: List<Activity>, id: Int, before: Int?) {
   from = activities.find_where(activity => activity.id == id) else return
   moved = activities.remove(from)
@@ -215,32 +100,6 @@ fn pin(edit setup: Setup, link: Link) {
   put_cable(edit setup, with_both_pins(cable, link))
 }
 
-fn unpin(edit setup: Setup, id: Int) {
-  cable = setup.cable(id) else return
-  put_cable(edit setup, unpinned(setup, cable))
-}
-
-// The offer may have lapsed since it was drawn.
-fn pin_far_end(edit setup: Setup, id: Int, end: Direction, socket: Socket) {
-  var cable = copy (setup.cable(id) else return)
-  if setup.far_end(cable, end) != socket { return }
-  cable.set_pin(end, socket)
-  put_cable(edit setup, cable)
-}
-
-// A step that's taken out of turn may find its port still full, and then it has to wait.
-fn note_step(edit setup: Setup, step: steps.Step) {
-  claim if is_tidy(old setup) { is_tidy(setup) }
-  claim identical(setup.without_notes_or_goal(), (old setup).without_notes_or_goal())
-  claim has_followed(old setup, step, setup)
-
-  if step.to is some(socket) and not setup.may_note(setup.cables[step.cable], step.end, socket) {
-    return
-  }
-
-  setup.cables[step.cable].set_note(step.end, step.to)
-}
-
 // The button may have been drawn for an older plan, so a pin that's there outranks the link.
 fn with_both_pins(cable: Cable, link: Link) -> Cable {
   match (cable.output_pin, cable.input_pin) {
@@ -249,6 +108,11 @@ fn with_both_pins(cable: Cable, link: Link) -> Cable {
     (_, none) => Cable { ..cable, input_pin: link.input, buried_end: :output }
     else => cable
   }
+}
+
+fn unpin(edit setup: Setup, id: Int) {
+  cable = setup.cable(id) else return
+  put_cable(edit setup, unpinned(setup, cable))
 }
 
 // A buried end stays. So does the only end that's out of reach, since a loose cable couldn't get
@@ -275,12 +139,23 @@ pub proof fn a_buried_end_outlasts_pinning_and_unpinning_the_other(
   }
 }
 
-fn device_in(setup: Setup, id: Int) -> edit Device? {
-  setup.devices.first_where(device => device.id == id)
+// The offer may have lapsed since it was drawn.
+fn pin_far_end(edit setup: Setup, id: Int, end: Direction, socket: Socket) {
+  var cable = copy (setup.cable(id) else return)
+  if setup.far_end(cable, end) != socket { return }
+  cable.set_pin(end, socket)
+  put_cable(edit setup, cable)
 }
 
-fn port_in(setup: Setup, socket: Socket) -> edit Port? {
-  (try device_in(edit setup, socket.device)).ports.first_where(port => port.id == socket.port)
+fn set_answer(edit setup: Setup, ability: Ability, answer: Answer) {
+  match ability {
+    :support(carrier, format) => {
+      if edit capabilities_of(edit setup, carrier) is some(stated) { stated.set(format, answer) }
+    }
+    :skill(id, skill) => {
+      if edit device_in(edit setup, id) is some(device) { device.set_skill(skill, answer) }
+    }
+  }
 }
 
 fn capabilities_of(setup: Setup, carrier: Carrier) -> edit formats.Capabilities? {
@@ -293,13 +168,34 @@ fn capabilities_of(setup: Setup, carrier: Carrier) -> edit formats.Capabilities?
   }
 }
 
-fn set_answer(edit setup: Setup, ability: Ability, answer: Answer) {
-  match ability {
-    :support(carrier, format) => {
-      if edit capabilities_of(edit setup, carrier) is some(stated) { stated.set(format, answer) }
-    }
-    :skill(id, skill) => {
-      if edit device_in(edit setup, id) is some(device) { device.set_skill(skill, answer) }
+fn device_in(setup: Setup, id: Int) -> edit Device? {
+  setup.devices.first_where(device => device.id == id)
+}
+
+fn port_in(setup: Setup, socket: Socket) -> edit Port? {
+  (try device_in(edit setup, socket.device)).ports.first_where(port => port.id == socket.port)
+}
+
+// A step that's taken out of turn may find its port still full, and then it has to wait.
+fn note_step(edit setup: Setup, step: steps.Step) {
+  claim if is_tidy(old setup) { is_tidy(setup) }
+  claim identical(setup.without_notes_or_goal(), (old setup).without_notes_or_goal())
+  claim has_followed(old setup, step, setup)
+
+  if step.to is some(socket) and not setup.may_note(setup.cables[step.cable], step.end, socket) {
+    return
+  }
+
+  setup.cables[step.cable].set_note(step.end, step.to)
+}
+
+// Whether a step's end is noted where the step leaves it, if that's free, and no other has moved.
+spec fn has_followed(before: Setup, step: steps.Step, after: Setup) -> Bool {
+  every at, cable in before.cables {
+    every end: Direction {
+      is_free = not (step.to is some(socket) and not before.may_note(cable, end, socket))
+      is_moved = at == step.cable and end == step.end and is_free
+      after.cables.get(at)?.note(end) == (if is_moved { step.to } else { cable.note(end) })
     }
   }
 }

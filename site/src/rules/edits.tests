@@ -1,9 +1,8 @@
 import json
-import random
 import ../search/planner
 import ./bench { at, cables, den, device, everything, watch }
 
-fn room() -> Setup {
+pub fn room() -> Setup {
   Setup {
     devices: [
       device(0, :console, outputs: [:hdmi]),
@@ -19,23 +18,15 @@ fn room() -> Setup {
   }
 }
 
-const to_television = Link { cable: 0, output: at(0, 0), input: at(1, 0) }
+pub const to_television = Link { cable: 0, output: at(0, 0), input: at(1, 0) }
 
-fn after(changes: [Edit]) -> Setup {
+pub fn after(changes: [Edit]) -> Setup {
   var setup = room()
   for change in changes { apply(edit setup, change) }
   setup
 }
 
-fn pins(cable: Cable) -> (Socket?, Socket?) { (cable.output_pin, cable.input_pin) }
-
-test "removing a device frees its pins, and drops the activities that can't do without it" {
-  setup = after([:pin(to_television), :remove_device(0)])
-  expect pins(setup.cables[0]) == (none, at(1, 0))
-  expect setup.activities.map(activity => activity.id) == [1, 2]
-  expect after([:remove_device(2)]).activities
-    == [watch(0, 0, screens: [1]), watch(2, 1, screens: [1])]
-}
+pub fn pins(cable: Cable) -> (Socket?, Socket?) { (cable.output_pin, cable.input_pin) }
 
 test "a pin can't push another out of its port" {
   setup = after([:pin(to_television), :pin(Link { cable: 1, output: at(0, 0), input: at(1, 1) })])
@@ -58,31 +49,14 @@ test "a cable that's pinned at both ends in its form has no end that stays" {
   expect pins(setup.cables[0]) == (none, none)
 }
 
-fn notes(setup: Setup) -> List<(Socket?, Socket?)> {
+pub fn notes(setup: Setup) -> List<(Socket?, Socket?)> {
   setup.cables.map(cable => (cable.output_note, cable.input_note))
 }
 
-fn den_after(change: Edit) -> Setup {
+pub fn den_after(change: Edit) -> Setup {
   var setup = den()
   apply(edit setup, change)
   setup
-}
-
-test "removing a device or a port, or changing a plug, drops only the notes that no longer fit" {
-  expect notes(den_after(:remove_device(0)))
-    == [(none, at(2, 0)), (at(1, 0), at(2, 1)), (none, none)]
-
-  var television = copy den().devices[2]
-  match each(0..3) {
-    0 => television.ports.truncate(1)
-    1 => television.ports[1].connector = :component
-    else => television.ports[1].direction = :output
-  }
-
-  expect notes(den_after(:put_device(television)))
-    == [(at(0, 0), at(2, 0)), (at(1, 0), none), (none, none)]
-  expect notes(den_after(:put_cable(Cable { ..den().cables[0], connector: :optical })))
-    == [(none, none), (at(1, 0), at(2, 1)), (none, none)]
 }
 
 test "a note can't push another out of its port" {
@@ -112,18 +86,6 @@ test "an end that's out of reach is pinned where it is, but not once the offer h
   if lapse == 4 { expected.cables[0].input_pin = at(2, 0) }
   apply(edit setup, :pin_far_end(0, :input, at(2, 0)))
   expect setup == expected
-}
-
-test "a file can't have two cables in one port today, or one in a port that it doesn't fit" {
-  var setup = den()
-  expect is_consistent(setup)
-  match each(0..3) {
-    0 => setup.cables[2].input_note = at(2, 0)
-    1 => setup.cables[0].input_note = at(2, 9)
-    else => setup.cables[0].input_note = at(0, 0)
-  }
-
-  expect not is_consistent(setup)
 }
 
 test "an answer changes the thing that was asked about, and nothing else" {
@@ -249,62 +211,4 @@ test "an activity moves to just before another, or to the end" {
   moves: List<Edit> = [:move_activity(0, 2), :move_activity(2, 0), :move_activity(0, none)]
   expect moves.map(move => after([move]).activities.map(activity => activity.id))
     == [[1, 0, 2], [2, 0, 1], [1, 2, 0]]
-}
-
-test "a repeated id, a stray pin and a sound for a picture are inconsistent" {
-  var twins = room(), stray = room(), muddled = room()
-  twins.cables[1].id = 0
-  stray.cables[2].input_pin = at(1, 0)
-  muddled.activities[0].picture = :stereo
-  expect [twins, stray, muddled].all(setup => not is_consistent(setup))
-}
-
-test "so is each other way that a file could be wrong" {
-  var setup = room()
-  expect is_consistent(setup)
-  match each(0..10) {
-    0 => setup.devices.push(device(2, :receiver))
-    1 => setup.devices[1].ports[1].id = 0
-    2 => setup.activities[1].id = 0
-    3 => setup.cables[0].id = unsaved
-    4 => setup.activities[0].sound = :hd
-    5 => setup.activities[0].screens.push(1)
-    6 => setup.activities[0].speakers.push(2)
-    7 => setup.activities[0].screens.push(9)
-    8 => setup.activities[0].speakers.push(9)
-    else => setup.activities[0].source = 9
-  }
-
-  expect not is_consistent(setup)
-}
-
-// Each name is followed by how a reader would say it.
-const spellings: List<(Text, Text)> = [
-  ("In", "in"), ("in ", "in"), ("In 2", "in 2"), (" In  2", "in 2"), ("In\u{a0}2", "in 2"),
-  ("IN 3\t", "in 3"), ("", ""), (" ", ""),
-]
-
-fn expect_told_apart(names: [Text]) {
-  said = names.map(name => spellings.first_where(it => it.0 == name)?.1 else name.lower_ascii())
-  expect Set.of(said).size == said.size and not said.has("")
-}
-
-test "whatever names a file has, they and a copy's can all be told apart" (seed: u32) {
-  var rng = random.new(seed), file = room()
-  for edit one in file.devices {
-    one.name = spellings[rng.below(spellings.size)].0
-    for edit port in one.ports { port.name = spellings[rng.below(spellings.size)].0 }
-  }
-
-  for edit cable in file.cables { cable.name = spellings[rng.below(spellings.size)].0 }
-  for edit activity in file.activities { activity.name = spellings[rng.below(spellings.size)].0 }
-
-  setup = after([:replace_all(file)])
-  expect_told_apart(setup.devices.map(it => it.name))
-  for one in setup.devices { expect_told_apart(one.ports.map(it => it.name)) }
-  expect_told_apart(setup.activities.map(it => it.name))
-  expect_told_apart(setup.cables.map(it => it.name) + [setup.fresh_name(setup.cables[0].name)])
-
-  // Names that are fine are left alone.
-  expect after([:replace_all(setup)]) == setup and after([:replace_all(room())]) == room()
 }

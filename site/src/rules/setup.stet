@@ -33,6 +33,9 @@ pub fn Setup.port(self, socket: Socket) -> read Port? {
 
 pub fn Setup.demands(self) -> List<Demand> { @activities.flat_map(activity => activity.demands()) }
 
+// The id of something that hasn't been added yet. It gets a real one when it is.
+pub const unsaved = -1
+
 // An id that no device, cable or activity has.
 pub fn Setup.fresh_id(self) -> Int {
   first_unused(@devices.map(it => it.id) + @cables.map(it => it.id) + @activities.map(it => it.id))

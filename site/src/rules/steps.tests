@@ -1,9 +1,9 @@
 import ../search/planner
 import ../search/rooms { random_room, with_notes }
 import ./bench { at, cables, den, device }
-import ./setup { Setup }
+import ./file_check
 import ./formats
-import ./edits
+import ./setup { Setup }
 
 // A player's outputs are joined to a box's inputs in order, and pinned to go to `pins`.
 pub fn trading(pins: [Int]) -> Plan {
@@ -66,7 +66,7 @@ test "the steps can be followed, lead to the plan, and touch an end twice only i
     room[step.cable].set_note(step.end, step.to)
   }
 
-  expect room == rewired(plan) and edits.is_consistent(Setup { ..setup, cables: room })
+  expect room == rewired(plan) and file_check.is_consistent(Setup { ..setup, cables: room })
   for link in plan.links {
     expect room.any(
       it => (it.id, it.output_note, it.input_note)

@@ -7,6 +7,7 @@ import ../search/rewiring
 import ../search/rooms { random_room, with_notes }
 import ./bench { at, den }
 import ./edits
+import ./file_check
 import ./formats { Format }
 import ./goal { Goal }
 import ./plan { Plan }
@@ -90,7 +91,7 @@ test "in any order, the steps come to an end, never take more changes, and cost 
 
 pub fn reloaded(setup: Setup) -> Setup {
   found = json.try_decode<Setup>(json.encode(setup)) else panic("a setup reads back")
-  expect edits.is_consistent(found)
+  expect file_check.is_consistent(found)
   found
 }
 

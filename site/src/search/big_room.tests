@@ -1,8 +1,8 @@
 // A room that's far bigger than the brief's, and short of cables, which is hardest on the search.
 import ../example
-import ../rules/edits { unsaved }
+import ../rules/edits
 import ../rules/gear { Activity, Device }
-import ../rules/setup { Setup }
+import ../rules/setup { Setup, unsaved }
 import ../rules/shop { Gadget }
 import ./planner
 

@@ -95,8 +95,8 @@ search/patch.stet, caught by search/model.tests
 
 A picture that followed its sound isn't taken back
 search/patch.stet, caught by search/patch.tests
-- in reverse step.onward {
-+ in reverse step.onward[..0] {
+- in reverse record.onward {
++ in reverse record.onward[..0] {
 
 Only the best fallback is tried
 search/planner.stet, caught by search/model.tests
@@ -194,6 +194,11 @@ A sound's bottleneck never goes backward through ARC
 search/bottleneck.stet, caught by search/bottleneck.tests
 - has_return_channel and format.medium == :sound
 + has_return_channel and format == :stereo
+
+A conversion that no form lists is asked about
+search/bottleneck.stet, caught by search/bottleneck.tests
+- and possible.has(skill) {
++ and (possible.has(skill) or skill != :scale) {
 
 # The suggestions
 

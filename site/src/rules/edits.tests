@@ -102,7 +102,8 @@ test "an answer changes the thing that was asked about, and nothing else" {
 
 type Few = Int where 0 <= it <= 2
 
-type Step =
+// An edit with so few ids to choose from that generated ones often touch the same thing.
+type SmallEdit =
   | refit(device: Few, inputs: List<formats.Connector>)
   | remove(device: Few)
   | pin(cable: Few, from: (Few, Few), to: (Few, Few))
@@ -116,7 +117,7 @@ type Step =
   | buy_gadget(shop.Gadget)
   | answer(cable: Few, format: Format, answer: Answer)
 
-fn Step.as_edit(self) -> Edit {
+fn SmallEdit.as_edit(self) -> Edit {
   match self {
     :refit(id, inputs) => :put_device(device(id, :television, inputs, [:hdmi]))
     :remove(id) => :remove_device(id)
@@ -137,7 +138,7 @@ fn Step.as_edit(self) -> Edit {
   }
 }
 
-fn Step.is_about(self, cable: Cable, socket: Socket) -> Bool {
+fn SmallEdit.is_about(self, cable: Cable, socket: Socket) -> Bool {
   match self {
     :refit(id, _) | :remove(id) => id == socket.device
     :pin(id, _, _) | :unpin(id) | :note(id, _, _) | :remove_cable(id) => id == cable.id
@@ -145,34 +146,34 @@ fn Step.is_about(self, cable: Cable, socket: Socket) -> Bool {
   }
 }
 
-test "any edits leave a setup that's consistent and can be planned" (steps: List<Step>) {
-  setup = after(steps.map(step => step.as_edit()))
+test "any edits leave a setup that's consistent and can be planned" (changes: List<SmallEdit>) {
+  setup = after(changes.map(change => change.as_edit()))
   expect is_consistent(setup)
   expect planner.propose(setup).plan.setup == setup
 }
 
 // A setup that couldn't be read back would be replaced by the example on the next visit.
-test "any edits leave a setup that reads back as it was saved" (steps: List<Step>) {
-  setup = after(steps.map(step => step.as_edit()))
+test "any edits leave a setup that reads back as it was saved" (changes: List<SmallEdit>) {
+  setup = after(changes.map(change => change.as_edit()))
   expect json.try_decode<Setup>(json.encode(setup)) == setup
 }
 
-fn check_pins(steps: [Step]) {
+fn check_pins(changes: [SmallEdit]) {
   var setup = after([:pin(to_television)])
-  for step in steps {
+  for change in changes {
     before = copy setup.cables
-    apply(edit setup, step.as_edit())
+    apply(edit setup, change.as_edit())
     for cable in before {
       for end in Direction.all {
         socket = cable.pin(end) else continue
-        expect step.is_about(cable, socket) or setup.cable(cable.id)?.pin(end) == socket
+        expect change.is_about(cable, socket) or setup.cable(cable.id)?.pin(end) == socket
       }
     }
   }
 }
 
-test "a pin lasts until its own cable or device is changed" (steps: List<Step>) {
-  check_pins(steps)
+test "a pin lasts until its own cable or device is changed" (changes: List<SmallEdit>) {
+  check_pins(changes)
 }
 
 test "a long cable that's bought for a pinned port doesn't free the pin that's there" {

@@ -2,8 +2,10 @@
 import ./gear { Cable, Direction, Socket }
 import ./plan { Plan }
 
-const both_ends: List<Direction> = [:output, :input]
+// A cable's steps are listed as its signal runs, from the output to the input.
+const output_first: List<Direction> = [:output, :input]
 
+// One thing for the owner to do: plug in, move or unplug one end of a cable.
 // `cable` is a position in the setup's list. An end that's in no port is at none.
 pub data Step { cable: Int, end: Direction, from: Socket?, to: Socket? }
 
@@ -32,7 +34,7 @@ pub fn rewired(plan: Plan) -> List<Cable> {
 // How many ends are plugged in, moved or unplugged.
 pub fn change_count(plan: Plan) -> Int {
   plan.setup.cables.sum(
-    cable => both_ends.count(end => destination(plan, cable, end) != cable.note(end))
+    cable => Direction.all.count(end => destination(plan, cable, end) != cable.note(end))
   )
 }
 
@@ -116,7 +118,7 @@ fn next_step(cables: [Cable], finished: [Cable]) -> Step? {
 
   var waiting: Step? = none
   for at, cable in cables {
-    for end in both_ends {
+    for end in output_first {
       step = Step { cable: at, end, from: cable.note(end), to: finished[at].note(end) }
       if step.from == step.to { continue }
       is_full = step.to is some(socket) and cables.any(other => other.is_noted_in(socket))

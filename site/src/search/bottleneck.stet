@@ -214,7 +214,8 @@ fn Survey.extended(self, trail: Trail, from: Socket, to: Socket, exit: Port) -> 
   next
 }
 
-// A trail may go backward where no ARC could. That's reported, and has no conversion to ask about.
+// A file can mark ARC on a plug other than HDMI, and a sound's trail may go backward there. That
+// port is blamed. A conversion that only it would make possible isn't, since no form lists it.
 fn Survey.conversion_doubt(self, trail: Trail, exit: Socket) -> Obstacle? {
   needed = try @setup.conversion(try trail.entry, exit)
   possible = (try @setup.device(exit.device)).possible_skills()

@@ -271,6 +271,22 @@ test "an ARC port isn't blamed if the sound could come in by another" {
   expect obstacles(setup) == [:unknown(:support(:port(at(1, 1)), :stereo))]
 }
 
+test "an ARC mark on an optical port is blamed, and brings no question about converting from it" {
+  var setup = Setup {
+    devices: [
+      device(0, :television, inputs: [:optical]),
+      device(1, :box, outputs: [:optical, :hdmi]),
+      device(2, :soundbar, inputs: [:hdmi]),
+    ],
+    cables: cables([:optical, :hdmi]),
+    activities: [watch(0, 0, speakers: [2])],
+  }
+
+  for id in [0, 1] { setup.devices[id].ports[0].return_channel = everything() }
+  expect obstacles(setup)
+    == [0, 1].map(id => Obstacle.lacking(:support(:return_channel(at(id, 0)), :surround)))
+}
+
 test "a device on the way is called out of reach once, and not for each of its ports" {
   var setup = one_arc_port([:hdmi, :hdmi])
   setup.devices[1].is_out_of_reach = true

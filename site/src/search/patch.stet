@@ -28,9 +28,15 @@ pub type Patch {
   allowance: Allowance? = none,
 }
 
-// What a move changed. `needs` is none if the link wasn't there before. `onward` has the steps
-// by which a picture followed its sound from there.
-pub type Step { move: Int, slot: Int, feed: Feed?, needs: Formats?, onward: List<Step> = [] }
+// What a move changed, so that it can be taken back. `needs` is none if the link wasn't there
+// before. `onward` has the moves by which a picture followed its sound from there.
+pub type MoveRecord {
+  move: Int,
+  slot: Int,
+  feed: Feed?,
+  needs: Formats?,
+  onward: List<MoveRecord> = [],
+}
 
 // Starts with only the cables that are pinned at both ends.
 pub fn Patch.new(setup: Setup, network: Network) -> Patch {
@@ -78,7 +84,7 @@ pub fn Patch.skips_a_twin(self, network: Network, move: Move) -> Bool {
 }
 
 // Sends a wish's signal over a move. Returns none, with nothing changed, if that can't be done.
-pub fn Patch.advance(edit self, network: Network, index: Int, wish: Wish) -> Step? {
+pub fn Patch.advance(edit self, network: Network, index: Int, wish: Wish) -> MoveRecord? {
   move = network.moves[index]
   if (move.formats & wish.format) == 0 { return none }
   is_open = @peers[move.output] is none and @peers[move.input] is none
@@ -90,11 +96,11 @@ pub fn Patch.advance(edit self, network: Network, index: Int, wish: Wish) -> Ste
   if feed is some(other) and other.move != index { return none }
 
   formats = try @sent(network, move, wish)
-  var step = Step { move: index, slot, feed, needs: @plugged[move.output]?.needs }
-  needs = (step.needs else 0) | formats
-  @recount(network, index, step.needs, needs)
+  var record = MoveRecord { move: index, slot, feed, needs: @plugged[move.output]?.needs }
+  needs = (record.needs else 0) | formats
+  @recount(network, index, record.needs, needs)
   if @allowance?.is_overdrawn() == true or not @plug(network, index, needs) {
-    @recount(network, index, needs, step.needs)
+    @recount(network, index, needs, record.needs)
     return none
   }
 
@@ -104,15 +110,15 @@ pub fn Patch.advance(edit self, network: Network, index: Int, wish: Wish) -> Ste
   if feed is some(sound) and (wish.format & pictures & ~sound.formats) != 0 {
     for next in @sound_moves(network, wish.activity, here) {
       followed = @advance(network, next, wish) else {
-        @retreat(network, step)
+        @retreat(network, record)
         return none
       }
 
-      step.onward.push(followed)
+      record.onward.push(followed)
     }
   }
 
-  step
+  record
 }
 
 // None means that there's no link.
@@ -142,14 +148,14 @@ fn Patch.sound_moves(self, network: Network, activity: Int, device: Int) -> List
   })
 }
 
-// Takes back the latest step. Any cables that it swapped can stay, since they still suit.
-pub fn Patch.retreat(edit self, network: Network, step: Step) {
-  for later in reverse step.onward { @retreat(network, later) }
-  move = network.moves[step.move]
-  @feeds[step.slot] = step.feed
-  link = @plugged[move.output] else panic("a step has a link")
-  @recount(network, step.move, link.needs, step.needs)
-  if step.needs is some(needs) {
+// Takes back the latest move. Any cables that it swapped can stay, since they still suit.
+pub fn Patch.retreat(edit self, network: Network, record: MoveRecord) {
+  for later in reverse record.onward { @retreat(network, later) }
+  move = network.moves[record.move]
+  @feeds[record.slot] = record.feed
+  link = @plugged[move.output] else panic("a move that was made has a link")
+  @recount(network, record.move, link.needs, record.needs)
+  if record.needs is some(needs) {
     @plugged[move.output] = Plugged { ..link, needs }
     return
   }

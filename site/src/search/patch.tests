@@ -20,7 +20,7 @@ fn two_players() -> Setup {
   setup
 }
 
-fn Patch.send(edit self, player: Int, to: Socket, format: Format) -> Step? {
+fn Patch.send(edit self, player: Int, to: Socket, format: Format) -> MoveRecord? {
   network = Network(two_players())
   index =
     network.exits[player].first_where(exit => network.jacks[network.moves[exit].input].socket == to)
@@ -40,10 +40,10 @@ test "a link gives up its cable to one that has no other choice" {
 test "a move that's refused or taken back leaves its ports and cable free" {
   setup = two_players()
   var patch = Patch(setup, Network(setup))
-  step = patch.send(0, at(2, 0), :uhd) else panic("refused")
+  record = patch.send(0, at(2, 0), :uhd) else panic("refused")
   expect patch.send(1, at(2, 0), :hd) is none
   expect patch.send(1, at(2, 1), :uhd) is none
-  patch.retreat(Network(setup), step)
+  patch.retreat(Network(setup), record)
   expect patch.links(setup, Network(setup)).is_empty()
   expect patch.send(1, at(2, 0), :uhd) is not none
 }
@@ -64,9 +64,9 @@ test "a picture goes on with sound that was wired first, and is taken back from 
   expect patch.advance(network, trunk, Wish { ..sound, target: 1, format: bit(:uhd) }) is none
   expect patch == before
 
-  step = patch.advance(network, trunk, Wish { ..sound, target: 1, format: bit(:hd) })
+  record = patch.advance(network, trunk, Wish { ..sound, target: 1, format: bit(:hd) })
     else panic("refused")
   expect patch.plugged[network.moves[branch].output]?.needs == bit(:lossless) | bit(:hd)
-  patch.retreat(network, step)
+  patch.retreat(network, record)
   expect patch == before
 }

@@ -1,6 +1,6 @@
 // Looks for a wiring that grants every wish in a list, by backtracking.
 import ./network { Network, Wish }
-import ./patch { Patch, Step }
+import ./patch { MoveRecord, Patch }
 import ./ways { Way }
 
 // `found` has a way for each wish.
@@ -40,7 +40,12 @@ pub fn solve(network: Network, start: Patch, wishes: [Wish], effort: Int) -> Out
 }
 
 // Sends a wish along a way that's known to be open.
-pub fn follow(network: Network, edit patch: Patch, wish: Wish, way: Way) -> ignorable List<Step> {
+pub fn follow(
+  network: Network,
+  edit patch: Patch,
+  wish: Wish,
+  way: Way,
+) -> ignorable List<MoveRecord> {
   way.map(move => patch.advance(network, move, wish) else panic("the way was scouted"))
 }
 
@@ -64,11 +69,11 @@ fn Search.finish(edit self, network: Network, wishes: [Wish]) -> Bool {
 }
 
 fn Search.try_way(edit self, network: Network, wishes: [Wish], index: Int, way: Way) -> Bool {
-  steps = follow(network, edit @patch, wishes[index], way)
+  records = follow(network, edit @patch, wishes[index], way)
   @chosen[index] = way
   if @may_go_on(network, index) and @finish(network, wishes) { return true }
   @chosen[index] = none
-  for step in reverse steps { @patch.retreat(network, step) }
+  for record in reverse records { @patch.retreat(network, record) }
   false
 }
 

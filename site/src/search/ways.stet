@@ -44,7 +44,7 @@ fn Scout.explore(edit self, network: Network, edit patch: Patch, device: Int, ou
     move = network.moves[index]
     next = network.jacks[move.to()].device
     if patch.skips_a_twin(network, move) or @has_visited(network, next) { continue }
-    step = patch.advance(network, index, @wish) else continue
+    record = patch.advance(network, index, @wish) else continue
     if outlay is some(most) and patch.outlay() > most {
       @wanted_more = true
     } else {
@@ -53,7 +53,7 @@ fn Scout.explore(edit self, network: Network, edit patch: Patch, device: Int, ou
       _ = @trail.pop()
     }
 
-    patch.retreat(network, step)
+    patch.retreat(network, record)
   }
 }
 

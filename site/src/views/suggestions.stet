@@ -38,7 +38,9 @@ pub view Suggestions(plan: Plan) {
       }
       if not @listed.is_empty() {
         <ul class="tiles" class.outdated={planning.suggestions is none}>
-          for suggestion in @listed key suggestion.part { <SuggestionCard suggestion={suggestion}/> }
+          for suggestion in @listed key suggestion.part {
+            <SuggestionCard suggestion={suggestion}/>
+          }
         </ul>
       }
     </div>

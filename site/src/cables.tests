@@ -1,7 +1,7 @@
 import test_tabs { BrowserTab, css, role }
 import ./rules/bench { den }
 import ./visit {
-  bottlenecks, click, open_example, open_room, outcomes, score, settle, to_move, wiring,
+  bottlenecks, click, click_each, open_example, open_room, outcomes, score, settle, to_move, wiring,
 }
 
 with test_tabs
@@ -28,7 +28,7 @@ test "the list tells blanks from ticks, and shows the pins" {
 
 test "a new cable is trusted with nothing until a format is ticked" {
   tab = open_gear()
-  for label in ["Edit RCA pair", "Remove", "Add cable", "RCA cable", "Save"] { click(tab, label) }
+  click_each(tab, ["Edit RCA pair", "Remove", "Add cable", "RCA cable", "Save"])
   expect score(tab) == "7 of 10 demands met"
   for (answer, met) in [("unknown", 8), ("yes", 7), ("no", 7), ("unknown", 8)] {
     click(tab, "Edit RCA cable")
@@ -75,7 +75,7 @@ test "a stray space doesn't let two cables look alike" {
   tab = open_gear()
   click(tab, "Edit Ultra HDMI")
   tab.type("Name", "Flat HDMI 2 ")
-  for label in ["Save", "Add another Flat HDMI"] { click(tab, label) }
+  click_each(tab, ["Save", "Add another Flat HDMI"])
   expect tab.texts(css(".cables tbody td:first-child")).last() == "Flat HDMI 3"
   click(tab, "Edit Mystery HDMI")
   tab.type("Name", "Flat  HDMI")
@@ -88,28 +88,28 @@ test "unpinning in the wiring list keeps the end that was pinned in the form, ev
   tab = open_gear()
   click(tab, "Edit Flat HDMI")
   tab.type(role(:field, "To the input"), "Television · HDMI 3")
-  for label in ["Save", "Hookup"] { click(tab, label) }
+  click_each(tab, ["Save", "Hookup"])
   expect tab.texts(css("[aria-label='Pin Flat HDMI']")) == ["Pin other end"]
-  for label in ["Pin Flat HDMI", "Pin Ultra HDMI", "Your gear"] { click(tab, label) }
+  click_each(tab, ["Pin Flat HDMI", "Pin Ultra HDMI", "Your gear"])
   expect row(tab, "Flat HDMI")[2] == "Television · HDMI 3 and Cable box · HDMI out"
   expect row(tab, "Ultra HDMI")[2] == "Television · HDMI 1 and Console · HDMI out"
 
   tab.reload()
   settle()
-  for label in ["Pin Flat HDMI", "Pin Ultra HDMI", "Your gear"] { click(tab, label) }
+  click_each(tab, ["Pin Flat HDMI", "Pin Ultra HDMI", "Your gear"])
   expect row(tab, "Flat HDMI")[2] == "Television · HDMI 3"
   expect row(tab, "Ultra HDMI")[2] == ""
 }
 
 test "a spare takes the place of a removed cable, and removing a cable or an activity says so" {
   tab = open_room(den())
-  for label in ["Your gear", "Edit Red", "Remove", "Hookup"] { click(tab, label) }
+  click_each(tab, ["Your gear", "Edit Red", "Remove", "Hookup"])
   expect tab.is_visible("The HDMI cable is removed. You can undo that.")
   expect score(tab) == "2 of 2 demands met in the plan, 1 today"
   expect to_move(tab)
     == ["2 changes", "Plug Green into Player · HDMI out", "Plug Green into Television · HDMI 1"]
 
-  for label in ["Undo", "Edit Game", "Remove"] { click(tab, label) }
+  click_each(tab, ["Undo", "Edit Game", "Remove"])
   expect tab.is_visible("The activity is removed. You can undo that.")
   expect score(tab) == "1 of 1 demand met in the plan, 1 today"
 }

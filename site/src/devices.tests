@@ -3,14 +3,11 @@ import ./rules/bench { den }
 import ./rules/setup { Setup }
 import ./search/rooms { small_room }
 import ./visit {
-  bottlenecks, click, open_example, open_room, outcomes, saved, score, settings, to_move, wiring,
+  bottlenecks, click, click_each, nothing_to_move, open_example, open_room, outcomes, saved, score,
+  settings, to_move, wiring,
 }
 
 with test_tabs
-
-fn click_each(tab: BrowserTab, labels: [Str]) {
-  for label in labels { click(tab, label) }
-}
 
 fn card(tab: BrowserTab, name: Str) -> List<Text> {
   tab.texts(css(".gear[aria-label='{name}'] :is(p, h4)"))
@@ -123,7 +120,7 @@ test "removing the only screen takes every activity with it, and leaves nothing 
     "The device is removed, with 2 activities that needed it. You can undo that."
   )
   click(tab, "Hookup")
-  expect score(tab) == "" and to_move(tab) == ["There’s nothing to move."]
+  expect score(tab) == "" and to_move(tab) == nothing_to_move
   click(tab, "Undo")
   expect score(tab) == "2 of 2 demands met in the plan, 2 today" and tab.is_disabled("Undo")
 }

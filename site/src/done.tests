@@ -1,16 +1,17 @@
 // The "Done" button beside each step.
 import json
 import test_tabs { BrowserTab, css }
-import ./rules/bench { at, den, wired_example }
-import ./rules/gear { Activity }
-import ./rules/setup { Setup }
+import ./rules/bench {
+  at, den, den_with_a_trade, den_with_blue_loose, den_with_red_in_the_way, wired_example,
+}
 import ./search/big_room { big_room }
 import ./search/rooms { with_notes }
-import ./visit { click, open_room, outcomes, plugged_in, score, settle, to_move, today }
+import ./visit {
+  click, nothing_to_move, open_room, outcomes, plugged_in, score, settle, to_move, today,
+}
 
 with test_tabs
 
-const nothing: List<Text> = ["There’s nothing to move."]
 const plug_blue = "Plug Blue into Television · HDMI 2"
 const unplug_red = "Unplug Red from Television · HDMI 1"
 const move_blue = "Move Blue from Television · HDMI 2 to Television · HDMI 1"
@@ -18,19 +19,6 @@ const move_blue = "Move Blue from Television · HDMI 2 to Television · HDMI 1"
 fn tick(tab: BrowserTab, step: Str) { click(tab, "Done: {step}") }
 
 fn tick_first(tab: BrowserTab) { tick(tab, to_move(tab)[1]) }
-
-fn den_with_blue_loose() -> Setup {
-  var setup = den()
-  setup.cables[1].input_note = none
-  setup
-}
-
-fn den_with_red_in_the_way() -> Setup {
-  var setup = den()
-  setup.activities = [Activity { ..setup.activities[1], picture: :uhd_120 }]
-  setup.cables[0].carries.set(:uhd_120, :no)
-  setup
-}
 
 test "the last step leaves nothing to move, and lasts through a reload" {
   tab = open_room(den_with_blue_loose())
@@ -40,7 +28,7 @@ test "the last step leaves nothing to move, and lasts through a reload" {
     settle()
   }
 
-  expect score(tab) == "2 of 2 demands met in the plan, 2 today" and to_move(tab) == nothing
+  expect score(tab) == "2 of 2 demands met in the plan, 2 today" and to_move(tab) == nothing_to_move
   expect plugged_in(tab)[1] == "Console · HDMI out to Television · HDMI 2"
 }
 
@@ -56,9 +44,7 @@ test "unplugging one end leaves the other noted, and can be undone and redone" {
 }
 
 test "a trade of ports is ticked off in three presses, and each undo takes back one" {
-  var setup = den()
-  setup.activities[1].picture = :uhd_120
-  tab = open_room(setup)
+  tab = open_room(den_with_a_trade())
   var saved = List<Text?>()
   for (changes, count, met) in [("2 changes", 3, 1), ("2 changes", 2, 0), ("1 change", 1, 1)] {
     expect to_move(tab)[0] == changes and tab.count(css(".moving li")) == count
@@ -67,7 +53,7 @@ test "a trade of ports is ticked off in three presses, and each undo takes back 
     tick_first(tab)
   }
 
-  expect score(tab) == "2 of 2 demands met in the plan, 2 today" and to_move(tab) == nothing
+  expect score(tab) == "2 of 2 demands met in the plan, 2 today" and to_move(tab) == nothing_to_move
   for before in reverse saved {
     click(tab, "Undo")
     expect tab.stored(:local, "setup") == before
@@ -137,7 +123,7 @@ test "a step whose port is still taken says so, and waits" {
   tick(tab, unplug_red)
   expect tab.count(css(".waiting")) == 0
   tick(tab, move_blue)
-  expect to_move(tab) == nothing
+  expect to_move(tab) == nothing_to_move
 }
 
 test "a press does nothing while the plan is out of date, even if the tab hasn't heard so" {
@@ -186,7 +172,7 @@ test "the focus stays in the list, so the keyboard can go on to the next step" {
   expect tab.is_focused("Done: {move_blue}")
   tab.press("enter")
   settle()
-  expect to_move(tab) == nothing and tab.is_focused(css(".moving .panel"))
+  expect to_move(tab) == nothing_to_move and tab.is_focused(css(".moving .panel"))
   tab.press("ctrl+z")
   settle()
   expect to_move(tab) == ["1 change", move_blue]

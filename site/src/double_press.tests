@@ -1,6 +1,6 @@
 // A double press counts once, though the first press may bring another button to the same spot.
 import test_tabs { BrowserTab, css, wait }
-import ./rules/bench { at, cables, den, device, everything, wired_example }
+import ./rules/bench { at, cables, den, den_out_of_reach, device, everything, wired_example }
 import ./rules/gear { Device, Port }
 import ./rules/setup { Setup }
 import ./visit { bottlenecks, click, open_room, outcomes, saved, score, settle, to_move }
@@ -64,12 +64,6 @@ fn den_with_blanks() -> Setup {
 fn den_with_no_cables() -> Setup { Setup { ..den(), cables: [] } }
 
 fn den_with_one_cable() -> Setup { Setup { ..den(), cables: cables([:hdmi]) } }
-
-fn den_out_of_reach() -> Setup {
-  var setup = den()
-  setup.devices[2].is_out_of_reach = true
-  setup
-}
 
 test "a double press on “It can” answers one question" {
   (means, gap) = each(double_presses)

@@ -1,57 +1,53 @@
 // What to move.
 import json
 import test_tabs { css }
-import ./rules/bench { at, den, wired_example }
+import ./rules/bench {
+  at, den, den_out_of_reach, den_with_a_trade, den_with_blue_loose, den_with_red_in_the_way,
+  wired_example,
+}
 import ./search/rooms { random_room, with_notes }
 import ./visit {
-  click, open_example, open_room, outcomes, score, settings, settle, to_move, today, wiring,
+  click, click_each, nothing_to_move, open_example, open_room, outcomes, score, settings, settle,
+  to_move, today, wiring,
 }
-import ./rules/gear
 
 with test_tabs
 
-const done = "It’s wired like this"
-const nothing: List<Text> = ["There’s nothing to move."]
+const wired_like_this = "It’s wired like this"
 
 test "the den has nothing to move, and a room with no notes has no such section" {
   tab = open_room(den())
-  expect tab.is_visible("What to move") and to_move(tab) == nothing
+  expect tab.is_visible("What to move") and to_move(tab) == nothing_to_move
   expect not open_example().is_visible("What to move")
 }
 
 test "an end that's loose is plugged in" {
-  var setup = den()
-  setup.cables[1].input_note = none
-  expect to_move(open_room(setup)) == ["1 change", "Plug Blue into Television · HDMI 2"]
+  tab = open_room(den_with_blue_loose())
+  expect to_move(tab) == ["1 change", "Plug Blue into Television · HDMI 2"]
 }
 
 test "a spare cable comes out of a port before another moves there" {
-  var setup = den()
-  setup.activities = [gear.Activity { ..setup.activities[1], picture: :uhd_120 }]
-  setup.cables[0].carries.set(:uhd_120, :no)
-  tab = open_room(setup)
+  tab = open_room(den_with_red_in_the_way())
   expect to_move(tab) == [
     "2 changes",
     "Unplug Red from Television · HDMI 1",
     "Move Blue from Television · HDMI 2 to Television · HDMI 1",
   ]
-  for label in [done, "Your gear"] { click(tab, label) }
+  click_each(tab, [wired_like_this, "Your gear"])
   expect tab.texts(css(".cables tbody td:nth-child(5)"))
     == ["Player · HDMI out", "Console · HDMI out to Television · HDMI 1", ""]
 }
 
 test "cables that are pinned where they are today stay, even at a cost" {
-  var setup = den()
-  setup.activities[1].picture = :uhd_120
+  var setup = den_with_a_trade()
   (setup.cables[0].output_pin, setup.cables[0].input_pin) = (at(0, 0), at(2, 0))
   tab = open_room(setup)
   expect outcomes(tab, "Game") == ["Only 4K HDR"] and today(tab, "Game").is_empty()
-  expect to_move(tab) == nothing
+  expect to_move(tab) == nothing_to_move
 }
 
 test "the steps are hidden from when a note changes until the next plan is ready" {
-  var setup = den()
-  setup.cables[1].input_note = none
+  var setup = den_with_blue_loose()
   tab = open_room(setup)
   expect tab.is_visible(css(".moving ol"))
   setup.cables[2].input_note = at(2, 1)
@@ -64,8 +60,9 @@ test "the steps are hidden from when a note changes until the next plan is ready
 test "the button is the quick way to begin, sets no pin, and is taken back by one undo" {
   set_time_limit(120s)
   tab = open_example()
-  for _ in 0..2 { click(tab, done) }
-  expect score(tab) == "8 of 10 demands met in the plan, 8 today" and to_move(tab) == nothing
+  for _ in 0..2 { click(tab, wired_like_this) }
+  expect score(tab) == "8 of 10 demands met in the plan, 8 today"
+    and to_move(tab) == nothing_to_move
   expect tab.count(css(".pin[aria-pressed=true]")) == 0
   tab.press("ctrl+z")
   settle()
@@ -73,14 +70,13 @@ test "the button is the quick way to begin, sets no pin, and is taken back by on
 }
 
 test "the button does nothing while the plan is out of date, even if the tab hasn't heard so" {
-  var setup = den()
-  setup.cables[1].input_note = none
+  var setup = den_with_blue_loose()
   tab = open_room(setup)
   setup.cables[2].name = "Teal"
   is_heard = each(true, false)
   tab.store(:local, "setup", json.encode(setup), is_heard: is_heard)
-  expect tab.is_disabled(done) == is_heard
-  tab.focus(done)
+  expect tab.is_disabled(wired_like_this) == is_heard
+  tab.focus(wired_like_this)
   tab.press("enter")
   settle()
   expect tab.stored(:local, "setup") == json.encode(setup)
@@ -107,14 +103,14 @@ test "a cable that can't do its job, or whose port has another's pin, is replace
 test "cables that would do as well as each other aren't swapped" {
   var setup = den()
   setup.cables.reverse()
-  expect to_move(open_room(setup)) == nothing
+  expect to_move(open_room(setup)) == nothing_to_move
 }
 
 test "the plan, with its settings and drawing, follows today's wiring where that's as good" {
   var setup = den()
   (setup.cables[0].input_note, setup.cables[1].input_note) = (at(2, 1), at(2, 0))
   tab = open_room(setup)
-  expect score(tab) == "2 of 2 demands met in the plan, 2 today" and to_move(tab) == nothing
+  expect score(tab) == "2 of 2 demands met in the plan, 2 today" and to_move(tab) == nothing_to_move
   expect settings(tab, 1) == ["Player Send 4K", "Television HDMI 2"]
   expect wiring(tab) == [
     "Red: Player · HDMI out > Television · HDMI 2",
@@ -125,9 +121,7 @@ test "the plan, with its settings and drawing, follows today's wiring where that
 
 test "two ends that trade ports take three steps, which the button notes as done" {
   set_time_limit(120s)
-  var setup = den()
-  setup.activities[1].picture = :uhd_120
-  tab = open_room(setup)
+  tab = open_room(den_with_a_trade())
 
   // Trading at the television's end would be as good.
   trade: List<Text> = [
@@ -137,12 +131,13 @@ test "two ends that trade ports take three steps, which the button notes as done
     "Plug Red into Console · HDMI out",
   ]
   expect to_move(tab) == trade
-  click(tab, done)
-  expect score(tab) == "2 of 2 demands met in the plan, 2 today" and to_move(tab) == nothing
+  click(tab, wired_like_this)
+  expect score(tab) == "2 of 2 demands met in the plan, 2 today" and to_move(tab) == nothing_to_move
   if each(true, false) {
     tab.reload()
     settle()
-    expect score(tab) == "2 of 2 demands met in the plan, 2 today" and to_move(tab) == nothing
+    expect score(tab) == "2 of 2 demands met in the plan, 2 today"
+      and to_move(tab) == nothing_to_move
   } else {
     click(tab, "Undo")
     expect to_move(tab) == trade
@@ -151,10 +146,10 @@ test "two ends that trade ports take three steps, which the button notes as done
 
 test "removing the player leaves its cable in the television, with nothing to move" {
   tab = open_room(den())
-  for label in ["Your gear", "Edit Player", "Remove"] { click(tab, label) }
+  click_each(tab, ["Your gear", "Edit Player", "Remove"])
   expect tab.texts(css(".cables tbody td:nth-child(5)"))[0] == "Television · HDMI 1"
   click(tab, "Hookup")
-  expect to_move(tab) == nothing
+  expect to_move(tab) == nothing_to_move
 }
 
 test "the example, as it might be wired today, takes four changes, which print" {
@@ -169,23 +164,19 @@ test "the example, as it might be wired today, takes four changes, which print" 
     "Plug Coaxial lead into Old receiver · Coaxial",
   ]
   tab.set_printing(true)
-  expect tab.is_visible(css(".moving ol")) and not tab.is_visible(done)
+  expect tab.is_visible(css(".moving ol")) and not tab.is_visible(wired_like_this)
 }
 
 test "the page offers to pin the ends that are out of reach, and then relies on them" {
-  var setup = den()
-  setup.devices[2].is_out_of_reach = true
-  tab = open_room(setup)
-  expect score(tab) == "0 of 2 demands met in the plan, 2 today" and to_move(tab) == nothing
+  tab = open_room(den_out_of_reach())
+  expect score(tab) == "0 of 2 demands met in the plan, 2 today" and to_move(tab) == nothing_to_move
   expect tab.texts(css(".caveat")) == [
     "Red is in Television · HDMI 1, which is out of reach, so the plan can’t rely on it.",
     "Blue is in Television · HDMI 2, which is out of reach, so the plan can’t rely on it.",
   ]
-  for label in ["Pin Red to Television · HDMI 1", "Pin Blue to Television · HDMI 2"] {
-    click(tab, label)
-  }
+  click_each(tab, ["Pin Red to Television · HDMI 1", "Pin Blue to Television · HDMI 2"])
 
-  expect score(tab) == "2 of 2 demands met in the plan, 2 today" and to_move(tab) == nothing
+  expect score(tab) == "2 of 2 demands met in the plan, 2 today" and to_move(tab) == nothing_to_move
   expect tab.count(css(".caveat")) == 0
 }
 

@@ -1,7 +1,7 @@
 // Noting where the cables are today.
 import test_tabs { BrowserTab, css, role }
 import ./rules/bench { at, den }
-import ./visit { click, open_room, settle }
+import ./visit { click, click_each, open_room, settle }
 
 with test_tabs
 
@@ -16,7 +16,7 @@ fn offered(tab: BrowserTab) -> List<Text> {
 
 test "a spare cable is offered no full port, and a copy isn't plugged in" {
   tab = open_room(den())
-  for label in ["Your gear", "Add another Red", "Edit Green"] { click(tab, label) }
+  click_each(tab, ["Your gear", "Add another Red", "Edit Green"])
   expect offered(tab) == ["Not plugged in", "Not plugged in"]
   click(tab, "Cancel")
   expect listed(tab) == [red, blue, "", ""]
@@ -28,7 +28,7 @@ test "an end is offered each free port that it fits, even if that's pinned or ou
   setup.cables[2].output_pin = at(1, 0)
   setup.devices[2].is_out_of_reach = true
   tab = open_room(setup)
-  for label in ["Your gear", "Edit Blue"] { click(tab, label) }
+  click_each(tab, ["Your gear", "Edit Blue"])
   expect offered(tab)
     == ["Not plugged in", "Console · HDMI out", "Not plugged in", "Television · HDMI 2"]
 }
@@ -36,9 +36,9 @@ test "an end is offered each free port that it fits, even if that's pinned or ou
 test "a note is saved and undone like the rest, and sets no pin" {
   set_time_limit(120s)
   tab = open_room(den())
-  for label in ["Your gear", "Edit Blue"] { click(tab, label) }
+  click_each(tab, ["Your gear", "Edit Blue"])
   tab.type(role(:field, "Input end today"), "Not plugged in")
-  for label in ["Save", "Edit Green"] { click(tab, label) }
+  click_each(tab, ["Save", "Edit Green"])
   tab.type(role(:field, "Input end today"), "Television · HDMI 2")
   click(tab, "Save")
   expect tab.texts(css(".cables tbody td:nth-child(4)")) == ["", "", ""]

@@ -5,7 +5,7 @@ import ./example
 import ./rules/bench { den }
 import ./rules/edits { Edit }
 import ./rules/gear { Activity, Cable, Device }
-import ./visit { click, open_example, open_room, outcomes, saved, score, settle }
+import ./visit { click, click_each, open_example, open_room, outcomes, saved, score, settle }
 
 with test_tabs
 
@@ -19,7 +19,7 @@ fn change_elsewhere(tab: BrowserTab, changes: [Edit], is_heard: Bool = true) {
 test "saving a form that was left open doesn't take back an answer from another tab" {
   set_time_limit(120s)
   tab = open_example()
-  for label in ["Your gear", "Edit Television"] { click(tab, label) }
+  click_each(tab, ["Your gear", "Edit Television"])
   tab.type("Name", "Telly")
   other = open_tab("/")
   settle()
@@ -29,7 +29,7 @@ test "saving a form that was left open doesn't take back an answer from another 
   expect outcomes(other, "Gaming") == ["Works", "Works"]
   click(tab, "Keep editing")
   expect tab.value("Name") == "Telly"
-  for label in ["Save", "Go ahead"] { click(tab, label) }
+  click_each(tab, ["Save", "Go ahead"])
   expect outcomes(other, "Gaming") == ["Works", "Only Stereo"]
   expect tab.is_visible("Edit Telly")
 }
@@ -54,7 +54,7 @@ test "a form whose source another tab removed stays open until it's given a new 
   tab.click("Sound on Television")
   other = open_tab("/")
   settle()
-  for label in ["Your gear", "Edit Player", "Remove"] { click(other, label) }
+  click_each(other, ["Your gear", "Edit Player", "Remove"])
 
   click(tab, "Save")
   expect tab.is_visible("That source has been removed.") and tab.value("Name") == "Music"
@@ -99,7 +99,7 @@ test "any form asks before it saves over or removes what another tab has changed
 test "no steps in a tab that missed a change take that change back" {
   set_time_limit(300s)
   tab = open_example()
-  for label in ["Pin RCA pair", "Pin Coaxial lead", "Undo"] { click(tab, label) }
+  click_each(tab, ["Pin RCA pair", "Pin Coaxial lead", "Undo"])
   change_elsewhere(tab, [:add_part(:cable(:rca))], is_heard: false)
   if each(false, true) { click(tab, "Pin Optical lead") }
   keys = each("ctrl+z", "ctrl+shift+z")
@@ -113,7 +113,7 @@ test "no steps in a tab that missed a change take that change back" {
 test "looking for another tab's changes doesn't drop this one's when they couldn't be stored" {
   tab = open_example()
   tab.set_storage_full(true)
-  for label in ["Television can send out 5.1", "Edit Records", "Remove"] { click(tab, label) }
+  click_each(tab, ["Television can send out 5.1", "Edit Records", "Remove"])
   expect score(tab) == "8 of 9 demands met"
   click(tab, "Undo")
   expect score(tab) == "9 of 10 demands met"

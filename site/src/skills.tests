@@ -3,7 +3,7 @@ import test_tabs { BrowserTab, css }
 import ./rules/bench { at, cables, component_room, device, pinned_split_room, split_room, watch }
 import ./rules/gear { Activity }
 import ./rules/setup { Setup }
-import ./visit { bottlenecks, click, open_room, outcomes, wiring }
+import ./visit { bottlenecks, click, click_each, open_room, outcomes, wiring }
 
 with test_tabs
 
@@ -17,7 +17,7 @@ test "a picture goes from component to HDMI only once the receiver is known to c
   click(tab, "Receiver can convert Component to HDMI")
   expect outcomes(tab, "Show 0") == ["Works"]
 
-  for label in ["Undo", "Receiver can’t convert Component to HDMI"] { click(tab, label) }
+  click_each(tab, ["Undo", "Receiver can’t convert Component to HDMI"])
   expect outcomes(tab, "Show 0") == ["Blocked"] and answers(tab).is_empty()
   expect bottlenecks(tab) == ["Receiver can’t convert Component to HDMI."]
 }
@@ -33,7 +33,7 @@ test "sound is split off a 4K picture only once the splitter is known to scale" 
   click(tab, can_scale)
   expect tab.texts(css(".activity li")) == ["4K on Television Works", "7.1 on Receiver Works"]
 
-  for label in ["Undo", cannot_scale] { click(tab, label) }
+  click_each(tab, ["Undo", cannot_scale])
   expect outcomes(tab, "Show 0") == ["Works", "Blocked"] and answers(tab).is_empty()
   expect bottlenecks(tab) == ["{cannot_scale}. This sound is inside that picture."]
 }
@@ -47,7 +47,7 @@ test "it's asked about though the plan goes around it, and no longer once it's a
   click(tab, can_scale)
   expect tab.texts(css(".activity li")) == ["4K on Television Works", "7.1 on Receiver Works"]
 
-  for label in ["Undo", cannot_scale] { click(tab, label) }
+  click_each(tab, ["Undo", cannot_scale])
   expect outcomes(tab, "Show 0") == ["Works", "Blocked"] and answers(tab).is_empty()
   expect bottlenecks(tab) == [taken]
 }

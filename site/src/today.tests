@@ -1,7 +1,7 @@
 // What works with nothing moved.
 import json
 import test_tabs { css }
-import ./rules/bench { at, den }
+import ./rules/bench { at, den, den_out_of_reach, den_with_a_trade, den_with_blue_loose }
 import ./visit { open_example, open_room, outcomes, score, settle, today }
 import ./rules/formats
 
@@ -15,14 +15,13 @@ test "the den works as it is, and a room with no notes has no verdicts for today
 }
 
 test "a demand shows today's verdict where that differs from the plan's" {
-  var setup = den()
-  verdict = each("Blocked", "Only 4K HDR", "Only 1080p")
-  match verdict {
-    "Blocked" => setup.cables[1].input_note = none
-    "Only 4K HDR" => setup.activities[1].picture = :uhd_120
-    else => setup.cables[1].carries.set(:uhd, :unknown)
-  }
-
+  var doubtful = den()
+  doubtful.cables[1].carries.set(:uhd, :unknown)
+  (setup, verdict) = each(
+    (den_with_blue_loose(), "Blocked"),
+    (den_with_a_trade(), "Only 4K HDR"),
+    (doubtful, "Only 1080p"),
+  )
   tab = open_room(setup)
   expect score(tab) == "2 of 2 demands met in the plan, 1 today"
   expect outcomes(tab, "Game") == ["Works"] and today(tab, "Game") == [verdict]
@@ -30,8 +29,7 @@ test "a demand shows today's verdict where that differs from the plan's" {
 }
 
 test "today's verdicts pay no heed to pins or reach" {
-  var setup = den()
-  setup.devices[2].is_out_of_reach = true
+  var setup = den_out_of_reach()
   setup.cables[2].input_pin = each(none, some(at(2, 1)))
   tab = open_room(setup)
   expect outcomes(tab, "Game") == ["Blocked"] and today(tab, "Game") == ["Works"]
@@ -39,8 +37,7 @@ test "today's verdicts pay no heed to pins or reach" {
 }
 
 test "nothing is said to work today once a change has made that untrue, even before the next plan" {
-  var setup = den()
-  setup.devices[2].is_out_of_reach = true
+  var setup = den_out_of_reach()
   tab = open_room(setup)
   change = each(0..3)
   match change {

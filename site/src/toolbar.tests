@@ -3,7 +3,7 @@ import test_tabs { css, open_tab }
 import ./example
 import ./rules/setup { Setup }
 import ./visit {
-  bottlenecks, click, open_example, open_room, outcomes, saved, score, settle, wiring,
+  bottlenecks, click, click_each, open_example, open_room, outcomes, saved, score, settle, wiring,
 }
 
 with test_tabs
@@ -32,13 +32,13 @@ test "undo and redo step through changes, by button and by key" {
 
 test "starting over gives an empty room or the example, says so, and can be undone" {
   tab = open_example()
-  for label in ["Start over", "With an empty room"] { click(tab, label) }
+  click_each(tab, ["Start over", "With an empty room"])
   expect tab.is_visible("The room is empty. Undo brings back what you had.")
   expect tab.is_visible("An empty room") and score(tab) == "" and tab.count(css(".welcome")) == 0
   click(tab, "Your gear")
   expect tab.is_visible("You have no cables yet.")
 
-  for label in ["Hookup", "Start over", "With the example"] { click(tab, label) }
+  click_each(tab, ["Hookup", "Start over", "With the example"])
   expect tab.is_visible("This is the example. Undo brings back what you had.")
   expect tab.is_visible(css(".welcome")) and score(tab) == "8 of 10 demands met"
   click(tab, "Undo")
@@ -116,10 +116,10 @@ test "the page owns up when it can't read what was saved" {
 test "the browser asks before a reload loses a form's changes, and not once they're saved" {
   set_time_limit(120s)
   tab = open_example()
-  for label in ["Your gear", "Edit Television"] { click(tab, label) }
+  click_each(tab, ["Your gear", "Edit Television"])
   steps: List<Text> = ["Passes on 5.1: unknown", "Save"]
   taken = each(0..3)
-  for label in steps[..taken] { click(tab, label) }
+  click_each(tab, steps[..taken])
   tab.reload()
   expect tab.browser_messages().has("Leave site?") == (taken == 1)
 }

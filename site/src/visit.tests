@@ -22,6 +22,10 @@ pub fn click(tab: BrowserTab, label: Str) {
   settle()
 }
 
+pub fn click_each(tab: BrowserTab, labels: [Str]) {
+  for label in labels { click(tab, label) }
+}
+
 pub fn saved(tab: BrowserTab) -> Setup {
   json.try_decode<Setup>(tab.stored(:local, "setup") else "") else panic("a setup is saved")
 }
@@ -47,6 +51,8 @@ pub fn wiring(tab: BrowserTab) -> List<Text> {
 
 // The count under "What to move", and then the steps.
 pub fn to_move(tab: BrowserTab) -> List<Text> { tab.texts(css(".moving :is(.count, ol .step)")) }
+
+pub const nothing_to_move: List<Text> = ["There’s nothing to move."]
 
 // Where the cable list says that each cable is today.
 pub fn plugged_in(tab: BrowserTab) -> List<Text> {

@@ -1,8 +1,9 @@
-// Gear for tests. Everything here supports every format until a test says otherwise, and its
-// skills are unknown.
+// The gear and rooms that tests share. Everything here supports every format until a test says
+// otherwise, and its skills are unknown.
 import ../example
 import ./formats { Capabilities, Connector, Format, Skill }
 import ./gear { Activity, Cable, Device, Kind, Port, Socket }
+import ./plan { Plan }
 import ./setup { Setup }
 
 pub fn everything() -> Capabilities { formats.only(Format.all) }
@@ -40,6 +41,33 @@ pub fn watch(id: Int, source: Int, screens: [Int] = [], speakers: [Int] = []) ->
 }
 
 pub fn at(device_id: Int, port: Int) -> Socket { Socket { device: device_id, port } }
+
+// The format that each demand gets.
+pub fn delivered(plan: Plan) -> List<Format?> {
+  plan.setup.demands().map(demand => plan.route(demand)?.format)
+}
+
+// A console, a television and one cable between them.
+pub fn direct() -> Setup {
+  Setup {
+    devices: [device(0, :console, outputs: [:hdmi]), device(1, :television, inputs: [:hdmi])],
+    cables: cables([:hdmi]),
+    activities: [watch(0, 0, screens: [1])],
+  }
+}
+
+// A cable box and a console, with an input of the television and a cable for each.
+pub fn two_players() -> Setup {
+  Setup {
+    devices: [
+      device(0, :tuner, outputs: [:hdmi]),
+      device(1, :console, outputs: [:hdmi]),
+      device(2, :television, inputs: [:hdmi, :hdmi]),
+    ],
+    cables: cables([:hdmi, :hdmi]),
+    activities: [watch(0, 0, screens: [2]), watch(1, 1, screens: [2])],
+  }
+}
 
 // The streamer's sound can get to the soundbar only back out of the television's first input.
 pub fn one_arc_port(television_inputs: [Connector] = [:hdmi]) -> Setup {
@@ -108,6 +136,33 @@ pub fn den() -> Setup {
   }
 
   setup.devices[2].ports[1].carries.set(:uhd_120, :no)
+  setup
+}
+
+pub fn den_with_blue_loose() -> Setup {
+  var setup = den()
+  setup.cables[1].input_note = none
+  setup
+}
+
+// Only Game is wanted, in 4K 120Hz, which takes Blue and the port that Red is in.
+pub fn den_with_red_in_the_way() -> Setup {
+  var setup = den()
+  setup.activities = [Activity { ..setup.activities[1], picture: :uhd_120 }]
+  setup.cables[0].carries.set(:uhd_120, :no)
+  setup
+}
+
+// Game wants 4K 120Hz, which only HDMI 1 takes, so two ends have to trade ports.
+pub fn den_with_a_trade() -> Setup {
+  var setup = den()
+  setup.activities[1].picture = :uhd_120
+  setup
+}
+
+pub fn den_out_of_reach() -> Setup {
+  var setup = den()
+  setup.devices[2].is_out_of_reach = true
   setup
 }
 

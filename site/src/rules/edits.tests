@@ -1,6 +1,6 @@
 import json
 import ../search/planner
-import ./bench { at, cables, den, device, everything, watch }
+import ./bench { at, cables, den, den_out_of_reach, device, everything, watch }
 
 pub fn room() -> Setup {
   Setup {
@@ -71,8 +71,7 @@ test "pins and reach neither set nor drop a note" {
 }
 
 test "an end that's out of reach is pinned where it is, but not once the offer has lapsed" {
-  var setup = den()
-  setup.devices[2].is_out_of_reach = true
+  var setup = den_out_of_reach()
   lapse = each(0..5)
   match lapse {
     0 => setup.cables[0].input_pin = at(2, 1)

@@ -1,6 +1,6 @@
 import ../search/rewiring
 import ../search/rooms { random_room, with_notes }
-import ./bench { den }
+import ./bench { den_with_a_trade }
 import ./steps
 import ./ticking { pressed, reloaded }
 
@@ -18,8 +18,7 @@ test "after a step, the changes are still as few as a fresh search finds, or the
 }
 
 fn den_with_a_goal() -> Setup {
-  var setup = den()
-  setup.activities[1].picture = :uhd_120
+  setup = den_with_a_trade()
   pressed(setup, rewiring.propose(setup).plan, 0)
 }
 

@@ -5,10 +5,9 @@ import ../search/big_room { big_room }
 import ../search/planner
 import ../search/rewiring
 import ../search/rooms { random_room, with_notes }
-import ./bench { at, den }
+import ./bench { at, delivered, den, den_with_a_trade, den_with_blue_loose }
 import ./edits
 import ./file_check
-import ./formats { Format }
 import ./goal { Goal }
 import ./plan { Plan }
 import ./setup { Setup }
@@ -22,21 +21,15 @@ pub fn pressed(take setup: Setup, plan: Plan, index: Int) -> Setup {
 
 fn goal_of(plan: Plan) -> Goal { Goal { links: plan.links, routes: plan.routes } }
 
-fn delivered(plan: Plan) -> List<Format?> {
-  plan.setup.demands().map(demand => plan.route(demand)?.format)
-}
-
 test "in a ring, each step waits for the one before" {
-  var setup = den()
-  setup.activities[1].picture = :uhd_120
+  setup = den_with_a_trade()
   plan = rewiring.propose(setup).plan
   expect [0, 1, 2].map(index => steps.awaited(steps.in_order(plan), index)) == [none, 0, 1]
   expect [0, 1, 2].map(index => pressed(setup, plan, index) == setup) == [false, true, true]
 }
 
 test "a step does nothing once anything has changed since its plan" {
-  var setup = den()
-  setup.cables[1].input_note = none
+  var setup = den_with_blue_loose()
   plan = rewiring.propose(setup).plan
   expect pressed(setup, plan, 0) == Setup { ..den(), goal: goal_of(plan) }
   match each(0..4) {

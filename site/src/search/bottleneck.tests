@@ -1,5 +1,5 @@
 import ../rules/bench {
-  at, cables, device, every_skill, everything, one_arc_port, pinned_split_room, watch,
+  at, cables, device, direct, every_skill, everything, one_arc_port, pinned_split_room, watch,
 }
 import ../rules/edits
 import ../rules/formats { only }
@@ -131,14 +131,6 @@ fn find_and_check(whole: Plan, demand: Demand) -> List<Obstacle> {
 // What's in the way of the last demand.
 fn obstacles(setup: Setup) -> List<Obstacle> {
   find_and_check(planner.propose(setup).plan, setup.demands().last() else panic("no demands"))
-}
-
-fn direct() -> Setup {
-  Setup {
-    devices: [device(0, :console, outputs: [:hdmi]), device(1, :television, inputs: [:hdmi])],
-    cables: cables([:hdmi]),
-    activities: [watch(0, 0, screens: [1])],
-  }
 }
 
 test "a blank is told apart from a no" {

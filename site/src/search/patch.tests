@@ -1,27 +1,18 @@
-import ../rules/bench { at, cables, device, split_room, watch }
+import ../rules/bench { at, split_room, two_players }
 import ../rules/formats { Format, only }
 import ../rules/gear { Socket }
 import ./network { bit }
 
-// Two players and a television. One cable does 1080p and 4K, and the other does all but 4K.
-fn two_players() -> Setup {
-  var setup = Setup {
-    devices: [
-      device(0, :tuner, outputs: [:hdmi]),
-      device(1, :console, outputs: [:hdmi]),
-      device(2, :television, inputs: [:hdmi, :hdmi]),
-    ],
-    cables: cables([:hdmi, :hdmi]),
-    activities: [watch(0, 0), watch(1, 1)],
-  }
-
+// One cable does 1080p and 4K, and the other does all but 4K.
+fn unlike_cables() -> Setup {
+  var setup = two_players()
   setup.cables[0].carries = only([:hd, :uhd])
   setup.cables[1].carries.set(:uhd, :no)
   setup
 }
 
 fn Patch.send(edit self, player: Int, to: Socket, format: Format) -> MoveRecord? {
-  network = Network(two_players())
+  network = Network(unlike_cables())
   index =
     network.exits[player].first_where(exit => network.jacks[network.moves[exit].input].socket == to)
   wish = Wish { activity: player, source: player, target: 2, format: bit(format) }
@@ -29,7 +20,7 @@ fn Patch.send(edit self, player: Int, to: Socket, format: Format) -> MoveRecord?
 }
 
 test "a link gives up its cable to one that has no other choice" {
-  setup = two_players()
+  setup = unlike_cables()
   var patch = Patch(setup, Network(setup))
   expect patch.send(0, at(2, 0), :hd) is not none
   expect patch.links(setup, Network(setup)).map(link => link.cable) == [0]
@@ -38,7 +29,7 @@ test "a link gives up its cable to one that has no other choice" {
 }
 
 test "a move that's refused or taken back leaves its ports and cable free" {
-  setup = two_players()
+  setup = unlike_cables()
   var patch = Patch(setup, Network(setup))
   record = patch.send(0, at(2, 0), :uhd) else panic("refused")
   expect patch.send(1, at(2, 0), :hd) is none

@@ -1,44 +1,29 @@
-import ../rules/bench { at, cables, device, everything, watch }
+import ../rules/bench { at, cables, delivered, device, everything, two_players, watch }
 import ../rules/formats { only }
 import ./rooms { random_room, shuffled, small_room }
 
-// The format that each demand gets.
-fn delivered(setup: Setup) -> List<Format?> {
-  plan = propose(setup).plan
-  setup.demands().map(demand => plan.route(demand)?.format)
-}
-
-fn two_players() -> Setup {
-  var setup = Setup {
-    devices: [
-      device(0, :tuner, outputs: [:hdmi]),
-      device(1, :console, outputs: [:hdmi]),
-      device(2, :television, inputs: [:hdmi, :hdmi]),
-    ],
-    cables: cables([:hdmi, :hdmi]),
-    activities: [watch(0, 0, screens: [2]), watch(1, 1, screens: [2])],
-  }
-
+fn one_good_port() -> Setup {
+  var setup = two_players()
   setup.devices[2].ports[1].carries = only([:hd])
   setup
 }
 
 test "the one good port goes to the first activity, and the other falls back" {
-  expect delivered(two_players()) == [Format.uhd, Format.hd]
+  expect delivered(propose(one_good_port()).plan) == [Format.uhd, Format.hd]
 }
 
 test "an earlier activity is moved off a good port that it doesn't need" {
-  var setup = two_players()
+  var setup = one_good_port()
   setup.activities[0].picture = :hd
-  expect delivered(setup) == [Format.hd, Format.uhd]
+  expect delivered(propose(setup).plan) == [Format.hd, Format.uhd]
   expect propose(setup).plan.input_setting(0, 2) == at(2, 1)
 }
 
 test "a pinned cable stays, even where it does no good" {
-  var setup = two_players()
+  var setup = one_good_port()
   setup.activities[0].picture = :hd
   (setup.cables[0].output_pin, setup.cables[0].input_pin) = (at(0, 0), at(2, 0))
-  expect delivered(setup) == [Format.hd, Format.hd]
+  expect delivered(propose(setup).plan) == [Format.hd, Format.hd]
 }
 
 test "sound goes back down a cable only if both ports have a return channel" {
@@ -49,9 +34,9 @@ test "sound goes back down a cable only if both ports have a return channel" {
   }
 
   setup.devices[0].ports[0].return_channel = everything()
-  expect delivered(setup) == [Format.uhd, none]
+  expect delivered(propose(setup).plan) == [Format.uhd, none]
   setup.devices[1].ports[0].return_channel = only([:stereo], blank: [:surround])
-  expect delivered(setup) == [Format.uhd, Format.stereo]
+  expect delivered(propose(setup).plan) == [Format.uhd, Format.stereo]
 }
 
 test "a source doesn't send one screen 4K and the other 1080p" {
@@ -66,14 +51,14 @@ test "a source doesn't send one screen 4K and the other 1080p" {
   }
 
   setup.devices[2].plays = only([:hd])
-  expect delivered(setup) == [Format.uhd, none]
+  expect delivered(propose(setup).plan) == [Format.uhd, none]
   setup.devices[1].plays = only([:hd])
-  expect delivered(setup) == [Format.hd, Format.hd]
+  expect delivered(propose(setup).plan) == [Format.hd, Format.hd]
 }
 
 test "a search that runs out of effort says so" {
-  expect propose(two_players()).undecided.is_empty()
-  expect propose(two_players(), effort: 1).undecided == two_players().demands()
+  expect propose(one_good_port()).undecided.is_empty()
+  expect propose(one_good_port(), effort: 1).undecided == one_good_port().demands()
 }
 
 test "a search that's cut short calls a demand undecided before it calls a possible one blocked" (
@@ -112,14 +97,14 @@ test "a port with a pinned cable isn't mistaken for a twin of its neighbor" {
   }
 
   setup.cables[0].input_pin = at(1, 1)
-  expect delivered(setup) == [Format.uhd]
+  expect delivered(propose(setup).plan) == [Format.uhd]
 }
 
 test "a fallback doesn't take the port that a lower activity's demand needs" {
-  var setup = two_players()
+  var setup = one_good_port()
   setup.devices[2].ports.retain(port => port.id == 1)
   setup.activities[1].picture = :hd
-  expect delivered(setup) == [none, Format.hd]
+  expect delivered(propose(setup).plan) == [none, Format.hd]
 }
 
 // These rooms are too big for the slow planner, but a search that missed a wiring would be unlikely

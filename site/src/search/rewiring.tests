@@ -1,14 +1,9 @@
-import ../rules/bench { at, cables, device, everything, watch }
+import ../rules/bench { at, cables, delivered, device, everything, watch }
 import ../rules/edits
-import ../rules/formats { Format }
 import ../rules/steps { trading }
 import ./big_room { big_room }
 import ./rooms { random_room, shuffled, with_notes }
 import ../rules/gear
-
-fn delivered(plan: Plan) -> List<Format?> {
-  plan.setup.demands().map(demand => plan.route(demand)?.format)
-}
 
 test "notes change nothing that a demand gets, and the search counts changes as the steps do" {
   set_time_limit(120s)

@@ -1,4 +1,4 @@
-import ../rules/bench { at, cables, device, split_room, watch }
+import ../rules/bench { at, cables, device, direct, split_room, watch }
 import ../rules/edits
 import ../rules/formats { Format, only }
 import ../rules/gear { Activity, Cable }
@@ -8,14 +8,6 @@ import ./rooms { branching_room, random_room, small_room, with_notes }
 
 fn parts(setup: Setup) -> List<Part> {
   suggest(planner.propose(setup).plan).map(suggestion => suggestion.part)
-}
-
-fn direct() -> Setup {
-  Setup {
-    devices: [device(0, :console, outputs: [:hdmi]), device(1, :television, inputs: [:hdmi])],
-    cables: cables([:hdmi]),
-    activities: [watch(0, 0, screens: [1])],
-  }
 }
 
 test "nothing is suggested when all is well, or when nothing could help" {

@@ -1,3 +1,4 @@
+// Adding, changing and removing activities.
 import test_tabs { css, role }
 import ./rules/bench { split_room }
 import ./visit { bottlenecks, click, open_example, open_room, outcomes, score, settings }

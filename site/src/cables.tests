@@ -1,3 +1,4 @@
+// The list of cables, and a cable's form.
 import test_tabs { BrowserTab, css, role }
 import ./rules/bench { den }
 import ./visit {

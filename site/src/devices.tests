@@ -1,3 +1,4 @@
+// The devices' cards and forms, and removing a device.
 import test_tabs { BrowserTab, css, wait }
 import ./rules/bench { den }
 import ./rules/setup { Setup }

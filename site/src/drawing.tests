@@ -1,3 +1,4 @@
+// The drawing of the wiring.
 import test_tabs { BrowserTab, css, role }
 import ./visit { click, open_example }
 
@@ -40,4 +41,10 @@ test "the console's cable is drawn from its port to the television's first" {
   ] {
     expect jack.x < x < jack.x + jack.width and jack.y < y < jack.y + jack.height
   }
+}
+
+test "a click on a device in the drawing opens its form" {
+  tab = open_example()
+  click(tab, css(".device", showing: "Old receiver"))
+  expect tab.value("Name") == "Old receiver"
 }

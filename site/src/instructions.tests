@@ -1,7 +1,11 @@
+// "Plug it in" and "Set the inputs": the wiring list, its pins and the input settings.
 import test_tabs { css, role }
 import ./rules/bench { cables, device, everything, watch }
 import ./rules/setup { Setup }
-import ./visit { bottlenecks, click, open_example, open_room, outcomes, settings, settle, wiring }
+import ./search/big_room { big_room }
+import ./visit {
+  bottlenecks, click, open_example, open_room, outcomes, score, settings, settle, wiring,
+}
 
 with test_tabs
 
@@ -58,4 +62,21 @@ test "a pinned cable keeps its port against a higher activity, until it's unpinn
 
   click(tab, "Pin Cable 0")
   expect outcomes(tab, "Show 1") == ["Works"] and outcomes(tab, "Show 0") == ["Blocked"]
+}
+
+test "pinning the cables one by one, as proposed, moves none of them" {
+  tab = open_example()
+  proposed = wiring(tab)
+  for row in proposed {
+    click(tab, "Pin {row.cut(':').0}")
+    expect wiring(tab) == proposed and score(tab) == "8 of 10 demands met"
+  }
+}
+
+test "every cable of a big room is listed, so that it can be printed" {
+  set_time_limit(120s)
+  tab = open_room(big_room(50))
+  expect tab.count(css(".wiring .pin")) == tab.count(css(".lead"))
+  click(tab, "Your gear")
+  expect tab.count(css(".cables .chips")) == 58
 }

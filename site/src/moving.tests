@@ -1,4 +1,4 @@
-// What to move.
+// "What to move", and the button "It's wired like this". "Done" is tested in done.tests.
 import json
 import test_tabs { css }
 import ./rules/bench {

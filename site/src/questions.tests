@@ -1,14 +1,34 @@
-// The page asks about a blank format wherever a yes would get a demand met.
+// The questions that the page asks about blank formats and skills, and what answering them does.
 import test_tabs { BrowserTab, css, wait }
-import ./rules/bench { cables, den, device, split_room, watch }
+import ./rules/bench { cables, component_room, den, device, pinned_split_room, split_room, watch }
 import ./rules/formats { Format, only }
 import ./rules/gear { Activity, Device }
 import ./rules/setup { Setup }
-import ./visit { click, open_example, open_room, outcomes, saved, score, settle, wiring }
+import ./visit {
+  bottlenecks, click, click_each, open_example, open_room, outcomes, saved, score, settle, wiring,
+}
 
 with test_tabs
 
 fn asked(tab: BrowserTab) -> List<Text> { tab.texts(css(".bottleneck p:has(+ .question)")) }
+
+fn answers(tab: BrowserTab) -> List<Text> { tab.texts(css(".question button")) }
+
+test "saying yes to a blank meets the demand, and lasts through a reload" {
+  tab = open_example()
+  click(tab, "Television can send out 5.1")
+  expect outcomes(tab, "Gaming") == ["Works", "Works"]
+  tab.reload()
+  settle()
+  expect score(tab) == "9 of 10 demands met"
+}
+
+test "saying no to a blank makes it a plain bottleneck" {
+  tab = open_example()
+  click(tab, "Television can’t send out 5.1")
+  expect outcomes(tab, "Gaming") == ["Works", "Only Stereo"]
+  expect bottlenecks(tab).last() == "Television can’t send out 5.1."
+}
 
 test "a splitter that's blank for 4K is asked about, as well as one being suggested" {
   var setup = Setup {
@@ -59,15 +79,71 @@ test "a blank that the bottleneck names is asked only once" {
   expect asked(open_example()) == ["It’s unknown whether Television can send out 5.1."]
 }
 
+test "a picture goes from component to HDMI only once the receiver is known to convert it" {
+  tab = open_room(component_room())
+  expect outcomes(tab, "Show 0") == ["Blocked"] and answers(tab) == ["It can", "It can’t"]
+  expect bottlenecks(tab) == ["It’s unknown whether Receiver can convert Component to HDMI."]
+  expect tab.texts(css(".device.blamed .name")) == ["Receiver"]
+  click(tab, "Receiver can convert Component to HDMI")
+  expect outcomes(tab, "Show 0") == ["Works"]
+
+  click_each(tab, ["Undo", "Receiver can’t convert Component to HDMI"])
+  expect outcomes(tab, "Show 0") == ["Blocked"] and answers(tab).is_empty()
+  expect bottlenecks(tab) == ["Receiver can’t convert Component to HDMI."]
+}
+
+const can_scale = "Splitter can scale the picture down or drop it"
+const cannot_scale = "Splitter can’t scale the picture down or drop it"
+
+test "sound is split off a 4K picture only once the splitter is known to scale" {
+  tab = open_room(pinned_split_room())
+  expect outcomes(tab, "Show 0") == ["Works", "Blocked"] and answers(tab) == ["It can", "It can’t"]
+  expect bottlenecks(tab)
+    == ["It’s unknown whether {can_scale}. This sound is inside that picture."]
+  click(tab, can_scale)
+  expect tab.texts(css(".activity li")) == ["4K on Television Works", "7.1 on Receiver Works"]
+
+  click_each(tab, ["Undo", cannot_scale])
+  expect outcomes(tab, "Show 0") == ["Works", "Blocked"] and answers(tab).is_empty()
+  expect bottlenecks(tab) == ["{cannot_scale}. This sound is inside that picture."]
+}
+
+test "it's asked about though the plan goes around it, and no longer once it's answered" {
+  taken = "Console’s Out 1 is taken by the cable to Television."
+  tab = open_room(split_room())
+  expect outcomes(tab, "Show 0") == ["Works", "Blocked"] and answers(tab) == ["It can", "It can’t"]
+  expect wiring(tab) == ["Cable 0: Console · Out 1 > Television · In 1"]
+  expect bottlenecks(tab) == [taken, "It’s unknown whether {can_scale}. If so, this would work."]
+  click(tab, can_scale)
+  expect tab.texts(css(".activity li")) == ["4K on Television Works", "7.1 on Receiver Works"]
+
+  click_each(tab, ["Undo", cannot_scale])
+  expect outcomes(tab, "Show 0") == ["Works", "Blocked"] and answers(tab).is_empty()
+  expect bottlenecks(tab) == [taken]
+}
+
+test "a question is asked only under the demands that it would get met" {
+  var setup = split_room()
+  setup.activities.push(Activity { ..watch(1, 1, speakers: [2]), name: "Apps" })
+  tab = open_room(setup)
+  expect outcomes(tab, "Apps") == ["Blocked"]
+  expect tab.count(css(".question")) == 1
+  expect tab.count(css(".activity[aria-label='Show 0'] li:last-child .question")) == 1
+}
+
+test "nothing is asked where the receiver takes the picture too" {
+  var setup = split_room()
+  setup.activities[0].picture = :hd
+  tab = open_room(setup)
+  expect outcomes(tab, "Show 0") == ["Works", "Works"] and answers(tab).is_empty()
+}
+
 test "scaling is asked about before a format, and a yes to either one is enough" {
   var setup = split_room()
   setup.activities[0].name = "Game"
   for id in [1, 2] { setup.devices[id].ports[0].name = "HDMI 1" }
   setup.devices[2].ports[0].carries = only(Format.all, blank: [:uhd])
-  blanks: List<Text> = [
-    "Splitter can scale the picture down or drop it",
-    "Receiver’s HDMI 1 can carry 4K",
-  ]
+  blanks: List<Text> = [can_scale, "Receiver’s HDMI 1 can carry 4K"]
   tab = open_room(setup)
   expect outcomes(tab, "Game") == ["Works", "Blocked"]
   expect asked(tab) == blanks.map(blank => "It’s unknown whether {blank}. If so, this would work.")

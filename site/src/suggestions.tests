@@ -1,3 +1,4 @@
+// "One more part": the parts that the page suggests, and adding them.
 import test_tabs { css }
 import ./example
 import ./rules/bench { cables, device, split_room, watch }

@@ -1,3 +1,4 @@
+// Undo, starting over, files, and what's kept in the browser.
 import json
 import test_tabs { css, open_tab }
 import ./example

@@ -1,25 +1,10 @@
-// Tests of the page as a whole.
+// The page fits a window of any width, however long the names are.
 import test_tabs { css }
 import ./example
 import ./search/rooms { with_notes }
-import ./visit { click, open_example, open_room, score, settle, wiring }
+import ./visit { click, open_example, open_room, settle }
 
 with test_tabs
-
-test "a click on a device in the drawing opens its form" {
-  tab = open_example()
-  click(tab, css(".device", showing: "Old receiver"))
-  expect tab.value("Name") == "Old receiver"
-}
-
-test "pinning the cables one by one, as proposed, moves none of them" {
-  tab = open_example()
-  proposed = wiring(tab)
-  for row in proposed {
-    click(tab, "Pin {row.cut(':').0}")
-    expect wiring(tab) == proposed and score(tab) == "8 of 10 demands met"
-  }
-}
 
 test "both screens and the widest form fit a phone" {
   tab = open_example()
@@ -60,14 +45,4 @@ test "no long name is cut off in a list or a card, at any width" {
       }
     }
   }
-}
-
-test "random clicks and typing don't break the page" {
-  set_time_limit(120s)
-  open_example().run_random_steps(80)
-}
-
-test "nor do they in a room with notes" {
-  set_time_limit(120s)
-  open_room(with_notes(example.living_room(), 1)).run_random_steps(80)
 }

@@ -25,7 +25,7 @@ test "random clicks and typing don't break the page" {
   open_example().run_random_steps(80)
 }
 
-test "nor do they in a room with notes" {
+test "random clicks and typing don't break the page in a room with notes" {
   set_time_limit(120s)
   open_room(with_notes(example.living_room(), 1)).run_random_steps(80)
 }

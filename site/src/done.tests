@@ -126,7 +126,7 @@ test "a step whose port is still taken says so, and waits" {
   expect to_move(tab) == nothing_to_move
 }
 
-test "a press does nothing while the plan is out of date, even if the tab hasn't heard so" {
+test "“Done” does nothing while the plan is out of date, even if the tab hasn't heard so" {
   var setup = den_with_blue_loose()
   tab = open_room(setup)
   setup.activities[0].name = "Matinee"

@@ -161,7 +161,7 @@ fn take_back(tab: BrowserTab) {
   wait(6s)
 }
 
-test "that holds if the page moves so that a button of the wiring list is just at the spot" {
+test "a double press counts once though a button of the wiring list moves right to its spot" {
   tab = open_room(den_with_one_cable())
   tab.resize(390, 800)
   spot = aim_at(tab, "Add HDMI cable")
@@ -188,7 +188,7 @@ fn room_with_every_offer() -> Setup {
   setup
 }
 
-test "for half a second after any of those buttons, none of them does anything" {
+test "for half a second after any button that vanishes, no such button does anything" {
   set_time_limit(120s)
   tab = open_room(room_with_every_offer())
   expect offers(tab).size == 5

@@ -57,7 +57,7 @@ test "the steps are hidden from when a note changes until the next plan is ready
   expect tab.is_visible(css(".moving ol"))
 }
 
-test "the button is the quick way to begin, sets no pin, and is taken back by one undo" {
+test "“It’s wired like this” is the quick way to begin, sets no pin, and is undone in one go" {
   set_time_limit(120s)
   tab = open_example()
   for _ in 0..2 { click(tab, wired_like_this) }
@@ -69,7 +69,7 @@ test "the button is the quick way to begin, sets no pin, and is taken back by on
   expect score(tab) == "8 of 10 demands met" and tab.is_disabled("Undo")
 }
 
-test "the button does nothing while the plan is out of date, even if the tab hasn't heard so" {
+test "“It’s wired like this” does nothing with a stale plan, even if the tab hasn't heard so" {
   var setup = den_with_blue_loose()
   tab = open_room(setup)
   setup.cables[2].name = "Teal"
@@ -119,7 +119,7 @@ test "the plan, with its settings and drawing, follows today's wiring where that
   expect tab.count(css(".lead")) == 2 and tab.count(css(".lead[data-cable='2']")) == 0
 }
 
-test "two ends that trade ports take three steps, which the button notes as done" {
+test "two ends that trade ports take three steps, which “It’s wired like this” notes at once" {
   set_time_limit(120s)
   tab = open_room(den_with_a_trade())
 

@@ -108,7 +108,7 @@ test "sound is split off a 4K picture only once the splitter is known to scale" 
   expect bottlenecks(tab) == ["{cannot_scale}. This sound is inside that picture."]
 }
 
-test "it's asked about though the plan goes around it, and no longer once it's answered" {
+test "a splitter's scaling is asked about though the plan goes around it, until it's answered" {
   taken = "Console’s Out 1 is taken by the cable to Television."
   tab = open_room(split_room())
   expect outcomes(tab, "Show 0") == ["Works", "Blocked"] and answers(tab) == ["It can", "It can’t"]

@@ -125,7 +125,7 @@ test "the browser asks before a reload loses a form's changes, and not once they
   expect tab.browser_messages().has("Leave site?") == (taken == 1)
 }
 
-test "it also asks for as long as the setup couldn't be stored" {
+test "the browser asks before a reload for as long as the setup couldn't be stored" {
   set_time_limit(120s)
   tab = open_example()
   tab.set_storage_full(true)

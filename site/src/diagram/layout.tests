@@ -46,12 +46,12 @@ test "everything is in the drawing, and no device hides a cable or another devic
   check_layout(planner.propose(random_room(seed)).plan)
 }
 
-test "the same holds for a plan that keeps near to today's wiring" (seed: u32) {
+test "the drawing hides nothing of a plan that keeps near to today's wiring" (seed: u32) {
   set_time_limit(120s)
   check_layout(rewiring.propose(with_notes(random_room(seed), seed)).plan)
 }
 
-test "the same holds for the example with any gadget added" {
+test "the drawing hides nothing of the example with any gadget added" {
   gadget = Gadget.all[each(0..Gadget.all.size)]
   check_layout(
     planner.propose(

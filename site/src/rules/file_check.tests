@@ -22,7 +22,7 @@ test "a repeated id, a stray pin and a sound for a picture are inconsistent" {
   expect [twins, stray, muddled].all(setup => not is_consistent(setup))
 }
 
-test "so is each other way that a file could be wrong" {
+test "a file is inconsistent if any id is repeated or unknown, or a picture is given as a sound" {
   var setup = room()
   expect is_consistent(setup)
   match each(0..10) {

@@ -21,7 +21,7 @@ test "ARC counts as HDMI, though it brings no picture for a component plug" {
   expect box.possible_skills() == [:scale, :convert(:coaxial, :hdmi)]
 }
 
-test "only receivers, soundbars and boxes are asked" {
+test "only receivers, soundbars and boxes are asked about scaling and converting" {
   asked = Kind.all.filter(kind => not device(0, kind, [:hdmi], [:rca]).possible_skills().is_empty())
   expect asked == [:receiver, :soundbar, :box]
 }

@@ -297,17 +297,17 @@ test "a demand has obstacles exactly when it's unmet, and they're true and compl
   check_room(random_room(seed))
 }
 
-test "that holds in the same thousand rooms on every run" {
+test "the obstacles are true and complete in the same thousand rooms on every run" {
   set_time_limit(120s)
   check_room(random_room(u32(each(0..1000))))
 }
 
-test "it holds in rooms where the sound has to branch off the picture" {
+test "the obstacles are true and complete where the sound has to branch off the picture" {
   set_time_limit(120s)
   check_room(branching_room(u32(each(0..1000))))
 }
 
-test "it holds of a plan that keeps near to today's wiring" {
+test "the obstacles are true and complete for a plan that keeps near to today's wiring" {
   set_time_limit(120s)
   seed = u32(each(0..400))
   check_room(with_notes(if seed % 2 == 0 { random_room(seed) } else { branching_room(seed) }, seed))

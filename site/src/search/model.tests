@@ -281,19 +281,19 @@ test "the planner gives each demand the same format as trying every wiring" (see
 // These seeds are compared on every run, and the last test says what they're sure to include.
 const usual_rooms = 600
 
-test "it does in each of the usual rooms" {
+test "the planner agrees with trying every wiring in each of the usual rooms" {
   set_time_limit(120s)
   compare(small_room(u32(each(0..usual_rooms))))
 }
 
-test "it does in rooms where the sound has to branch off the picture" (seed: u32) {
+test "the planner agrees with trying every wiring where the sound branches off" (seed: u32) {
   set_time_limit(120s)
   compare(branching_room(seed))
 }
 
 const usual_branching_rooms = 200
 
-test "it does in each of the usual branching rooms" {
+test "the planner agrees with trying every wiring in each of the usual branching rooms" {
   set_time_limit(120s)
   compare(branching_room(u32(each(0..usual_branching_rooms))))
 }

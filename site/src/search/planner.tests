@@ -122,7 +122,7 @@ test "the order that the gear is listed in changes nothing that a demand gets" (
   compare_orders(seed)
 }
 
-test "the exception is a fallback that the search says it gave up on" {
+test "the order of the gear changes a fallback only if the search says that it gave up on it" {
   set_time_limit(120s)
   compare_orders(5180)
 }

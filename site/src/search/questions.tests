@@ -91,7 +91,7 @@ fn unanswered(take setup: Setup) -> Setup {
   blank
 }
 
-test "a blank is asked about exactly where a yes to it alone would get a demand met" {
+test "a blank is asked about, in its turn, exactly where a yes to it alone would get a demand met" {
   set_time_limit(120s)
   seed = u32(each(0..100))
   setup = if each(true, false) { small_room(seed) } else { branching_room(seed) }
@@ -114,7 +114,7 @@ fn unsure(take setup: Setup) -> Setup {
   blank
 }
 
-test "it is where every flaw is a blank, and those rooms ask about every kind of thing" {
+test "the questions are right in rooms where every flaw is a blank, and cover every kind of thing" {
   set_time_limit(300s)
   var kinds = Set<Int>()
   for seed in 0..300 {

@@ -65,12 +65,12 @@ test "adding a suggested part gains and loses just what was said" (seed: u32) {
   check_suggestions(random_room(seed))
 }
 
-test "it does in the same rooms on every run" {
+test "a suggested part gains and loses what was said, in the same rooms on every run" {
   set_time_limit(120s)
   check_suggestions(small_room(u32(each(0..150))))
 }
 
-test "it does where the sound branches off, and a box must scale only if its gains rely on that" {
+test "where the sound branches off, a part does what was said, and must scale only for a gain" {
   set_time_limit(120s)
   check_suggestions(branching_room(u32(each(0..100))))
 }

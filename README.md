@@ -26,7 +26,7 @@ You need Stet, and Node 22.15 or later. Start the page from this folder:
 4. Under "One more part", press **Add** on "Two-output switch". The score is "10 of 10 demands met".
 5. Read or print the wiring under "Plug it in" and the settings under "Set the inputs". An activity's tab traces its signals through the drawing.
 
-For your own room, choose **Start over**, and describe your devices, cables and pins under **Your gear**. Then add activities under **Hookup**, and drag them into order of importance. Every edit can be undone.
+For your own room, **Start over** with an empty one, and describe your devices, cables and pins under **Your gear**. Then add activities under **Hookup**, and drag them into order of importance. Every edit can be undone.
 
 If the room is already wired, note each cable's ends in its form, or press **It's wired like this**. The page then says what works today, and **What to move** lists the steps to the plan. Press **Done** beside each step as you make it.
 

@@ -67,7 +67,7 @@ The proofs don't say that a demand is met when it could be, that the changes are
 - **Proved:** A pinned end is never moved, and no other cable takes its port. Only a cable that's pinned there gets to a device that's marked as out of reach.
 - Cables have no lengths, so a loose one reaches every device that isn't so marked.
 - After "Pin other end" in the wiring list, unpinning there keeps the first pin. Choosing which end to free is **proved**, but remembering it through reloads and edits is only tested.
-- Unpinning any other cable there, even one that was pinned in its form or in an older setup, frees both ends unless just one is out of reach.
+- Unpinning any other cable there frees both ends, unless just one is out of reach. That includes a cable that was pinned at both ends in its form or in an older setup.
 
 ### Bottlenecks and questions
 
@@ -104,7 +104,7 @@ The proofs don't say that a demand is met when it could be, that the changes are
 
 - **Proved:** In any setup that the page would accept from a file, "Done" notes its step's end where the step leaves it, if the port can take it. It changes no other note, no pin and nothing that the plan gets a demand, and does nothing while the plan is out of date. That a free port is always seen as free, and that each button has the right step, are only tested.
 - The steps can be done in any order, and one undo takes back one press. A step waits only while another cable is noted in its port. It names the step that frees the port, which is always behind the same device.
-- Each "Done" leaves fewer steps and adds no change, also through a reload. That comes before having the fewest changes. So it saves the plan as the setup's **goal**, which also goes in its file. The steps then turn to another wiring only if that takes fewer changes and no more steps. Of this, it's **proved** only that a goal which still holds never gives way to a plan with more steps.
+- Each "Done" leaves fewer steps and adds no change, also through a reload. That comes before having the fewest changes. So "Done" saves the plan as the setup's **goal**, which also goes in its file. The steps then turn to another wiring only if that takes fewer changes and no more steps. Of this, it's **proved** only that a goal which still holds never gives way to a plan with more steps.
 - If "Done" unplugs the last end that's noted, the steps go. The page then points to "Plug it in", which has all that's left to do.
 
 ### Double presses
@@ -125,7 +125,7 @@ The proofs don't say that a demand is met when it could be, that the changes are
 
 ## Limits
 
-- In a room twice the size of the example and short of cables, the search can take many seconds, call a demand undecided, or miss a fallback, a box or a question. It often gives up with 11 devices, three boxes and some blanks, and rarely with less. A bottleneck says when it gave up on a demand or a fallback, and today's wiring isn't used to rescue those.
+- In a room twice the size of the example and short of cables, the search can take many seconds, call a demand undecided, or miss a fallback, a box or a question. It often gives up with 11 devices, three boxes and some blanks, and rarely with less. A bottleneck says when the search gave up on a demand or a fallback, and today's wiring isn't used to rescue those.
 - In a huge room, finding the questions can take a minute or more, and keeps a browser with no workers busy. The search for the fewest changes adds a second or two, and tends to give up beyond a handful.
 - Any edit but "Done", even a rename, works the steps out afresh, so the list can grow where fewer changes may do.
 - The page gives "too many wirings" as its reason also when it keeps to its steps over a wiring with fewer changes but more steps.

@@ -64,6 +64,7 @@ pub fn Plan.input_setting(self, activity: Int, device: Int) -> Socket? {
   none
 }
 
+// Whether a plan gets each demand the format that `routes` do.
 pub spec fn gets_the_same(plan: Plan, routes: [Route]) -> Bool {
   every demand: Demand {
     plan.route(demand)?.format == routes.first_where(route => route.demand == demand)?.format
